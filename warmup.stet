@@ -1,0 +1,1 @@
+// Plays an outgoing mail queue against invented mailbox providers.
