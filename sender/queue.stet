@@ -1,0 +1,70 @@
+// The mail of one kind that waits to go from one address to one provider, oldest first.
+
+import ../units { Count, Minute, Positive }
+
+// Messages of one campaign that were queued in the same minute.
+pub data Batch {
+  // The campaign's position in the plan.
+  campaign: Size,
+  queued_at: Minute,
+  messages: Positive,
+}
+
+// How many messages are in each state.
+pub data Tally { queued: Size = 0, delivered: Size = 0, bounced: Size = 0, expired: Size = 0 }
+
+pub spec fn Tally.total(self) -> Int { @queued + @delivered + @bounced + @expired }
+
+pub type Queue { batches: Deque<Batch> = Deque(), pub readonly tally: Tally = Tally {} }
+  // What's counted as queued is exactly what's still waiting.
+  claim @tally.queued == @batches.items().sum(batch => batch.messages)
+
+pub fn Queue.new() -> Queue {
+  claim result.tally == Tally {}
+
+  Queue {}
+}
+
+pub fn Queue.oldest(self) -> Batch? {
+  claim (result is none) == (@tally.queued == 0)
+
+  @batches.first()
+}
+
+pub fn Queue.add(edit self, batch: Batch) {
+  claim @tally.total() == old @tally.total() + batch.messages
+
+  @batches.push_back(batch)
+  @tally.queued += batch.messages
+}
+
+// Removes the messages that a provider took from the oldest batch. The rest keep their place.
+pub fn Queue.settle(edit self, delivered: Count, bounced: Count) {
+  require @oldest() is some(batch) and delivered + bounced <= batch.messages
+
+  claim @tally.total() == old @tally.total()
+  claim @tally.delivered == old @tally.delivered + delivered
+  claim @tally.bounced == old @tally.bounced + bounced
+  claim @tally.expired == old @tally.expired
+
+  oldest = @batches.pop_front() else never
+  left = oldest.messages - delivered - bounced
+  if left > 0 { @batches.push_front(Batch { ..oldest, messages: left }) }
+
+  @tally.queued -= delivered + bounced
+  @tally.delivered += delivered
+  @tally.bounced += bounced
+}
+
+// Gives up on the messages that have waited for their whole lifetime.
+pub fn Queue.expire(edit self, now: Minute, lifetime: Positive) {
+  claim @tally.total() == old @tally.total()
+  claim @tally.delivered == old @tally.delivered and @tally.bounced == old @tally.bounced
+  claim if @oldest() is some(batch) { now - batch.queued_at < lifetime }
+
+  while @oldest() is some(batch) and now - batch.queued_at >= lifetime {
+    @batches.pop_front()
+    @tally.queued -= batch.messages
+    @tally.expired += batch.messages
+  }
+}

@@ -1,0 +1,28 @@
+fn two_batches() -> Queue {
+  var queue = Queue.new()
+  queue.add(Batch { campaign: 0, queued_at: 0, messages: 10 })
+  queue.add(Batch { campaign: 1, queued_at: 3, messages: 5 })
+  queue
+}
+
+test "what a provider didn't take keeps its place and its age" {
+  var queue = two_batches()
+  queue.settle(delivered: 6, bounced: 1)
+  expect queue.oldest() == Batch { campaign: 0, queued_at: 0, messages: 3 }
+  expect queue.tally == Tally { queued: 8, delivered: 6, bounced: 1 }
+
+  queue.settle(delivered: 3, bounced: 0)
+  expect queue.oldest() == Batch { campaign: 1, queued_at: 3, messages: 5 }
+}
+
+test "mail expires in the minute that its lifetime is up" {
+  var queue = two_batches()
+  queue.expire(now: 29, lifetime: 30)
+  expect queue.tally == Tally { queued: 15 }
+
+  queue.expire(now: 30, lifetime: 30)
+  expect queue.tally == Tally { queued: 5, expired: 10 }
+
+  queue.expire(now: 500, lifetime: 30)
+  expect queue.tally == Tally { expired: 15 } and queue.oldest() is none
+}

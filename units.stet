@@ -1,0 +1,13 @@
+// The numbers and the kinds of mail that every other module speaks of.
+
+// The largest number that a plan can hold. The product of two such numbers fits in 64 bits.
+export const max_count = 2_147_483_647
+
+pub type Count = Int where 0 <= it <= max_count
+pub type Positive = Int where 1 <= it <= max_count
+
+// A time, in minutes since the plan began.
+pub type Minute = Count
+
+// The kinds of mail, most urgent first.
+pub type Kind = password_reset | receipt | newsletter
