@@ -11,3 +11,8 @@ pub type Minute = Count
 
 // The kinds of mail, most urgent first.
 pub type Kind = password_reset | receipt | newsletter
+
+// A provider's answer to a batch. It's all that a sender ever learns about that provider.
+pub data Reply { delivered: Count, bounced: Count, deferred: Count }
+
+pub fn Reply.taken(self) -> Int { @delivered + @bounced }
