@@ -9,6 +9,9 @@ pub type Positive = Int where 1 <= it <= max_count
 // A time, in minutes since the plan began.
 pub type Minute = Count
 
+pub const minutes_per_hour = 60
+pub const minutes_per_day = 1440
+
 // The kinds of mail, most urgent first.
 pub type Kind = password_reset | receipt | newsletter
 

@@ -1,0 +1,86 @@
+// All the mail from one address to one provider, and the limits on sending it.
+
+import ../units { Count, Kind, Minute, Positive, Reply, minutes_per_day }
+import ./pacer { Pacer, Pacing }
+import ./queue { Batch, Queue }
+import ./schedule { Mailing, Schedule }
+
+// An address that mail is sent from. It's paced separately for each provider.
+pub data Address {
+  name: Text,
+  pacing: Pacing,
+  // The warm-up: how many newsletters each provider may get on each day. The last limit goes on
+  // for the days after it, and an empty list is no limit. Urgent mail isn't limited or counted.
+  daily_newsletters: List<Count>,
+}
+
+// The mail of one kind.
+pub type Lane { schedule: Schedule, pub readonly queue: Queue, lifetime: Positive }
+
+pub fn Lane.new(mailings: [Mailing], lifetime: Positive) -> Lane {
+  Lane { schedule: Schedule.new(mailings), queue: Queue.new(), lifetime }
+}
+
+fn Lane.start_minute(edit self, now: Minute) {
+  @schedule.release(now, edit @queue)
+  @queue.expire(now, @lifetime)
+}
+
+pub type Outbox {
+  // One for each kind, in Kind's order.
+  pub readonly lanes: [Lane; 3],
+  pub readonly pacer: Pacer,
+  daily_newsletters: List<Count>,
+  newsletters_today: Size = 0,
+}
+
+pub fn Outbox.new(address: Address, take lanes: [Lane; 3]) -> Outbox {
+  require address.pacing.is_valid()
+
+  Outbox { lanes, pacer: Pacer.new(address.pacing), daily_newsletters: address.daily_newsletters }
+}
+
+pub fn Outbox.queue(self, kind: Kind) -> read Queue { @lanes[Int(kind)].queue }
+
+// Queues the mail that's due, and drops what has expired.
+pub fn Outbox.start_minute(edit self, now: Minute) {
+  claim identical(@pacer, old @pacer)
+
+  if now % minutes_per_day == 0 { @newsletters_today = 0 }
+  for edit lane in @lanes { lane.start_minute(now) }
+}
+
+// Returns as much of the oldest batch of this kind as may be sent now.
+pub fn Outbox.ready(self, kind: Kind, now: Minute) -> Batch? {
+  // Nothing but the pacer holds back urgent mail.
+  claim if kind is not :newsletter { (result is not none) == @has_ready(kind, now) }
+
+  claim if result is some(batch) { batch.messages <= @pacer.room(now) }
+  claim if result is some(batch) and kind is :newsletter and @daily_limit(now) is some(limit) {
+    @newsletters_today + batch.messages <= limit
+  }
+
+  oldest = try @queue(kind).oldest()
+  var messages: Int = min(oldest.messages, @pacer.room(now))
+  if kind is :newsletter and @daily_limit(now) is some(limit) {
+    messages = min(messages, limit - @newsletters_today)
+  }
+
+  Batch { ..oldest, messages: try Positive.of(messages) }
+}
+
+// Mail of this kind is waiting, and the address is neither backing off nor out of pace.
+pub spec fn Outbox.has_ready(self, kind: Kind, now: Minute) -> Bool {
+  @lanes[Int(kind)].queue.tally.queued > 0 and @pacer.room(now) > 0
+}
+
+fn Outbox.daily_limit(self, now: Minute) -> Count? {
+  @daily_newsletters.get(now / minutes_per_day) else @daily_newsletters.last()
+}
+
+// Takes in the reply to the batch that `ready` returned.
+pub fn Outbox.hear(edit self, kind: Kind, now: Minute, reply: Reply) {
+  @pacer.hear(now, reply)
+  @lanes[Int(kind)].queue.settle(reply.delivered, reply.bounced)
+  if kind is :newsletter { @newsletters_today += reply.taken() }
+}

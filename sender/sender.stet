@@ -1,0 +1,60 @@
+// Chooses what goes next to one provider, from all of the sender's addresses.
+//
+// Nothing in this folder imports the provider, so the sender can only know what replies tell it.
+
+import ../units { Kind, Minute, Reply }
+import ./outbox { Outbox }
+import ./queue { Batch }
+
+// A batch on its way to the provider. `address` is a position in the plan.
+pub data Offer { address: Size, kind: Kind, batch: Batch }
+
+// There's an outbox for each address, in the plan's order.
+pub data Sender { outboxes: List<Outbox> }
+
+pub fn Sender.start_minute(edit self, now: Minute) {
+  for edit outbox in @outboxes { outbox.start_minute(now) }
+}
+
+// Returns the oldest batch of the most urgent kind that's ready, or none if nothing is.
+pub fn Sender.next_offer(self, now: Minute) -> Offer? {
+  // Urgent mail that's ready, on any address, goes ahead of newsletters and is never left behind.
+  claim if result is none or result is some(Offer { kind: :newsletter, .. }) {
+    every outbox in @outboxes {
+      not outbox.has_ready(:password_reset, now) and not outbox.has_ready(:receipt, now)
+    }
+  }
+
+  // A password reset goes ahead of a receipt.
+  claim if result is some(Offer { kind: :receipt, .. }) {
+    every outbox in @outboxes { not outbox.has_ready(:password_reset, now) }
+  }
+
+  // An offer is within its address's pace, and isn't made during a backoff.
+  claim if result is some(offer) {
+    offer.address < @outboxes.size
+      and offer.batch.messages <= @outboxes[offer.address].pacer.room(now)
+  }
+
+  @oldest_ready(:password_reset, now)
+    else @oldest_ready(:receipt, now)
+    else @oldest_ready(:newsletter, now)
+}
+
+// A tie goes to the address that's first in the plan.
+fn Sender.oldest_ready(self, kind: Kind, now: Minute) -> Offer? {
+  var oldest: Offer? = none
+  for address, outbox in @outboxes {
+    batch = outbox.ready(kind, now) else continue
+    if oldest is some(offer) and offer.batch.queued_at <= batch.queued_at { continue }
+    oldest = Offer { address, kind, batch }
+  }
+
+  oldest
+}
+
+pub fn Sender.hear(edit self, offer: Offer, now: Minute, reply: Reply) {
+  require reply.taken() + reply.deferred == offer.batch.messages
+
+  @outboxes[offer.address].hear(offer.kind, now, reply)
+}
