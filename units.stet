@@ -6,6 +6,11 @@ export const max_count = 2_147_483_647
 pub type Count = Int where 0 <= it <= max_count
 pub type Positive = Int where 1 <= it <= max_count
 
+// A share of something, in millionths.
+pub type Fraction = Int where 0 <= it <= whole
+
+export const whole = 1_000_000
+
 // A time, in minutes since the plan began.
 pub type Minute = Count
 

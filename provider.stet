@@ -1,0 +1,148 @@
+// An invented mailbox provider, with its hidden opinion of each sending address.
+
+import ./units {
+  Count, Fraction, Minute, Positive, Reply, minutes_per_day, minutes_per_hour, whole,
+}
+
+// How a provider behaves. It keeps a score for each address, from 0 to `full_trust`, and each
+// delivered message earns one point. The costs are in those points.
+pub data Provider {
+  name: Text,
+  // The messages that it takes from an address in each clock hour, at a score of 0.
+  cold_hourly_limit: Count,
+  // The same at full trust. It's also the most that it takes from all the addresses together.
+  warm_hourly_limit: Count,
+  full_trust: Positive,
+  // An address that isn't listed starts at 0.
+  starting_scores: List<StartingScore>,
+  bounce_cost: Count,
+  complaint_cost: Count,
+  // What a complaint costs each of the sender's other addresses.
+  shared_complaint_cost: Count,
+  // The minutes from a delivery to its complaint.
+  complaint_delay: Positive,
+  // The share of each score that's forgotten at midnight.
+  daily_fade: Fraction,
+}
+
+pub data StartingScore { address: Text, score: Count }
+
+// How good a campaign's mailing list is.
+pub data ListQuality {
+  // The share of the messages taken that bounce.
+  bounce_rate: Fraction,
+  // The share of the messages delivered that draw a complaint.
+  complaint_rate: Fraction,
+}
+
+// What a provider knows of one address.
+type Standing { score: Count, taken_this_hour: Size = 0, complaints: Size = 0 }
+
+// What a provider has taken of one campaign.
+type Audience { quality: ListQuality, taken: Size = 0 }
+
+type Complaints { due_at: Size, address: Size, count: Count }
+
+// A provider during a run. Addresses and campaigns go by their positions in the plan.
+pub type Receiver {
+  provider: Provider,
+  standings: List<Standing>,
+  audiences: List<Audience>,
+  taken_this_hour: Size = 0,
+  // They all have the same delay, so they're in the order that they fall due.
+  pending: Deque<Complaints> = Deque(),
+}
+
+pub fn Receiver.new(provider: Provider, addresses: [Text], campaigns: [ListQuality]) -> Receiver {
+  standings = addresses.map(address => {
+    known = provider.starting_scores.first_where(start => start.address == address)
+    Standing { score: known?.score else 0 }
+  })
+
+  Receiver { provider, standings, audiences: campaigns.map(quality => Audience { quality }) }
+}
+
+// Returns the address's score as a share of full trust, from 0 to 1.
+pub fn Receiver.reputation(self, address: Size) -> F64 {
+  F64(@standings[address].score) / F64(@provider.full_trust)
+}
+
+// Returns how many complaints about the address have come in so far.
+pub fn Receiver.complaints(self, address: Size) -> Size { @standings[address].complaints }
+
+pub fn Receiver.hourly_limit(self, address: Size) -> Int {
+  span = @provider.warm_hourly_limit - @provider.cold_hourly_limit
+  @provider.cold_hourly_limit + span * @standings[address].score / @provider.full_trust
+}
+
+pub fn Receiver.start_minute(edit self, now: Minute) {
+  if now % minutes_per_hour == 0 {
+    @taken_this_hour = 0
+    for edit standing in @standings { standing.taken_this_hour = 0 }
+  }
+
+  if now > 0 and now % minutes_per_day == 0 {
+    for edit standing in @standings {
+      standing.score = standing.score * (whole - @provider.daily_fade) / whole
+    }
+  }
+
+  while @pending.first() is some(complaints) and complaints.due_at <= now {
+    @pending.pop_front()
+    @standings[complaints.address].complaints += complaints.count
+    for address in 0..@standings.size {
+      is_own = address == complaints.address
+      cost = if is_own { @provider.complaint_cost } else { @provider.shared_complaint_cost }
+      @adjust_score(address, -(complaints.count * cost))
+    }
+  }
+}
+
+// Takes as much of a batch as this hour's limits allow, and defers the rest.
+pub fn Receiver.receive(
+  edit self,
+  now: Minute,
+  address: Size,
+  campaign: Size,
+  messages: Count,
+) -> Reply {
+  claim result.delivered + result.bounced + result.deferred == messages
+
+  taken = min(messages, @room(address))
+  @taken_this_hour += taken
+  @standings[address].taken_this_hour += taken
+
+  before = @audiences[campaign]
+  after = Audience { ..before, taken: before.taken + taken }
+  @audiences[campaign] = after
+
+  bounced = after.bounced() - before.bounced()
+  delivered = taken - bounced
+  @adjust_score(address, delivered - bounced * @provider.bounce_cost)
+
+  count = after.complaints() - before.complaints()
+  if count > 0 {
+    @pending.push_back(Complaints { due_at: now + @provider.complaint_delay, address, count })
+  }
+
+  Reply { delivered, bounced, deferred: messages - taken }
+}
+
+// A score that fell during the hour can leave an address over its limit, and then it has no room.
+fn Receiver.room(self, address: Size) -> Size {
+  for_address = @hourly_limit(address) - @standings[address].taken_this_hour
+  for_sender = @provider.warm_hourly_limit - @taken_this_hour
+  max(min(for_address, for_sender), 0)
+}
+
+fn Receiver.adjust_score(edit self, address: Size, points: Int) {
+  edit standing = @standings[address]
+  standing.score = (standing.score + points).clamp(0, @provider.full_trust)
+}
+
+// Bounces and complaints are shares of the running totals, so small batches don't round them away.
+fn Audience.bounced(self) -> Int { share(@taken, @quality.bounce_rate) }
+
+fn Audience.complaints(self) -> Int { share(@taken - @bounced(), @quality.complaint_rate) }
+
+fn share(amount: Size, rate: Fraction) -> Int { amount.mul_div(rate, whole, :floor) else never }
