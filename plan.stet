@@ -1,0 +1,116 @@
+// What the planner supplies, and the checks on it.
+
+import ./provider { ListQuality, Provider }
+import ./sender/outbox { Address }
+import ./units { Count, Kind, Minute, Positive }
+
+pub data Plan {
+  // How long the run is. It begins at midnight.
+  minutes: Positive,
+  // The minutes between the samples of each route's timeline.
+  sample_minutes: Positive,
+  // For each kind, in Kind's order, the minutes that a message may wait before it expires.
+  lifetimes: [Positive; 3],
+  addresses: List<Address>,
+  providers: List<Provider>,
+  campaigns: List<Campaign>,
+}
+
+// Mail that's queued evenly over `minutes`, beginning at `start`.
+pub data Campaign {
+  // This is only for error messages, and needn't be unique.
+  name: Text,
+  kind: Kind,
+  address: Text,
+  start: Minute,
+  minutes: Positive,
+  quality: ListQuality,
+  recipients: List<Recipients>,
+}
+
+// How many of a campaign's messages go to one provider.
+pub data Recipients { provider: Text, messages: Count }
+
+// What's wrong with a plan, and the name of the address, provider or campaign that has the fault.
+pub data PlanError { name: Text, fault: Fault }
+
+pub type Fault =
+  | duplicate_address
+  | pace_above_max
+  | backoff_above_max
+  | duplicate_provider
+  | cold_above_warm
+  | score_for_unknown_address(Text)
+  | duplicate_score(Text)
+  | score_above_full_trust(Text)
+  | unknown_address(Text)
+  | unknown_provider(Text)
+  | ends_after_plan
+
+export fn PlanError.message(self) -> Text {
+  match @fault {
+    :duplicate_address => "address '{@name}' is listed twice"
+    :pace_above_max => "address '{@name}' has a starting pace above its max pace"
+    :backoff_above_max => "address '{@name}' has a first backoff above its max backoff"
+    :duplicate_provider => "provider '{@name}' is listed twice"
+    :cold_above_warm => "provider '{@name}' has a cold hourly limit above its warm one"
+    :score_for_unknown_address(address) => "provider '{@name}' scores unknown address '{address}'"
+    :duplicate_score(address) => "provider '{@name}' scores address '{address}' twice"
+    :score_above_full_trust(address) => "provider '{@name}' scores '{address}' above full trust"
+    :unknown_address(address) => "campaign '{@name}' is from unknown address '{address}'"
+    :unknown_provider(provider) => "campaign '{@name}' goes to unknown provider '{provider}'"
+    :ends_after_plan => "campaign '{@name}' ends after the plan does"
+  }
+}
+
+// Fails with the plan's first fault, if it has one.
+pub fn Plan.check(self) {
+  for at, address in @addresses {
+    if @address_fault(at) is some(fault) { fail PlanError { name: address.name, fault } }
+  }
+
+  for at, provider in @providers {
+    if @provider_fault(at) is some(fault) { fail PlanError { name: provider.name, fault } }
+  }
+
+  for campaign in @campaigns {
+    if @campaign_fault(campaign) is some(fault) { fail PlanError { name: campaign.name, fault } }
+  }
+}
+
+fn Plan.address_fault(self, at: Size) -> Fault? {
+  address = @addresses[at]
+  if @addresses[..at].any(other => other.name == address.name) { return :duplicate_address }
+  if address.pacing.starting_pace > address.pacing.max_pace { return :pace_above_max }
+  if address.pacing.first_backoff > address.pacing.max_backoff { return :backoff_above_max }
+  none
+}
+
+fn Plan.provider_fault(self, at: Size) -> Fault? {
+  provider = @providers[at]
+  if @providers[..at].any(other => other.name == provider.name) { return :duplicate_provider }
+  if provider.cold_hourly_limit > provider.warm_hourly_limit { return :cold_above_warm }
+
+  var scored = Set<Text>()
+  for start in provider.starting_scores {
+    if not @has_address(start.address) { return :score_for_unknown_address(start.address) }
+    if scored.has(start.address) { return :duplicate_score(start.address) }
+    if start.score > provider.full_trust { return :score_above_full_trust(start.address) }
+    scored.add(start.address)
+  }
+
+  none
+}
+
+// Each of these faults would leave some of the campaign's messages out of the counts.
+fn Plan.campaign_fault(self, campaign: Campaign) -> Fault? {
+  if not @has_address(campaign.address) { return :unknown_address(campaign.address) }
+  if campaign.start + campaign.minutes > @minutes { return :ends_after_plan }
+
+  stray = try campaign.recipients.first_where(each => not @has_provider(each.provider))
+  :unknown_provider(stray.provider)
+}
+
+fn Plan.has_address(self, name: Str) -> Bool { @addresses.any(address => address.name == name) }
+
+fn Plan.has_provider(self, name: Str) -> Bool { @providers.any(provider => provider.name == name) }

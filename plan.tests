@@ -1,0 +1,52 @@
+import ./provider { StartingScore }
+import ./samples { address_named, burst, plan_with, provider_named }
+
+// Returns what's said of a good plan after this change to it.
+fn verdict(change: fn(edit Plan)) -> Text {
+  var plan = plan_with([burst(:receipt, 119, 10)])
+  change(edit plan)
+  plan.check() catch e { return e.message() }
+  "good"
+}
+
+fn verdict_on_scores(scores: [(Str, Count)]) -> Text {
+  verdict(plan => {
+    plan.providers[0].starting_scores =
+      scores.map(((address, score)) => StartingScore { address, score })
+  })
+}
+
+test "a plan may be empty, and a campaign may end in its last minute" {
+  expect verdict(_ => {}) == "good"
+  Plan { ..plan_with([]), addresses: [], providers: [] }.check()
+}
+
+test "a bad address is refused by name" {
+  expect verdict(plan => plan.addresses.push(address_named("mail")))
+    == "address 'mail' is listed twice"
+  expect verdict(plan => { plan.addresses[0].pacing.starting_pace = 51 })
+    == "address 'mail' has a starting pace above its max pace"
+  expect verdict(plan => { plan.addresses[0].pacing.first_backoff = 6 })
+    == "address 'mail' has a first backoff above its max backoff"
+}
+
+test "a bad provider is refused by name" {
+  expect verdict(plan => plan.providers.push(provider_named("inbox")))
+    == "provider 'inbox' is listed twice"
+  expect verdict(plan => { plan.providers[0].cold_hourly_limit = 101 })
+    == "provider 'inbox' has a cold hourly limit above its warm one"
+  expect verdict_on_scores([("mail", 1000)]) == "good"
+  expect verdict_on_scores([("mail", 1001)]) == "provider 'inbox' scores 'mail' above full trust"
+  expect verdict_on_scores([("male", 1)]) == "provider 'inbox' scores unknown address 'male'"
+  expect verdict_on_scores([("mail", 1), ("mail", 2)])
+    == "provider 'inbox' scores address 'mail' twice"
+}
+
+test "a campaign whose mail couldn't all be counted is refused by name" {
+  expect verdict(plan => { plan.campaigns[0].address = "male" })
+    == "campaign 'receipt' is from unknown address 'male'"
+  expect verdict(plan => { plan.campaigns[0].recipients[0].provider = "outbox" })
+    == "campaign 'receipt' goes to unknown provider 'outbox'"
+  expect verdict(plan => { plan.campaigns[0].minutes = 2 })
+    == "campaign 'receipt' ends after the plan does"
+}
