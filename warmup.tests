@@ -1,0 +1,33 @@
+import ./plan { Recipients }
+import ./samples { address_named, burst, plan_with, provider_named }
+import ./sender/queue { Tally }
+
+fn Report.of_kind(self, kind: Kind) -> Outcome { @outcomes[Int(kind)] }
+
+test "a newsletter that uses up the hour leaves resets to expire, and receipts to wait" {
+  var newsletter = burst(:newsletter, 0, 500)
+  newsletter.quality.bounce_rate = 100_000
+  report = play(plan_with([newsletter, burst(:password_reset, 10, 3), burst(:receipt, 10, 20)]))
+
+  expect report.of_kind(:password_reset).tally == Tally { expired: 3 }
+  expect report.of_kind(:receipt).tally == Tally { delivered: 20 }
+  expect report.of_kind(:newsletter).tally == Tally { queued: 320, delivered: 162, bounced: 18 }
+}
+
+test "each provider and address has a route of its own" {
+  var plan = plan_with([burst(:receipt, 0, 1), burst(:receipt, 0, 2)])
+  plan.addresses.push(address_named("shop"))
+  plan.providers.push(provider_named("post"))
+  plan.campaigns[1].address = "shop"
+  plan.campaigns[1].recipients.push(Recipients { provider: "post", messages: 4 })
+
+  report = play(plan)
+  expect report.of_kind(:receipt).tally == Tally { delivered: 7 }
+  expect report.routes.map(
+    route => "{route.provider} {route.address} {route.outcomes[1].tally.delivered}"
+  ) == ["inbox mail 1", "inbox shop 2", "post mail 0", "post shop 4"]
+}
+
+test "a bad plan isn't played" {
+  expect play(plan_with([burst(:receipt, 120, 1)])) fails PlanError { fault: :ends_after_plan, .. }
+}
