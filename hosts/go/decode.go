@@ -1,0 +1,55 @@
+package warmup
+
+// #include "lib/warmup.h"
+import "C"
+
+import "unsafe"
+
+// Everything here is copied, since the library's memory is freed when Play returns.
+
+func decodeReport(report *C.warmup_Report) *Report {
+	return &Report{
+		Outcomes: decodeKinds(report.outcomes.data, decodeOutcome),
+		Routes:   decodeList(report.routes.data, report.routes.size, decodeRoute),
+	}
+}
+
+func decodeRoute(route C.warmup_Route) Route {
+	return Route{
+		Provider: decodeText(route.provider),
+		Address:  decodeText(route.address),
+		Outcomes: decodeKinds(route.outcomes.data, decodeOutcome),
+	}
+}
+
+func decodeOutcome(outcome C.warmup_Outcome) Outcome {
+	return Outcome{Tally: decodeTally(outcome.tally)}
+}
+
+func decodeTally(tally C.warmup_Tally) Tally {
+	return Tally{
+		Queued:    int(tally.queued),
+		Delivered: int(tally.delivered),
+		Bounced:   int(tally.bounced),
+		Expired:   int(tally.expired),
+	}
+}
+
+func decodeKinds[In, Out any](items [3]In, decode func(In) Out) (out [3]Out) {
+	for kind, item := range items {
+		out[kind] = decode(item)
+	}
+	return out
+}
+
+func decodeList[In, Out any](data *In, size C.size_t, decode func(In) Out) []Out {
+	out := make([]Out, size)
+	for i, item := range unsafe.Slice(data, size) {
+		out[i] = decode(item)
+	}
+	return out
+}
+
+func decodeText(text C.warmup_Text) string {
+	return string(unsafe.Slice((*byte)(unsafe.Pointer(text.data)), text.size))
+}

@@ -1,0 +1,73 @@
+package warmup
+
+// Times are whole minutes, counted from the midnight at which the plan begins.
+const (
+	Hour = 60
+	Day  = 24 * Hour
+)
+
+// Kind is a kind of mail. It indexes the arrays in a Plan and a Report.
+type Kind int
+
+// The kinds of mail, most urgent first.
+const (
+	PasswordReset Kind = iota
+	Receipt
+	Newsletter
+)
+
+// Plan is everything that a run depends on. Its whole numbers are from 0 to 2,147,483,647, and its
+// rates are from 0 to 1, to the nearest millionth.
+type Plan struct {
+	Minutes       int    // How long the run is.
+	SampleMinutes int    // The minutes between the samples of each route's timeline.
+	Lifetimes     [3]int // By Kind, the minutes that a message may wait before it expires.
+	Addresses     []Address
+	Providers     []Provider
+	Campaigns     []Campaign
+}
+
+// Address is an address that mail is sent from. It's paced separately for each provider.
+type Address struct {
+	Name   string
+	Pacing Pacing
+	// DailyNewsletters is the warm-up: how many newsletters each provider may get on each day. The
+	// last limit goes on for the days after it, and an empty list is no limit.
+	DailyNewsletters []int
+}
+
+// Pacing is how an address finds the speed that a provider will bear. A pace is in messages a minute.
+type Pacing struct {
+	StartingPace int
+	MaxPace      int
+	PaceStep     int // What the pace gains after a minute that used all of it with no deferral.
+	FirstBackoff int // The minutes of silence after a deferral. They double while deferrals go on.
+	MaxBackoff   int
+}
+
+// Provider is an invented mailbox provider. It keeps a hidden score for each address, from 0 to
+// FullTrust, and each delivered message earns one point. The costs are in those points.
+type Provider struct {
+	Name                string
+	ColdHourlyLimit     int // What it takes from an address in each clock hour, at a score of 0.
+	WarmHourlyLimit     int // The same at full trust, and the most from all addresses together.
+	FullTrust           int
+	StartingScores      map[string]int // By address. One that isn't listed starts at 0.
+	BounceCost          int
+	ComplaintCost       int
+	SharedComplaintCost int     // What a complaint costs each of the sender's other addresses.
+	ComplaintDelay      int     // The minutes from a delivery to its complaint.
+	DailyFade           float64 // The share of each score that's forgotten at midnight.
+}
+
+// Campaign is mail that's queued evenly over Minutes, beginning at Start. It has to end within the plan.
+type Campaign struct {
+	Name          string // Only for error messages.
+	Kind          Kind
+	Address       string
+	Start         int
+	Minutes       int
+	BounceRate    float64        // The share of the messages taken that bounce.
+	ComplaintRate float64        // The share of the messages delivered that draw a complaint.
+	Recipients    map[string]int // How many messages go to each provider, by its name.
+}

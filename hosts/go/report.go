@@ -1,0 +1,24 @@
+package warmup
+
+// Report is what became of a plan's mail.
+type Report struct {
+	Outcomes [3]Outcome // By Kind, over all the routes.
+	Routes   []Route    // For each provider, a route from each address, both in the plan's order.
+}
+
+// Route is the mail from one address to one provider.
+type Route struct {
+	Provider string
+	Address  string
+	Outcomes [3]Outcome // By Kind.
+}
+
+// Outcome is what became of one kind of mail by the end of the run.
+type Outcome struct {
+	Tally
+}
+
+// Tally is how many messages are in each state. Every message is in exactly one.
+type Tally struct {
+	Queued, Delivered, Bounced, Expired int
+}

@@ -1,0 +1,112 @@
+package warmup
+
+import (
+	"errors"
+	"math"
+	"reflect"
+	"sync"
+	"testing"
+)
+
+// A newsletter uses up the first hour's 100 messages, just before some urgent mail is queued.
+func crowdedPlan() Plan {
+	burst := func(name string, kind Kind, start, messages int) Campaign {
+		recipients := map[string]int{"inbox": messages}
+		return Campaign{Name: name, Kind: kind, Address: "mail", Start: start, Minutes: 1, Recipients: recipients}
+	}
+	sale := burst("sale", Newsletter, 0, 500)
+	sale.BounceRate = 0.1
+
+	return Plan{
+		Minutes:       2 * Hour,
+		SampleMinutes: Hour,
+		Lifetimes:     [3]int{PasswordReset: 15, Receipt: Day, Newsletter: Day},
+		Addresses: []Address{
+			{Name: "mail", Pacing: Pacing{StartingPace: 50, MaxPace: 50, FirstBackoff: 5, MaxBackoff: 5}},
+		},
+		Providers: []Provider{
+			{Name: "inbox", ColdHourlyLimit: 100, WarmHourlyLimit: 100, FullTrust: 1000, ComplaintDelay: 30},
+		},
+		Campaigns: []Campaign{sale, burst("resets", PasswordReset, 10, 3), burst("orders", Receipt, 10, 20)},
+	}
+}
+
+func mustPlay(t *testing.T, plan Plan) *Report {
+	t.Helper()
+	report, err := Play(plan)
+	if err != nil {
+		t.Fatal(err)
+	}
+	return report
+}
+
+func expectEqual[T any](t *testing.T, got, want T) {
+	t.Helper()
+	if !reflect.DeepEqual(got, want) {
+		t.Errorf("got %+v, want %+v", got, want)
+	}
+}
+
+func TestEveryMessageIsCounted(t *testing.T) {
+	report := mustPlay(t, crowdedPlan())
+	expectEqual(t, report.Outcomes[PasswordReset].Tally, Tally{Expired: 3})
+	expectEqual(t, report.Outcomes[Receipt].Tally, Tally{Delivered: 20})
+	expectEqual(t, report.Outcomes[Newsletter].Tally, Tally{Queued: 320, Delivered: 162, Bounced: 18})
+
+	route := report.Routes[0]
+	expectEqual(t, route.Address+" to "+route.Provider, "mail to inbox")
+	expectEqual(t, route.Outcomes, report.Outcomes)
+}
+
+func TestEmptyPlan(t *testing.T) {
+	report := mustPlay(t, Plan{Minutes: 1, SampleMinutes: 1, Lifetimes: [3]int{1, 1, 1}})
+	expectEqual(t, report, &Report{Routes: []Route{}})
+}
+
+func TestInvalidPlansAreRefusedByName(t *testing.T) {
+	for want, spoil := range map[string]func(*Plan){
+		"the plan has 0 in Minutes, which isn't from 1 to 2147483647": func(plan *Plan) {
+			*plan = Plan{}
+		},
+		"campaign 'sale' has 2147483648 in Recipients, which isn't from 0 to 2147483647": func(plan *Plan) {
+			plan.Campaigns[0].Recipients["inbox"] = math.MaxInt32 + 1
+		},
+		"campaign 'sale' has 256 in Kind, which isn't from 0 to 2": func(plan *Plan) {
+			plan.Campaigns[0].Kind = 256
+		},
+		"provider 'inbox' has NaN in DailyFade, which isn't from 0 to 1": func(plan *Plan) {
+			plan.Providers[0].DailyFade = math.NaN()
+		},
+		`campaign 'sale' has the name "\xff", which isn't UTF-8`: func(plan *Plan) {
+			plan.Campaigns[0].Address = "\xff"
+		},
+		"campaign 'orders' goes to unknown provider 'post'": func(plan *Plan) {
+			plan.Campaigns[2].Recipients["post"] = 1
+		},
+	} {
+		plan := crowdedPlan()
+		spoil(&plan)
+		if _, err := Play(plan); !errors.Is(err, ErrInvalidPlan) || err.Error() != "invalid plan: "+want {
+			t.Errorf("got %v, want %s", err, want)
+		}
+	}
+}
+
+func TestGoroutinesGetTheSameReport(t *testing.T) {
+	plan := crowdedPlan()
+	want := mustPlay(t, plan)
+
+	var group sync.WaitGroup
+	for range 8 {
+		group.Add(1)
+		go func() {
+			defer group.Done()
+			for range 50 {
+				got, err := Play(plan)
+				expectEqual(t, err, nil)
+				expectEqual(t, got, want)
+			}
+		}()
+	}
+	group.Wait()
+}
