@@ -1,8 +1,7 @@
 // What a run returns.
 
-import arrays
+import ./sender/delays { Delay, Delays }
 import ./sender/queue { Queue, Tally }
-import ./units { Kind }
 
 pub data Report {
   // For each kind, in Kind's order, over all the routes.
@@ -20,22 +19,21 @@ pub data Route {
 }
 
 // What became of one kind of mail by the end of the run.
-pub data Outcome { tally: Tally }
-
-pub fn Outcome.of(queue: Queue) -> Outcome { Outcome { tally: queue.tally } }
-
-pub fn Report.of(take routes: List<Route>) -> Report {
-  outcomes = arrays.map(Kind.all, kind => combined(routes.map(route => route.outcomes[Int(kind)])))
-  Report { outcomes, routes }
+pub data Outcome {
+  tally: Tally,
+  // This covers only the messages that were delivered, and is none if there weren't any.
+  delay: Delay?,
 }
 
-fn combined(outcomes: [Outcome]) -> Outcome {
+pub fn Outcome.of(queues: [Queue]) -> Outcome {
   tally = Tally {
-    queued: outcomes.sum(outcome => outcome.tally.queued),
-    delivered: outcomes.sum(outcome => outcome.tally.delivered),
-    bounced: outcomes.sum(outcome => outcome.tally.bounced),
-    expired: outcomes.sum(outcome => outcome.tally.expired),
+    queued: queues.sum(queue => queue.tally.queued),
+    delivered: queues.sum(queue => queue.tally.delivered),
+    bounced: queues.sum(queue => queue.tally.bounced),
+    expired: queues.sum(queue => queue.tally.expired),
   }
 
-  Outcome { tally }
+  var delays = Delays.new()
+  for queue in queues { delays.add_all(queue.delays) }
+  Outcome { tally, delay: delays.summary() }
 }

@@ -1,5 +1,6 @@
 import ./plan { Recipients }
 import ./samples { address_named, burst, plan_with, provider_named }
+import ./sender/delays { Delay }
 import ./sender/queue { Tally }
 
 fn Report.of_kind(self, kind: Kind) -> Outcome { @outcomes[Int(kind)] }
@@ -12,6 +13,11 @@ test "a newsletter that uses up the hour leaves resets to expire, and receipts t
   expect report.of_kind(:password_reset).tally == Tally { expired: 3 }
   expect report.of_kind(:receipt).tally == Tally { delivered: 20 }
   expect report.of_kind(:newsletter).tally == Tally { queued: 320, delivered: 162, bounced: 18 }
+
+  // The sender backs off for 5 minutes at a time from minute 2, so it finds the new hour at 62.
+  expect report.of_kind(:password_reset).delay is none
+  expect report.of_kind(:receipt).delay
+    == Delay { mean: 52.0, median: 52, p95: 52, p99: 52, longest: 52 }
 }
 
 test "each provider and address has a route of its own" {

@@ -81,6 +81,6 @@ fn Outbox.daily_limit(self, now: Minute) -> Count? {
 // Takes in the reply to the batch that `ready` returned.
 pub fn Outbox.hear(edit self, kind: Kind, now: Minute, reply: Reply) {
   @pacer.hear(now, reply)
-  @lanes[Int(kind)].queue.settle(reply.delivered, reply.bounced)
+  @lanes[Int(kind)].queue.settle(now, reply.delivered, reply.bounced)
   if kind is :newsletter { @newsletters_today += reply.taken() }
 }

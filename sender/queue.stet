@@ -1,6 +1,7 @@
 // The mail of one kind that waits to go from one address to one provider, oldest first.
 
 import ../units { Count, Minute, Positive }
+import ./delays { Delays }
 
 // Messages of one campaign that were queued in the same minute.
 pub data Batch {
@@ -15,7 +16,11 @@ pub data Tally { queued: Size = 0, delivered: Size = 0, bounced: Size = 0, expir
 
 pub spec fn Tally.total(self) -> Int { @queued + @delivered + @bounced + @expired }
 
-pub type Queue { batches: Deque<Batch> = Deque(), pub readonly tally: Tally = Tally {} }
+pub type Queue {
+  batches: Deque<Batch> = Deque(),
+  pub readonly tally: Tally = Tally {},
+  pub readonly delays: Delays = Delays.new(),
+}
   // What's counted as queued is exactly what's still waiting.
   claim @tally.queued == @batches.items().sum(batch => batch.messages)
 
@@ -39,7 +44,7 @@ pub fn Queue.add(edit self, batch: Batch) {
 }
 
 // Removes the messages that a provider took from the oldest batch. The rest keep their place.
-pub fn Queue.settle(edit self, delivered: Count, bounced: Count) {
+pub fn Queue.settle(edit self, now: Minute, delivered: Count, bounced: Count) {
   require @oldest() is some(batch) and delivered + bounced <= batch.messages
 
   claim @tally.total() == old @tally.total()
@@ -54,6 +59,7 @@ pub fn Queue.settle(edit self, delivered: Count, bounced: Count) {
   @tally.queued -= delivered + bounced
   @tally.delivered += delivered
   @tally.bounced += bounced
+  @delays.add(now - oldest.queued_at, delivered)
 }
 
 // Gives up on the messages that have waited for their whole lifetime.

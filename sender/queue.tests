@@ -7,12 +7,13 @@ fn two_batches() -> Queue {
 
 test "what a provider didn't take keeps its place and its age" {
   var queue = two_batches()
-  queue.settle(delivered: 6, bounced: 1)
+  queue.settle(now: 3, delivered: 6, bounced: 1)
   expect queue.oldest() == Batch { campaign: 0, queued_at: 0, messages: 3 }
   expect queue.tally == Tally { queued: 8, delivered: 6, bounced: 1 }
 
-  queue.settle(delivered: 3, bounced: 0)
+  queue.settle(now: 9, delivered: 3, bounced: 0)
   expect queue.oldest() == Batch { campaign: 1, queued_at: 3, messages: 5 }
+  expect queue.delays.summary()?.mean == 5.0
 }
 
 test "mail expires in the minute that its lifetime is up" {

@@ -23,7 +23,20 @@ func decodeRoute(route C.warmup_Route) Route {
 }
 
 func decodeOutcome(outcome C.warmup_Outcome) Outcome {
-	return Outcome{Tally: decodeTally(outcome.tally)}
+	return Outcome{Tally: decodeTally(outcome.tally), Delay: decodeDelay(outcome.delay)}
+}
+
+func decodeDelay(delay C.warmup_DelayOrNone) *Delay {
+	if !delay.is_some {
+		return nil
+	}
+	return &Delay{
+		Mean:    float64(delay.value.mean),
+		Median:  int(delay.value.median),
+		P95:     int(delay.value.p95),
+		P99:     int(delay.value.p99),
+		Longest: int(delay.value.longest),
+	}
 }
 
 func decodeTally(tally C.warmup_Tally) Tally {

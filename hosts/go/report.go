@@ -16,6 +16,14 @@ type Route struct {
 // Outcome is what became of one kind of mail by the end of the run.
 type Outcome struct {
 	Tally
+	Delay *Delay // It covers only the messages that were delivered, and is nil if there weren't any.
+}
+
+// Delay is the minutes from being queued to being delivered. A percentile is the shortest delay that
+// at least that share of the messages didn't exceed.
+type Delay struct {
+	Mean                      float64
+	Median, P95, P99, Longest int
 }
 
 // Tally is how many messages are in each state. Every message is in exactly one.

@@ -58,6 +58,18 @@ func TestEveryMessageIsCounted(t *testing.T) {
 	expectEqual(t, route.Outcomes, report.Outcomes)
 }
 
+func TestDelayCoversWhatWasDelivered(t *testing.T) {
+	expectEqual(t, mustPlay(t, crowdedPlan()).Outcomes[PasswordReset].Delay, nil)
+
+	// At one a minute, the messages wait from 0 to 99 minutes.
+	plan := crowdedPlan()
+	plan.Addresses[0].Pacing.StartingPace = 1
+	plan.Campaigns = plan.Campaigns[2:]
+	plan.Campaigns[0].Recipients["inbox"] = 100
+	want := &Delay{Mean: 49.5, Median: 49, P95: 94, P99: 98, Longest: 99}
+	expectEqual(t, mustPlay(t, plan).Outcomes[Receipt].Delay, want)
+}
+
 func TestEmptyPlan(t *testing.T) {
 	report := mustPlay(t, Plan{Minutes: 1, SampleMinutes: 1, Lifetimes: [3]int{1, 1, 1}})
 	expectEqual(t, report, &Report{Routes: []Route{}})

@@ -1,0 +1,49 @@
+// How long delivered messages waited.
+
+import ../units { Minute }
+
+// The minutes from being queued to being delivered. A percentile is the shortest delay that at
+// least that share of the messages didn't exceed.
+pub data Delay { mean: F64, median: Minute, p95: Minute, p99: Minute, longest: Minute }
+
+// `counts[n]` messages waited n minutes.
+pub type Delays { counts: List<Size> = [] }
+
+pub fn Delays.new() -> Delays { Delays {} }
+
+pub fn Delays.add(edit self, minutes: Minute, messages: Size) {
+  if messages == 0 { return }
+  @counts.grow_to(minutes + 1, 0)
+  @counts[minutes] += messages
+}
+
+pub fn Delays.add_all(edit self, other: Delays) {
+  for minutes, messages in other.counts { @add(minutes, messages) }
+}
+
+// Returns none if nothing was delivered.
+pub fn Delays.summary(self) -> Delay? {
+  total = @counts.sum()
+  if total == 0 { return none }
+
+  var minutes_waited = 0.0
+  for minutes, messages in @counts { minutes_waited += F64(minutes) * F64(messages) }
+
+  Delay {
+    mean: minutes_waited / F64(total),
+    median: @percentile(50, total),
+    p95: @percentile(95, total),
+    p99: @percentile(99, total),
+    longest: @percentile(100, total),
+  }
+}
+
+fn Delays.percentile(self, percent: Int, total: Size) -> Minute {
+  var seen = 0
+  for minutes, messages in @counts {
+    seen += messages
+    if seen * 100 >= total * percent { return minutes }
+  }
+
+  panic("the counts add up to the total")
+}
