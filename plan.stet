@@ -63,6 +63,10 @@ export fn PlanError.message(self) -> Text {
   }
 }
 
+pub fn Plan.has_sample_after(self, now: Minute) -> Bool {
+  (now + 1) % @sample_minutes == 0 or now + 1 == @minutes
+}
+
 // Fails with the plan's first fault, if it has one.
 pub fn Plan.check(self) {
   for at, address in @addresses {

@@ -2,6 +2,7 @@
 
 import ./sender/delays { Delay, Delays }
 import ./sender/queue { Queue, Tally }
+import ./timeline { Sample }
 
 pub data Report {
   // For each kind, in Kind's order, over all the routes.
@@ -16,6 +17,8 @@ pub data Route {
   address: Text,
   // For each kind, in Kind's order.
   outcomes: [Outcome; 3],
+  // A sample after every `sample_minutes`, and one at the end.
+  timeline: List<Sample>,
 }
 
 // What became of one kind of mail by the end of the run.

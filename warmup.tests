@@ -37,3 +37,28 @@ test "each provider and address has a route of its own" {
 test "a bad plan isn't played" {
   expect play(plan_with([burst(:receipt, 120, 1)])) fails PlanError { fault: :ends_after_plan, .. }
 }
+
+test "the timeline has the queues' ages, with the peaks between samples" {
+  var plan = plan_with([burst(:newsletter, 0, 500), burst(:receipt, 10, 20)])
+  plan.sample_minutes = 50
+  timeline = play(plan).routes[0].timeline
+
+  expect timeline.map(sample => sample.minute) == [50, 100, 120]
+  expect timeline.map(sample => sample.queues[1].oldest_age) == [40, 0, 0]
+  expect timeline.map(sample => sample.queues[1].peak_age) == [40, 52, 0]
+  expect timeline.map(sample => sample.queues[2].oldest_age) == [50, 100, 120]
+  expect timeline[0].pace == 25 and timeline[0].deferrals == 10
+}
+
+test "reputation rises with deliveries, and falls when their complaints come in" {
+  var plan = plan_with([burst(:newsletter, 0, 50)])
+  plan.sample_minutes = 1
+  plan.campaigns[0].quality.complaint_rate = 40_000
+  plan.providers[0].complaint_cost = 20
+  plan.providers[0].warm_hourly_limit = 1100
+
+  timeline = play(plan).routes[0].timeline
+  (before, after) = (timeline[29], timeline[30])
+  expect (before.reputation, before.hourly_limit, before.complaints) == (0.05, 150, 0)
+  expect (after.reputation, after.hourly_limit, after.complaints) == (0.01, 110, 2)
+}

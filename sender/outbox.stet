@@ -32,6 +32,7 @@ pub type Outbox {
   pub readonly pacer: Pacer,
   daily_newsletters: List<Count>,
   newsletters_today: Size = 0,
+  pub readonly deferrals: Size = 0,
 }
 
 pub fn Outbox.new(address: Address, take lanes: [Lane; 3]) -> Outbox {
@@ -83,4 +84,5 @@ pub fn Outbox.hear(edit self, kind: Kind, now: Minute, reply: Reply) {
   @pacer.hear(now, reply)
   @lanes[Int(kind)].queue.settle(now, reply.delivered, reply.bounced)
   if kind is :newsletter { @newsletters_today += reply.taken() }
+  if reply.deferred > 0 { @deferrals += 1 }
 }

@@ -36,6 +36,11 @@ pub fn Queue.oldest(self) -> Batch? {
   @batches.first()
 }
 
+// Returns how long the oldest message has waited by the end of this minute, or 0 if there's none.
+pub fn Queue.age_after(self, now: Minute) -> Size {
+  if @oldest() is some(batch) { now + 1 - batch.queued_at } else { 0 }
+}
+
 pub fn Queue.add(edit self, batch: Batch) {
   claim @tally.total() == old @tally.total() + batch.messages
 

@@ -19,6 +19,27 @@ func decodeRoute(route C.warmup_Route) Route {
 		Provider: decodeText(route.provider),
 		Address:  decodeText(route.address),
 		Outcomes: decodeKinds(route.outcomes.data, decodeOutcome),
+		Timeline: decodeList(route.timeline.data, route.timeline.size, decodeSample),
+	}
+}
+
+func decodeSample(sample C.warmup_Sample) Sample {
+	return Sample{
+		Minute:      int(sample.minute),
+		Reputation:  float64(sample.reputation),
+		HourlyLimit: int(sample.hourly_limit),
+		Complaints:  int(sample.complaints),
+		Pace:        int(sample.pace),
+		Deferrals:   int(sample.deferrals),
+		Queues:      decodeKinds(sample.queues.data, decodeQueueSample),
+	}
+}
+
+func decodeQueueSample(queue C.warmup_QueueSample) QueueSample {
+	return QueueSample{
+		Tally:     decodeTally(queue.tally),
+		OldestAge: int(queue.oldest_age),
+		PeakAge:   int(queue.peak_age),
 	}
 }
 

@@ -11,6 +11,25 @@ type Route struct {
 	Provider string
 	Address  string
 	Outcomes [3]Outcome // By Kind.
+	Timeline []Sample   // A sample after every SampleMinutes, and one at the end.
+}
+
+// Sample is a route when Minute minutes have been played. Its counts are since the plan began.
+type Sample struct {
+	Minute      int
+	Reputation  float64 // The provider's score for the address as a share of full trust.
+	HourlyLimit int
+	Complaints  int
+	Pace        int            // The messages a minute that the address allows itself.
+	Deferrals   int            // The batches that were deferred, wholly or partly.
+	Queues      [3]QueueSample // By Kind.
+}
+
+// QueueSample is one kind of mail in a Sample.
+type QueueSample struct {
+	Tally
+	OldestAge int // How many minutes the oldest message has waited, or 0 if the queue is empty.
+	PeakAge   int // The highest that OldestAge has been since the previous sample.
 }
 
 // Outcome is what became of one kind of mail by the end of the run.

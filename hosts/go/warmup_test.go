@@ -70,6 +70,24 @@ func TestDelayCoversWhatWasDelivered(t *testing.T) {
 	expectEqual(t, mustPlay(t, plan).Outcomes[Receipt].Delay, want)
 }
 
+func TestTimeline(t *testing.T) {
+	plan := crowdedPlan()
+	plan.Campaigns[0].ComplaintRate = 0.1
+	plan.Providers[0].StartingScores = map[string]int{"mail": 500}
+	plan.Providers[0].BounceCost = 2
+	plan.Providers[0].ComplaintCost = 30
+
+	// The score is 500, plus 90 deliveries, less 10 bounces at 2 and 9 complaints at 30.
+	expectEqual(t, mustPlay(t, plan).Routes[0].Timeline[0], Sample{
+		Minute: 60, Reputation: 0.3, HourlyLimit: 100, Complaints: 9, Pace: 25, Deferrals: 12,
+		Queues: [3]QueueSample{
+			PasswordReset: {Tally: Tally{Expired: 3}, PeakAge: 15},
+			Receipt:       {Tally: Tally{Queued: 20}, OldestAge: 50, PeakAge: 50},
+			Newsletter:    {Tally: Tally{Queued: 400, Delivered: 90, Bounced: 10}, OldestAge: 60, PeakAge: 60},
+		},
+	})
+}
+
 func TestEmptyPlan(t *testing.T) {
 	report := mustPlay(t, Plan{Minutes: 1, SampleMinutes: 1, Lifetimes: [3]int{1, 1, 1}})
 	expectEqual(t, report, &Report{Routes: []Route{}})

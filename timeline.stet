@@ -1,0 +1,68 @@
+// Samples one route as it's played. It sees the provider's hidden score, but only for the report.
+
+import arrays
+import ./link { Link }
+import ./sender/queue { Tally }
+import ./units { Kind, Minute }
+
+// A route when `minute` minutes have been played. Its counts are since the plan began.
+pub data Sample {
+  minute: Minute,
+  // The provider's score for the address as a share of full trust, from 0 to 1.
+  reputation: F64,
+  hourly_limit: Size,
+  complaints: Size,
+  // The messages a minute that the address allows itself.
+  pace: Size,
+  // The batches that were deferred, wholly or partly.
+  deferrals: Size,
+  // For each kind, in Kind's order.
+  queues: [QueueSample; 3],
+}
+
+pub data QueueSample {
+  tally: Tally,
+  // How many minutes the oldest message has waited, or 0 if the queue is empty.
+  oldest_age: Size,
+  // The highest that `oldest_age` has been since the previous sample.
+  peak_age: Size,
+}
+
+pub type Timeline {
+  address: Size,
+  peak_ages: [Size; 3] = [0; 3],
+  pub readonly samples: List<Sample> = [],
+}
+
+pub fn Timeline.new(address: Size) -> Timeline { Timeline { address } }
+
+// Call this at the end of every minute, so that no spike is missed between two samples.
+pub fn Timeline.watch(edit self, now: Minute, link: Link) {
+  for kind in Kind.all {
+    age = link.sender.outboxes[@address].queue(kind).age_after(now)
+    @peak_ages[Int(kind)] = max(@peak_ages[Int(kind)], age)
+  }
+}
+
+pub fn Timeline.take_sample(edit self, now: Minute, link: Link) {
+  outbox = link.sender.outboxes[@address]
+  queues = arrays.map(Kind.all, kind => {
+    queue = outbox.queue(kind)
+    QueueSample {
+      tally: queue.tally,
+      oldest_age: queue.age_after(now),
+      peak_age: @peak_ages[Int(kind)],
+    }
+  })
+
+  @peak_ages = [0; 3]
+  @samples.push(Sample {
+    minute: now + 1,
+    reputation: link.receiver.reputation(@address),
+    hourly_limit: link.receiver.hourly_limit(@address),
+    complaints: link.receiver.complaints(@address),
+    pace: outbox.pacer.pace,
+    deferrals: outbox.deferrals,
+    queues,
+  })
+}
