@@ -67,6 +67,10 @@ pub fn Plan.has_sample_after(self, now: Minute) -> Bool {
   (now + 1) % @sample_minutes == 0 or now + 1 == @minutes
 }
 
+pub fn Plan.without_newsletters(self) -> Plan {
+  Plan { ..self, campaigns: @campaigns.filter(campaign => campaign.kind is not :newsletter) }
+}
+
 // Fails with the plan's first fault, if it has one.
 pub fn Plan.check(self) {
   for at, address in @addresses {

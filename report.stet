@@ -1,12 +1,22 @@
 // What a run returns.
 
+import arrays
+import ./holdup { Holdup }
+import ./plan { Plan }
+import ./run { Run }
 import ./sender/delays { Delay, Delays }
-import ./sender/queue { Queue, Tally }
+import ./sender/outbox { Outbox }
+import ./sender/queue { Tally }
 import ./timeline { Sample }
+import ./units { Kind }
 
 pub data Report {
   // For each kind, in Kind's order, over all the routes.
   outcomes: [Outcome; 3],
+  // What `outcomes` would have been, had the plan had no newsletters.
+  without_newsletters: [Outcome; 3],
+  // The earliest comes first, and there are none if newsletters never delayed urgent mail.
+  holdups: List<Holdup>,
   // For each provider, a route from each address, both in the plan's order.
   routes: List<Route>,
 }
@@ -17,6 +27,7 @@ pub data Route {
   address: Text,
   // For each kind, in Kind's order.
   outcomes: [Outcome; 3],
+  without_newsletters: [Outcome; 3],
   // A sample after every `sample_minutes`, and one at the end.
   timeline: List<Sample>,
 }
@@ -28,15 +39,40 @@ pub data Outcome {
   delay: Delay?,
 }
 
-pub fn Outcome.of(queues: [Queue]) -> Outcome {
-  tally = Tally {
-    queued: queues.sum(queue => queue.tally.queued),
-    delivered: queues.sum(queue => queue.tally.delivered),
-    bounced: queues.sum(queue => queue.tally.bounced),
-    expired: queues.sum(queue => queue.tally.expired),
+// There's a run for each of the plan's providers.
+pub fn Report.of(plan: Plan, runs: [Run]) -> Report {
+  var routes = List<Route>()
+  for at, run in runs { routes.append(routes_of(plan, plan.providers[at].name, run)) }
+
+  Report {
+    outcomes: outcomes_of(runs.flat_map(run => run.actual.sender.outboxes)),
+    without_newsletters: outcomes_of(runs.flat_map(run => run.control.sender.outboxes)),
+    holdups: runs.flat_map(run => run.holdups).sorted_by(holdup => holdup.first_minute),
+    routes,
+  }
+}
+
+fn routes_of(plan: Plan, provider: Str, run: Run) -> List<Route> {
+  List.filled_by(plan.addresses.size, at => Route {
+    provider,
+    address: plan.addresses[at].name,
+    outcomes: outcomes_of(run.actual.sender.outboxes[at..at + 1]),
+    without_newsletters: outcomes_of(run.control.sender.outboxes[at..at + 1]),
+    timeline: run.timelines[at].samples,
+  })
+}
+
+fn outcomes_of(outboxes: [Outbox]) -> [Outcome; 3] {
+  arrays.map(Kind.all, kind => outcome_of(outboxes, kind))
+}
+
+fn outcome_of(outboxes: [Outbox], kind: Kind) -> Outcome {
+  var tally = Tally {}, delays = Delays.new()
+  for outbox in outboxes {
+    queue = outbox.queue(kind)
+    tally.add(queue.tally)
+    delays.add_all(queue.delays)
   }
 
-  var delays = Delays.new()
-  for queue in queues { delays.add_all(queue.delays) }
   Outcome { tally, delay: delays.summary() }
 }

@@ -1,7 +1,11 @@
+import ./holdup { Holdup }
 import ./plan { Recipients }
+import ./provider { StartingScore }
+import ./report { Outcome }
 import ./samples { address_named, burst, plan_with, provider_named }
 import ./sender/delays { Delay }
 import ./sender/queue { Tally }
+import ./units { Kind }
 
 fn Report.of_kind(self, kind: Kind) -> Outcome { @outcomes[Int(kind)] }
 
@@ -61,4 +65,65 @@ test "reputation rises with deliveries, and falls when their complaints come in"
   (before, after) = (timeline[29], timeline[30])
   expect (before.reputation, before.hourly_limit, before.complaints) == (0.05, 150, 0)
   expect (after.reputation, after.hourly_limit, after.complaints) == (0.01, 110, 2)
+}
+
+test "holdups say when newsletters began to delay urgent mail, earliest first" {
+  report = play(plan_with([
+    burst(:newsletter, 0, 500),
+    burst(:password_reset, 20, 3),
+    burst(:receipt, 10, 20),
+  ]))
+
+  receipts = Holdup {
+    provider: "inbox",
+    address: "mail",
+    kind: :receipt,
+    first_minute: 10,
+    last_minute: 61,
+    minutes: 52,
+    peak_messages: 20,
+  }
+
+  resets = Holdup {
+    ..receipts,
+    kind: :password_reset,
+    first_minute: 20,
+    last_minute: 34,
+    minutes: 15,
+    peak_messages: 3,
+  }
+
+  expect report.holdups == [receipts, resets]
+  expect report.without_newsletters.map(outcome => outcome.tally.delivered) == [3, 20, 0]
+}
+
+test "newsletters aren't blamed for a delay that urgent mail causes itself" {
+  report = play(plan_with([burst(:receipt, 0, 150), burst(:newsletter, 0, 500)]))
+
+  // The 50 receipts that were deferred go at half the pace, in minutes 62 and 63.
+  expect report.of_kind(:receipt).delay?.longest == 63
+  expect report.holdups == []
+}
+
+test "newsletters that warm an address up can shorten urgent mail's delay" {
+  var plan = plan_with([burst(:newsletter, 0, 100), burst(:receipt, 60, 200)])
+  plan.providers[0].warm_hourly_limit = 600
+
+  report = play(plan)
+  expect report.of_kind(:receipt).tally == Tally { delivered: 200 }
+  expect report.without_newsletters[1].tally.queued > 0 and report.holdups == []
+}
+
+test "complaints about one address can hold up another's mail, long after the newsletter" {
+  var plan = plan_with([burst(:newsletter, 0, 50), burst(:receipt, 70, 10)])
+  plan.addresses.push(address_named("news"))
+  plan.campaigns[0].address = "news"
+  plan.campaigns[0].quality.complaint_rate = 100_000
+  plan.providers[0].cold_hourly_limit = 0
+  plan.providers[0].starting_scores =
+    ["mail", "news"].map(address => StartingScore { address, score: 1000 })
+  expect play(plan).holdups == []
+
+  plan.providers[0].shared_complaint_cost = 200
+  expect play(plan).holdups.map(holdup => "{holdup.address} {holdup.first_minute}") == ["mail 70"]
 }

@@ -16,6 +16,13 @@ pub data Tally { queued: Size = 0, delivered: Size = 0, bounced: Size = 0, expir
 
 pub spec fn Tally.total(self) -> Int { @queued + @delivered + @bounced + @expired }
 
+pub fn Tally.add(edit self, other: Tally) {
+  @queued += other.queued
+  @delivered += other.delivered
+  @bounced += other.bounced
+  @expired += other.expired
+}
+
 pub type Queue {
   batches: Deque<Batch> = Deque(),
   pub readonly tally: Tally = Tally {},

@@ -9,17 +9,32 @@ import "unsafe"
 
 func decodeReport(report *C.warmup_Report) *Report {
 	return &Report{
-		Outcomes: decodeKinds(report.outcomes.data, decodeOutcome),
-		Routes:   decodeList(report.routes.data, report.routes.size, decodeRoute),
+		Outcomes:           decodeKinds(report.outcomes.data, decodeOutcome),
+		WithoutNewsletters: decodeKinds(report.without_newsletters.data, decodeOutcome),
+		Holdups:            decodeList(report.holdups.data, report.holdups.size, decodeHoldup),
+		Routes:             decodeList(report.routes.data, report.routes.size, decodeRoute),
+	}
+}
+
+func decodeHoldup(holdup C.warmup_Holdup) Holdup {
+	return Holdup{
+		Provider:     decodeText(holdup.provider),
+		Address:      decodeText(holdup.address),
+		Kind:         Kind(holdup.kind),
+		FirstMinute:  int(holdup.first_minute),
+		LastMinute:   int(holdup.last_minute),
+		Minutes:      int(holdup.minutes),
+		PeakMessages: int(holdup.peak_messages),
 	}
 }
 
 func decodeRoute(route C.warmup_Route) Route {
 	return Route{
-		Provider: decodeText(route.provider),
-		Address:  decodeText(route.address),
-		Outcomes: decodeKinds(route.outcomes.data, decodeOutcome),
-		Timeline: decodeList(route.timeline.data, route.timeline.size, decodeSample),
+		Provider:           decodeText(route.provider),
+		Address:            decodeText(route.address),
+		Outcomes:           decodeKinds(route.outcomes.data, decodeOutcome),
+		WithoutNewsletters: decodeKinds(route.without_newsletters.data, decodeOutcome),
+		Timeline:           decodeList(route.timeline.data, route.timeline.size, decodeSample),
 	}
 }
 

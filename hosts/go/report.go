@@ -2,16 +2,31 @@ package warmup
 
 // Report is what became of a plan's mail.
 type Report struct {
-	Outcomes [3]Outcome // By Kind, over all the routes.
-	Routes   []Route    // For each provider, a route from each address, both in the plan's order.
+	Outcomes           [3]Outcome // By Kind, over all the routes.
+	WithoutNewsletters [3]Outcome // What Outcomes would have been, had the plan had no newsletters.
+	Holdups            []Holdup   // The earliest comes first. It's empty if newsletters never delayed urgent mail.
+	Routes             []Route    // For each provider, a route from each address, both in the plan's order.
+}
+
+// Holdup is the minutes in which newsletters held up one kind of urgent mail on one route. Such a
+// minute ends with a message still waiting that would have gone by then without newsletters.
+type Holdup struct {
+	Provider     string
+	Address      string
+	Kind         Kind
+	FirstMinute  int
+	LastMinute   int
+	Minutes      int // How many such minutes there were. They needn't be consecutive.
+	PeakMessages int // The most messages that were held up at once.
 }
 
 // Route is the mail from one address to one provider.
 type Route struct {
-	Provider string
-	Address  string
-	Outcomes [3]Outcome // By Kind.
-	Timeline []Sample   // A sample after every SampleMinutes, and one at the end.
+	Provider           string
+	Address            string
+	Outcomes           [3]Outcome // By Kind.
+	WithoutNewsletters [3]Outcome
+	Timeline           []Sample // A sample after every SampleMinutes, and one at the end.
 }
 
 // Sample is a route when Minute minutes have been played. Its counts are since the plan began.

@@ -88,9 +88,19 @@ func TestTimeline(t *testing.T) {
 	})
 }
 
+func TestHoldups(t *testing.T) {
+	report := mustPlay(t, crowdedPlan())
+	expectEqual(t, report.Holdups, []Holdup{
+		{Provider: "inbox", Address: "mail", Kind: PasswordReset, FirstMinute: 10, LastMinute: 24, Minutes: 15, PeakMessages: 3},
+		{Provider: "inbox", Address: "mail", Kind: Receipt, FirstMinute: 10, LastMinute: 61, Minutes: 52, PeakMessages: 20},
+	})
+	expectEqual(t, report.WithoutNewsletters[PasswordReset], Outcome{Tally{Delivered: 3}, &Delay{}})
+	expectEqual(t, report.Routes[0].WithoutNewsletters, report.WithoutNewsletters)
+}
+
 func TestEmptyPlan(t *testing.T) {
 	report := mustPlay(t, Plan{Minutes: 1, SampleMinutes: 1, Lifetimes: [3]int{1, 1, 1}})
-	expectEqual(t, report, &Report{Routes: []Route{}})
+	expectEqual(t, report, &Report{Holdups: []Holdup{}, Routes: []Route{}})
 }
 
 func TestInvalidPlansAreRefusedByName(t *testing.T) {

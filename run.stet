@@ -1,0 +1,47 @@
+// Plays one provider's part of a plan, beside a control run that has no newsletters.
+
+import ./holdup { Holdup, Watch }
+import ./link { Link }
+import ./plan { Plan }
+import ./provider { Provider }
+import ./timeline { Timeline }
+import ./units { Kind }
+
+pub data Run {
+  actual: Link,
+  control: Link,
+  // One for each address.
+  timelines: List<Timeline>,
+  holdups: List<Holdup>,
+}
+
+// The plan has to have passed its check.
+pub fn Run.play(plan: Plan, provider: Provider) -> Run {
+  var actual = Link.new(plan, provider), control = Link.new(plan.without_newsletters(), provider)
+  var timelines = List.filled_by(plan.addresses.size, at => Timeline.new(at))
+  var watches = urgent_watches(plan, provider)
+
+  for now in 0..plan.minutes {
+    actual.play_minute(now)
+    control.play_minute(now)
+
+    for edit watch in watches { watch.compare(now, actual, control) }
+    for edit timeline in timelines {
+      timeline.watch(now, actual)
+      if plan.has_sample_after(now) { timeline.take_sample(now, actual) }
+    }
+  }
+
+  Run { actual, control, timelines, holdups: watches.filter_map(watch => watch.finding()) }
+}
+
+fn urgent_watches(plan: Plan, provider: Provider) -> List<Watch> {
+  var watches = List<Watch>()
+  for at, address in plan.addresses {
+    for kind in [Kind.password_reset, Kind.receipt] {
+      watches.push(Watch.new(provider.name, address.name, at, kind))
+    }
+  }
+
+  watches
+}
