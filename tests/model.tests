@@ -1,0 +1,227 @@
+// A slow, plain version of the rules, which follows every message by itself and keeps no running
+// totals. It shares only the plan's and the report's types with the library.
+
+import ../plan { Plan }
+import ../provider { Provider }
+import ../sender/queue { Tally }
+import ../units { Kind }
+
+pub type Fate = waiting | delivered | bounced | expired
+
+pub data Message {
+  campaign: Int,
+  address: Int,
+  kind: Kind,
+  queued_at: Int,
+  fate: Fate = :waiting,
+  // When it stopped waiting.
+  left_at: Int = -1,
+  draws_complaint: Bool = false,
+}
+
+pub fn Message.is_waiting_after(self, now: Int) -> Bool {
+  @queued_at <= now and (@fate is :waiting or @left_at > now)
+}
+
+fn Message.is_taken(self) -> Bool { @fate is :delivered | :bounced }
+
+pub data AddressState {
+  score: Int,
+  pace: Int,
+  backoff: Int = 0,
+  silent_until: Int = 0,
+  deferrals: Int = 0,
+}
+
+// One provider's part of a run.
+pub data Model {
+  plan: Plan,
+  provider: Provider,
+  messages: List<Message>,
+  addresses: List<AddressState>,
+  // `addresses` at the end of each minute.
+  history: List<List<AddressState>> = [],
+}
+
+pub fn Model.play(plan: Plan, provider: Provider) -> Model {
+  addresses = plan.addresses.map(address => AddressState {
+    score: provider.starting_scores
+      .filter(start => start.address == address.name)
+      .sum(start => start.score),
+    pace: address.pacing.starting_pace,
+  })
+
+  var model = Model { plan, provider, messages: all_messages(plan, provider), addresses }
+  for now in 0..plan.minutes {
+    model.update_scores(now)
+    model.expire(now)
+    model.send(now)
+    model.history.push(model.addresses)
+  }
+
+  model
+}
+
+// Returns them in the order that they go when nothing holds any back.
+fn all_messages(plan: Plan, provider: Provider) -> List<Message> {
+  var messages = List<Message>()
+  for at, campaign in plan.campaigns {
+    address = plan.addresses.find_where(each => each.name == campaign.address) else panic("valid")
+    count =
+      campaign.recipients.filter(each => each.provider == provider.name).sum(each => each.messages)
+    for n in 0..count {
+      queued_at = campaign.start + n * campaign.minutes / count
+      messages.push(Message { campaign: at, address, kind: campaign.kind, queued_at })
+    }
+  }
+
+  messages.sorted_by(
+    each => (Int(each.kind), each.queued_at, each.address, plan.campaigns[each.campaign].start)
+  )
+}
+
+fn Model.update_scores(edit self, now: Int) {
+  for at, edit address in @addresses {
+    if now > 0 and now % 1440 == 0 {
+      address.score = address.score * (1_000_000 - @provider.daily_fade) / 1_000_000
+    }
+
+    for message in @messages {
+      if not message.draws_complaint or message.left_at + @provider.complaint_delay != now {
+        continue
+      }
+
+      cost = if message.address == at {
+        @provider.complaint_cost
+      } else {
+        @provider.shared_complaint_cost
+      }
+
+      address.score = max(address.score - cost, 0)
+    }
+  }
+}
+
+fn Model.expire(edit self, now: Int) {
+  for edit message in @messages {
+    if message.fate is :waiting and now == message.queued_at + @plan.lifetimes[Int(message.kind)] {
+      (message.fate, message.left_at) = (:expired, now)
+    }
+  }
+}
+
+fn Model.send(edit self, now: Int) {
+  var room = @addresses.map(address => if now < address.silent_until { 0 } else { address.pace })
+  for first in 0..@messages.size {
+    lead = @messages[first]
+    if lead.fate is not :waiting or lead.queued_at > now { continue }
+
+    size = min(room[lead.address], @left_of_warm_up(lead, now))
+    batch = List
+      .filled_by(@messages.size - first, n => first + n)
+      .filter(
+        at => @messages[at].campaign == lead.campaign and @messages[at].queued_at == lead.queued_at
+      )
+
+    offered = batch.first_items(size)
+    if offered.is_empty() { continue }
+
+    is_deferred = @receive(offered, lead.address, now) < offered.size
+    room[lead.address] = if is_deferred { 0 } else { room[lead.address] - offered.size }
+    @adjust_pace(lead.address, now, is_deferred, is_full: room[lead.address] == 0)
+  }
+}
+
+fn Model.left_of_warm_up(self, message: Message, now: Int) -> Int {
+  limits = @plan.addresses[message.address].daily_newsletters
+  if message.kind is not :newsletter or limits.is_empty() { return Int.max_value() }
+
+  limits[min(now / 1440, limits.size - 1)] - @messages.count(each => {
+    each.is_taken()
+      and each.kind is :newsletter
+      and each.address == message.address
+      and each.left_at / 1440 == now / 1440
+  })
+}
+
+pub fn Model.hourly_limit(self, score: Int) -> Int {
+  (
+    @provider.cold_hourly_limit * (@provider.full_trust - score)
+      + @provider.warm_hourly_limit * score
+  ) / @provider.full_trust
+}
+
+// Returns how many of the messages at these positions the provider takes.
+fn Model.receive(edit self, batch: [Int], address: Int, now: Int) -> Int {
+  var taken = 0, points = 0
+  for at in batch {
+    this_hour = @messages.filter(each => each.is_taken() and each.left_at / 60 == now / 60)
+    if this_hour.size >= @provider.warm_hourly_limit { break }
+    if this_hour.count(each => each.address == address)
+        >= @hourly_limit(@addresses[address].score) {
+      break
+    }
+
+    @accept(at, now)
+    taken += 1
+    points += if @messages[at].fate is :bounced { -@provider.bounce_cost } else { 1 }
+  }
+
+  @addresses[address].score = (@addresses[address].score + points).clamp(0, @provider.full_trust)
+  taken
+}
+
+// A message bounces, or draws a complaint, if that doesn't put its campaign above its rate.
+fn Model.accept(edit self, at: Int, now: Int) {
+  earlier = @messages.filter(each => each.is_taken() and each.campaign == @messages[at].campaign)
+  quality = @plan.campaigns[@messages[at].campaign].quality
+  bounces = earlier.count(each => each.fate is :bounced)
+  complaints = earlier.count(each => each.draws_complaint)
+
+  edit message = @messages[at]
+  message.left_at = now
+  if (bounces + 1) * 1_000_000 <= (earlier.size + 1) * quality.bounce_rate {
+    message.fate = :bounced
+  } else {
+    message.fate = :delivered
+    message.draws_complaint =
+      (complaints + 1) * 1_000_000 <= (earlier.size - bounces + 1) * quality.complaint_rate
+  }
+}
+
+fn Model.adjust_pace(edit self, at: Int, now: Int, is_deferred: Bool, is_full: Bool) {
+  pacing = @plan.addresses[at].pacing
+  edit address = @addresses[at]
+  if not is_deferred {
+    address.backoff = 0
+    if is_full {
+      address.pace = min(address.pace + pacing.pace_step, pacing.max_pace)
+    }
+
+    return
+  }
+
+  if address.backoff == 0 {
+    address.pace -= address.pace / 2
+    address.backoff = pacing.first_backoff
+  } else {
+    address.backoff = min(2 * address.backoff, pacing.max_backoff)
+  }
+
+  address.silent_until = now + address.backoff
+  address.deferrals += 1
+}
+
+pub fn Model.mail(self, address: Int, kind: Kind) -> List<Message> {
+  @messages.filter(each => each.address == address and each.kind == kind)
+}
+
+pub fn tally_after(messages: [Message], now: Int) -> Tally {
+  gone = messages.filter(each => each.left_at <= now)
+  Tally {
+    queued: messages.count(each => each.is_waiting_after(now)),
+    delivered: gone.count(each => each.fate is :delivered),
+    bounced: gone.count(each => each.fate is :bounced),
+    expired: gone.count(each => each.fate is :expired),
+  }
+}

@@ -1,0 +1,207 @@
+// Plays random plans, and compares each whole report with the model's.
+
+import arrays
+import random { Rng }
+import ../holdup { Holdup }
+import ../plan { Campaign, Plan, Recipients }
+import ../provider { ListQuality, Provider, StartingScore }
+import ../report { Outcome, Report, Route }
+import ../sender/delays { Delay }
+import ../sender/outbox { Address }
+import ../sender/pacer { Pacing }
+import ../timeline { QueueSample, Sample }
+import ../units { Kind }
+import ../warmup { play }
+import ./model { Message, Model, tally_after }
+
+// The limits are tight and the campaigns are close together, so that they get in each other's way.
+// In some plans they gather around the first midnight.
+fn random_plan(seed: Int) -> Plan {
+  var rng = random.new(seed)
+  busy_from = if rng.below(4) == 0 { 1400 } else { 0 }
+  addresses = List.filled_by(rng.between(1, 3), n => random_address(edit rng, "a{n}"))
+  providers = List.filled_by(rng.between(1, 2), n => random_provider(edit rng, "p{n}", addresses))
+  campaigns = List.filled_by(rng.between(2, 8), _ => Campaign {
+    name: "",
+    kind: Kind.all[min(rng.below(4), 2)],
+    address: addresses[rng.below(addresses.size)].name,
+    start: busy_from + rng.below(8) * 10,
+    minutes: rng.between(1, 1 + 40 * rng.below(2)),
+    quality: ListQuality {
+      bounce_rate: random_rate(edit rng),
+      complaint_rate: random_rate(edit rng),
+    },
+    recipients: providers.map(each => Recipients { provider: each.name, messages: rng.below(30) }),
+  })
+
+  Plan {
+    minutes: busy_from + rng.between(111, 200),
+    sample_minutes: rng.between(1, 50),
+    lifetimes: arrays.map(Kind.all, _ => rng.between(1, 120)),
+    addresses,
+    providers,
+    campaigns,
+  }
+}
+
+fn random_rate(edit rng: Rng) -> Int { [0, 0, 70_000, 333_333, 1_000_000][rng.below(5)] }
+
+fn random_address(edit rng: Rng, name: Str) -> Address {
+  starting_pace = rng.between(1, 8)
+  first_backoff = rng.between(1, 5)
+  pacing = Pacing {
+    starting_pace,
+    max_pace: starting_pace + rng.below(10),
+    pace_step: rng.below(4),
+    first_backoff,
+    max_backoff: first_backoff + rng.below(20),
+  }
+
+  Address { name, pacing, daily_newsletters: List.filled_by(rng.below(3), _ => rng.below(30)) }
+}
+
+fn random_provider(edit rng: Rng, name: Str, addresses: [Address]) -> Provider {
+  cold_hourly_limit = rng.below(20)
+  full_trust = rng.between(1, 100)
+  known = addresses[rng.below(addresses.size + 1)..]
+  Provider {
+    name,
+    cold_hourly_limit,
+    warm_hourly_limit: cold_hourly_limit + rng.below(60),
+    full_trust,
+    starting_scores: known.map(each => StartingScore {
+      address: each.name,
+      score: rng.between(0, full_trust),
+    }),
+    bounce_cost: rng.below(5),
+    complaint_cost: rng.below(20),
+    shared_complaint_cost: rng.below(5),
+    complaint_delay: rng.between(1, 60),
+    daily_fade: random_rate(edit rng),
+  }
+}
+
+fn modeled_report(plan: Plan) -> Report {
+  quiet_plan = Plan { ..plan, campaigns: plan.campaigns.filter(each => each.kind != :newsletter) }
+  var routes = List<Route>(), holdups = List<Holdup>()
+  var all_mail = List<Message>(), all_quiet_mail = List<Message>()
+
+  for provider in plan.providers {
+    model = Model.play(plan, provider)
+    quiet = Model.play(quiet_plan, provider)
+    all_mail.extend(model.messages)
+    all_quiet_mail.extend(quiet.messages)
+
+    for at, address in plan.addresses {
+      holdups.extend(Kind.all[..2].filter_map(kind => modeled_holdup(model, quiet, at, kind)))
+      routes.push(Route {
+        provider: provider.name,
+        address: address.name,
+        outcomes: modeled_outcomes(model.messages.filter(each => each.address == at), plan),
+        without_newsletters: modeled_outcomes(
+          quiet.messages.filter(each => each.address == at),
+          plan,
+        ),
+        timeline: modeled_timeline(model, at),
+      })
+    }
+  }
+
+  Report {
+    outcomes: modeled_outcomes(all_mail, plan),
+    without_newsletters: modeled_outcomes(all_quiet_mail, plan),
+    holdups: holdups.sorted_by(holdup => holdup.first_minute),
+    routes,
+  }
+}
+
+fn modeled_outcomes(messages: [Message], plan: Plan) -> [Outcome; 3] {
+  arrays.map(Kind.all, kind => {
+    mail = messages.filter(each => each.kind == kind)
+    delays = mail.filter(each => each.fate is :delivered).map(each => each.left_at - each.queued_at)
+    Outcome { tally: tally_after(mail, plan.minutes), delay: modeled_delay(delays.sorted()) }
+  })
+}
+
+fn modeled_delay(sorted: [Int]) -> Delay? {
+  longest = try sorted.last()
+  [median, p95, p99] =
+    arrays.map([50, 95, 99], percent => sorted[(sorted.size * percent).ceil_div(100) - 1])
+  Delay { mean: F64(sorted.sum()) / F64(sorted.size), median, p95, p99, longest }
+}
+
+// This asks of each message whether it would have gone, where the library compares two counts.
+fn modeled_holdup(model: Model, quiet: Model, at: Int, kind: Kind) -> Holdup? {
+  mail = model.mail(at, kind)
+  quiet_mail = quiet.mail(at, kind)
+  held_up = List.filled_by(model.plan.minutes, now => {
+    var count = 0
+    for n, message in mail {
+      if message.is_waiting_after(now) and not quiet_mail[n].is_waiting_after(now) { count += 1 }
+    }
+
+    count
+  })
+
+  Holdup {
+    provider: model.provider.name,
+    address: model.plan.addresses[at].name,
+    kind,
+    first_minute: try held_up.find_where(count => count > 0),
+    last_minute: try held_up.find_last_where(count => count > 0),
+    minutes: held_up.count(count => count > 0),
+    peak_messages: try held_up.max(),
+  }
+}
+
+fn modeled_timeline(model: Model, at: Int) -> List<Sample> {
+  mail = arrays.map(Kind.all, kind => model.mail(at, kind))
+  var samples = List<Sample>(), from = 0
+  while from < model.plan.minutes {
+    to = min(from + model.plan.sample_minutes, model.plan.minutes)
+    state = model.history[to - 1][at]
+    samples.push(Sample {
+      minute: to,
+      reputation: F64(state.score) / F64(model.provider.full_trust),
+      hourly_limit: model.hourly_limit(state.score),
+      complaints: model.messages.count(each => {
+        each.address == at
+          and each.draws_complaint
+          and each.left_at + model.provider.complaint_delay < to
+      }),
+      pace: state.pace,
+      deferrals: state.deferrals,
+      queues: arrays.map(mail, messages => modeled_queue(messages, from, to)),
+    })
+
+    from = to
+  }
+
+  samples
+}
+
+fn modeled_queue(messages: [Message], from: Int, to: Int) -> QueueSample {
+  var oldest_age = 0, peak_age = 0
+  for now in from..to {
+    oldest = messages.first_where(each => each.is_waiting_after(now))
+    oldest_age = if oldest is some(message) { now + 1 - message.queued_at } else { 0 }
+    peak_age = max(peak_age, oldest_age)
+  }
+
+  QueueSample { tally: tally_after(messages, to - 1), oldest_age, peak_age }
+}
+
+test "the report is the model's" (seed: Int) {
+  plan = random_plan(seed)
+  expect play(plan) == modeled_report(plan)
+}
+
+test "the random plans reach every fate, and holdups" {
+  reports = List.filled_by(100, seed => play(random_plan(seed)))
+  tallies = reports.flat_map(report => report.outcomes.map(outcome => outcome.tally))
+
+  expect 20 <= reports.count(report => not report.holdups.is_empty()) <= 80
+  expect tallies.count(tally => tally.queued > 0) >= 20
+  expect tallies.count(tally => tally.bounced > 0) >= 20
+  expect tallies.count(tally => tally.expired > 0) >= 20
+}
