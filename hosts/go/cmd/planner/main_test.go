@@ -1,0 +1,49 @@
+package main
+
+import (
+	"strings"
+	"testing"
+
+	"warmup"
+)
+
+func TestEachStrategyAccountsForAllItsMail(t *testing.T) {
+	for _, strategy := range strategies {
+		report, err := warmup.Play(strategy.plan())
+		if err != nil {
+			t.Fatal(err)
+		}
+		for kind, perDay := range [3]int{1000, 5000, subscribers} {
+			got := report.Outcomes[kind]
+			if got.Queued+got.Delivered+got.Bounced+got.Expired != days*perDay {
+				t.Errorf("%s: %s come to %+v, and not %d", strategy.name, kindNames[kind], got.Tally, days*perDay)
+			}
+		}
+	}
+}
+
+func TestASlowerStartDelaysUrgentMailLater(t *testing.T) {
+	var out strings.Builder
+	if err := run(&out, nil); err != nil {
+		t.Fatal(err)
+	}
+	for _, want := range []string{
+		"shop's address\nNewsletters begin to delay password resets to Coldmail on day 1 at 09:31.",
+		"doubling every day\nNewsletters begin to delay password resets to Coldmail on day 3 at 09:19.",
+		"more every day\nNewsletters begin to delay receipts to Coldmail on day 13 at 09:19.",
+		"a minute\nNewsletters never delay urgent mail.",
+	} {
+		if !strings.Contains(out.String(), want) {
+			t.Errorf("%q isn't in:\n%s", want, &out)
+		}
+	}
+}
+
+func TestUnknownStrategy(t *testing.T) {
+	var out strings.Builder
+	err := run(&out, []string{"blast", "hasty"})
+	want := `no strategy is named "hasty"; try blast, double, gentle, steady, separate`
+	if err == nil || err.Error() != want || out.Len() > 0 {
+		t.Errorf("got %v, after printing %q", err, &out)
+	}
+}
