@@ -1,0 +1,73 @@
+package warmup
+
+import (
+	"fmt"
+	"math"
+	"testing"
+)
+
+// largePlan has a campaign of each kind every hour, which goes to every provider.
+func largePlan(days, addresses, providers int) Plan {
+	plan := Plan{Minutes: days * Day, SampleMinutes: Hour, Lifetimes: [3]int{30, 2 * Day, 3 * Day}}
+	for n := range addresses {
+		pacing := Pacing{StartingPace: 10, MaxPace: 5000, PaceStep: 5, FirstBackoff: 1, MaxBackoff: 30}
+		plan.Addresses = append(plan.Addresses, Address{Name: fmt.Sprint("a", n), Pacing: pacing})
+	}
+	recipients := map[string]int{}
+	for n := range providers {
+		name := fmt.Sprint("p", n)
+		recipients[name] = 10_000
+		plan.Providers = append(plan.Providers, Provider{
+			Name: name, ColdHourlyLimit: 500, WarmHourlyLimit: 5000 * (n + 1), FullTrust: 1_000_000,
+			BounceCost: 5, ComplaintCost: 300, SharedComplaintCost: 20, ComplaintDelay: Day, DailyFade: 0.01,
+		})
+	}
+	for n := range days * 24 * 3 {
+		plan.Campaigns = append(plan.Campaigns, Campaign{
+			Kind: Kind(n % 3), Address: fmt.Sprint("a", n%addresses), Start: n / 3 * Hour, Minutes: Hour,
+			BounceRate: 0.01, ComplaintRate: 0.001, Recipients: recipients,
+		})
+	}
+	return plan
+}
+
+func expectAllCounted(t *testing.T, report *Report, eachKind int) {
+	t.Helper()
+	for _, outcome := range report.Outcomes {
+		expectEqual(t, outcome.Queued+outcome.Delivered+outcome.Bounced+outcome.Expired, eachKind)
+	}
+}
+
+func TestALargePlan(t *testing.T) {
+	expectAllCounted(t, mustPlay(t, largePlan(90, 4, 10)), 90*24*10*10_000)
+}
+
+func TestTheLargestNumbersDoNotOverflow(t *testing.T) {
+	const most = math.MaxInt32
+	for _, rates := range [][2]float64{{0, 0}, {1, 0}, {0, 1}, {0.5, 0.5}} {
+		plan := Plan{
+			Minutes: 2 * Day, SampleMinutes: most, Lifetimes: [3]int{most, most, most},
+			Addresses: []Address{{Name: "a", Pacing: Pacing{most, most, most, 1, most}, DailyNewsletters: []int{most}}},
+			Providers: []Provider{{
+				Name: "p", WarmHourlyLimit: most, FullTrust: most, StartingScores: map[string]int{"a": most},
+				BounceCost: most, ComplaintCost: most, SharedComplaintCost: most, ComplaintDelay: 1,
+			}},
+		}
+		for n := range 30 {
+			plan.Campaigns = append(plan.Campaigns, Campaign{
+				Kind: Kind(n % 3), Address: "a", Minutes: 1 + n, BounceRate: rates[0], ComplaintRate: rates[1],
+				Recipients: map[string]int{"p": most},
+			})
+		}
+		expectAllCounted(t, mustPlay(t, plan), 10*most)
+	}
+}
+
+func BenchmarkAYear(b *testing.B) {
+	plan := largePlan(365, 8, 20)
+	for range b.N {
+		if _, err := Play(plan); err != nil {
+			b.Fatal(err)
+		}
+	}
+}
