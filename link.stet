@@ -52,6 +52,25 @@ fn mailings_for(campaigns: [Campaign], address: Str, provider: Str, kind: Kind) 
 
 // Call this for each minute in turn, from 0.
 pub fn Link.play_minute(edit self, now: Minute) {
+  // The provider gets only what the sender has just chosen, so it gets urgent mail first.
+  claim before Receiver.receive(_, _, address, campaign, messages) {
+    last Sender.next_offer returned some(offer)
+      and offer.address == address
+      and offer.batch.campaign == campaign
+      and offer.batch.messages == messages
+  }
+
+  // The sender hears the provider's reply, as it was given.
+  claim before Sender.hear(_, _, _, reply) {
+    last Receiver.receive returned answer and answer == reply
+  }
+
+  // The sender's pacing stays as it was until it hears something.
+  claim if Sender.hear never called { @sender.is_paced_as(old @sender) }
+
+  // No minute ends with urgent mail that's ready and hasn't been offered.
+  claim not @sender.has_ready(:password_reset, now) and not @sender.has_ready(:receipt, now)
+
   @receiver.start_minute(now)
   @sender.start_minute(now)
 

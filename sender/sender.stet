@@ -12,7 +12,18 @@ pub data Offer { address: Size, kind: Kind, batch: Batch }
 // There's an outbox for each address, in the plan's order.
 pub data Sender { outboxes: List<Outbox> }
 
+pub spec fn Sender.has_ready(self, kind: Kind, now: Minute) -> Bool {
+  any outbox in @outboxes { outbox.has_ready(kind, now) }
+}
+
+pub spec fn Sender.is_paced_as(self, other: Sender) -> Bool {
+  @outboxes.size == other.outboxes.size
+    and every at in 0..@outboxes.size { identical(@outboxes[at].pacer, other.outboxes[at].pacer) }
+}
+
 pub fn Sender.start_minute(edit self, now: Minute) {
+  claim @is_paced_as(old self)
+
   for edit outbox in @outboxes { outbox.start_minute(now) }
 }
 
@@ -20,15 +31,11 @@ pub fn Sender.start_minute(edit self, now: Minute) {
 pub fn Sender.next_offer(self, now: Minute) -> Offer? {
   // Urgent mail that's ready, on any address, goes ahead of newsletters and is never left behind.
   claim if result is none or result is some(Offer { kind: :newsletter, .. }) {
-    every outbox in @outboxes {
-      not outbox.has_ready(:password_reset, now) and not outbox.has_ready(:receipt, now)
-    }
+    not @has_ready(:password_reset, now) and not @has_ready(:receipt, now)
   }
 
   // A password reset goes ahead of a receipt.
-  claim if result is some(Offer { kind: :receipt, .. }) {
-    every outbox in @outboxes { not outbox.has_ready(:password_reset, now) }
-  }
+  claim if result is some(Offer { kind: :receipt, .. }) { not @has_ready(:password_reset, now) }
 
   // An offer is within its address's pace, and isn't made during a backoff.
   claim if result is some(offer) {
@@ -43,6 +50,9 @@ pub fn Sender.next_offer(self, now: Minute) -> Offer? {
 
 // A tie goes to the address that's first in the plan.
 fn Sender.oldest_ready(self, kind: Kind, now: Minute) -> Offer? {
+  claim if kind is not :newsletter { (result is not none) == @has_ready(kind, now) }
+  claim if result is some(offer) { offer.kind == kind }
+
   var oldest: Offer? = none
   for address, outbox in @outboxes {
     batch = outbox.ready(kind, now) else continue
@@ -55,6 +65,12 @@ fn Sender.oldest_ready(self, kind: Kind, now: Minute) -> Offer? {
 
 pub fn Sender.hear(edit self, offer: Offer, now: Minute, reply: Reply) {
   require reply.taken() + reply.deferred == offer.batch.messages
+
+  // A reply changes only the address that it was for.
+  claim @outboxes.size == old @outboxes.size
+  claim every at in 0..@outboxes.size {
+    at == offer.address or identical(@outboxes[at], (old @outboxes)[at])
+  }
 
   @outboxes[offer.address].hear(offer.kind, now, reply)
 }
