@@ -71,6 +71,9 @@ pub fn Link.play_minute(edit self, now: Minute) {
   // No minute ends with urgent mail that's ready and hasn't been offered.
   claim not @sender.has_ready(:password_reset, now) and not @sender.has_ready(:receipt, now)
 
+  // No message is lost or counted twice.
+  claim @sender.has_mailings_of(old @sender) and @sender.is_counted_by(now + 1)
+
   @receiver.start_minute(now)
   @sender.start_minute(now)
 

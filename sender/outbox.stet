@@ -3,7 +3,7 @@
 import ../units { Count, Kind, Minute, Positive, Reply, minutes_per_day }
 import ./pacer { Pacer, Pacing }
 import ./queue { Batch, Queue }
-import ./schedule { Mailing, Schedule }
+import ./schedule { Mailing, Schedule, all_end_by, total_of }
 
 // An address that mail is sent from. It's paced separately for each provider.
 pub data Address {
@@ -16,14 +16,33 @@ pub data Address {
 
 // The mail of one kind.
 pub type Lane { schedule: Schedule, pub readonly queue: Queue, lifetime: Positive }
+  // Every message of its mailings is still to come, or is in exactly one of the queue's counts.
+  claim total_of(@schedule.mailings) == @schedule.to_come() + @queue.tally.total()
+
+pub spec fn Lane.mailings(self) -> [Mailing] { @schedule.mailings }
+
+// If its mailings are over by `end`, the queue has counted every one of their messages.
+pub spec fn Lane.is_counted_by(self, end: Int) -> Bool {
+  if all_end_by(@mailings(), end) { @queue.tally.total() == total_of(@mailings()) }
+}
 
 pub fn Lane.new(mailings: [Mailing], lifetime: Positive) -> Lane {
+  claim is_permutation(result.mailings(), mailings)
+
   Lane { schedule: Schedule.new(mailings), queue: Queue.new(), lifetime }
 }
 
 fn Lane.start_minute(edit self, now: Minute) {
+  claim identical(@mailings(), old @mailings()) and @is_counted_by(now + 1)
+
   @schedule.release(now, edit @queue)
   @queue.expire(now, @lifetime)
+}
+
+fn Lane.settle(edit self, now: Minute, reply: Reply) {
+  claim identical(@mailings(), old @mailings()) and @queue.tally.total() == old @queue.tally.total()
+
+  @queue.settle(now, reply.delivered, reply.bounced)
 }
 
 pub type Outbox {
@@ -43,9 +62,18 @@ pub fn Outbox.new(address: Address, take lanes: [Lane; 3]) -> Outbox {
 
 pub fn Outbox.queue(self, kind: Kind) -> read Queue { @lanes[Int(kind)].queue }
 
+pub spec fn Outbox.has_mailings_of(self, other: Outbox) -> Bool {
+  every at in 0..3 { identical(@lanes[at].mailings(), other.lanes[at].mailings()) }
+}
+
+pub spec fn Outbox.is_counted_by(self, end: Int) -> Bool {
+  every at in 0..3 { @lanes[at].is_counted_by(end) }
+}
+
 // Queues the mail that's due, and drops what has expired.
 pub fn Outbox.start_minute(edit self, now: Minute) {
   claim identical(@pacer, old @pacer)
+  claim @has_mailings_of(old self) and @is_counted_by(now + 1)
 
   if now % minutes_per_day == 0 { @newsletters_today = 0 }
   for edit lane in @lanes { lane.start_minute(now) }
@@ -81,8 +109,11 @@ fn Outbox.daily_limit(self, now: Minute) -> Count? {
 
 // Takes in the reply to the batch that `ready` returned.
 pub fn Outbox.hear(edit self, kind: Kind, now: Minute, reply: Reply) {
+  claim @has_mailings_of(old self)
+  claim if (old self).is_counted_by(now + 1) { @is_counted_by(now + 1) }
+
   @pacer.hear(now, reply)
-  @lanes[Int(kind)].queue.settle(now, reply.delivered, reply.bounced)
+  @lanes[Int(kind)].settle(now, reply)
   if kind is :newsletter { @newsletters_today += reply.taken() }
   if reply.deferred > 0 { @deferrals += 1 }
 }

@@ -21,8 +21,18 @@ pub spec fn Sender.is_paced_as(self, other: Sender) -> Bool {
     and every at in 0..@outboxes.size { identical(@outboxes[at].pacer, other.outboxes[at].pacer) }
 }
 
+pub spec fn Sender.has_mailings_of(self, other: Sender) -> Bool {
+  @outboxes.size == other.outboxes.size
+    and every at in 0..@outboxes.size { @outboxes[at].has_mailings_of(other.outboxes[at]) }
+}
+
+pub spec fn Sender.is_counted_by(self, end: Int) -> Bool {
+  every outbox in @outboxes { outbox.is_counted_by(end) }
+}
+
 pub fn Sender.start_minute(edit self, now: Minute) {
   claim @is_paced_as(old self)
+  claim @has_mailings_of(old self) and @is_counted_by(now + 1)
 
   for edit outbox in @outboxes { outbox.start_minute(now) }
 }
@@ -65,6 +75,9 @@ fn Sender.oldest_ready(self, kind: Kind, now: Minute) -> Offer? {
 
 pub fn Sender.hear(edit self, offer: Offer, now: Minute, reply: Reply) {
   require reply.taken() + reply.deferred == offer.batch.messages
+
+  claim @has_mailings_of(old self)
+  claim if (old self).is_counted_by(now + 1) { @is_counted_by(now + 1) }
 
   // A reply changes only the address that it was for.
   claim @outboxes.size == old @outboxes.size
