@@ -1,17 +1,43 @@
 // The sender and one provider, minute by minute. This is the only place where the two meet.
 
 import arrays
-import ./plan { Campaign, Plan }
+import ./plan { Plan, messages_on }
 import ./provider { Provider, Receiver }
 import ./sender/outbox { Address, Lane, Outbox }
-import ./sender/schedule { Mailing }
+import ./sender/schedule { Mailing, all_end_by, total_of }
 import ./sender/sender { Sender }
 import ./units { Kind, Minute }
 
 pub type Link { pub readonly sender: Sender, pub readonly receiver: Receiver }
 
+// Each lane has all that the plan gives it, and nothing else.
+pub spec fn Link.carries(self, plan: Plan, provider: Str) -> Bool {
+  @sender.outboxes.size == plan.addresses.size and every at in 0..plan.addresses.size {
+    outbox_carries(@sender.outboxes[at], plan, provider, plan.addresses[at].name)
+  }
+}
+
+spec fn outbox_carries(outbox: Outbox, plan: Plan, provider: Str, address: Str) -> Bool {
+  every kind: Kind {
+    are_planned(outbox.lanes[Int(kind)].mailings(), plan, provider, address, kind)
+  }
+}
+
+spec fn are_planned(
+  mailings: [Mailing],
+  plan: Plan,
+  provider: Str,
+  address: Str,
+  kind: Kind,
+) -> Bool {
+  total_of(mailings) == messages_on(plan.campaigns, provider, address, kind)
+    and if plan.has_time_for_all() { all_end_by(mailings, plan.minutes) }
+}
+
 // The plan has to have passed its check.
 pub fn Link.new(plan: Plan, provider: Provider) -> Link {
+  claim result.carries(plan, provider.name)
+
   addresses = plan.addresses.map(address => address.name)
   qualities = plan.campaigns.map(campaign => campaign.quality)
 
@@ -24,16 +50,20 @@ pub fn Link.new(plan: Plan, provider: Provider) -> Link {
 }
 
 fn outbox_for(plan: Plan, address: Address, provider: Str) -> Outbox {
+  claim outbox_carries(result, plan, provider, address.name)
+
   lanes = arrays.map(Kind.all, kind => {
-    Lane.new(mailings_for(plan.campaigns, address.name, provider, kind), plan.lifetimes[Int(kind)])
+    Lane.new(mailings_for(plan, provider, address.name, kind), plan.lifetimes[Int(kind)])
   })
 
   Outbox.new(address, lanes)
 }
 
-fn mailings_for(campaigns: [Campaign], address: Str, provider: Str, kind: Kind) -> List<Mailing> {
+fn mailings_for(plan: Plan, provider: Str, address: Str, kind: Kind) -> List<Mailing> {
+  claim are_planned(result, plan, provider, address, kind)
+
   var mailings = List<Mailing>()
-  for at, campaign in campaigns {
+  for at, campaign in plan.campaigns {
     if campaign.address != address or campaign.kind != kind { continue }
 
     for recipients in campaign.recipients {

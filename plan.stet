@@ -63,6 +63,25 @@ export fn PlanError.message(self) -> Text {
   }
 }
 
+// How many messages of one kind the plan has from one address to one provider.
+pub spec fn messages_on(campaigns: [Campaign], provider: Str, address: Str, kind: Kind) -> Int {
+  campaigns.sum(campaign => {
+    if campaign.address == address and campaign.kind == kind {
+      messages_to(campaign.recipients, provider)
+    } else {
+      0
+    }
+  })
+}
+
+pub spec fn messages_to(recipients: [Recipients], provider: Str) -> Int {
+  recipients.sum(each => if each.provider == provider { each.messages } else { 0 })
+}
+
+pub spec fn Plan.has_time_for_all(self) -> Bool {
+  every campaign in @campaigns { campaign.start + campaign.minutes <= @minutes }
+}
+
 pub fn Plan.has_sample_after(self, now: Minute) -> Bool {
   (now + 1) % @sample_minutes == 0 or now + 1 == @minutes
 }
@@ -73,6 +92,8 @@ pub fn Plan.without_newsletters(self) -> Plan {
 
 // Fails with the plan's first fault, if it has one.
 pub fn Plan.check(self) {
+  claim if succeeds { @has_time_for_all() }
+
   for at, address in @addresses {
     if @address_fault(at) is some(fault) { fail PlanError { name: address.name, fault } }
   }

@@ -2,7 +2,7 @@
 
 import arrays
 import ./holdup { Holdup }
-import ./plan { Plan }
+import ./plan { Plan, messages_on }
 import ./run { Run }
 import ./sender/delays { Delay, Delays }
 import ./sender/outbox { Outbox }
@@ -39,8 +39,20 @@ pub data Outcome {
   delay: Delay?,
 }
 
+// For each kind, the route's four counts add up to the messages that the plan gave it.
+pub spec fn Route.counts_all(self, plan: Plan) -> Bool {
+  every kind: Kind {
+    @outcomes[Int(kind)].tally.total() == messages_on(plan.campaigns, @provider, @address, kind)
+  }
+}
+
 // There's a run for each of the plan's providers.
 pub fn Report.of(plan: Plan, runs: [Run]) -> Report {
+  proved require runs.size == plan.providers.size
+  proved require every at in 0..runs.size { runs[at].counts_all(plan, plan.providers[at].name) }
+
+  claim every route in result.routes { route.counts_all(plan) }
+
   var routes = List<Route>()
   for at, run in runs { routes.append(routes_of(plan, plan.providers[at].name, run)) }
 
@@ -53,6 +65,10 @@ pub fn Report.of(plan: Plan, runs: [Run]) -> Report {
 }
 
 fn routes_of(plan: Plan, provider: Str, run: Run) -> List<Route> {
+  proved require run.counts_all(plan, provider)
+
+  claim every route in result { route.counts_all(plan) }
+
   List.filled_by(plan.addresses.size, at => Route {
     provider,
     address: plan.addresses[at].name,
@@ -62,11 +78,21 @@ fn routes_of(plan: Plan, provider: Str, run: Run) -> List<Route> {
   })
 }
 
+spec fn counted_in(outboxes: [Outbox], kind: Kind) -> Int {
+  outboxes.sum(outbox => outbox.lanes[Int(kind)].queue.tally.total())
+}
+
 fn outcomes_of(outboxes: [Outbox]) -> [Outcome; 3] {
+  claim every kind: Kind {
+    result[Int(kind)].tally.total() == counted_in(outboxes, kind)
+  }
+
   arrays.map(Kind.all, kind => outcome_of(outboxes, kind))
 }
 
 fn outcome_of(outboxes: [Outbox], kind: Kind) -> Outcome {
+  claim result.tally.total() == counted_in(outboxes, kind)
+
   var tally = Tally {}, delays = Delays.new()
   for outbox in outboxes {
     queue = outbox.queue(kind)

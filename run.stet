@@ -2,7 +2,7 @@
 
 import ./holdup { Holdup, Watch }
 import ./link { Link }
-import ./plan { Plan }
+import ./plan { Plan, messages_on }
 import ./provider { Provider }
 import ./timeline { Timeline }
 import ./units { Kind }
@@ -15,13 +15,28 @@ pub data Run {
   holdups: List<Holdup>,
 }
 
+// Each queue's four counts add up to the messages that the plan gave it.
+pub spec fn Run.counts_all(self, plan: Plan, provider: Str) -> Bool {
+  @actual.sender.outboxes.size == plan.addresses.size and every at in 0..plan.addresses.size {
+    every kind: Kind {
+      @actual.sender.outboxes[at].lanes[Int(kind)].queue.tally.total()
+        == messages_on(plan.campaigns, provider, plan.addresses[at].name, kind)
+    }
+  }
+}
+
 // The plan has to have passed its check.
 pub fn Run.play(plan: Plan, provider: Provider) -> Run {
+  claim if plan.has_time_for_all() { result.counts_all(plan, provider.name) }
+
   var actual = Link.new(plan, provider), control = Link.new(plan.without_newsletters(), provider)
   var timelines = List.filled_by(plan.addresses.size, at => Timeline.new(at))
   var watches = urgent_watches(plan, provider)
 
   for now in 0..plan.minutes {
+    invariant actual.carries(plan, provider.name)
+    invariant now == 0 or actual.sender.is_counted_by(now)
+
     actual.play_minute(now)
     control.play_minute(now)
 

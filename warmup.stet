@@ -7,6 +7,10 @@ import ./run { Run }
 
 // Plays the plan minute by minute, and reports what became of its mail.
 export fn play(plan: Plan) -> Report fails PlanError {
+  claim if succeeds {
+    every route in result.routes { route.counts_all(plan) }
+  }
+
   plan.check()
 
   // Providers don't affect each other, so each is played to the end in turn.
