@@ -1,7 +1,8 @@
 // The sender and one provider, minute by minute. This is the only place where the two meet.
 
 import arrays
-import ./plan { Plan, messages_on }
+import ./counting { messages_on }
+import ./plan { Plan }
 import ./provider { Provider, Receiver }
 import ./sender/outbox { Address, Lane, Outbox }
 import ./sender/schedule { Mailing, all_end_by, total_of }

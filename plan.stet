@@ -1,5 +1,6 @@
 // What the planner supplies, and the checks on it.
 
+import ./counting { is_countable, one_address, one_provider }
 import ./provider { ListQuality, Provider }
 import ./sender/outbox { Address }
 import ./units { Count, Kind, Minute, Positive }
@@ -63,21 +64,6 @@ export fn PlanError.message(self) -> Text {
   }
 }
 
-// How many messages of one kind the plan has from one address to one provider.
-pub spec fn messages_on(campaigns: [Campaign], provider: Str, address: Str, kind: Kind) -> Int {
-  campaigns.sum(campaign => {
-    if campaign.address == address and campaign.kind == kind {
-      messages_to(campaign.recipients, provider)
-    } else {
-      0
-    }
-  })
-}
-
-pub spec fn messages_to(recipients: [Recipients], provider: Str) -> Int {
-  recipients.sum(each => if each.provider == provider { each.messages } else { 0 })
-}
-
 pub spec fn Plan.has_time_for_all(self) -> Bool {
   every campaign in @campaigns { campaign.start + campaign.minutes <= @minutes }
 }
@@ -92,37 +78,42 @@ pub fn Plan.without_newsletters(self) -> Plan {
 
 // Fails with the plan's first fault, if it has one.
 pub fn Plan.check(self) {
-  claim if succeeds { @has_time_for_all() }
+  claim if succeeds { is_countable(self) }
 
-  for at, address in @addresses {
-    if @address_fault(at) is some(fault) { fail PlanError { name: address.name, fault } }
+  for address in @addresses {
+    if @address_fault(address) is some(fault) { fail PlanError { name: address.name, fault } }
   }
 
-  for at, provider in @providers {
-    if @provider_fault(at) is some(fault) { fail PlanError { name: provider.name, fault } }
+  for provider in @providers {
+    if @provider_fault(provider) is some(fault) { fail PlanError { name: provider.name, fault } }
   }
+
+  prove every name: Str { @addresses_named(name) <= 1 } by { one_address(@addresses, name) }
+  prove every name: Str { @providers_named(name) <= 1 } by { one_provider(@providers, name) }
 
   for campaign in @campaigns {
     if @campaign_fault(campaign) is some(fault) { fail PlanError { name: campaign.name, fault } }
   }
 }
 
-fn Plan.address_fault(self, at: Size) -> Fault? {
-  address = @addresses[at]
-  if @addresses[..at].any(other => other.name == address.name) { return :duplicate_address }
+fn Plan.address_fault(self, address: Address) -> Fault? {
+  claim if result is none { @addresses_named(address.name) <= 1 }
+
+  if @addresses_named(address.name) > 1 { return :duplicate_address }
   if address.pacing.starting_pace > address.pacing.max_pace { return :pace_above_max }
   if address.pacing.first_backoff > address.pacing.max_backoff { return :backoff_above_max }
   none
 }
 
-fn Plan.provider_fault(self, at: Size) -> Fault? {
-  provider = @providers[at]
-  if @providers[..at].any(other => other.name == provider.name) { return :duplicate_provider }
+fn Plan.provider_fault(self, provider: Provider) -> Fault? {
+  claim if result is none { @providers_named(provider.name) <= 1 }
+
+  if @providers_named(provider.name) > 1 { return :duplicate_provider }
   if provider.cold_hourly_limit > provider.warm_hourly_limit { return :cold_above_warm }
 
   var scored = Set<Text>()
   for start in provider.starting_scores {
-    if not @has_address(start.address) { return :score_for_unknown_address(start.address) }
+    if @addresses_named(start.address) == 0 { return :score_for_unknown_address(start.address) }
     if scored.has(start.address) { return :duplicate_score(start.address) }
     if start.score > provider.full_trust { return :score_above_full_trust(start.address) }
     scored.add(start.address)
@@ -133,13 +124,23 @@ fn Plan.provider_fault(self, at: Size) -> Fault? {
 
 // Each of these faults would leave some of the campaign's messages out of the counts.
 fn Plan.campaign_fault(self, campaign: Campaign) -> Fault? {
-  if not @has_address(campaign.address) { return :unknown_address(campaign.address) }
+  claim if result is none {
+    @addresses_named(campaign.address) > 0
+      and campaign.start + campaign.minutes <= @minutes
+      and every each in campaign.recipients { @providers_named(each.provider) > 0 }
+  }
+
+  if @addresses_named(campaign.address) == 0 { return :unknown_address(campaign.address) }
   if campaign.start + campaign.minutes > @minutes { return :ends_after_plan }
 
-  stray = try campaign.recipients.first_where(each => not @has_provider(each.provider))
+  stray = try campaign.recipients.first_where(each => @providers_named(each.provider) == 0)
   :unknown_provider(stray.provider)
 }
 
-fn Plan.has_address(self, name: Str) -> Bool { @addresses.any(address => address.name == name) }
+fn Plan.addresses_named(self, name: Str) -> Int {
+  @addresses.count(address => address.name == name)
+}
 
-fn Plan.has_provider(self, name: Str) -> Bool { @providers.any(provider => provider.name == name) }
+fn Plan.providers_named(self, name: Str) -> Int {
+  @providers.count(provider => provider.name == name)
+}

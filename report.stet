@@ -1,8 +1,9 @@
 // What a run returns.
 
 import arrays
+import ./counting { counted_in, is_countable, messages_of, messages_on, runs_add_up }
 import ./holdup { Holdup }
-import ./plan { Plan, messages_on }
+import ./plan { Plan }
 import ./run { Run }
 import ./sender/delays { Delay, Delays }
 import ./sender/outbox { Outbox }
@@ -48,10 +49,21 @@ pub spec fn Route.counts_all(self, plan: Plan) -> Bool {
 
 // There's a run for each of the plan's providers.
 pub fn Report.of(plan: Plan, runs: [Run]) -> Report {
-  proved require runs.size == plan.providers.size
+  proved require is_countable(plan) and runs.size == plan.providers.size
   proved require every at in 0..runs.size { runs[at].counts_all(plan, plan.providers[at].name) }
 
   claim every route in result.routes { route.counts_all(plan) }
+  claim result.routes.size == plan.providers.size * plan.addresses.size
+  claim every kind: Kind {
+    result.outcomes[Int(kind)].tally.total() == messages_of(plan.campaigns, kind)
+  }
+
+  prove every kind: Kind {
+    counted_in(runs.flat_map(run => run.actual.sender.outboxes), kind)
+      == messages_of(plan.campaigns, kind)
+  } by {
+    runs_add_up(plan, runs, kind)
+  }
 
   var routes = List<Route>()
   for at, run in runs { routes.append(routes_of(plan, plan.providers[at].name, run)) }
@@ -68,6 +80,7 @@ fn routes_of(plan: Plan, provider: Str, run: Run) -> List<Route> {
   proved require run.counts_all(plan, provider)
 
   claim every route in result { route.counts_all(plan) }
+  claim result.size == plan.addresses.size
 
   List.filled_by(plan.addresses.size, at => Route {
     provider,
@@ -76,10 +89,6 @@ fn routes_of(plan: Plan, provider: Str, run: Run) -> List<Route> {
     without_newsletters: outcomes_of(run.control.sender.outboxes[at..at + 1]),
     timeline: run.timelines[at].samples,
   })
-}
-
-spec fn counted_in(outboxes: [Outbox], kind: Kind) -> Int {
-  outboxes.sum(outbox => outbox.lanes[Int(kind)].queue.tally.total())
 }
 
 fn outcomes_of(outboxes: [Outbox]) -> [Outcome; 3] {

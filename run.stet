@@ -1,8 +1,9 @@
 // Plays one provider's part of a plan, beside a control run that has no newsletters.
 
+import ./counting { messages_on }
 import ./holdup { Holdup, Watch }
 import ./link { Link }
-import ./plan { Plan, messages_on }
+import ./plan { Plan }
 import ./provider { Provider }
 import ./timeline { Timeline }
 import ./units { Kind }

@@ -1,12 +1,25 @@
 // Plays an outgoing mail queue against invented mailbox providers, to show when newsletters begin
 // to delay receipts and password resets.
 
+import ./counting { messages_of }
 import ./plan { Plan, PlanError }
 import ./report { Report }
 import ./run { Run }
+import ./units { Kind }
 
 // Plays the plan minute by minute, and reports what became of its mail.
 export fn play(plan: Plan) -> Report fails PlanError {
+  // Every message is counted exactly once, both in the totals and on its own route.
+  claim if succeeds {
+    every kind: Kind {
+      result.outcomes[Int(kind)].tally.total() == messages_of(plan.campaigns, kind)
+    }
+  }
+
+  claim if succeeds {
+    result.routes.size == plan.providers.size * plan.addresses.size
+  }
+
   claim if succeeds {
     every route in result.routes { route.counts_all(plan) }
   }
