@@ -65,31 +65,6 @@ pub spec fn is_countable(plan: Plan) -> Bool {
     and every campaign in plan.campaigns { have_one_provider(campaign.recipients, plan.providers) }
 }
 
-// If no address shares its name, then no name at all is shared.
-pub proof fn one_address(addresses: [Address], name: Str) {
-  require every address in addresses { addresses.count(other => other.name == address.name) <= 1 }
-
-  claim addresses.count(address => address.name == name) <= 1
-
-  if addresses.first_where(address => address.name == name) is some(found) {
-    count_same(addresses, address => address.name == name, address => address.name == found.name)
-  }
-}
-
-pub proof fn one_provider(providers: [Provider], name: Str) {
-  require every provider in providers { providers.count(other => other.name == provider.name) <= 1 }
-
-  claim providers.count(provider => provider.name == name) <= 1
-
-  if providers.first_where(provider => provider.name == name) is some(found) {
-    count_same(
-      providers,
-      provider => provider.name == name,
-      provider => provider.name == found.name,
-    )
-  }
-}
-
 // If each route's messages are counted, so are the whole plan's. The lemmas below lead up to this.
 pub proof fn runs_add_up(plan: Plan, runs: [Run], kind: Kind) {
   require is_countable(plan) and runs.size == plan.providers.size
@@ -190,8 +165,6 @@ proof fn recipients_add_up(recipients: [Recipients], providers: [Provider]) {
   prove every each in recipients {
     providers.sum(provider => if each.provider == provider.name { each.messages } else { 0 })
       == each.messages
-  } by {
-    once_for_each_match(each, providers)
   }
 
   sum_by_rows_or_columns(
@@ -201,9 +174,4 @@ proof fn recipients_add_up(recipients: [Recipients], providers: [Provider]) {
     provider => messages_to(recipients, provider.name),
     each => each.messages,
   )
-}
-
-proof fn once_for_each_match(each: Recipients, providers: [Provider]) {
-  claim providers.sum(provider => if each.provider == provider.name { each.messages } else { 0 })
-    == providers.count(provider => provider.name == each.provider) * each.messages
 }

@@ -1,6 +1,6 @@
 // What the planner supplies, and the checks on it.
 
-import ./counting { is_countable, one_address, one_provider }
+import ./counting { is_countable }
 import ./provider { ListQuality, Provider }
 import ./sender/outbox { Address }
 import ./units { Count, Kind, Minute, Positive }
@@ -88,8 +88,9 @@ pub fn Plan.check(self) {
     if @provider_fault(provider) is some(fault) { fail PlanError { name: provider.name, fault } }
   }
 
-  prove every name: Str { @addresses_named(name) <= 1 } by { one_address(@addresses, name) }
-  prove every name: Str { @providers_named(name) <= 1 } by { one_provider(@providers, name) }
+  // No listed name is shared, so a name that a campaign uses matches one at most.
+  prove every name: Str { @addresses_named(name) <= 1 }
+  prove every name: Str { @providers_named(name) <= 1 }
 
   for campaign in @campaigns {
     if @campaign_fault(campaign) is some(fault) { fail PlanError { name: campaign.name, fault } }
