@@ -127,3 +127,22 @@ test "complaints about one address can hold up another's mail, long after the ne
   plan.providers[0].shared_complaint_cost = 200
   expect play(plan).holdups.map(holdup => "{holdup.address} {holdup.first_minute}") == ["mail 70"]
 }
+
+test "the sender is paced alike under any hidden score, until the replies differ" (score: u8) {
+  var plan = plan_with([burst(:newsletter, 0, 90), burst(:newsletter, 70, 500)])
+  plan.sample_minutes = 1
+  plan.addresses[0].pacing.starting_pace = 1
+  plan.addresses[0].pacing.pace_step = 1
+  plan.providers[0].warm_hourly_limit = 400
+  stranger = play(plan).routes[0].timeline
+
+  plan.providers[0].starting_scores = [StartingScore { address: "mail", score: 500 + Int(score) }]
+  trusted = play(plan).routes[0].timeline
+
+  first_deferral = stranger.find_where(sample => sample.deferrals > 0) else panic("it's throttled")
+  expect first_deferral > 70 and trusted[first_deferral].pace > stranger[first_deferral].pace
+  for at in 0..first_deferral {
+    expect trusted[at].reputation > stranger[at].reputation
+    expect trusted[at].pace == stranger[at].pace and trusted[at].queues == stranger[at].queues
+  }
+}

@@ -84,6 +84,7 @@ pub fn Outbox.ready(self, kind: Kind, now: Minute) -> Batch? {
   // Nothing but the pacer holds back urgent mail.
   claim if kind is not :newsletter { (result is not none) == @has_ready(kind, now) }
 
+  claim if result is some(batch) { @queue(kind).leads_with(batch) }
   claim if result is some(batch) { batch.messages <= @pacer.room(now) }
   claim if result is some(batch) and kind is :newsletter and @daily_limit(now) is some(limit) {
     @newsletters_today + batch.messages <= limit

@@ -43,6 +43,14 @@ pub fn Queue.oldest(self) -> Batch? {
   @batches.first()
 }
 
+// The batch is all or part of the oldest one.
+pub spec fn Queue.leads_with(self, batch: Batch) -> Bool {
+  @oldest() is some(oldest)
+    and batch.campaign == oldest.campaign
+    and batch.queued_at == oldest.queued_at
+    and batch.messages <= oldest.messages
+}
+
 // Returns how long the oldest message has waited by the end of this minute, or 0 if there's none.
 pub fn Queue.age_after(self, now: Minute) -> Size {
   if @oldest() is some(batch) { now + 1 - batch.queued_at } else { 0 }

@@ -47,9 +47,10 @@ pub fn Sender.next_offer(self, now: Minute) -> Offer? {
   // A password reset goes ahead of a receipt.
   claim if result is some(Offer { kind: :receipt, .. }) { not @has_ready(:password_reset, now) }
 
-  // An offer is within its address's pace, and isn't made during a backoff.
+  // An offer is mail of the kind that it says, and is within what its address's pacer allows.
   claim if result is some(offer) {
     offer.address < @outboxes.size
+      and @outboxes[offer.address].queue(offer.kind).leads_with(offer.batch)
       and offer.batch.messages <= @outboxes[offer.address].pacer.room(now)
   }
 

@@ -98,6 +98,21 @@ func TestHoldups(t *testing.T) {
 	expectEqual(t, report.Routes[0].WithoutNewsletters, report.WithoutNewsletters)
 }
 
+func TestSharedComplaintsAndFading(t *testing.T) {
+	plan := crowdedPlan()
+	plan.Minutes = Day + 1
+	plan.Addresses[0].DailyNewsletters = []int{100, 0}
+	plan.Addresses = append(plan.Addresses, Address{Name: "idle", Pacing: plan.Addresses[0].Pacing})
+	plan.Campaigns[0].ComplaintRate = 0.1
+	plan.Providers[0].StartingScores = map[string]int{"idle": 890}
+	plan.Providers[0].SharedComplaintCost = 10
+	plan.Providers[0].DailyFade = 0.25
+
+	timeline := mustPlay(t, plan).Routes[1].Timeline
+	expectEqual(t, timeline[23].Reputation, 0.8)
+	expectEqual(t, timeline[24].Reputation, 0.6)
+}
+
 func TestEmptyPlan(t *testing.T) {
 	report := mustPlay(t, Plan{Minutes: 1, SampleMinutes: 1, Lifetimes: [3]int{1, 1, 1}})
 	expectEqual(t, report, &Report{Holdups: []Holdup{}, Routes: []Route{}})
