@@ -23,3 +23,24 @@ SPEC.md is a brief, so these were decided here. The owner may want them otherwis
 5. A complaint counts against me once, after the provider's delay and not before.
 6. Newsletters are blamed only for delays that wouldn't have happened without them.
 7. The same plan always gives the same report.
+
+## Other rules that a user would notice
+- A plan begins at midnight. Hourly limits reset on the hour, and warm-up limits at midnight.
+- A message that's queued and delivered in the same minute has a delay of 0. One with a lifetime of
+  30 can go with a delay of 29 at most.
+- Ages are taken at the end of a minute, so a message that's still waiting is at least 1 minute old.
+- A campaign queues its first message to each provider in its first minute.
+- Among mail of the same kind and age, the address that's first in the plan goes first, then the
+  campaign that started first, and then the one that's first in the plan.
+- A batch is one campaign's mail from one minute. A provider may take part of it, and the rest keeps
+  its place and its age.
+- Only the first of a run of deferrals halves the pace, which is rounded up. A batch that's taken
+  whole ends the run. Bounces don't slow the sender, and it never hears of complaints.
+- The warm-up limit counts the newsletters that were delivered or bounced, and not deferred ones.
+- Bounces and complaints are exact shares of what a provider has taken of a campaign, rounded down.
+  So 999 deliveries at a rate of 0.001 draw no complaint.
+- A complaint that falls due after the plan ends isn't in the report.
+- An hourly limit follows the score within the hour. So if FullTrust is no more than the gap between
+  the cold and warm limits, each delivery makes room for another, and only the warm limit binds.
+- An address with a score of 0 at a provider whose cold limit is 0 never gets any mail through.
+- A plan's whole numbers go up to 2,147,483,647, so that their products can't overflow.

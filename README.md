@@ -1,2 +1,81 @@
 # warmup
-Plays an outgoing mail queue against invented mailbox providers. SPEC.md has the brief, and NOTES.md the rules.
+A library for Go that plays an outgoing mail queue, minute by minute, against invented mailbox providers whose trust rises and falls. You give it campaigns, sending addresses and made-up provider behavior. It returns queue ages, reputation and each kind of message's delay, and says when newsletters began to delay receipts and password resets. It sends no mail and uses no randomness.
+
+## Try it
+Build the library, and run the sample planner. You need Go 1.23 or later, and a C compiler for cgo.
+```sh
+stet release warmup.stet --lib c -o hosts/go/lib
+cd hosts/go
+go run ./cmd/planner gentle
+```
+With no argument, it compares five ways for a shop to start a newsletter. Here's part of what it prints, with a bar for each half day:
+```text
+gentle: 500 to each provider, and 15% more every day
+Newsletters begin to delay receipts to Coldmail on day 13 at 09:19.
+
+                   delivered  bounced  expired  queued  p95 wait  longest  if no newsletters
+  password resets      27894        0      106       0     0 min   29 min              0 min
+         receipts     139720      280        0       0     0 min   60 min              0 min
+      newsletters     444254     4450  1231296       0   254 min  452 min                  -
+
+  Coldmail  shop@example.com  trust        ▂▂▂▂▃▃▃▃▃▃▃▃▃▃▃▃▄▄▄▄▄▄▄▄▄▄▄▄▄▄▄▄▄▄▄▄▄▄▄▅▄▅▄▄▄▄▄▄▄▄▄▄▄▄▄▄
+                              urgent wait  ························█·█·▅·▄·▄·█·█·█·█·██▄▁█▄▄▄█▅██▄▄
+```
+
+## Call it
+Add `require warmup v0.0.0` and `replace warmup => PATH/hosts/go` to your go.mod, and import `warmup`.
+```go
+report, err := warmup.Play(warmup.Plan{
+	Minutes:       warmup.Day,
+	SampleMinutes: warmup.Hour,
+	Lifetimes:     [3]int{warmup.PasswordReset: 30, warmup.Receipt: warmup.Day, warmup.Newsletter: warmup.Day},
+	Addresses: []warmup.Address{{
+		Name:   "shop",
+		Pacing: warmup.Pacing{StartingPace: 20, MaxPace: 200, PaceStep: 2, FirstBackoff: 2, MaxBackoff: 30},
+	}},
+	Providers: []warmup.Provider{{
+		Name: "Bigbox", ColdHourlyLimit: 300, WarmHourlyLimit: 12_000, FullTrust: 200_000,
+		ComplaintCost: 300, ComplaintDelay: 6 * warmup.Hour,
+	}},
+	Campaigns: []warmup.Campaign{
+		{Kind: warmup.Receipt, Address: "shop", Minutes: warmup.Day, Recipients: map[string]int{"Bigbox": 2000}},
+		{Kind: warmup.Newsletter, Address: "shop", Start: 9 * warmup.Hour, Minutes: 1,
+			ComplaintRate: 0.001, Recipients: map[string]int{"Bigbox": 5000}},
+	},
+})
+if err != nil {
+	log.Fatal(err)
+}
+for _, holdup := range report.Holdups {
+	fmt.Printf("Newsletters delay mail to %s from minute %d.\n", holdup.Provider, holdup.FirstMinute)
+}
+if delay := report.Outcomes[warmup.Receipt].Delay; delay != nil {
+	fmt.Printf("Receipts wait for up to %d minutes.\n", delay.Longest)
+}
+```
+```text
+Newsletters delay mail to Bigbox from minute 552.
+Receipts wait for up to 60 minutes.
+```
+hosts/go/plan.go and report.go describe every field. A bad plan gives an error that wraps `ErrInvalidPlan` and names the fault. Time and memory grow with the minutes, routes and campaigns, and not with the messages. Ninety days of hourly campaigns from 4 addresses to 10 providers take just over a second. A year from 8 to 20, sampled hourly, takes about 18 seconds and 1 GB.
+
+## What happens in a minute
+1. **Each provider updates its opinion.** It keeps a hidden score for each address. A delivery earns a point, a bounce costs points at once, and a complaint costs them after a delay. Some of the score fades each midnight.
+2. **Mail that's due is queued,** and mail that has waited for its whole lifetime expires.
+3. **The sender offers batches:** password resets, then receipts, then newsletters, each oldest first. An address keeps within its pace, and its newsletters within the day's warm-up limit.
+4. **The provider takes what its hourly limit allows,** and defers the rest. That limit rises in a straight line with the score, from the cold limit to the warm one.
+5. **The sender reacts to each reply.** A deferral halves the address's pace and silences it for a while. A minute that used the whole pace with no deferral raises it.
+
+So although urgent mail goes first, newsletters can still delay it. They use up the hour's limit, set off backoffs and draw complaints. To tell those delays from the ones that urgent mail would have had anyway, every plan is also played without its newsletters.
+
+## What's proved
+These hold for every run that returns a report.
+- **Every message is counted once.** For each kind, the queued, delivered, bounced and expired messages add up to the number in the plan, both in the report's outcomes and in each route's. A queue's count of queued messages is exactly what's waiting in it.
+- **Urgent mail goes first.** A provider is offered a newsletter only when no address has a reset or a receipt ready for it, and a receipt only when none has a reset ready. No minute ends with urgent mail still ready. Ready means that it's queued, and its address is neither backing off nor out of pace.
+- **Pacing follows only replies.** What the sender hears is the provider's reply, unchanged, and a minute with no reply leaves its pacing as it was. The code that sets the pace is given just the time and that reply, and can't read a provider's scores.
+- **The sender keeps to its pace.** No batch is larger than what's left of the minute's pace, and the pace never exceeds its maximum. A deferral never raises it, and silences the address for at least its first backoff and at most its longest.
+
+## What's only tested
+Everything else is compared, on random plans, with a slow model that follows each message by itself (tests/). That covers which of the four counts a message ends in, expiry, warm-up limits, providers' limits and scores, the timing of complaints, delays, timelines, the run without newsletters, and holdups. Plain tests cover that good plans are accepted, and the Go package, including that goroutines playing one plan get the same report.
+
+Overflow and indexes that the compiler couldn't rule out are checked at run time, and would make `Play` return an error.
