@@ -1,13 +1,12 @@
 // The sender and one provider, minute by minute. This is the only place where the two meet.
 
-import arrays
 import ./counting { messages_on }
 import ./plan { Plan }
 import ./provider { Provider, Receiver }
 import ./sender/outbox { Address, Lane, Outbox }
 import ./sender/schedule { Mailing, all_end_by, total_of }
 import ./sender/sender { Sender }
-import ./units { Kind, Minute }
+import ./units { Kind, Minute, by_kind }
 
 pub type Link { pub readonly sender: Sender, pub readonly receiver: Receiver }
 
@@ -53,7 +52,7 @@ pub fn Link.new(plan: Plan, provider: Provider) -> Link {
 fn outbox_for(plan: Plan, address: Address, provider: Str) -> Outbox {
   claim outbox_carries(result, plan, provider, address.name)
 
-  lanes = arrays.map(Kind.all, kind => {
+  lanes = by_kind(kind => {
     Lane.new(mailings_for(plan, provider, address.name, kind), plan.lifetimes[Int(kind)])
   })
 

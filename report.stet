@@ -1,6 +1,5 @@
 // What a run returns.
 
-import arrays
 import ./counting { counted_in, is_countable, messages_of, messages_on, runs_add_up }
 import ./holdup { Holdup }
 import ./plan { Plan }
@@ -9,7 +8,7 @@ import ./sender/delays { Delay, Delays }
 import ./sender/outbox { Outbox }
 import ./sender/queue { Tally }
 import ./timeline { Sample }
-import ./units { Kind }
+import ./units { Kind, by_kind }
 
 pub data Report {
   // For each kind, in Kind's order, over all the routes.
@@ -96,7 +95,7 @@ fn outcomes_of(outboxes: [Outbox]) -> [Outcome; 3] {
     result[Int(kind)].tally.total() == counted_in(outboxes, kind)
   }
 
-  arrays.map(Kind.all, kind => outcome_of(outboxes, kind))
+  by_kind(kind => outcome_of(outboxes, kind))
 }
 
 fn outcome_of(outboxes: [Outbox], kind: Kind) -> Outcome {

@@ -1,9 +1,8 @@
 // Samples one route as it's played. It sees the provider's hidden score, but only for the report.
 
-import arrays
 import ./link { Link }
 import ./sender/queue { Tally }
-import ./units { Kind, Minute }
+import ./units { Kind, Minute, by_kind }
 
 // A route when `minute` minutes have been played. Its counts are since the plan began.
 pub data Sample {
@@ -46,7 +45,7 @@ pub fn Timeline.watch(edit self, now: Minute, link: Link) {
 
 pub fn Timeline.take_sample(edit self, now: Minute, link: Link) {
   outbox = link.sender.outboxes[@address]
-  queues = arrays.map(Kind.all, kind => {
+  queues = by_kind(kind => {
     queue = outbox.queue(kind)
     QueueSample {
       tally: queue.tally,

@@ -20,6 +20,11 @@ pub const minutes_per_day = 1440
 // The kinds of mail, most urgent first.
 pub type Kind = password_reset | receipt | newsletter
 
+// Returns an array with a value for each kind, which is indexed by `Int(kind)`.
+pub fn by_kind<T>(value_for: fn(Kind) -> T) -> [T; 3] {
+  [value_for(:password_reset), value_for(:receipt), value_for(:newsletter)]
+}
+
 // A provider's answer to a batch. It's all that a sender ever learns about that provider.
 pub data Reply { delivered: Count, bounced: Count, deferred: Count }
 

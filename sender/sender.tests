@@ -1,5 +1,4 @@
-import arrays
-import ../units { Count }
+import ../units { Count, by_kind }
 import ./outbox { Address, Lane }
 import ./pacer { Pacing }
 import ./schedule { Mailing }
@@ -15,7 +14,7 @@ fn outbox_with(mail: [(Kind, Minute, Count)], daily_newsletters: List<Count> = [
     max_backoff: 5,
   }
 
-  lanes = arrays.map(Kind.all, kind => {
+  lanes = by_kind(kind => {
     mailings = mail
       .filter(piece => piece.0 == kind)
       .map(((_, start, messages)) => Mailing { campaign: 0, start, minutes: 1, messages })

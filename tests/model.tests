@@ -1,5 +1,5 @@
 // A slow, plain version of the rules, which follows every message by itself and keeps no running
-// totals. It shares only the plan's and the report's types with the library.
+// totals. It shares only types with the library.
 
 import ../plan { Plan }
 import ../provider { Provider }

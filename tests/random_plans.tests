@@ -1,6 +1,5 @@
 // Plays random plans, and compares each whole report with the model's.
 
-import arrays
 import random { Rng }
 import ../holdup { Holdup }
 import ../plan { Campaign, Plan, Recipients }
@@ -10,7 +9,7 @@ import ../sender/delays { Delay }
 import ../sender/outbox { Address }
 import ../sender/pacer { Pacing }
 import ../timeline { QueueSample, Sample }
-import ../units { Kind }
+import ../units { Kind, by_kind }
 import ../warmup { play }
 import ./model { Message, Model, tally_after }
 
@@ -37,7 +36,7 @@ fn random_plan(seed: Int) -> Plan {
   Plan {
     minutes: busy_from + rng.between(111, 200),
     sample_minutes: rng.between(1, 50),
-    lifetimes: arrays.map(Kind.all, _ => rng.between(1, 120)),
+    lifetimes: by_kind(_ => rng.between(1, 120)),
     addresses,
     providers,
     campaigns,
@@ -116,7 +115,7 @@ fn modeled_report(plan: Plan) -> Report {
 }
 
 fn modeled_outcomes(messages: [Message], plan: Plan) -> [Outcome; 3] {
-  arrays.map(Kind.all, kind => {
+  by_kind(kind => {
     mail = messages.filter(each => each.kind == kind)
     delays = mail.filter(each => each.fate is :delivered).map(each => each.left_at - each.queued_at)
     Outcome { tally: tally_after(mail, plan.minutes), delay: modeled_delay(delays.sorted()) }
@@ -125,9 +124,13 @@ fn modeled_outcomes(messages: [Message], plan: Plan) -> [Outcome; 3] {
 
 fn modeled_delay(sorted: [Int]) -> Delay? {
   longest = try sorted.last()
-  [median, p95, p99] =
-    arrays.map([50, 95, 99], percent => sorted[(sorted.size * percent).ceil_div(100) - 1])
-  Delay { mean: F64(sorted.sum()) / F64(sorted.size), median, p95, p99, longest }
+  Delay {
+    mean: F64(sorted.sum()) / F64(sorted.size),
+    median: sorted[sorted.size.ceil_div(2) - 1],
+    p95: sorted[(sorted.size * 95).ceil_div(100) - 1],
+    p99: sorted[(sorted.size * 99).ceil_div(100) - 1],
+    longest,
+  }
 }
 
 // This asks of each message whether it would have gone, where the library compares two counts.
@@ -155,7 +158,7 @@ fn modeled_holdup(model: Model, quiet: Model, at: Int, kind: Kind) -> Holdup? {
 }
 
 fn modeled_timeline(model: Model, at: Int) -> List<Sample> {
-  mail = arrays.map(Kind.all, kind => model.mail(at, kind))
+  mail = by_kind(kind => model.mail(at, kind))
   var samples = List<Sample>(), from = 0
   while from < model.plan.minutes {
     to = min(from + model.plan.sample_minutes, model.plan.minutes)
@@ -171,7 +174,7 @@ fn modeled_timeline(model: Model, at: Int) -> List<Sample> {
       }),
       pace: state.pace,
       deferrals: state.deferrals,
-      queues: arrays.map(mail, messages => modeled_queue(messages, from, to)),
+      queues: by_kind(kind => modeled_queue(mail[Int(kind)], from, to)),
     })
 
     from = to
