@@ -90,7 +90,8 @@ pub fn Link.play_minute(edit self, now: Minute) {
       and offer.batch.messages == messages
   }
 
-  // The sender hears the provider's reply, as it was given.
+  // The sender hears each of the provider's replies, as it was given.
+  claim Sender.hear.calls.size == Receiver.receive.calls.size
   claim before Sender.hear(_, _, _, reply) {
     last Receiver.receive returned answer and answer == reply
   }

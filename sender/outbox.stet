@@ -110,6 +110,7 @@ fn Outbox.daily_limit(self, now: Minute) -> Count? {
 
 // Takes in the reply to the batch that `ready` returned.
 pub fn Outbox.hear(edit self, kind: Kind, now: Minute, reply: Reply) {
+  claim @pacer.has_heeded(old @pacer, now, reply)
   claim @has_mailings_of(old self)
   claim if (old self).is_counted_by(now + 1) { @is_counted_by(now + 1) }
 

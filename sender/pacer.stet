@@ -45,24 +45,31 @@ fn Pacer.sent_in(self, minute: Minute) -> Count {
   if minute == @last_sent_at { @sent_in_that_minute } else { 0 }
 }
 
+// What a reply does to a pacer that was `before`.
+pub spec fn Pacer.has_heeded(self, before: Pacer, now: Minute, reply: Reply) -> Bool {
+  // What was offered uses up this minute's room, even if the pace then rises.
+  uses_room = @room(now) <= before.room(now) - reply.taken() - reply.deferred
+
+  // A deferral never speeds the sender up, and is followed by silence.
+  moves_pace = if reply.deferred > 0 { @pace <= before.pace } else { @pace >= before.pace }
+  backs_off = every later: Minute {
+    if reply.deferred > 0 and later < now + @pacing.first_backoff { @room(later) == 0 }
+  }
+
+  // The sender always tries again.
+  resumes = every later: Minute {
+    if later >= now + @pacing.max_backoff { @room(later) == @pace }
+  }
+
+  @pacing == before.pacing and uses_room and moves_pace and backs_off and resumes
+}
+
 // This is the only method that changes a pacer.
 pub fn Pacer.hear(edit self, now: Minute, reply: Reply) {
   require reply.taken() + reply.deferred > 0
   require reply.taken() + reply.deferred <= @room(now)
 
-  // What was offered uses up this minute's room, even if the pace then rises.
-  claim @room(now) <= old @room(now) - reply.taken() - reply.deferred
-
-  // A deferral never speeds the sender up, and is followed by silence.
-  claim if reply.deferred > 0 { @pace <= old @pace } else { @pace >= old @pace }
-  claim every later: Minute {
-    if reply.deferred > 0 and later < now + @pacing.first_backoff { @room(later) == 0 }
-  }
-
-  // The sender always tries again.
-  claim every later: Minute {
-    if later >= now + @pacing.max_backoff { @room(later) == @pace }
-  }
+  claim @has_heeded(old self, now, reply)
 
   sent = @sent_in(now) + reply.taken()
   @last_sent_at = now

@@ -81,6 +81,7 @@ pub fn Sender.hear(edit self, offer: Offer, now: Minute, reply: Reply) {
   claim if (old self).is_counted_by(now + 1) { @is_counted_by(now + 1) }
 
   // A reply changes only the address that it was for.
+  claim @outboxes[offer.address].pacer.has_heeded((old @outboxes)[offer.address].pacer, now, reply)
   claim @outboxes.size == old @outboxes.size
   claim every at in 0..@outboxes.size {
     at == offer.address or identical(@outboxes[at], (old @outboxes)[at])
