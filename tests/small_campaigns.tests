@@ -1,0 +1,158 @@
+// Campaigns that are each too small for a whole bounce or complaint.
+
+import ../plan { Campaign, Plan }
+import ../provider { ListQuality, Provider }
+import ../report { Report }
+import ../samples { burst, provider_named }
+import ../sender/outbox { Address }
+import ../sender/pacer { Pacing }
+import ../sender/queue { Tally }
+import ../units { Count, Fraction, Kind, Minute, minutes_per_day }
+import ../warmup { play }
+
+// Lasts three hours, and its limits are too generous to hold any of these campaigns back.
+fn roomy_plan(campaigns: [Campaign]) -> Plan {
+  pacing = Pacing {
+    starting_pace: 20,
+    max_pace: 200,
+    pace_step: 2,
+    first_backoff: 2,
+    max_backoff: 30,
+  }
+
+  provider = Provider {
+    ..provider_named("inbox"),
+    cold_hourly_limit: 2000,
+    warm_hourly_limit: 12_000,
+    full_trust: 200_000,
+    complaint_cost: 300,
+    complaint_delay: 60,
+  }
+
+  Plan {
+    minutes: 180,
+    sample_minutes: 1,
+    lifetimes: [30, 1440, 1440],
+    addresses: [Address { name: "mail", pacing, daily_newsletters: [] }],
+    providers: [provider],
+    campaigns,
+  }
+}
+
+fn campaign(
+  kind: Kind,
+  start: Minute,
+  messages: Count,
+  minutes: Count = 1,
+  bounce_rate: Fraction = 0,
+  complaint_rate: Fraction = 0,
+) -> Campaign {
+  quality = ListQuality { bounce_rate, complaint_rate }
+  Campaign { ..burst(kind, start, messages), minutes, quality }
+}
+
+fn Report.tally(self, kind: Kind) -> Tally { @outcomes[Int(kind)].tally }
+
+// Returns the minute of the first sample that shows each bounce.
+fn Report.bounce_minutes(self, kind: Kind) -> List<Int> {
+  var minutes = List<Int>()
+  for sample in @routes[0].timeline {
+    minutes.grow_to(sample.queues[Int(kind)].tally.bounced, sample.minute)
+  }
+
+  minutes
+}
+
+// The same for each complaint.
+fn Report.complaint_minutes(self) -> List<Int> {
+  var minutes = List<Int>()
+  for sample in @routes[0].timeline { minutes.grow_to(sample.complaints, sample.minute) }
+  minutes
+}
+
+test "672 hourly campaigns have the same report as one campaign of all their mail" {
+  hourly = List.filled_by(672, hour => {
+    campaign(:newsletter, hour * 60, 300, minutes: 60, bounce_rate: 3000, complaint_rate: 3000)
+  })
+
+  var plan = roomy_plan(hourly)
+  plan.minutes = 29 * minutes_per_day
+  plan.sample_minutes = minutes_per_day
+
+  report = play(plan)
+  expect report.tally(:newsletter) == Tally { delivered: 200_996, bounced: 604 }
+  last = report.routes[0].timeline[28]
+  expect (last.complaints, last.reputation) == (602, 0.10198)
+
+  plan.campaigns = [
+    campaign(
+      :newsletter,
+      0,
+      201_600,
+      28 * minutes_per_day,
+      bounce_rate: 3000,
+      complaint_rate: 3000,
+    ),
+  ]
+
+  expect play(plan) == report
+}
+
+test "the thousandth delivery draws a complaint, though it's in a second campaign" {
+  report = play(roomy_plan([
+    campaign(:newsletter, 0, 600, minutes: 60, complaint_rate: 1000),
+    campaign(:newsletter, 60, 600, minutes: 60, complaint_rate: 1000),
+  ]))
+
+  expect report.complaint_minutes() == [160]
+  last = report.routes[0].timeline[179]
+  expect (last.complaints, last.reputation) == (1, 0.0045)
+}
+
+test "each message adds its own campaign's rate, and one with a rate of 0 doesn't bounce" {
+  report = play(roomy_plan([
+    campaign(:receipt, 0, 1, bounce_rate: 500_000),
+    campaign(:receipt, 1, 10),
+    campaign(:receipt, 2, 2, bounce_rate: 250_000),
+  ]))
+
+  expect report.tally(:receipt) == Tally { delivered: 12, bounced: 1 }
+  expect report.bounce_minutes(:receipt) == [3]
+}
+
+test "a message that bounces adds nothing toward a complaint" {
+  report = play(roomy_plan(List.filled_by(4, start => {
+    campaign(:newsletter, start, 1, bounce_rate: 500_000, complaint_rate: 500_000)
+  })))
+
+  expect report.tally(:newsletter) == Tally { delivered: 2, bounced: 2 }
+  expect report.bounce_minutes(:newsletter) == [2, 4]
+  expect report.complaint_minutes() == [63]
+}
+
+test "the totals last across midnights, and mail that expires adds nothing" {
+  var plan = roomy_plan(List.filled_by(3, day => {
+    campaign(:newsletter, day * minutes_per_day, 10, bounce_rate: 400_000)
+  }))
+
+  plan.minutes = 3 * minutes_per_day
+  plan.lifetimes[Int(Kind.newsletter)] = 60
+  plan.addresses[0].daily_newsletters = [1]
+
+  report = play(plan)
+  expect report.tally(:newsletter) == Tally { delivered: 2, bounced: 1, expired: 27 }
+  expect report.bounce_minutes(:newsletter) == [2 * minutes_per_day + 1]
+}
+
+test "nothing carries between kinds, addresses or providers, or to the run without newsletters" {
+  kinds = [Kind.password_reset, Kind.receipt, Kind.newsletter, Kind.newsletter, Kind.newsletter]
+  var plan = roomy_plan(kinds.map(kind => campaign(kind, 0, 1, bounce_rate: 500_000)))
+  plan.addresses.push(Address { ..plan.addresses[0], name: "shop" })
+  plan.providers.push(Provider { ..plan.providers[0], name: "post" })
+  plan.campaigns[3].address = "shop"
+  plan.campaigns[4].recipients[0].provider = "post"
+
+  report = play(plan)
+  expect report.outcomes.map(outcome => outcome.tally.delivered) == [1, 1, 3]
+  expect report.without_newsletters.map(outcome => outcome.tally.delivered) == [1, 1, 0]
+}
