@@ -171,22 +171,29 @@ fn Model.receive(edit self, batch: [Int], address: Int, now: Int) -> Int {
   taken
 }
 
-// A message bounces, or draws a complaint, if that doesn't put its campaign above its rate.
+// Each message adds its campaign's rates to those of the earlier mail of its address and kind.
 fn Model.accept(edit self, at: Int, now: Int) {
-  earlier = @messages.filter(each => each.is_taken() and each.campaign == @messages[at].campaign)
-  quality = @plan.campaigns[@messages[at].campaign].quality
-  bounces = earlier.count(each => each.fate is :bounced)
-  complaints = earlier.count(each => each.draws_complaint)
+  earlier = @mail(@messages[at].address, @messages[at].kind)
+  bounce_total = earlier
+    .filter(each => each.is_taken())
+    .sum(each => @plan.campaigns[each.campaign].quality.bounce_rate)
+  complaint_total = earlier
+    .filter(each => each.fate is :delivered)
+    .sum(each => @plan.campaigns[each.campaign].quality.complaint_rate)
 
+  quality = @plan.campaigns[@messages[at].campaign].quality
   edit message = @messages[at]
   message.left_at = now
-  if (bounces + 1) * 1_000_000 <= (earlier.size + 1) * quality.bounce_rate {
+  if reaches_next_whole(bounce_total, quality.bounce_rate) {
     message.fate = :bounced
   } else {
     message.fate = :delivered
-    message.draws_complaint =
-      (complaints + 1) * 1_000_000 <= (earlier.size - bounces + 1) * quality.complaint_rate
+    message.draws_complaint = reaches_next_whole(complaint_total, quality.complaint_rate)
   }
+}
+
+fn reaches_next_whole(total: Int, rate: Int) -> Bool {
+  total + rate >= (total / 1_000_000 + 1) * 1_000_000
 }
 
 fn Model.adjust_pace(edit self, at: Int, now: Int, is_deferred: Bool, is_full: Bool) {

@@ -43,7 +43,7 @@ fn random_plan(seed: Int) -> Plan {
   }
 }
 
-fn random_rate(edit rng: Rng) -> Int { [0, 0, 70_000, 333_333, 1_000_000][rng.below(5)] }
+fn random_rate(edit rng: Rng) -> Int { [0, 0, 70_000, 333_333, 500_000, 1_000_000][rng.below(6)] }
 
 fn random_address(edit rng: Rng, name: Str) -> Address {
   starting_pace = rng.between(1, 8)
@@ -197,6 +197,28 @@ fn modeled_queue(messages: [Message], from: Int, to: Int) -> QueueSample {
 test "the report is the model's" (seed: Int) {
   plan = random_plan(seed)
   expect play(plan) == modeled_report(plan)
+}
+
+// Returns a campaign for each of this one's minutes, with the mail that it queues in that minute.
+fn cut_by_minute(campaign: Campaign) -> List<Campaign> {
+  List.filled_by(campaign.minutes, minute => Campaign {
+    ..campaign,
+    start: campaign.start + minute,
+    minutes: 1,
+    recipients: campaign.recipients.map(each => Recipients {
+      ..each,
+      messages: (each.messages * (minute + 1)).ceil_div(campaign.minutes)
+        - (each.messages * minute).ceil_div(campaign.minutes),
+    }),
+  })
+}
+
+test "the same mail in the same minutes has the same report, in smaller campaigns" (seed: Int) {
+  plan = random_plan(seed)
+
+  // A tie goes to the campaign that started first, so sorting keeps each queue in the same order.
+  pieces = plan.campaigns.sorted_by(campaign => campaign.start).flat_map(cut_by_minute)
+  expect play(Plan { ..plan, campaigns: pieces }) == play(plan)
 }
 
 test "the random plans reach every fate, and holdups" {
