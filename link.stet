@@ -83,9 +83,10 @@ fn mailings_for(plan: Plan, provider: Str, address: Str, kind: Kind) -> List<Mai
 // Call this for each minute in turn, from 0.
 pub fn Link.play_minute(edit self, now: Minute) {
   // The provider gets only what the sender has just chosen, so it gets urgent mail first.
-  claim before Receiver.receive(_, _, address, campaign, messages) {
+  claim before Receiver.receive(_, _, address, kind, campaign, messages) {
     last Sender.next_offer returned some(offer)
       and offer.address == address
+      and offer.kind == kind
       and offer.batch.campaign == campaign
       and offer.batch.messages == messages
   }
@@ -109,7 +110,8 @@ pub fn Link.play_minute(edit self, now: Minute) {
   @sender.start_minute(now)
 
   while @sender.next_offer(now) is some(offer) {
-    reply = @receiver.receive(now, offer.address, offer.batch.campaign, offer.batch.messages)
+    reply =
+      @receiver.receive(now, offer.address, offer.kind, offer.batch.campaign, offer.batch.messages)
     @sender.hear(offer, now, reply)
   }
 }

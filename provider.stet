@@ -1,7 +1,8 @@
 // An invented mailbox provider, with its hidden opinion of each sending address.
 
+import ./rates { Answer, bounce_total, bounces_in, complaint_total, complaints_due }
 import ./units {
-  Count, Fraction, Minute, Positive, Reply, minutes_per_day, minutes_per_hour, whole,
+  Count, Fraction, Kind, Minute, Positive, Reply, minutes_per_day, minutes_per_hour, whole,
 }
 
 // How a provider behaves. It keeps a score for each address, from 0 to `full_trust`, and each
@@ -51,6 +52,21 @@ pub type Receiver {
   taken_this_hour: Size = 0,
   // They all have the same delay, so they're in the order that they fall due.
   pending: Deque<Complaints> = Deque(),
+  // Every batch that it has answered in this run.
+  pub readonly answers: ProofOnly<List<Answer>> = proof_only([]),
+}
+  // However the mail was cut up, its bounces and complaints are its rates' sums, rounded down.
+  claim every address: Size, kind: Kind {
+    bounces_in(@answers, address, kind) == bounce_total(@answers, address, kind) / whole
+  }
+  claim every address in 0..@standings.size {
+    @complaints_drawn(address) == complaints_due(@answers, address)
+  }
+
+// The complaints about an address that have come in, and those that are on their way.
+spec fn Receiver.complaints_drawn(self, address: Int) -> Int {
+  @standings[address].complaints
+    + @pending.items().sum(each => if each.address == address { each.count } else { 0 })
 }
 
 pub fn Receiver.new(provider: Provider, addresses: [Text], campaigns: [ListQuality]) -> Receiver {
@@ -76,6 +92,8 @@ pub fn Receiver.hourly_limit(self, address: Size) -> Int {
 }
 
 pub fn Receiver.start_minute(edit self, now: Minute) {
+  claim identical(@answers, old @answers)
+
   if now % minutes_per_hour == 0 {
     @taken_this_hour = 0
     for edit standing in @standings { standing.taken_this_hour = 0 }
@@ -103,10 +121,20 @@ pub fn Receiver.receive(
   edit self,
   now: Minute,
   address: Size,
+  kind: Kind,
   campaign: Size,
   messages: Count,
 ) -> Reply {
   claim result.delivered + result.bounced + result.deferred == messages
+  claim @answers
+    == old @answers
+      + [Answer { address, kind, quality: @audiences[campaign].quality, reply: result }]
+
+  // A clean list never pays for what another campaign left over.
+  claim if @audiences[campaign].quality.bounce_rate == 0 { result.bounced == 0 }
+  claim if @audiences[campaign].quality.complaint_rate == 0 {
+    @complaints_drawn(address) == (old self).complaints_drawn(address)
+  }
 
   taken = min(messages, @room(address))
   @taken_this_hour += taken
@@ -118,14 +146,15 @@ pub fn Receiver.receive(
 
   bounced = after.bounced() - before.bounced()
   delivered = taken - bounced
-  @adjust_score(address, delivered - bounced * @provider.bounce_cost)
-
   count = after.complaints() - before.complaints()
   if count > 0 {
     @pending.push_back(Complaints { due_at: now + @provider.complaint_delay, address, count })
   }
 
-  Reply { delivered, bounced, deferred: messages - taken }
+  reply = Reply { delivered, bounced, deferred: messages - taken }
+  @answers = proof_only(@answers + [Answer { address, kind, quality: after.quality, reply }])
+  @adjust_score(address, delivered - bounced * @provider.bounce_cost)
+  reply
 }
 
 // A score that fell during the hour can leave an address over its limit, and then it has no room.

@@ -35,32 +35,35 @@ fn receiver_of(provider: Provider) -> Receiver {
 test "a stranger gets the cold limit, and earns more by delivering" {
   var receiver = receiver_of(wary)
   expect receiver.hourly_limit(stranger) == 100 and receiver.hourly_limit(known) == 600
-  expect receiver.receive(0, stranger, clean, 130)
+  expect receiver.receive(0, stranger, :newsletter, clean, 130)
     == Reply { delivered: 100, bounced: 0, deferred: 30 }
   expect receiver.hourly_limit(stranger) == 200 and receiver.reputation(stranger) == 0.1
 }
 
 test "the addresses share the warm limit until the hour is over" {
   var receiver = receiver_of(wary)
-  _ = receiver.receive(0, known, clean, 600)
-  _ = receiver.receive(0, known, clean, 470)
+  _ = receiver.receive(0, known, :newsletter, clean, 600)
+  _ = receiver.receive(0, known, :newsletter, clean, 470)
   expect receiver.reputation(known) == 1.0
 
   receiver.start_minute(59)
-  expect receiver.receive(59, stranger, clean, 50).delivered == 30
+  expect receiver.receive(59, stranger, :newsletter, clean, 50).delivered == 30
   receiver.start_minute(60)
-  expect receiver.receive(60, stranger, clean, 50).delivered == 50
+  expect receiver.receive(60, stranger, :newsletter, clean, 50).delivered == 50
 }
 
 test "bounces cost at once, even in batches of one" {
   var receiver = receiver_of(wary), bounced = 0
-  for _ in 0..50 { bounced += receiver.receive(0, known, stale, 1).bounced }
+  for _ in 0..50 {
+    bounced += receiver.receive(0, known, :newsletter, stale, 1).bounced
+  }
+
   expect bounced == 5 and receiver.standings[known].score == 500 + 45 - 5 * 4
 }
 
 test "a complaint counts once, after its delay, and costs the other addresses less" {
   var receiver = receiver_of(wary)
-  _ = receiver.receive(0, stranger, annoying, 100)
+  _ = receiver.receive(0, stranger, :newsletter, annoying, 100)
   receiver.start_minute(89)
   expect receiver.standings.map(each => each.score) == [100, 500]
   expect receiver.complaints(stranger) == 0
@@ -74,10 +77,11 @@ test "a complaint counts once, after its delay, and costs the other addresses le
 
 test "an address whose limit falls below what it has sent is deferred" {
   var receiver = receiver_of(Provider { ..wary, complaint_cost: 1000, complaint_delay: 1 })
-  _ = receiver.receive(0, known, annoying, 300)
+  _ = receiver.receive(0, known, :newsletter, annoying, 300)
   receiver.start_minute(1)
   expect receiver.reputation(known) == 0.0
-  expect receiver.receive(1, known, clean, 5) == Reply { delivered: 0, bounced: 0, deferred: 5 }
+  expect receiver.receive(1, known, :newsletter, clean, 5)
+    == Reply { delivered: 0, bounced: 0, deferred: 5 }
 }
 
 test "trust fades at midnight" {

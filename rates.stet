@@ -1,0 +1,41 @@
+// What the rates of a provider's mail add up to, for the claims on bounces and complaints. None of
+// this runs.
+
+import ./provider { ListQuality }
+import ./units { Kind, Reply, whole }
+
+// A provider's reply to a batch, and whose mail that was.
+pub data Answer { address: Size, kind: Kind, quality: ListQuality, reply: Reply }
+
+spec fn Answer.is_for(self, address: Int, kind: Kind) -> Bool {
+  @address == address and @kind == kind
+}
+
+pub spec fn bounces_in(answers: [Answer], address: Int, kind: Kind) -> Int {
+  answers.sum(each => if each.is_for(address, kind) { each.reply.bounced } else { 0 })
+}
+
+// The sum of the bounce rates of the messages that were taken, in millionths.
+pub spec fn bounce_total(answers: [Answer], address: Int, kind: Kind) -> Int {
+  answers.sum(each => if each.is_for(address, kind) {
+    (each.reply.delivered + each.reply.bounced) * each.quality.bounce_rate
+  } else {
+    0
+  })
+}
+
+// The sum of the complaint rates of the messages that were delivered, in millionths.
+pub spec fn complaint_total(answers: [Answer], address: Int, kind: Kind) -> Int {
+  answers.sum(each => if each.is_for(address, kind) {
+    each.reply.delivered * each.quality.complaint_rate
+  } else {
+    0
+  })
+}
+
+// Each kind's total is rounded down by itself.
+pub spec fn complaints_due(answers: [Answer], address: Int) -> Int {
+  complaint_total(answers, address, :password_reset) / whole
+    + complaint_total(answers, address, :receipt) / whole
+    + complaint_total(answers, address, :newsletter) / whole
+}
