@@ -23,6 +23,11 @@ SPEC.md is a brief, so these were decided here. The owner may want them otherwis
 5. A complaint counts against me once, after the provider's delay and not before.
 6. Newsletters are blamed only for delays that wouldn't have happened without them.
 7. The same plan always gives the same report.
+8. However I cut my mail into campaigns, each route's bounces of each kind are the sum of the bounce
+   rates of the messages taken, rounded down. Likewise, the complaints drawn are the sum of the
+   complaint rates of those delivered, rounded down.
+9. A message whose campaign has a rate of 0 never bounces or draws a complaint, whichever that rate
+   is for.
 
 ## Other rules that a user would notice
 - A plan begins at midnight. Hourly limits reset on the hour, and warm-up limits at midnight.
@@ -37,8 +42,13 @@ SPEC.md is a brief, so these were decided here. The owner may want them otherwis
 - Only the first of a run of deferrals halves the pace, which is rounded up. A batch that's taken
   whole ends the run. Bounces don't slow the sender, and it never hears of complaints.
 - The warm-up limit counts the newsletters that were delivered or bounced, and not deferred ones.
-- Bounces and complaints are exact shares of what a provider has taken of a campaign, rounded down.
-  So 999 deliveries at a rate of 0.001 draw no complaint.
+- Each route (an address and a provider) has two running totals for each kind of mail, in exact
+  millionths. They start at 0, and last for the whole run, across campaigns and midnights.
+- A message that's taken adds its own campaign's bounce rate to the first total, and bounces if that
+  brings it to or past the next whole number. One that's delivered adds its complaint rate to the
+  second, and draws a complaint in the same way. Deferred, expired and queued mail adds nothing.
+- Those totals never carry between kinds, addresses or providers, or between a run and its twin
+  without newsletters.
 - A complaint that falls due after the plan ends isn't in the report.
 - An hourly limit follows the score within the hour. So if FullTrust is no more than the gap between
   the cold and warm limits, each delivery makes room for another, and only the warm limit binds.

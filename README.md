@@ -11,15 +11,15 @@ go run ./cmd/planner gentle
 With no argument, it compares five ways for a shop to start a newsletter. Here's part of what it prints, with a bar for each half day:
 ```text
 gentle: 500 to each provider, and 15% more every day
-Newsletters begin to delay receipts to Coldmail on day 13 at 09:19.
+Newsletters begin to delay receipts to Coldmail on day 12 at 09:12.
 
                    delivered  bounced  expired  queued  p95 wait  longest  if no newsletters
-  password resets      27894        0      106       0     0 min   29 min              0 min
+  password resets      27905        0       95       0     0 min   29 min              0 min
          receipts     139720      280        0       0     0 min   60 min              0 min
-      newsletters     444254     4450  1231296       0   254 min  452 min                  -
+      newsletters     444219     4485  1231296       0   320 min  584 min                  -
 
-  Coldmail  shop@example.com  trust        ▂▂▂▂▃▃▃▃▃▃▃▃▃▃▃▃▄▄▄▄▄▄▄▄▄▄▄▄▄▄▄▄▄▄▄▄▄▄▄▅▄▅▄▄▄▄▄▄▄▄▄▄▄▄▄▄
-                              urgent wait  ························█·█·▅·▄·▄·█·█·█·█·██▄▁█▄▄▄█▅██▄▄
+  Coldmail  shop@example.com  trust        ▂▂▂▂▂▃▃▃▃▃▃▃▃▃▃▃▃▃▃▃▃▃▃▃▃▄▃▄▄▄▄▄▄▄▄▄▄▄▄▄▄▄▄▄▄▄▄▄▄▄▄▄▃▄▃▃
+                              urgent wait  ······················█·▅·▅·█·█·█·█·▅·█·█▄▅▂██▅▄▄▄▅▅▄▅█▅
 ```
 
 ## Call it
@@ -63,7 +63,7 @@ hosts/go/plan.go and report.go describe every field. A bad plan gives an error t
 1. **Each provider updates its opinion.** It keeps a hidden score for each address. A delivery earns a point, a bounce costs points at once, and a complaint costs them after a delay. Some of the score fades each midnight.
 2. **Mail that's due is queued,** and mail that has waited for its whole lifetime expires.
 3. **The sender offers batches:** password resets, then receipts, then newsletters, each oldest first. An address keeps within its pace, and its newsletters within the day's warm-up limit.
-4. **The provider takes what its hourly limit allows,** and defers the rest. That limit rises in a straight line with the score, from the cold limit to the warm one.
+4. **The provider takes what its hourly limit allows,** and defers the rest. That limit rises in a straight line with the score, from the cold limit to the warm one. Each message adds its campaign's rates to running totals for its route and kind, and bounces or draws a complaint when one of them reaches the next whole number.
 5. **The sender reacts to each reply.** A deferral halves the address's pace and silences it for a while. A minute that used the whole pace with no deferral raises it.
 
 So although urgent mail goes first, newsletters can still delay it. They use up the hour's limit, set off backoffs and draw complaints. To tell those delays from the ones that urgent mail would have had anyway, every plan is also played without its newsletters.
@@ -74,8 +74,9 @@ These hold for every run that returns a report.
 - **Urgent mail goes first.** A provider is offered a newsletter only when no address has a reset or a receipt ready for it, and a receipt only when none has a reset ready. No minute ends with urgent mail still ready. Ready means that it's queued, and its address is neither backing off nor out of pace.
 - **Pacing follows only replies.** What the sender hears is the provider's reply, unchanged, and a minute with no reply leaves its pacing as it was. The code that sets the pace is given just the time and that reply, and can't read a provider's scores.
 - **The sender keeps to its pace.** No batch is larger than what's left of the minute's pace, and the pace never exceeds its maximum. A deferral never raises it, and silences the address for at least its first backoff and at most its longest.
+- **Bounces and complaints follow the rates, however the mail is cut up.** The bounces that a provider returns for each address and kind are the sum of the bounce rates of the messages that it took, rounded down. An address's complaints, counting those still on their way, are the sum of the complaint rates of its delivered messages, rounded down for each kind. A batch with a rate of 0 draws none.
 
 ## What's only tested
-Everything else is compared, on random plans, with a slow model that follows each message by itself (tests/). That covers which of the four counts a message ends in, expiry, warm-up limits, providers' limits and scores, the timing of complaints, delays, timelines, the run without newsletters, and holdups. Plain tests cover that good plans are accepted, and the Go package, including that goroutines playing one plan get the same report.
+Everything else is compared, on random plans, with a slow model that follows each message by itself (tests/). That covers which of the four counts a message ends in, that each batch is given its own campaign's rates, that the report shows the provider's bounces and complaints, expiry, warm-up limits, providers' limits and scores, the timing of complaints, delays, timelines, the run without newsletters, and holdups. Random plans also give the same report when their campaigns are cut into one for each minute. Plain tests cover that good plans are accepted, and the Go package, including that goroutines playing one plan get the same report.
 
 Overflow and indexes that the compiler couldn't rule out are checked at run time, and would make `Play` return an error.

@@ -37,10 +37,17 @@ pub data ListQuality {
 }
 
 // What a provider knows of one address.
-type Standing { score: Count, taken_this_hour: Size = 0, complaints: Size = 0 }
+type Standing {
+  score: Count,
+  taken_this_hour: Size = 0,
+  complaints: Size = 0,
+  // For each kind, in Kind's order.
+  bounce_totals: [RunningTotal; 3] = [RunningTotal {}; 3],
+  complaint_totals: [RunningTotal; 3] = [RunningTotal {}; 3],
+}
 
-// What a provider has taken of one campaign.
-type Audience { quality: ListQuality, taken: Size = 0 }
+// A sum of rates. Its whole numbers are handed out as they're reached, so only the rest is kept.
+type RunningTotal { remainder: Fraction = 0 } where remainder < whole
 
 type Complaints { due_at: Size, address: Size, count: Count }
 
@@ -48,7 +55,7 @@ type Complaints { due_at: Size, address: Size, count: Count }
 pub type Receiver {
   provider: Provider,
   standings: List<Standing>,
-  audiences: List<Audience>,
+  qualities: List<ListQuality>,
   taken_this_hour: Size = 0,
   // They all have the same delay, so they're in the order that they fall due.
   pending: Deque<Complaints> = Deque(),
@@ -61,6 +68,19 @@ pub type Receiver {
   }
   claim every address in 0..@standings.size {
     @complaints_drawn(address) == complaints_due(@answers, address)
+  }
+  // The remainders are all that was rounded off.
+  claim every address in 0..@standings.size {
+    every kind: Kind {
+      @standings[address].bounce_totals[Int(kind)].remainder
+        == bounce_total(@answers, address, kind) % whole
+    }
+  }
+  claim every address in 0..@standings.size {
+    every kind: Kind {
+      @standings[address].complaint_totals[Int(kind)].remainder
+        == complaint_total(@answers, address, kind) % whole
+    }
   }
 
 // The complaints about an address that have come in, and those that are on their way.
@@ -75,7 +95,7 @@ pub fn Receiver.new(provider: Provider, addresses: [Text], campaigns: [ListQuali
     Standing { score: known?.score else 0 }
   })
 
-  Receiver { provider, standings, audiences: campaigns.map(quality => Audience { quality }) }
+  Receiver { provider, standings, qualities: campaigns }
 }
 
 // Returns the address's score as a share of full trust, from 0 to 1.
@@ -127,12 +147,11 @@ pub fn Receiver.receive(
 ) -> Reply {
   claim result.delivered + result.bounced + result.deferred == messages
   claim @answers
-    == old @answers
-      + [Answer { address, kind, quality: @audiences[campaign].quality, reply: result }]
+    == old @answers + [Answer { address, kind, quality: @qualities[campaign], reply: result }]
 
   // A clean list never pays for what another campaign left over.
-  claim if @audiences[campaign].quality.bounce_rate == 0 { result.bounced == 0 }
-  claim if @audiences[campaign].quality.complaint_rate == 0 {
+  claim if @qualities[campaign].bounce_rate == 0 { result.bounced == 0 }
+  claim if @qualities[campaign].complaint_rate == 0 {
     @complaints_drawn(address) == (old self).complaints_drawn(address)
   }
 
@@ -140,19 +159,16 @@ pub fn Receiver.receive(
   @taken_this_hour += taken
   @standings[address].taken_this_hour += taken
 
-  before = @audiences[campaign]
-  after = Audience { ..before, taken: before.taken + taken }
-  @audiences[campaign] = after
-
-  bounced = after.bounced() - before.bounced()
+  quality = @qualities[campaign]
+  bounced = @standings[address].bounce_totals[Int(kind)].add(taken, quality.bounce_rate)
   delivered = taken - bounced
-  count = after.complaints() - before.complaints()
+  count = @standings[address].complaint_totals[Int(kind)].add(delivered, quality.complaint_rate)
   if count > 0 {
     @pending.push_back(Complaints { due_at: now + @provider.complaint_delay, address, count })
   }
 
   reply = Reply { delivered, bounced, deferred: messages - taken }
-  @answers = proof_only(@answers + [Answer { address, kind, quality: after.quality, reply }])
+  @answers = proof_only(@answers + [Answer { address, kind, quality, reply }])
   @adjust_score(address, delivered - bounced * @provider.bounce_cost)
   reply
 }
@@ -169,9 +185,9 @@ fn Receiver.adjust_score(edit self, address: Size, points: Int) {
   standing.score = (standing.score + points).clamp(0, @provider.full_trust)
 }
 
-// Bounces and complaints are shares of the running totals, so small batches don't round them away.
-fn Audience.bounced(self) -> Int { share(@taken, @quality.bounce_rate) }
-
-fn Audience.complaints(self) -> Int { share(@taken - @bounced(), @quality.complaint_rate) }
-
-fn share(amount: Size, rate: Fraction) -> Int { amount.mul_div(rate, whole, :floor) else never }
+// Adds the rate once for each message, and returns how many whole numbers that reaches.
+fn RunningTotal.add(edit self, messages: Count, rate: Fraction) -> Count {
+  total = @remainder + messages * rate
+  @remainder = total % whole
+  total / whole
+}

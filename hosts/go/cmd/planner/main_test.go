@@ -29,8 +29,8 @@ func TestASlowerStartDelaysUrgentMailLater(t *testing.T) {
 	}
 	for _, want := range []string{
 		"shop's address\nNewsletters begin to delay password resets to Coldmail on day 1 at 09:31.",
-		"doubling every day\nNewsletters begin to delay password resets to Coldmail on day 3 at 09:19.",
-		"more every day\nNewsletters begin to delay receipts to Coldmail on day 13 at 09:19.",
+		"doubling every day\nNewsletters begin to delay receipts to Coldmail on day 3 at 09:18.",
+		"more every day\nNewsletters begin to delay receipts to Coldmail on day 12 at 09:12.",
 		"a minute\nNewsletters never delay urgent mail.",
 	} {
 		if !strings.Contains(out.String(), want) {
