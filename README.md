@@ -74,9 +74,9 @@ These hold for every run that returns a report.
 - **Urgent mail goes first.** A provider is offered a newsletter only when no address has a reset or a receipt ready for it, and a receipt only when none has a reset ready. No minute ends with urgent mail still ready. Ready means that it's queued, and its address is neither backing off nor out of pace.
 - **Pacing follows only replies.** What the sender hears is the provider's reply, unchanged, and a minute with no reply leaves its pacing as it was. The code that sets the pace is given just the time and that reply, and can't read a provider's scores.
 - **The sender keeps to its pace.** No batch is larger than what's left of the minute's pace, and the pace never exceeds its maximum. A deferral never raises it, and silences the address for at least its first backoff and at most its longest.
-- **Bounces and complaints follow the rates, however the mail is cut up.** The bounces that a provider returns for each address and kind are the sum of the bounce rates of the messages that it took, rounded down. An address's complaints, counting those still on their way, are the sum of the complaint rates of its delivered messages, rounded down for each kind. A batch with a rate of 0 draws none.
+- **Bounces and complaints follow the rates, however the mail is cut up.** Each route's count of bounces of each kind is the sum of the bounce rates of the messages that the provider took, rounded down. An address's complaints, counting those still on their way, are the sum of the complaint rates of its delivered messages, rounded down for each kind. A batch with a rate of 0 draws none.
 
 ## What's only tested
-Everything else is compared, on random plans, with a slow model that follows each message by itself (tests/). That covers which of the four counts a message ends in, that each batch is given its own campaign's rates, that the report shows the provider's bounces and complaints, expiry, warm-up limits, providers' limits and scores, the timing of complaints, delays, timelines, the run without newsletters, and holdups. Random plans also give the same report when their campaigns are cut into one for each minute. Plain tests cover that good plans are accepted, and the Go package, including that goroutines playing one plan get the same report.
+Everything else is compared, on random plans, with a slow model that follows each message by itself (tests/). That covers which of the four counts a message ends in, that each batch is given its own campaign's rates, copying the counts of bounces and complaints into the report, expiry, warm-up limits, providers' limits and scores, the timing of complaints, delays, timelines, the run without newsletters, and holdups. Random plans also give the same report when their campaigns are cut into one for each minute. Plain tests cover that good plans are accepted, and the Go package, including that goroutines playing one plan get the same report.
 
 Overflow and indexes that the compiler couldn't rule out are checked at run time, and would make `Play` return an error.

@@ -3,12 +3,23 @@
 import ./counting { messages_on }
 import ./plan { Plan }
 import ./provider { Provider, Receiver }
+import ./rates { bounces_in }
 import ./sender/outbox { Address, Lane, Outbox }
 import ./sender/schedule { Mailing, all_end_by, total_of }
 import ./sender/sender { Sender }
 import ./units { Kind, Minute, by_kind }
 
 pub type Link { pub readonly sender: Sender, pub readonly receiver: Receiver }
+  claim agree_on_bounces(@sender, @receiver)
+
+// Each queue counts as bounced just what the provider bounced of its mail.
+spec fn agree_on_bounces(sender: Sender, receiver: Receiver) -> Bool {
+  every at in 0..sender.outboxes.size {
+    every kind: Kind {
+      sender.outboxes[at].bounced(kind) == bounces_in(receiver.answers, at, kind)
+    }
+  }
+}
 
 // Each lane has all that the plan gives it, and nothing else.
 pub spec fn Link.carries(self, plan: Plan, provider: Str) -> Bool {
@@ -110,6 +121,8 @@ pub fn Link.play_minute(edit self, now: Minute) {
   @sender.start_minute(now)
 
   while @sender.next_offer(now) is some(offer) {
+    invariant agree_on_bounces(@sender, @receiver)
+
     reply =
       @receiver.receive(now, offer.address, offer.kind, offer.batch.campaign, offer.batch.messages)
     @sender.hear(offer, now, reply)

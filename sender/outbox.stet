@@ -34,6 +34,7 @@ pub fn Lane.new(mailings: [Mailing], lifetime: Positive) -> Lane {
 
 fn Lane.start_minute(edit self, now: Minute) {
   claim identical(@mailings(), old @mailings()) and @is_counted_by(now + 1)
+  claim @queue.tally.bounced == old @queue.tally.bounced
 
   @schedule.release(now, edit @queue)
   @queue.expire(now, @lifetime)
@@ -70,10 +71,13 @@ pub spec fn Outbox.is_counted_by(self, end: Int) -> Bool {
   every at in 0..3 { @lanes[at].is_counted_by(end) }
 }
 
+pub spec fn Outbox.bounced(self, kind: Kind) -> Int { @lanes[Int(kind)].queue.tally.bounced }
+
 // Queues the mail that's due, and drops what has expired.
 pub fn Outbox.start_minute(edit self, now: Minute) {
   claim identical(@pacer, old @pacer)
   claim @has_mailings_of(old self) and @is_counted_by(now + 1)
+  claim every kind: Kind { @bounced(kind) == (old self).bounced(kind) }
 
   if now % minutes_per_day == 0 { @newsletters_today = 0 }
   for edit lane in @lanes { lane.start_minute(now) }
@@ -113,6 +117,9 @@ pub fn Outbox.hear(edit self, kind: Kind, now: Minute, reply: Reply) {
   claim @pacer.has_heeded(old @pacer, now, reply)
   claim @has_mailings_of(old self)
   claim if (old self).is_counted_by(now + 1) { @is_counted_by(now + 1) }
+  claim every each: Kind {
+    @bounced(each) == (old self).bounced(each) + if each == kind { reply.bounced } else { 0 }
+  }
 
   @pacer.hear(now, reply)
   @lanes[Int(kind)].settle(now, reply)

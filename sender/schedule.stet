@@ -42,6 +42,7 @@ pub fn Schedule.release(edit self, now: Minute, edit queue: Queue) {
   claim @to_come() + queue.tally.total() == old @to_come() + old queue.tally.total()
   claim if all_end_by(@mailings, now + 1) { @to_come() == 0 }
   claim identical(@mailings, old @mailings)
+  claim queue.tally.bounced == old queue.tally.bounced
 
   while @mailings.get(@started) is some(mailing) and mailing.start <= now {
     @running.push(Running { mailing, left: mailing.messages })

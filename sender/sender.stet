@@ -33,6 +33,11 @@ pub spec fn Sender.is_counted_by(self, end: Int) -> Bool {
 pub fn Sender.start_minute(edit self, now: Minute) {
   claim @is_paced_as(old self)
   claim @has_mailings_of(old self) and @is_counted_by(now + 1)
+  claim every at in 0..@outboxes.size {
+    every kind: Kind {
+      @outboxes[at].bounced(kind) == (old @outboxes)[at].bounced(kind)
+    }
+  }
 
   for edit outbox in @outboxes { outbox.start_minute(now) }
 }
@@ -85,6 +90,12 @@ pub fn Sender.hear(edit self, offer: Offer, now: Minute, reply: Reply) {
   claim @outboxes.size == old @outboxes.size
   claim every at in 0..@outboxes.size {
     at == offer.address or identical(@outboxes[at], (old @outboxes)[at])
+  }
+
+  claim every kind: Kind {
+    @outboxes[offer.address].bounced(kind)
+      == (old @outboxes)[offer.address].bounced(kind)
+        + if kind == offer.kind { reply.bounced } else { 0 }
   }
 
   @outboxes[offer.address].hear(offer.kind, now, reply)
