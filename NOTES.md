@@ -1,17 +1,7 @@
 # Notes
 
 ## Open questions
-SPEC.md is a brief, so these were decided here. The owner may want them otherwise.
-
-- **When is urgent mail "ready"?** When it's in the queue and its own address may send to that
-  provider, which means that the address isn't backing off and has some of this minute's pace left.
-  So a receipt on an address that's backing off doesn't stop a newsletter on another address.
-- **Who is "the sender" that a provider has an opinion of?** Each address has its own score with
-  each provider. A complaint can cost the other addresses too, and all of them share one ceiling.
-- **What about a campaign that runs past the end of the plan?** The plan is refused, since the mail
-  that was never queued would be in none of the four counts.
-- **When do newsletters "begin to delay" urgent mail?** In the first minute that ends with an urgent
-  message still waiting which would have gone by then, had the plan had no newsletters.
+None.
 
 ## Rules that must always hold
 1. Every message in my plan is counted exactly once: as queued, delivered, bounced or expired.
@@ -30,6 +20,15 @@ SPEC.md is a brief, so these were decided here. The owner may want them otherwis
    is for.
 
 ## Other rules that a user would notice
+- Urgent mail is "ready" when it's in the queue and its own address may send to that provider, which
+  means that the address isn't backing off and has some of this minute's pace left. So a receipt on
+  an address that's backing off doesn't stop a newsletter on another address.
+- Each address has its own score with each provider. A complaint can cost the other addresses too,
+  and all of them share one ceiling.
+- A plan is refused if a campaign runs past its end, since the mail that was never queued would be
+  in none of the four counts.
+- Newsletters "begin to delay" urgent mail in the first minute that ends with an urgent message
+  still waiting which would have gone by then, had the plan had no newsletters.
 - A plan begins at midnight. Hourly limits reset on the hour, and warm-up limits at midnight.
 - A message that's queued and delivered in the same minute has a delay of 0. One with a lifetime of
   30 can go with a delay of 29 at most.
