@@ -57,7 +57,7 @@ if delay := report.Outcomes[warmup.Receipt].Delay; delay != nil {
 Newsletters delay mail to Bigbox from minute 552.
 Receipts wait for up to 60 minutes.
 ```
-hosts/go/plan.go and report.go describe every field. A bad plan gives an error that wraps `ErrInvalidPlan` and names the fault. Time and memory grow with the minutes, routes and campaigns, and not with the messages. Ninety days of hourly campaigns from 4 addresses to 10 providers take just over a second. A year from 8 to 20, sampled hourly, takes about 18 seconds and 1 GB.
+hosts/go/plan.go and report.go describe every field. A bad plan gives an error that wraps `ErrInvalidPlan` and names the fault. Time and memory grow with the minutes, routes and campaigns, and not with the messages. Ninety days of hourly campaigns from 4 addresses to 10 providers take about a second. A year from 8 to 20, sampled hourly, takes about 10 seconds and 1 GB.
 
 ## What happens in a minute
 1. **Each provider updates its opinion.** It keeps a hidden score for each address. A delivery earns a point, a bounce costs points at once, and a complaint costs them after a delay. Some of the score fades each midnight.
