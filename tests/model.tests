@@ -114,9 +114,15 @@ fn Model.send(edit self, now: Int) {
   var room = @addresses.map(address => if now < address.silent_until { 0 } else { address.pace })
   for first in 0..@messages.size {
     lead = @messages[first]
-    if lead.fate is not :waiting or lead.queued_at > now { continue }
+    if lead.fate is not :waiting or lead.queued_at > now or room[lead.address] == 0 { continue }
 
     size = min(room[lead.address], @left_of_warm_up(lead, now))
+    if size == 0 {
+      // The day's warm-up limit is reached, and newsletters are all that the address has left.
+      room[lead.address] = 0
+      continue
+    }
+
     batch = List
       .filled_by(@messages.size - first, n => first + n)
       .filter(
@@ -124,8 +130,6 @@ fn Model.send(edit self, now: Int) {
       )
 
     offered = batch.first_items(size)
-    if offered.is_empty() { continue }
-
     is_deferred = @receive(offered, lead.address, now) < offered.size
     room[lead.address] = if is_deferred { 0 } else { room[lead.address] - offered.size }
     @adjust_pace(lead.address, now, is_deferred, is_full: room[lead.address] == 0)

@@ -1,84 +1,14 @@
 // Plays random plans, and compares each whole report with the model's.
 
-import random { Rng }
 import ../holdup { Holdup }
 import ../plan { Campaign, Plan, Recipients }
-import ../provider { ListQuality, Provider, StartingScore }
 import ../report { Outcome, Report, Route }
 import ../sender/delays { Delay }
-import ../sender/outbox { Address }
-import ../sender/pacer { Pacing }
 import ../timeline { QueueSample, Sample }
-import ../units { Kind, by_kind }
+import ../units { Kind, by_kind, minutes_per_day }
 import ../warmup { play }
 import ./model { Message, Model, tally_after }
-
-// The limits are tight and the campaigns are close together, so that they get in each other's way.
-// In some plans they gather around the first midnight.
-fn random_plan(seed: Int) -> Plan {
-  var rng = random.new(seed)
-  busy_from = if rng.below(4) == 0 { 1400 } else { 0 }
-  addresses = List.filled_by(rng.between(1, 3), n => random_address(edit rng, "a{n}"))
-  providers = List.filled_by(rng.between(1, 2), n => random_provider(edit rng, "p{n}", addresses))
-  campaigns = List.filled_by(rng.between(2, 8), _ => Campaign {
-    name: "",
-    kind: Kind.all[min(rng.below(4), 2)],
-    address: addresses[rng.below(addresses.size)].name,
-    start: busy_from + rng.below(8) * 10,
-    minutes: rng.between(1, 1 + 40 * rng.below(2)),
-    quality: ListQuality {
-      bounce_rate: random_rate(edit rng),
-      complaint_rate: random_rate(edit rng),
-    },
-    recipients: providers.map(each => Recipients { provider: each.name, messages: rng.below(30) }),
-  })
-
-  Plan {
-    minutes: busy_from + rng.between(111, 200),
-    sample_minutes: rng.between(1, 50),
-    lifetimes: by_kind(_ => rng.between(1, 120)),
-    addresses,
-    providers,
-    campaigns,
-  }
-}
-
-fn random_rate(edit rng: Rng) -> Int { [0, 0, 70_000, 333_333, 500_000, 1_000_000][rng.below(6)] }
-
-fn random_address(edit rng: Rng, name: Str) -> Address {
-  starting_pace = rng.between(1, 8)
-  first_backoff = rng.between(1, 5)
-  pacing = Pacing {
-    starting_pace,
-    max_pace: starting_pace + rng.below(10),
-    pace_step: rng.below(4),
-    first_backoff,
-    max_backoff: first_backoff + rng.below(20),
-  }
-
-  Address { name, pacing, daily_newsletters: List.filled_by(rng.below(3), _ => rng.below(30)) }
-}
-
-fn random_provider(edit rng: Rng, name: Str, addresses: [Address]) -> Provider {
-  cold_hourly_limit = rng.below(20)
-  full_trust = rng.between(1, 100)
-  known = addresses[rng.below(addresses.size + 1)..]
-  Provider {
-    name,
-    cold_hourly_limit,
-    warm_hourly_limit: cold_hourly_limit + rng.below(60),
-    full_trust,
-    starting_scores: known.map(each => StartingScore {
-      address: each.name,
-      score: rng.between(0, full_trust),
-    }),
-    bounce_cost: rng.below(5),
-    complaint_cost: rng.below(20),
-    shared_complaint_cost: rng.below(5),
-    complaint_delay: rng.between(1, 60),
-    daily_fade: random_rate(edit rng),
-  }
-}
+import ./plans { long_plan, random_plan }
 
 fn modeled_report(plan: Plan) -> Report {
   quiet_plan = Plan { ..plan, campaigns: plan.campaigns.filter(each => each.kind != :newsletter) }
@@ -199,6 +129,12 @@ test "the report is the model's" (seed: Int) {
   expect play(plan) == modeled_report(plan)
 }
 
+test "the report is the model's over weeks" (seed: Int) {
+  set_time_limit(120s)
+  plan = long_plan(seed)
+  expect play(plan) == modeled_report(plan)
+}
+
 // Returns a campaign for each of this one's minutes, with the mail that it queues in that minute.
 fn cut_by_minute(campaign: Campaign) -> List<Campaign> {
   List.filled_by(campaign.minutes, minute => Campaign {
@@ -229,4 +165,44 @@ test "the random plans reach every fate, and holdups" {
   expect tallies.count(tally => tally.queued > 0) >= 20
   expect tallies.count(tally => tally.bounced > 0) >= 20
   expect tallies.count(tally => tally.expired > 0) >= 20
+}
+
+// Returns how many of the first 60 long plans have another report after this change.
+fn long_plans_changed_by(change: fn(edit Plan)) -> Int {
+  var changed = 0
+  for seed in 0..60 {
+    var plan = long_plan(seed)
+    report = play(plan)
+    change(edit plan)
+    if play(plan) != report { changed += 1 }
+  }
+
+  changed
+}
+
+test "the long plans reach what only happens after days" {
+  set_time_limit(120s)
+  days = 3 * minutes_per_day
+
+  expect long_plans_changed_by(plan => {
+    for edit each in plan.providers { each.complaint_delay = min(each.complaint_delay, days) }
+  }) >= 5
+
+  expect long_plans_changed_by(plan => {
+    for edit lifetime in plan.lifetimes { lifetime = min(lifetime, days) }
+  }) >= 5
+
+  expect long_plans_changed_by(plan => {
+    for edit each in plan.addresses {
+      each.pacing.first_backoff = min(each.pacing.first_backoff, days)
+      each.pacing.max_backoff = min(each.pacing.max_backoff, days)
+    }
+  }) >= 5
+
+  expect long_plans_changed_by(plan => {
+    for edit each in plan.addresses { each.daily_newsletters.truncate(7) }
+  }) >= 5
+
+  holdups = List.filled_by(60, seed => play(long_plan(seed)).holdups).flat_map(each => each)
+  expect holdups.count(holdup => holdup.first_minute > 7 * minutes_per_day) >= 5
 }

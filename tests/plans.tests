@@ -1,0 +1,134 @@
+// Makes up plans for the tests.
+
+import random { Rng }
+import ../plan { Campaign, Plan, Recipients }
+import ../provider { ListQuality, Provider, StartingScore }
+import ../sender/outbox { Address }
+import ../sender/pacer { Pacing }
+import ../units { Kind, by_kind, minutes_per_day }
+
+// The limits are tight and the campaigns are close together, so that they get in each other's way.
+// In some plans they gather around the first midnight.
+pub fn random_plan(seed: Int) -> Plan {
+  var rng = random.new(seed)
+  busy_from = if rng.below(4) == 0 { 1400 } else { 0 }
+  addresses = List.filled_by(rng.between(1, 3), n => random_address(edit rng, "a{n}"))
+  providers = List.filled_by(rng.between(1, 2), n => random_provider(edit rng, "p{n}", addresses))
+  campaigns = List.filled_by(rng.between(2, 8), _ => Campaign {
+    name: "",
+    kind: Kind.all[min(rng.below(4), 2)],
+    address: addresses[rng.below(addresses.size)].name,
+    start: busy_from + rng.below(8) * 10,
+    minutes: rng.between(1, 1 + 40 * rng.below(2)),
+    quality: ListQuality {
+      bounce_rate: random_rate(edit rng),
+      complaint_rate: random_rate(edit rng),
+    },
+    recipients: providers.map(each => Recipients { provider: each.name, messages: rng.below(30) }),
+  })
+
+  Plan {
+    minutes: busy_from + rng.between(111, 200),
+    sample_minutes: rng.between(1, 50),
+    lifetimes: by_kind(_ => rng.between(1, 120)),
+    addresses,
+    providers,
+    campaigns,
+  }
+}
+
+fn random_rate(edit rng: Rng) -> Int { [0, 0, 70_000, 333_333, 500_000, 1_000_000][rng.below(6)] }
+
+fn random_address(edit rng: Rng, name: Str) -> Address {
+  starting_pace = rng.between(1, 8)
+  first_backoff = rng.between(1, 5)
+  pacing = Pacing {
+    starting_pace,
+    max_pace: starting_pace + rng.below(10),
+    pace_step: rng.below(4),
+    first_backoff,
+    max_backoff: first_backoff + rng.below(20),
+  }
+
+  Address { name, pacing, daily_newsletters: List.filled_by(rng.below(3), _ => rng.below(30)) }
+}
+
+fn random_provider(edit rng: Rng, name: Str, addresses: [Address]) -> Provider {
+  cold_hourly_limit = rng.below(20)
+  full_trust = rng.between(1, 100)
+  known = addresses[rng.below(addresses.size + 1)..]
+  Provider {
+    name,
+    cold_hourly_limit,
+    warm_hourly_limit: cold_hourly_limit + rng.below(60),
+    full_trust,
+    starting_scores: known.map(each => StartingScore {
+      address: each.name,
+      score: rng.between(0, full_trust),
+    }),
+    bounce_cost: rng.below(5),
+    complaint_cost: rng.below(20),
+    shared_complaint_cost: rng.below(5),
+    complaint_delay: rng.between(1, 60),
+    daily_fade: random_rate(edit rng),
+  }
+}
+
+// Lasts as long as a warm-up. Its delays, lifetimes and backoffs can be minutes, hours or days.
+pub fn long_plan(seed: Int) -> Plan {
+  var rng = random.new(seed)
+  days = [3, 8, 16, 40][rng.below(4)] + rng.below(5)
+  addresses = List.filled_by(rng.between(1, 2), n => warming_address(edit rng, "a{n}", days))
+  cold_hourly_limit = rng.below(6)
+  provider = Provider {
+    ..random_provider(edit rng, "p", addresses),
+    cold_hourly_limit,
+    warm_hourly_limit: cold_hourly_limit + rng.below(40),
+    full_trust: rng.between(100, 400),
+    complaint_delay: random_span(edit rng, days),
+    daily_fade: [0, 10_000, 70_000, 333_333][rng.below(4)],
+  }
+
+  // Campaigns come in pairs that start together, so that they meet in spite of the empty weeks.
+  var campaigns = List<Campaign>()
+  for _ in 0..rng.between(2, 4) {
+    start = rng.below(days - 1) * minutes_per_day + [0, 540, 1410][rng.below(3)]
+    for kind in [Kind.newsletter, Kind.all[rng.below(2)]] {
+      campaigns.push(Campaign {
+        name: "",
+        kind,
+        address: addresses[rng.below(addresses.size)].name,
+        start: start + rng.below(3) * 10,
+        minutes: random_span(edit rng, days - 1 - start / minutes_per_day),
+        quality: ListQuality {
+          bounce_rate: [0, 70_000, 333_333][rng.below(3)],
+          complaint_rate: random_rate(edit rng),
+        },
+        recipients: [Recipients { provider: provider.name, messages: rng.below(30) }],
+      })
+    }
+  }
+
+  Plan {
+    minutes: days * minutes_per_day + rng.between(10, 200),
+    sample_minutes: rng.between(60, 2000),
+    lifetimes: by_kind(_ => random_span(edit rng, days)),
+    addresses,
+    providers: [provider],
+    campaigns,
+  }
+}
+
+// Returns up to an hour, up to a day, or up to that many days.
+fn random_span(edit rng: Rng, days: Int) -> Int {
+  rng.between(1, [60, minutes_per_day, days * minutes_per_day][rng.below(3)])
+}
+
+// Its warm-up may end before the plan does, or after it.
+fn warming_address(edit rng: Rng, name: Str, days: Int) -> Address {
+  var address = random_address(edit rng, name)
+  address.pacing.first_backoff = random_span(edit rng, days)
+  address.pacing.max_backoff = address.pacing.first_backoff - 1 + random_span(edit rng, days)
+  address.daily_newsletters = List.filled_by(rng.below(days + 3), _ => rng.below(16))
+  address
+}
