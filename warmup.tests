@@ -67,6 +67,18 @@ test "reputation rises with deliveries, and falls when their complaints come in"
   expect (after.reputation, after.hourly_limit, after.complaints) == (0.01, 110, 2)
 }
 
+test "a complaint that takes days counts in the minute that it's due, and only then" {
+  delay = each(1441, 3 * 1440, 30 * 1440 + 7)
+  var plan = plan_with([burst(:newsletter, 10, 50)])
+  (plan.minutes, plan.sample_minutes) = (delay + 2000, 1)
+  plan.campaigns[0].quality.complaint_rate = 40_000
+  (plan.providers[0].complaint_cost, plan.providers[0].complaint_delay) = (20, delay)
+
+  timeline = play(plan).routes[0].timeline.map(sample => (sample.complaints, sample.reputation))
+  expect timeline[10..10 + delay].all(sample => sample == (0, 0.05))
+  expect timeline[10 + delay..].all(sample => sample == (2, 0.01))
+}
+
 test "holdups say when newsletters began to delay urgent mail, earliest first" {
   report = play(plan_with([
     burst(:newsletter, 0, 500),
