@@ -47,7 +47,10 @@ spec fn are_planned(
 
 // The plan has to have passed its check.
 pub fn Link.new(plan: Plan, provider: Provider) -> Link {
+  proved require provider.is_valid()
+
   claim result.carries(plan, provider.name)
+  claim identical(result.receiver.provider, provider) and result.receiver.clock == 0
 
   addresses = plan.addresses.map(address => address.name)
   qualities = plan.campaigns.map(campaign => campaign.quality)
@@ -93,6 +96,10 @@ fn mailings_for(plan: Plan, provider: Str, address: Str, kind: Kind) -> List<Mai
 
 // Call this for each minute in turn, from 0.
 pub fn Link.play_minute(edit self, now: Minute) {
+  proved require now == @receiver.clock
+
+  claim @receiver.clock == now + 1 and identical(@receiver.provider, old @receiver.provider)
+
   // The provider gets only what the sender has just chosen, so it gets urgent mail first.
   claim before Receiver.receive(_, _, address, kind, campaign, messages) {
     last Sender.next_offer returned some(offer)

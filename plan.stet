@@ -79,6 +79,9 @@ pub fn Plan.without_newsletters(self) -> Plan {
 // Fails with the plan's first fault, if it has one.
 pub fn Plan.check(self) {
   claim if succeeds { is_countable(self) }
+  claim if succeeds {
+    every provider in @providers { provider.is_valid() }
+  }
 
   for address in @addresses {
     if @address_fault(address) is some(fault) { fail PlanError { name: address.name, fault } }
@@ -107,7 +110,7 @@ fn Plan.address_fault(self, address: Address) -> Fault? {
 }
 
 fn Plan.provider_fault(self, provider: Provider) -> Fault? {
-  claim if result is none { @providers_named(provider.name) <= 1 }
+  claim if result is none { @providers_named(provider.name) <= 1 and provider.is_valid() }
 
   if @providers_named(provider.name) > 1 { return :duplicate_provider }
   if provider.cold_hourly_limit > provider.warm_hourly_limit { return :cold_above_warm }

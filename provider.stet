@@ -1,6 +1,8 @@
 // An invented mailbox provider, with its hidden opinion of each sending address.
 
-import ./rates { Answer, bounce_total, bounces_in, complaint_total, complaints_due }
+part complaints
+
+import ./rates { Answer, bounce_total, bounces_in, complaint_total, complaints_due, given_before }
 import ./units {
   Count, Fraction, Kind, Minute, Positive, Reply, minutes_per_day, minutes_per_hour, whole,
 }
@@ -26,6 +28,11 @@ pub data Provider {
   daily_fade: Fraction,
 }
 
+pub spec fn Provider.is_valid(self) -> Bool {
+  @cold_hourly_limit <= @warm_hourly_limit
+    and every start in @starting_scores { start.score <= @full_trust }
+}
+
 pub data StartingScore { address: Text, score: Count }
 
 // How good a campaign's mailing list is.
@@ -49,11 +56,9 @@ type Standing {
 // A sum of rates. Its whole numbers are handed out as they're reached, so only the rest is kept.
 type RunningTotal { remainder: Fraction = 0 } where remainder < whole
 
-type Complaints { due_at: Size, address: Size, count: Count }
-
 // A provider during a run. Addresses and campaigns go by their positions in the plan.
 pub type Receiver {
-  provider: Provider,
+  pub readonly provider: Provider,
   standings: List<Standing>,
   qualities: List<ListQuality>,
   taken_this_hour: Size = 0,
@@ -61,7 +66,11 @@ pub type Receiver {
   pending: Deque<Complaints> = Deque(),
   // Every batch that it has answered in this run.
   pub readonly answers: ProofOnly<List<Answer>> = proof_only([]),
+  // How many minutes have started.
+  pub readonly clock: ProofOnly<Size> = proof_only(0),
 }
+  claim every answer in @answers { answer.minute < @clock }
+  claim every standing in @standings { standing.score <= @provider.full_trust }
   // However the mail was cut up, its bounces and complaints are its rates' sums, rounded down.
   claim every address: Size, kind: Kind {
     bounces_in(@answers, address, kind) == bounce_total(@answers, address, kind) / whole
@@ -82,14 +91,35 @@ pub type Receiver {
         == complaint_total(@answers, address, kind) % whole
     }
   }
+  // The complaints that have come in are those about mail that's at least the delay old.
+  claim every address in 0..@standings.size {
+    @standings[address].complaints
+      == complaints_due(given_before(@answers, @clock - @provider.complaint_delay), address)
+  }
+  // The rest are on their way, and each will come in on time.
+  claim are_in_order(@pending.items())
+  claim every each in @pending.items() {
+    @clock <= each.due_at < @clock + @provider.complaint_delay
+  }
+  claim every address in 0..@standings.size {
+    every end: Size {
+      if end >= @clock {
+        @standings[address].complaints + due_before(@pending.items(), address, end)
+          == complaints_due(given_before(@answers, end - @provider.complaint_delay), address)
+      }
+    }
+  }
 
 // The complaints about an address that have come in, and those that are on their way.
 spec fn Receiver.complaints_drawn(self, address: Int) -> Int {
-  @standings[address].complaints
-    + @pending.items().sum(each => if each.address == address { each.count } else { 0 })
+  @standings[address].complaints + due_in_all(@pending.items(), address)
 }
 
 pub fn Receiver.new(provider: Provider, addresses: [Text], campaigns: [ListQuality]) -> Receiver {
+  proved require provider.is_valid()
+
+  claim identical(result.provider, provider) and result.clock == 0 and result.answers.size == 0
+
   standings = addresses.map(address => {
     known = provider.starting_scores.first_where(start => start.address == address)
     Standing { score: known?.score else 0 }
@@ -112,7 +142,23 @@ pub fn Receiver.hourly_limit(self, address: Size) -> Int {
 }
 
 pub fn Receiver.start_minute(edit self, now: Minute) {
-  claim identical(@answers, old @answers)
+  proved require now == @clock
+
+  claim identical(@answers, old @answers) and @clock == now + 1
+
+  // A score fades at each midnight, and then pays once for each complaint that has just come in.
+  claim @standings.size == old @standings.size
+  claim every at in 0..@standings.size {
+    spec own = @standings[at].complaints - (old @standings)[at].complaints
+    spec others = complaints_in(@standings) - complaints_in(old @standings) - own
+    spec kept = if now > 0 and now % 1440 == 0 { whole - @provider.daily_fade } else { whole }
+    @standings[at].score == max(
+      (old @standings)[at].score * kept / whole
+        - own * @provider.complaint_cost
+        - others * @provider.shared_complaint_cost,
+      0,
+    )
+  }
 
   if now % minutes_per_hour == 0 {
     @taken_this_hour = 0
@@ -120,20 +166,11 @@ pub fn Receiver.start_minute(edit self, now: Minute) {
   }
 
   if now > 0 and now % minutes_per_day == 0 {
-    for edit standing in @standings {
-      standing.score = standing.score * (whole - @provider.daily_fade) / whole
-    }
+    for edit standing in @standings { standing.fade(@provider.daily_fade) }
   }
 
-  while @pending.first() is some(complaints) and complaints.due_at <= now {
-    @pending.pop_front()
-    @standings[complaints.address].complaints += complaints.count
-    for address in 0..@standings.size {
-      is_own = address == complaints.address
-      cost = if is_own { @provider.complaint_cost } else { @provider.shared_complaint_cost }
-      @adjust_score(address, -(complaints.count * cost))
-    }
-  }
+  count_complaints(@provider, now, edit @pending, edit @standings)
+  @clock = proof_only(now + 1)
 }
 
 // Takes as much of a batch as this hour's limits allow, and defers the rest.
@@ -145,9 +182,25 @@ pub fn Receiver.receive(
   campaign: Size,
   messages: Count,
 ) -> Reply {
+  proved require now + 1 == @clock
+
+  claim @clock == old @clock
   claim result.delivered + result.bounced + result.deferred == messages
   claim @answers
-    == old @answers + [Answer { address, kind, quality: @qualities[campaign], reply: result }]
+    == old @answers
+      + [Answer { minute: now, address, kind, quality: @qualities[campaign], reply: result }]
+
+  // Deliveries and bounces count at once, and complaints don't.
+  claim @standings.size == old @standings.size
+  claim every at in 0..@standings.size {
+    spec points = if at == address {
+      result.delivered - result.bounced * @provider.bounce_cost
+    } else {
+      0
+    }
+
+    @standings[at].score == min(max((old @standings)[at].score + points, 0), @provider.full_trust)
+  }
 
   // A clean list never pays for what another campaign left over.
   claim if @qualities[campaign].bounce_rate == 0 { result.bounced == 0 }
@@ -155,6 +208,7 @@ pub fn Receiver.receive(
     @complaints_drawn(address) == (old self).complaints_drawn(address)
   }
 
+  spec before = self
   taken = min(messages, @room(address))
   @taken_this_hour += taken
   @standings[address].taken_this_hour += taken
@@ -168,8 +222,46 @@ pub fn Receiver.receive(
   }
 
   reply = Reply { delivered, bounced, deferred: messages - taken }
-  @answers = proof_only(@answers + [Answer { address, kind, quality, reply }])
-  @adjust_score(address, delivered - bounced * @provider.bounce_cost)
+  @answers = proof_only(@answers + [Answer { minute: now, address, kind, quality, reply }])
+  @standings[address].adjust_score(
+    delivered - bounced * @provider.bounce_cost,
+    @provider.full_trust,
+  )
+
+  prove bounce_total(@answers, address, kind)
+    == bounce_total(before.answers, address, kind) + taken * quality.bounce_rate
+  prove bounce_total(@answers, address, kind) / whole
+    == bounce_total(before.answers, address, kind) / whole + bounced
+  prove every end: Int {
+    if end > now { given_before(@answers, end) == @answers }
+  }
+
+  prove every end: Int {
+    if end <= now {
+      given_before(@answers, end) == given_before(before.answers, end)
+    }
+  }
+
+  prove every at in 0..@standings.size {
+    @standings[at].complaints + due_in_all(@pending.items(), at) == complaints_due(@answers, at)
+  }
+
+  prove every at in 0..@standings.size {
+    every end: Size {
+      if end > now + @provider.complaint_delay {
+        due_before(@pending.items(), at, end) == due_in_all(@pending.items(), at)
+      }
+    }
+  }
+
+  prove every at in 0..@standings.size {
+    every end: Size {
+      if end <= now + @provider.complaint_delay {
+        due_before(@pending.items(), at, end) == due_before(before.pending.items(), at, end)
+      }
+    }
+  }
+
   reply
 }
 
@@ -180,9 +272,16 @@ fn Receiver.room(self, address: Size) -> Size {
   max(min(for_address, for_sender), 0)
 }
 
-fn Receiver.adjust_score(edit self, address: Size, points: Int) {
-  edit standing = @standings[address]
-  standing.score = (standing.score + points).clamp(0, @provider.full_trust)
+fn Standing.fade(edit self, share: Fraction) {
+  claim @score <= old @score
+  claim self == Standing { ..old self, score: @score }
+    and @score == old @score * (whole - share) / whole
+
+  @score = @score * (whole - share) / whole
+}
+
+fn Standing.adjust_score(edit self, points: Int, full_trust: Positive) {
+  @score = (@score + points).clamp(0, full_trust)
 }
 
 // Adds the rate once for each message, and returns how many whole numbers that reaches.

@@ -32,6 +32,11 @@ fn receiver_of(provider: Provider) -> Receiver {
   receiver
 }
 
+// Starts each of the minutes after `from`, up to and including `to`.
+fn Receiver.wait(edit self, from: Minute, to: Minute) {
+  for now in from + 1..=to { @start_minute(now) }
+}
+
 test "a stranger gets the cold limit, and earns more by delivering" {
   var receiver = receiver_of(wary)
   expect receiver.hourly_limit(stranger) == 100 and receiver.hourly_limit(known) == 600
@@ -46,7 +51,7 @@ test "the addresses share the warm limit until the hour is over" {
   _ = receiver.receive(0, known, :newsletter, clean, 470)
   expect receiver.reputation(known) == 1.0
 
-  receiver.start_minute(59)
+  receiver.wait(from: 0, to: 59)
   expect receiver.receive(59, stranger, :newsletter, clean, 50).delivered == 30
   receiver.start_minute(60)
   expect receiver.receive(60, stranger, :newsletter, clean, 50).delivered == 50
@@ -64,7 +69,7 @@ test "bounces cost at once, even in batches of one" {
 test "a complaint counts once, after its delay, and costs the other addresses less" {
   var receiver = receiver_of(wary)
   _ = receiver.receive(0, stranger, :newsletter, annoying, 100)
-  receiver.start_minute(89)
+  receiver.wait(from: 0, to: 89)
   expect receiver.standings.map(each => each.score) == [100, 500]
   expect receiver.complaints(stranger) == 0
 
@@ -86,7 +91,7 @@ test "an address whose limit falls below what it has sent is deferred" {
 
 test "trust fades at midnight" {
   var receiver = receiver_of(wary)
-  receiver.start_minute(1439)
+  receiver.wait(from: 0, to: 1439)
   expect receiver.reputation(known) == 0.5
   receiver.start_minute(1440)
   expect receiver.reputation(known) == 0.45

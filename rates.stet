@@ -2,13 +2,17 @@
 // this runs.
 
 import ./provider { ListQuality }
-import ./units { Kind, Reply, whole }
+import ./units { Kind, Minute, Reply, whole }
 
-// A provider's reply to a batch, and whose mail that was.
-pub data Answer { address: Size, kind: Kind, quality: ListQuality, reply: Reply }
+// A provider's reply to a batch, with when it was given and whose mail that was.
+pub data Answer { minute: Minute, address: Size, kind: Kind, quality: ListQuality, reply: Reply }
 
 spec fn Answer.is_for(self, address: Int, kind: Kind) -> Bool {
   @address == address and @kind == kind
+}
+
+pub spec fn given_before(answers: [Answer], end: Int) -> [Answer] {
+  answers.filter(each => each.minute < end)
 }
 
 pub spec fn bounces_in(answers: [Answer], address: Int, kind: Kind) -> Int {

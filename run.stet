@@ -28,6 +28,8 @@ pub spec fn Run.counts_all(self, plan: Plan, provider: Str) -> Bool {
 
 // The plan has to have passed its check.
 pub fn Run.play(plan: Plan, provider: Provider) -> Run {
+  proved require provider.is_valid()
+
   claim if plan.has_time_for_all() { result.counts_all(plan, provider.name) }
 
   var actual = Link.new(plan, provider), control = Link.new(plan.without_newsletters(), provider)
@@ -35,6 +37,7 @@ pub fn Run.play(plan: Plan, provider: Provider) -> Run {
   var watches = urgent_watches(plan, provider)
 
   for now in 0..plan.minutes {
+    invariant actual.receiver.clock == now and control.receiver.clock == now
     invariant actual.carries(plan, provider.name)
     invariant now == 0 or actual.sender.is_counted_by(now)
 

@@ -1,0 +1,128 @@
+// The complaints that are on their way to a provider, and what they cost when they come in.
+
+part of provider
+
+type Complaints { due_at: Size, address: Size, count: Count }
+
+spec fn are_in_order(pending: [Complaints]) -> Bool {
+  every later in 0..pending.size {
+    every earlier in 0..later { pending[earlier].due_at <= pending[later].due_at }
+  }
+}
+
+spec fn due_before(pending: [Complaints], address: Int, end: Int) -> Int {
+  pending.sum(each => if each.address == address and each.due_at < end { each.count } else { 0 })
+}
+
+spec fn due_in_all(pending: [Complaints], address: Int) -> Int {
+  pending.sum(each => if each.address == address { each.count } else { 0 })
+}
+
+spec fn complaints_in(standings: [Standing]) -> Int { standings.sum(each => each.complaints) }
+
+// An address's score once it has paid for the complaints that came in between `before` and `after`.
+spec fn after_costs(provider: Provider, before: [Standing], after: [Standing], at: Int) -> Int {
+  own = after[at].complaints - before[at].complaints
+  others = complaints_in(after) - complaints_in(before) - own
+  max(before[at].score - own * provider.complaint_cost - others * provider.shared_complaint_cost, 0)
+}
+
+// Complaints change nothing in a standing but its score and their own count.
+spec fn Standing.is_otherwise(self, other: Standing) -> Bool {
+  self == Standing { ..other, score: @score, complaints: @complaints }
+}
+
+// Moves the complaints that are due by `now` from `pending` to the standings.
+fn count_complaints(
+  provider: Provider,
+  now: Minute,
+  edit pending: Deque<Complaints>,
+  edit standings: List<Standing>,
+) {
+  proved require are_in_order(pending.items())
+  proved require every standing in standings { standing.score <= provider.full_trust }
+
+  claim standings.size == old standings.size
+  claim every standing in standings { standing.score <= provider.full_trust }
+  claim are_in_order(pending.items())
+  claim every each in pending.items() { each.due_at > now and (old pending).items().has(each) }
+
+  // No complaint is lost or counted twice.
+  claim every at in 0..standings.size {
+    every end: Size {
+      if end > now {
+        standings[at].complaints + due_before(pending.items(), at, end)
+          == (old standings)[at].complaints + due_before((old pending).items(), at, end)
+      }
+    }
+  }
+
+  claim every at in 0..standings.size {
+    standings[at].complaints + due_in_all(pending.items(), at)
+      == (old standings)[at].complaints + due_in_all((old pending).items(), at)
+  }
+
+  claim every at in 0..standings.size { standings[at].is_otherwise((old standings)[at]) }
+
+  claim every at in 0..standings.size {
+    standings[at].score == after_costs(provider, old standings, standings, at)
+  }
+
+  while pending.first() is some(complaints) and complaints.due_at <= now {
+    invariant every at in 0..standings.size {
+      standings[at].score == after_costs(provider, old standings, standings, at)
+    }
+
+    pending.pop_front()
+    spec before = standings
+    charge(provider, complaints, edit standings)
+    prove every at in 0..standings.size {
+      standings[at].score == after_costs(provider, old standings, standings, at)
+    } by {
+      costs_add_up(provider, old standings, before, standings, at)
+    }
+  }
+}
+
+fn charge(provider: Provider, complaints: Complaints, edit standings: List<Standing>) {
+  proved require every standing in standings { standing.score <= provider.full_trust }
+
+  claim standings.size == old standings.size
+  claim complaints_in(standings) == complaints_in(old standings) + complaints.count
+  claim every at in 0..standings.size {
+    standings[at].is_otherwise((old standings)[at])
+      and standings[at].complaints
+        == (old standings)[at].complaints
+          + if at == complaints.address { complaints.count } else { 0 }
+      and standings[at].score <= provider.full_trust
+  }
+
+  claim every at in 0..standings.size {
+    standings[at].score == after_costs(provider, old standings, standings, at)
+  }
+
+  standings[complaints.address].complaints += complaints.count
+  for address, edit standing in standings {
+    is_own = address == complaints.address
+    cost = if is_own { provider.complaint_cost } else { provider.shared_complaint_cost }
+    standing.adjust_score(-(complaints.count * cost), provider.full_trust)
+  }
+}
+
+// A score stops at 0, but paying in two steps still comes to the same as paying in one.
+proof fn costs_add_up(
+  provider: Provider,
+  first: [Standing],
+  second: [Standing],
+  third: [Standing],
+  at: Int,
+) {
+  require 0 <= at < first.size and first.size == second.size == third.size
+  require 0
+    <= third[at].complaints - second[at].complaints
+    <= complaints_in(third) - complaints_in(second)
+  require second[at].score == after_costs(provider, first, second, at)
+  require third[at].score == after_costs(provider, second, third, at)
+
+  claim third[at].score == after_costs(provider, first, third, at)
+}
