@@ -2,7 +2,10 @@
 
 part complaints
 
-import ./rates { Answer, bounce_total, bounces_in, complaint_total, complaints_due, given_before }
+import ./rates {
+  Answer, bounce_total, bounces_in, complaint_total, complaints_due, given_before, taken_from,
+  taken_in_hour,
+}
 import ./units {
   Count, Fraction, Kind, Minute, Positive, Reply, minutes_per_day, minutes_per_hour, whole,
 }
@@ -31,6 +34,11 @@ pub data Provider {
 pub spec fn Provider.is_valid(self) -> Bool {
   @cold_hourly_limit <= @warm_hourly_limit
     and every start in @starting_scores { start.score <= @full_trust }
+}
+
+// An address's hourly limit is on the straight line from the cold limit to the warm one.
+spec fn Provider.limit_at(self, score: Int) -> Int {
+  (@cold_hourly_limit * (@full_trust - score) + @warm_hourly_limit * score) / @full_trust
 }
 
 pub data StartingScore { address: Text, score: Count }
@@ -69,8 +77,15 @@ pub type Receiver {
   // How many minutes have started.
   pub readonly clock: ProofOnly<Size> = proof_only(0),
 }
+  claim @provider.is_valid()
   claim every answer in @answers { answer.minute < @clock }
   claim every standing in @standings { standing.score <= @provider.full_trust }
+  // No clock hour goes over the warm limit, and the counts are those of the latest hour.
+  claim every hour: Size { taken_in_hour(@answers, hour) <= @provider.warm_hourly_limit }
+  claim @taken_this_hour == taken_in_hour(@answers, (@clock - 1) / 60)
+  claim every address in 0..@standings.size {
+    @standings[address].taken_this_hour == taken_from(@answers, address, (@clock - 1) / 60)
+  }
   // However the mail was cut up, its bounces and complaints are its rates' sums, rounded down.
   claim every address: Size, kind: Kind {
     bounces_in(@answers, address, kind) == bounce_total(@answers, address, kind) / whole
@@ -137,6 +152,9 @@ pub fn Receiver.reputation(self, address: Size) -> F64 {
 pub fn Receiver.complaints(self, address: Size) -> Size { @standings[address].complaints }
 
 pub fn Receiver.hourly_limit(self, address: Size) -> Int {
+  claim result == @provider.limit_at(@standings[address].score)
+  claim @provider.cold_hourly_limit <= result <= @provider.warm_hourly_limit
+
   span = @provider.warm_hourly_limit - @provider.cold_hourly_limit
   @provider.cold_hourly_limit + span * @standings[address].score / @provider.full_trust
 }
@@ -189,6 +207,12 @@ pub fn Receiver.receive(
   claim @answers
     == old @answers
       + [Answer { minute: now, address, kind, quality: @qualities[campaign], reply: result }]
+
+  // It takes all that the hour's two limits leave room for, and no more.
+  spec own_room = (old @provider).limit_at((old @standings)[address].score)
+    - taken_from(old @answers, address, now / 60)
+  spec shared_room = (old @provider).warm_hourly_limit - taken_in_hour(old @answers, now / 60)
+  claim result.delivered + result.bounced == max(min(messages, min(own_room, shared_room)), 0)
 
   // Deliveries and bounces count at once, and complaints don't.
   claim @standings.size == old @standings.size

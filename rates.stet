@@ -43,3 +43,21 @@ pub spec fn complaints_due(answers: [Answer], address: Int) -> Int {
     + complaint_total(answers, address, :receipt) / whole
     + complaint_total(answers, address, :newsletter) / whole
 }
+
+// The messages that were taken in one clock hour, from all the addresses together.
+pub spec fn taken_in_hour(answers: [Answer], hour: Int) -> Int {
+  answers.sum(each => if each.minute / 60 == hour {
+    each.reply.delivered + each.reply.bounced
+  } else {
+    0
+  })
+}
+
+// Those from one address.
+pub spec fn taken_from(answers: [Answer], address: Int, hour: Int) -> Int {
+  answers.sum(each => if each.address == address and each.minute / 60 == hour {
+    each.reply.delivered + each.reply.bounced
+  } else {
+    0
+  })
+}
