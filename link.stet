@@ -3,7 +3,7 @@
 import ./counting { messages_on }
 import ./plan { Plan }
 import ./provider { Provider, Receiver }
-import ./rates { bounces_in }
+import ./rates { bounces_in, replies_to }
 import ./sender/outbox { Address, Lane, Outbox }
 import ./sender/schedule { Mailing, all_end_by, total_of }
 import ./sender/sender { Sender }
@@ -11,6 +11,15 @@ import ./units { Kind, Minute, by_kind }
 
 pub type Link { pub readonly sender: Sender, pub readonly receiver: Receiver }
   claim agree_on_bounces(@sender, @receiver)
+  claim @sender.is_at(@receiver.clock)
+  claim agree_on_replies(@sender, @receiver)
+
+// Each address has heard just the provider's replies to it, in order and in the minutes they came.
+spec fn agree_on_replies(sender: Sender, receiver: Receiver) -> Bool {
+  every at in 0..sender.outboxes.size {
+    sender.outboxes[at].heard == replies_to(receiver.answers, at)
+  }
+}
 
 // Each queue counts as bounced just what the provider bounced of its mail.
 spec fn agree_on_bounces(sender: Sender, receiver: Receiver) -> Bool {
@@ -21,16 +30,23 @@ spec fn agree_on_bounces(sender: Sender, receiver: Receiver) -> Bool {
   }
 }
 
-// Each lane has all that the plan gives it, and nothing else.
-pub spec fn Link.carries(self, plan: Plan, provider: Str) -> Bool {
+// It has played this many minutes of this plan against this provider.
+pub spec fn Link.has_played(self, plan: Plan, provider: Provider, minutes: Int) -> Bool {
+  @carries(plan, provider.name)
+    and identical(@receiver.provider, provider)
+    and @receiver.clock == minutes
+}
+
+// Each outbox has its address's settings and all the mail that the plan gives it, and nothing else.
+spec fn Link.carries(self, plan: Plan, provider: Str) -> Bool {
   @sender.outboxes.size == plan.addresses.size and every at in 0..plan.addresses.size {
-    outbox_carries(@sender.outboxes[at], plan, provider, plan.addresses[at].name)
+    outbox_carries(@sender.outboxes[at], plan, provider, plan.addresses[at])
   }
 }
 
-spec fn outbox_carries(outbox: Outbox, plan: Plan, provider: Str, address: Str) -> Bool {
-  every kind: Kind {
-    are_planned(outbox.lanes[Int(kind)].mailings(), plan, provider, address, kind)
+spec fn outbox_carries(outbox: Outbox, plan: Plan, provider: Str, address: Address) -> Bool {
+  outbox.pacer.pacing == address.pacing and every kind: Kind {
+    are_planned(outbox.lanes[Int(kind)].mailings(), plan, provider, address.name, kind)
   }
 }
 
@@ -49,8 +65,7 @@ spec fn are_planned(
 pub fn Link.new(plan: Plan, provider: Provider) -> Link {
   proved require provider.is_valid()
 
-  claim result.carries(plan, provider.name)
-  claim identical(result.receiver.provider, provider) and result.receiver.clock == 0
+  claim result.has_played(plan, provider, 0)
 
   addresses = plan.addresses.map(address => address.name)
   qualities = plan.campaigns.map(campaign => campaign.quality)
@@ -64,7 +79,8 @@ pub fn Link.new(plan: Plan, provider: Provider) -> Link {
 }
 
 fn outbox_for(plan: Plan, address: Address, provider: Str) -> Outbox {
-  claim outbox_carries(result, plan, provider, address.name)
+  claim outbox_carries(result, plan, provider, address)
+  claim result.heard.size == 0 and result.clock == 0
 
   lanes = by_kind(kind => {
     Lane.new(mailings_for(plan, provider, address.name, kind), plan.lifetimes[Int(kind)])
@@ -121,14 +137,18 @@ pub fn Link.play_minute(edit self, now: Minute) {
   // No minute ends with urgent mail that's ready and hasn't been offered.
   claim not @sender.has_ready(:password_reset, now) and not @sender.has_ready(:receipt, now)
 
+  // The sender isn't stopped while it has anything else to offer, either.
+  claim @sender.next_offer(now) is none
+
   // No message is lost or counted twice.
-  claim @sender.has_mailings_of(old @sender) and @sender.is_counted_by(now + 1)
+  claim @sender.has_plan_of(old @sender) and @sender.is_counted_by(now + 1)
 
   @receiver.start_minute(now)
   @sender.start_minute(now)
 
   while @sender.next_offer(now) is some(offer) {
     invariant agree_on_bounces(@sender, @receiver)
+    invariant agree_on_replies(@sender, @receiver)
 
     reply =
       @receiver.receive(now, offer.address, offer.kind, offer.batch.campaign, offer.batch.messages)

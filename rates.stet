@@ -2,6 +2,7 @@
 // this runs.
 
 import ./provider { ListQuality }
+import ./sender/history { Heard }
 import ./units { Kind, Minute, Reply, whole }
 
 // A provider's reply to a batch, with when it was given and whose mail that was.
@@ -13,6 +14,14 @@ spec fn Answer.is_for(self, address: Int, kind: Kind) -> Bool {
 
 pub spec fn given_before(answers: [Answer], end: Int) -> [Answer] {
   answers.filter(each => each.minute < end)
+}
+
+// The sender's side of the answers to one address.
+pub spec fn replies_to(answers: [Answer], address: Int) -> [Heard] {
+  latest = answers.last() else return []
+  earlier = replies_to(answers[..answers.size - 1], address)
+  if latest.address != address { return earlier }
+  earlier + [Heard { minute: latest.minute, kind: latest.kind, reply: latest.reply }]
 }
 
 pub spec fn bounces_in(answers: [Answer], address: Int, kind: Kind) -> Int {

@@ -32,13 +32,18 @@ pub fn Run.play(plan: Plan, provider: Provider) -> Run {
 
   claim if plan.has_time_for_all() { result.counts_all(plan, provider.name) }
 
-  var actual = Link.new(plan, provider), control = Link.new(plan.without_newsletters(), provider)
+  // Both runs are played to the end, with just the mail and the settings that their plans give.
+  claim result.actual.has_played(plan, provider, plan.minutes)
+  claim result.control.has_played(plan.without_newsletters(), provider, plan.minutes)
+
+  quiet_plan = plan.without_newsletters()
+  var actual = Link.new(plan, provider), control = Link.new(quiet_plan, provider)
   var timelines = List.filled_by(plan.addresses.size, at => Timeline.new(at))
   var watches = urgent_watches(plan, provider)
 
   for now in 0..plan.minutes {
-    invariant actual.receiver.clock == now and control.receiver.clock == now
-    invariant actual.carries(plan, provider.name)
+    invariant actual.has_played(plan, provider, now)
+    invariant control.has_played(quiet_plan, provider, now)
     invariant now == 0 or actual.sender.is_counted_by(now)
 
     actual.play_minute(now)

@@ -1,6 +1,7 @@
 // All the mail from one address to one provider, and the limits on sending it.
 
 import ../units { Count, Kind, Minute, Positive, Reply, minutes_per_day }
+import ./history { Heard, kept_pace, kept_quiet, offered, offered_in, stance_after }
 import ./pacer { Pacer, Pacing }
 import ./queue { Batch, Queue }
 import ./schedule { Mailing, Schedule, all_end_by, total_of }
@@ -53,18 +54,40 @@ pub type Outbox {
   daily_newsletters: List<Count>,
   newsletters_today: Size = 0,
   pub readonly deferrals: Size = 0,
+  // Every reply that it has heard in this run.
+  pub readonly heard: ProofOnly<List<Heard>> = proof_only([]),
+  // How many minutes have started.
+  pub readonly clock: ProofOnly<Size> = proof_only(0),
 }
+  claim every each in @heard { each.minute < @clock }
+  // Its pacing is what its settings and those replies make it, and it has always kept to that.
+  claim @pacer.stance() == stance_after(@pacer.pacing, @heard)
+  claim kept_pace(@pacer.pacing, @heard)
+  // Whatever the replies, the provider is never flooded, or pestered after a deferral.
+  claim every minute: Int { offered_in(@heard, minute) <= @pacer.pacing.max_pace }
+  claim kept_quiet(@heard, @pacer.pacing.first_backoff)
+  // The next batch won't break those either.
+  claim @pacer.stance().minute == 0 or @pacer.stance().minute < @clock
+  claim offered_in(@heard, @clock - 1) + @pacer.stance().room(@clock - 1) <= @pacer.pacing.max_pace
+  claim every each in @heard {
+    each.reply.deferred == 0
+      or each.minute + @pacer.pacing.first_backoff <= @pacer.stance().silent_until
+  }
 
 pub fn Outbox.new(address: Address, take lanes: [Lane; 3]) -> Outbox {
   require address.pacing.is_valid()
+
+  claim result.pacer.pacing == address.pacing and result.heard.size == 0 and result.clock == 0
 
   Outbox { lanes, pacer: Pacer.new(address.pacing), daily_newsletters: address.daily_newsletters }
 }
 
 pub fn Outbox.queue(self, kind: Kind) -> read Queue { @lanes[Int(kind)].queue }
 
-pub spec fn Outbox.has_mailings_of(self, other: Outbox) -> Bool {
-  every at in 0..3 { identical(@lanes[at].mailings(), other.lanes[at].mailings()) }
+// It has the same mail and settings as the other.
+pub spec fn Outbox.has_plan_of(self, other: Outbox) -> Bool {
+  @pacer.pacing == other.pacer.pacing
+    and every at in 0..3 { identical(@lanes[at].mailings(), other.lanes[at].mailings()) }
 }
 
 pub spec fn Outbox.is_counted_by(self, end: Int) -> Bool {
@@ -75,12 +98,15 @@ pub spec fn Outbox.bounced(self, kind: Kind) -> Int { @lanes[Int(kind)].queue.ta
 
 // Queues the mail that's due, and drops what has expired.
 pub fn Outbox.start_minute(edit self, now: Minute) {
-  claim identical(@pacer, old @pacer)
-  claim @has_mailings_of(old self) and @is_counted_by(now + 1)
+  proved require now == @clock
+
+  claim identical(@pacer, old @pacer) and @heard == old @heard and @clock == now + 1
+  claim @has_plan_of(old self) and @is_counted_by(now + 1)
   claim every kind: Kind { @bounced(kind) == (old self).bounced(kind) }
 
   if now % minutes_per_day == 0 { @newsletters_today = 0 }
   for edit lane in @lanes { lane.start_minute(now) }
+  @clock = proof_only(now + 1)
 }
 
 // Returns as much of the oldest batch of this kind as may be sent now.
@@ -114,8 +140,12 @@ fn Outbox.daily_limit(self, now: Minute) -> Count? {
 
 // Takes in the reply to the batch that `ready` returned.
 pub fn Outbox.hear(edit self, kind: Kind, now: Minute, reply: Reply) {
+  proved require now + 1 == @clock
+  proved require @ready(kind, now) is some(batch) and offered(reply) == batch.messages
+
+  claim @heard == old @heard + [Heard { minute: now, kind, reply }] and @clock == old @clock
   claim @pacer.has_heeded(old @pacer, now, reply)
-  claim @has_mailings_of(old self)
+  claim @has_plan_of(old self)
   claim if (old self).is_counted_by(now + 1) { @is_counted_by(now + 1) }
   claim every each: Kind {
     @bounced(each) == (old self).bounced(each) + if each == kind { reply.bounced } else { 0 }
@@ -125,4 +155,5 @@ pub fn Outbox.hear(edit self, kind: Kind, now: Minute, reply: Reply) {
   @lanes[Int(kind)].settle(now, reply)
   if kind is :newsletter { @newsletters_today += reply.taken() }
   if reply.deferred > 0 { @deferrals += 1 }
+  @heard = proof_only(@heard + [Heard { minute: now, kind, reply }])
 }

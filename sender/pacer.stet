@@ -1,6 +1,7 @@
 // Decides how fast one address sends to one provider, from that provider's replies.
 
 import ../units { Count, Minute, Positive, Reply }
+import ./history { Stance, stance_after }
 
 // How an address finds the speed that a provider will bear. A pace is in messages a minute.
 pub data Pacing {
@@ -28,15 +29,27 @@ pub type Pacer {
 }
   claim @pacing.is_valid() and @pace <= @pacing.max_pace and @sent_in_that_minute < @pace
 
+pub spec fn Pacer.stance(self) -> Stance {
+  Stance {
+    pace: @pace,
+    backoff: @backoff,
+    silent_until: @resumes_at,
+    minute: @last_sent_at,
+    sent: @sent_in_that_minute,
+  }
+}
+
 pub fn Pacer.new(pacing: Pacing) -> Pacer {
   require pacing.is_valid()
+
+  claim result.pacing == pacing and result.stance() == stance_after(pacing, [])
 
   Pacer { pacing, pace: pacing.starting_pace }
 }
 
 // Returns how many more messages may be sent in this minute.
 pub fn Pacer.room(self, now: Minute) -> Count {
-  claim result <= @pace
+  claim result <= @pace and result == @stance().room(now)
 
   if now < @resumes_at { 0 } else { @pace - @sent_in(now) }
 }
@@ -70,6 +83,7 @@ pub fn Pacer.hear(edit self, now: Minute, reply: Reply) {
   require reply.taken() + reply.deferred <= @room(now)
 
   claim @has_heeded(old self, now, reply)
+  claim @stance() == (old self).stance().after(@pacing, now, reply)
 
   sent = @sent_in(now) + reply.taken()
   @last_sent_at = now

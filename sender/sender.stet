@@ -3,6 +3,7 @@
 // Nothing in this folder imports the provider, so the sender can only know what replies tell it.
 
 import ../units { Kind, Minute, Reply }
+import ./history { Heard }
 import ./outbox { Outbox }
 import ./queue { Batch }
 
@@ -21,18 +22,27 @@ pub spec fn Sender.is_paced_as(self, other: Sender) -> Bool {
     and every at in 0..@outboxes.size { identical(@outboxes[at].pacer, other.outboxes[at].pacer) }
 }
 
-pub spec fn Sender.has_mailings_of(self, other: Sender) -> Bool {
+pub spec fn Sender.has_plan_of(self, other: Sender) -> Bool {
   @outboxes.size == other.outboxes.size
-    and every at in 0..@outboxes.size { @outboxes[at].has_mailings_of(other.outboxes[at]) }
+    and every at in 0..@outboxes.size { @outboxes[at].has_plan_of(other.outboxes[at]) }
 }
 
 pub spec fn Sender.is_counted_by(self, end: Int) -> Bool {
   every outbox in @outboxes { outbox.is_counted_by(end) }
 }
 
+// This many minutes have started.
+pub spec fn Sender.is_at(self, clock: Int) -> Bool {
+  every outbox in @outboxes { outbox.clock == clock }
+}
+
 pub fn Sender.start_minute(edit self, now: Minute) {
+  proved require @is_at(now)
+
+  claim @is_at(now + 1)
   claim @is_paced_as(old self)
-  claim @has_mailings_of(old self) and @is_counted_by(now + 1)
+  claim every at in 0..@outboxes.size { @outboxes[at].heard == (old @outboxes)[at].heard }
+  claim @has_plan_of(old self) and @is_counted_by(now + 1)
   claim every at in 0..@outboxes.size {
     every kind: Kind {
       @outboxes[at].bounced(kind) == (old @outboxes)[at].bounced(kind)
@@ -59,15 +69,21 @@ pub fn Sender.next_offer(self, now: Minute) -> Offer? {
       and offer.batch.messages <= @outboxes[offer.address].pacer.room(now)
   }
 
+  claim if result is some(offer) { @is_ready(offer, now) }
+
   @oldest_ready(:password_reset, now)
     else @oldest_ready(:receipt, now)
     else @oldest_ready(:newsletter, now)
 }
 
+spec fn Sender.is_ready(self, offer: Offer, now: Minute) -> Bool {
+  offer.address < @outboxes.size and @outboxes[offer.address].ready(offer.kind, now) == offer.batch
+}
+
 // A tie goes to the address that's first in the plan.
 fn Sender.oldest_ready(self, kind: Kind, now: Minute) -> Offer? {
   claim if kind is not :newsletter { (result is not none) == @has_ready(kind, now) }
-  claim if result is some(offer) { offer.kind == kind }
+  claim if result is some(offer) { offer.kind == kind and @is_ready(offer, now) }
 
   var oldest: Offer? = none
   for address, outbox in @outboxes {
@@ -81,8 +97,12 @@ fn Sender.oldest_ready(self, kind: Kind, now: Minute) -> Offer? {
 
 pub fn Sender.hear(edit self, offer: Offer, now: Minute, reply: Reply) {
   require reply.taken() + reply.deferred == offer.batch.messages
+  proved require @is_at(now + 1) and @next_offer(now) == offer
 
-  claim @has_mailings_of(old self)
+  claim @is_at(now + 1)
+  claim @outboxes[offer.address].heard
+    == (old @outboxes)[offer.address].heard + [Heard { minute: now, kind: offer.kind, reply }]
+  claim @has_plan_of(old self)
   claim if (old self).is_counted_by(now + 1) { @is_counted_by(now + 1) }
 
   // A reply changes only the address that it was for.

@@ -37,6 +37,11 @@ fn Sender.send_all(edit self, now: Minute) -> List<(Int, Kind, Int)> {
   offers
 }
 
+// Plays each minute from `from` up to `end`, and expects nothing to be offered.
+fn Sender.expect_silence(edit self, from: Minute, end: Minute) {
+  for now in from..end { expect @send_all(now) == [] }
+}
+
 test "urgent mail goes ahead of older newsletters, and they share the pace" {
   var sender = Sender {
     outboxes: [outbox_with([(:newsletter, 0, 99), (:receipt, 1, 3), (:password_reset, 1, 2)])],
@@ -72,6 +77,7 @@ test "a deferral silences its own address and no other" {
   offer = sender.next_offer(0) else panic("the receipts are ready")
   sender.hear(offer, 0, Reply { delivered: 1, bounced: 0, deferred: 2 })
   expect sender.send_all(1) == [(1, :newsletter, 4)]
+  sender.expect_silence(2, 5)
   expect sender.send_all(5) == [(0, :receipt, 2)]
 }
 
@@ -81,8 +87,9 @@ test "the warm-up limits each day's newsletters, and not urgent mail" {
   }
 
   expect sender.send_all(0) == [(0, :newsletter, 2)]
+  sender.expect_silence(1, 1439)
   expect sender.send_all(1439) == [(0, :receipt, 9)]
   expect sender.send_all(1440) == [(0, :newsletter, 6)]
-  expect sender.send_all(1441) == []
+  sender.expect_silence(1441, 2880)
   expect sender.send_all(2880) == [(0, :newsletter, 6)]
 }
