@@ -1,7 +1,7 @@
 // The replies that one address has had from one provider, and the pacing that follows from them,
 // for the claims on whole runs. None of this runs.
 
-import ../units { Kind, Minute, Reply }
+import ../units { Count, Kind, Minute, Reply }
 import ./pacer { Pacing }
 
 // A reply, with when it came and the kind of mail that it was for.
@@ -64,4 +64,18 @@ pub spec fn kept_quiet(heard: [Heard], minutes: Int) -> Bool {
       heard[earlier].reply.deferred == 0 or heard[later].minute >= heard[earlier].minute + minutes
     }
   }
+}
+
+// The newsletters that were delivered or bounced on one day.
+pub spec fn newsletters_on(heard: [Heard], day: Int) -> Int {
+  heard.sum(each => if each.kind is :newsletter and each.minute / 1440 == day {
+    each.reply.delivered + each.reply.bounced
+  } else {
+    0
+  })
+}
+
+// The last of the limits goes on for the days after it.
+pub spec fn warm_up_limit(limits: [Count], day: Int) -> Int? {
+  if limits.size == 0 { none } else { limits[min(max(day, 0), limits.size - 1)] }
 }

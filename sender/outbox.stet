@@ -1,7 +1,9 @@
 // All the mail from one address to one provider, and the limits on sending it.
 
 import ../units { Count, Kind, Minute, Positive, Reply, minutes_per_day }
-import ./history { Heard, kept_pace, kept_quiet, offered, offered_in, stance_after }
+import ./history {
+  Heard, kept_pace, kept_quiet, newsletters_on, offered, offered_in, stance_after, warm_up_limit,
+}
 import ./pacer { Pacer, Pacing }
 import ./queue { Batch, Queue }
 import ./schedule { Mailing, Schedule, all_end_by, total_of }
@@ -51,7 +53,7 @@ pub type Outbox {
   // One for each kind, in Kind's order.
   pub readonly lanes: [Lane; 3],
   pub readonly pacer: Pacer,
-  daily_newsletters: List<Count>,
+  pub readonly daily_newsletters: List<Count>,
   newsletters_today: Size = 0,
   pub readonly deferrals: Size = 0,
   // Every reply that it has heard in this run.
@@ -73,20 +75,32 @@ pub type Outbox {
     each.reply.deferred == 0
       or each.minute + @pacer.pacing.first_backoff <= @pacer.stance().silent_until
   }
+  // No day's newsletters go over its warm-up limit, and the count is that of the latest day.
+  claim every day: Size {
+    if warm_up_limit(@daily_newsletters, day) is some(limit) {
+      newsletters_on(@heard, day) <= limit
+    }
+  }
+  claim @newsletters_today == newsletters_on(@heard, (@clock - 1) / 1440)
 
 pub fn Outbox.new(address: Address, take lanes: [Lane; 3]) -> Outbox {
   require address.pacing.is_valid()
 
-  claim result.pacer.pacing == address.pacing and result.heard.size == 0 and result.clock == 0
+  claim result.has_settings_of(address) and result.heard.size == 0 and result.clock == 0
 
   Outbox { lanes, pacer: Pacer.new(address.pacing), daily_newsletters: address.daily_newsletters }
 }
 
 pub fn Outbox.queue(self, kind: Kind) -> read Queue { @lanes[Int(kind)].queue }
 
+pub spec fn Outbox.has_settings_of(self, address: Address) -> Bool {
+  @pacer.pacing == address.pacing and @daily_newsletters == address.daily_newsletters
+}
+
 // It has the same mail and settings as the other.
 pub spec fn Outbox.has_plan_of(self, other: Outbox) -> Bool {
   @pacer.pacing == other.pacer.pacing
+    and @daily_newsletters == other.daily_newsletters
     and every at in 0..3 { identical(@lanes[at].mailings(), other.lanes[at].mailings()) }
 }
 
@@ -118,6 +132,17 @@ pub fn Outbox.ready(self, kind: Kind, now: Minute) -> Batch? {
   claim if result is some(batch) { batch.messages <= @pacer.room(now) }
   claim if result is some(batch) and kind is :newsletter and @daily_limit(now) is some(limit) {
     @newsletters_today + batch.messages <= limit
+  }
+
+  // Nothing but the pacer and the warm-up holds back any mail.
+  claim if @clock == now + 1 and @queue(kind).oldest() is some(oldest) {
+    spec paced = min(oldest.messages, @pacer.room(now))
+    (result?.messages else 0)
+      == if kind is :newsletter and warm_up_limit(@daily_newsletters, now / 1440) is some(limit) {
+        min(paced, limit - newsletters_on(@heard, now / 1440))
+      } else {
+        paced
+      }
   }
 
   oldest = try @queue(kind).oldest()
