@@ -4,6 +4,7 @@ import ./plan { Campaign, Plan, Recipients }
 import ./provider { Provider }
 import ./run { Run }
 import ./sender/outbox { Address, Outbox }
+import ./sender/schedule { left_of_spread }
 import ./units { Kind }
 
 // The messages of one kind in the whole plan.
@@ -32,6 +33,31 @@ pub spec fn messages_on(campaigns: [Campaign], provider: Str, address: Str, kind
     } else {
       0
     }
+  })
+}
+
+// Those of them that are due to be queued before this minute.
+pub spec fn planned_before(
+  campaigns: [Campaign],
+  provider: Str,
+  address: Str,
+  kind: Kind,
+  end: Int,
+) -> Int {
+  campaigns.sum(campaign => {
+    if campaign.address == address and campaign.kind == kind {
+      due_to(campaign, campaign.recipients, provider, end)
+    } else {
+      0
+    }
+  })
+}
+
+pub spec fn due_to(campaign: Campaign, recipients: [Recipients], provider: Str, end: Int) -> Int {
+  recipients.sum(each => if each.provider == provider {
+    each.messages - left_of_spread(each.messages, campaign.minutes, end - campaign.start)
+  } else {
+    0
   })
 }
 

@@ -1,11 +1,11 @@
 // The sender and one provider, minute by minute. This is the only place where the two meet.
 
-import ./counting { messages_on }
+import ./counting { due_to, messages_on, planned_before }
 import ./plan { Plan }
 import ./provider { Provider, Receiver }
 import ./rates { bounces_in, replies_to }
 import ./sender/outbox { Address, Lane, Outbox }
-import ./sender/schedule { Mailing, all_end_by, total_of }
+import ./sender/schedule { Mailing, all_end_by, due_before, total_of }
 import ./sender/sender { Sender }
 import ./units { Kind, Minute, by_kind }
 
@@ -59,6 +59,9 @@ spec fn are_planned(
 ) -> Bool {
   total_of(mailings) == messages_on(plan.campaigns, provider, address, kind)
     and if plan.has_time_for_all() { all_end_by(mailings, plan.minutes) }
+    and every end: Int {
+      due_before(mailings, end) == planned_before(plan.campaigns, provider, address, kind, end)
+    }
 }
 
 // The plan has to have passed its check.
@@ -94,9 +97,20 @@ fn mailings_for(plan: Plan, provider: Str, address: Str, kind: Kind) -> List<Mai
 
   var mailings = List<Mailing>()
   for at, campaign in plan.campaigns {
+    invariant every end: Int {
+      due_before(mailings, end)
+        == planned_before(plan.campaigns[..at], provider, address, kind, end)
+    }
+
     if campaign.address != address or campaign.kind != kind { continue }
 
-    for recipients in campaign.recipients {
+    for n, recipients in campaign.recipients {
+      invariant every end: Int {
+        due_before(mailings, end)
+          == planned_before(plan.campaigns[..at], provider, address, kind, end)
+            + due_to(campaign, campaign.recipients[..n], provider, end)
+      }
+
       if recipients.provider != provider { continue }
       mailings.push(Mailing {
         campaign: at,

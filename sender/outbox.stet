@@ -5,8 +5,8 @@ import ./history {
   Heard, kept_pace, kept_quiet, newsletters_on, offered, offered_in, stance_after, warm_up_limit,
 }
 import ./pacer { Pacer, Pacing }
-import ./queue { Batch, Queue }
-import ./schedule { Mailing, Schedule, all_end_by, total_of }
+import ./queue { Batch, Queue, queued_before }
+import ./schedule { Mailing, Schedule, all_end_by, due_before, total_of }
 
 // An address that mail is sent from. It's paced separately for each provider.
 pub data Address {
@@ -21,6 +21,15 @@ pub data Address {
 pub type Lane { schedule: Schedule, pub readonly queue: Queue, lifetime: Positive }
   // Every message of its mailings is still to come, or is in exactly one of the queue's counts.
   claim total_of(@schedule.mailings) == @schedule.to_come() + @queue.tally.total()
+  // Its mail has joined the queue in the minutes that its mailings say.
+  claim @queue.is_all_before(@clock()) and @queue.tally.total() == due_before(@mailings(), @clock())
+  claim every end: Int {
+    if end <= @clock() {
+      queued_before(@queue.arrivals, end) == due_before(@mailings(), end)
+    }
+  }
+
+pub spec fn Lane.clock(self) -> Int { @schedule.clock }
 
 pub spec fn Lane.mailings(self) -> [Mailing] { @schedule.mailings }
 
@@ -30,12 +39,18 @@ pub spec fn Lane.is_counted_by(self, end: Int) -> Bool {
 }
 
 pub fn Lane.new(mailings: [Mailing], lifetime: Positive) -> Lane {
-  claim is_permutation(result.mailings(), mailings)
+  claim is_permutation(result.mailings(), mailings) and result.clock() == 0
+  claim every end: Int {
+    due_before(result.mailings(), end) == due_before(mailings, end)
+  }
 
   Lane { schedule: Schedule.new(mailings), queue: Queue.new(), lifetime }
 }
 
 fn Lane.start_minute(edit self, now: Minute) {
+  proved require now == @clock()
+
+  claim @clock() == now + 1
   claim identical(@mailings(), old @mailings()) and @is_counted_by(now + 1)
   claim @queue.tally.bounced == old @queue.tally.bounced
 
@@ -44,6 +59,9 @@ fn Lane.start_minute(edit self, now: Minute) {
 }
 
 fn Lane.settle(edit self, now: Minute, reply: Reply) {
+  proved require now + 1 == @clock()
+
+  claim @clock() == now + 1
   claim identical(@mailings(), old @mailings()) and @queue.tally.total() == old @queue.tally.total()
 
   @queue.settle(now, reply.delivered, reply.bounced)
@@ -61,6 +79,7 @@ pub type Outbox {
   // How many minutes have started.
   pub readonly clock: ProofOnly<Size> = proof_only(0),
 }
+  claim every lane in @lanes { lane.clock() == @clock }
   claim every each in @heard { each.minute < @clock }
   // Its pacing is what its settings and those replies make it, and it has always kept to that.
   claim @pacer.stance() == stance_after(@pacer.pacing, @heard)
@@ -85,6 +104,7 @@ pub type Outbox {
 
 pub fn Outbox.new(address: Address, take lanes: [Lane; 3]) -> Outbox {
   require address.pacing.is_valid()
+  proved require every lane in lanes { lane.clock() == 0 }
 
   claim result.has_settings_of(address) and result.heard.size == 0 and result.clock == 0
 

@@ -16,6 +16,8 @@ pub data Tally { queued: Size = 0, delivered: Size = 0, bounced: Size = 0, expir
 
 pub spec fn Tally.total(self) -> Int { @queued + @delivered + @bounced + @expired }
 
+pub spec fn Tally.gone(self) -> Int { @delivered + @bounced + @expired }
+
 pub fn Tally.add(edit self, other: Tally) {
   @queued += other.queued
   @delivered += other.delivered
@@ -27,12 +29,38 @@ pub type Queue {
   batches: Deque<Batch> = Deque(),
   pub readonly tally: Tally = Tally {},
   pub readonly delays: Delays = Delays.new(),
+  // Every batch that has joined it, at the size that it had then.
+  pub readonly arrivals: ProofOnly<List<Batch>> = proof_only([]),
 }
   // What's counted as queued is exactly what's still waiting.
   claim @tally.queued == @batches.items().sum(batch => batch.messages)
+  claim @tally.total() == @arrivals.sum(batch => batch.messages)
+  // Messages leave in the order that they came, so the ones that have gone are the earliest.
+  claim are_oldest_first(@batches.items())
+  claim every end: Int {
+    @waiting_before(end) == max(queued_before(@arrivals, end) - @tally.gone(), 0)
+  }
+
+spec fn are_oldest_first(batches: [Batch]) -> Bool {
+  every later in 0..batches.size {
+    every earlier in 0..later { batches[earlier].queued_at <= batches[later].queued_at }
+  }
+}
+
+pub spec fn queued_before(batches: [Batch], end: Int) -> Int {
+  batches.sum(batch => if batch.queued_at < end { batch.messages } else { 0 })
+}
+
+// How many of the messages that were queued before this minute are still waiting.
+pub spec fn Queue.waiting_before(self, end: Int) -> Int { queued_before(@batches.items(), end) }
+
+pub spec fn Queue.is_all_before(self, end: Int) -> Bool {
+  (every batch in @arrivals { batch.queued_at < end })
+    and every batch in @batches.items() { batch.queued_at < end }
+}
 
 pub fn Queue.new() -> Queue {
-  claim result.tally == Tally {}
+  claim result.tally == Tally {} and result.arrivals.size == 0
 
   Queue {}
 }
@@ -57,10 +85,14 @@ pub fn Queue.age_after(self, now: Minute) -> Size {
 }
 
 pub fn Queue.add(edit self, batch: Batch) {
+  proved require @is_all_before(batch.queued_at + 1)
+
   claim @tally.total() == old @tally.total() + batch.messages
+  claim @arrivals == old @arrivals + [batch] and @is_all_before(batch.queued_at + 1)
 
   @batches.push_back(batch)
   @tally.queued += batch.messages
+  @arrivals = proof_only(@arrivals + [batch])
 }
 
 // Removes the messages that a provider took from the oldest batch. The rest keep their place.
@@ -71,6 +103,8 @@ pub fn Queue.settle(edit self, now: Minute, delivered: Count, bounced: Count) {
   claim @tally.delivered == old @tally.delivered + delivered
   claim @tally.bounced == old @tally.bounced + bounced
   claim @tally.expired == old @tally.expired
+  claim @arrivals == old @arrivals
+  claim if (old self).is_all_before(now + 1) { @is_all_before(now + 1) }
 
   oldest = @batches.pop_front() else never
   left = oldest.messages - delivered - bounced
@@ -87,6 +121,8 @@ pub fn Queue.expire(edit self, now: Minute, lifetime: Positive) {
   claim @tally.total() == old @tally.total()
   claim @tally.delivered == old @tally.delivered and @tally.bounced == old @tally.bounced
   claim if @oldest() is some(batch) { now - batch.queued_at < lifetime }
+  claim @arrivals == old @arrivals
+  claim if (old self).is_all_before(now + 1) { @is_all_before(now + 1) }
 
   while @oldest() is some(batch) and now - batch.queued_at >= lifetime {
     @batches.pop_front()

@@ -1,7 +1,9 @@
 // The mail that's still to come for one queue.
 
+part proofs/schedule
+
 import ../units { Count, Minute, Positive }
-import ./queue { Batch, Queue }
+import ./queue { Batch, Queue, Tally, queued_before }
 
 // A campaign's messages to one provider, which are spread evenly over its minutes.
 pub data Mailing { campaign: Size, start: Minute, minutes: Positive, messages: Count }
@@ -14,9 +16,42 @@ pub type Schedule {
   pub readonly mailings: List<Mailing>,
   started: Size = 0,
   running: List<Running> = [],
+  // How many minutes have been released.
+  pub readonly clock: ProofOnly<Size> = proof_only(0),
 }
   claim @started <= @mailings.size
   claim every running in @running { @mailings.has(running.mailing) }
+  claim are_in_order(@mailings)
+  claim every mailing in @mailings[@started..] { mailing.start >= @clock }
+  claim every running in @running { running.left == running.mailing.left_at(@clock) }
+  claim @to_come() == total_of(@mailings) - due_before(@mailings, @clock)
+  // The mailings that have been dropped from `running` had nothing left.
+  claim every end: Int {
+    if end >= @clock {
+      left_in(@running, end) == left_of(@mailings[..@started], end)
+    }
+  }
+
+// How many messages are still to come, of some that are spread evenly over these minutes.
+pub spec fn left_of_spread(messages: Count, minutes: Positive, elapsed: Int) -> Int {
+  opaque
+
+  claim 0 <= result <= messages
+  claim if elapsed <= 0 { result == messages }
+  claim if elapsed >= minutes { result == 0 }
+
+  messages * min(max(minutes - elapsed, 0), minutes) / minutes
+}
+
+// How many of its messages are still to come when this minute begins.
+spec fn Mailing.left_at(self, minute: Int) -> Int {
+  left_of_spread(@messages, @minutes, minute - @start)
+}
+
+// How many messages these mailings queue before this minute.
+pub spec fn due_before(mailings: [Mailing], end: Int) -> Int {
+  mailings.sum(mailing => mailing.messages - mailing.left_at(end))
+}
 
 // The messages that haven't been queued yet.
 pub spec fn Schedule.to_come(self) -> Int {
@@ -33,11 +68,25 @@ pub fn Schedule.new(mailings: [Mailing]) -> Schedule {
   claim is_permutation(result.mailings, mailings)
   claim result.to_come() == total_of(mailings) and total_of(result.mailings) == total_of(mailings)
 
+  claim result.clock == 0
+
   Schedule { mailings: mailings.sorted_by(mailing => mailing.start) }
 }
 
 // Queues the mail that's due by the end of this minute.
 pub fn Schedule.release(edit self, now: Minute, edit queue: Queue) {
+  proved require now == @clock and queue.is_all_before(now + 1)
+
+  // Each message is queued in the minute that it's due, and is marked with that minute.
+  claim @clock == now + 1 and queue.is_all_before(now + 1)
+  claim every end: Int {
+    if end <= now {
+      queued_before(queue.arrivals, end) == queued_before(old queue.arrivals, end)
+    }
+  }
+
+  claim queue.tally.gone() == old queue.tally.gone()
+
   // Each message moves from here to the queue, and all of them have when the last mailing ends.
   claim @to_come() + queue.tally.total() == old @to_come() + old queue.tally.total()
   claim if all_end_by(@mailings, now + 1) { @to_come() == 0 }
@@ -45,11 +94,48 @@ pub fn Schedule.release(edit self, now: Minute, edit queue: Queue) {
   claim queue.tally.bounced == old queue.tally.bounced
 
   while @mailings.get(@started) is some(mailing) and mailing.start <= now {
+    invariant every end: Int {
+      if end >= now {
+        left_in(@running, end) == left_of(@mailings[..@started], end)
+      }
+    }
+
     @running.push(Running { mailing, left: mailing.messages })
     @started += 1
   }
 
-  for edit running in @running {
+  queue_due(edit @running, now, edit queue)
+  @clock = proof_only(now + 1)
+
+  prove @running.sum(each => each.left) == left_in(@running, now + 1)
+  proof due_and_left(@mailings, @started, now + 1)
+}
+
+// Queues this minute's share of each running mailing, and drops those that have nothing left.
+fn queue_due(edit mailings: List<Running>, now: Minute, edit queue: Queue) {
+  proved require queue.is_all_before(now + 1)
+  proved require every each in mailings { each.left == each.mailing.left_at(now) }
+
+  claim every each in mailings { each.left == each.mailing.left_at(now + 1) }
+  claim every each in mailings {
+    any was in old mailings { was.mailing == each.mailing }
+  }
+
+  claim every end: Int {
+    if end > now { left_in(mailings, end) == left_in(old mailings, end) }
+  }
+
+  claim queue.tally.total() + mailings.sum(each => each.left)
+    == old queue.tally.total() + (old mailings).sum(each => each.left)
+  claim queue.tally == Tally { ..old queue.tally, queued: queue.tally.queued }
+  claim queue.is_all_before(now + 1)
+  claim every end: Int {
+    if end <= now {
+      queued_before(queue.arrivals, end) == queued_before(old queue.arrivals, end)
+    }
+  }
+
+  for edit running in mailings {
     left = running.mailing.left_after(now)
     if left < running.left {
       messages = running.left - left
@@ -58,12 +144,20 @@ pub fn Schedule.release(edit self, now: Minute, edit queue: Queue) {
     }
   }
 
-  @running.retain(running => running.left > 0)
+  spec all = mailings
+  mailings.retain(running => running.left > 0)
+  prove every end: Int {
+    if end > now { left_in(mailings, end) == left_in(old mailings, end) }
+  } by {
+    prove left_in(all, end) == left_in(old mailings, end)
+    finished_have_nothing_left(all, now + 1, end)
+  }
 }
 
 // This rounds down, so a mailing's first message is always queued in its first minute.
 fn Mailing.left_after(self, now: Minute) -> Count {
   claim if @start + @minutes <= now + 1 { result == 0 }
+  claim result == @left_at(now + 1)
 
   minutes_left = (@start + @minutes - (now + 1)).clamp(0, @minutes)
   @messages * minutes_left / @minutes
