@@ -47,6 +47,7 @@ spec fn Link.carries(self, plan: Plan, provider: Str) -> Bool {
 spec fn outbox_carries(outbox: Outbox, plan: Plan, provider: Str, address: Address) -> Bool {
   outbox.has_settings_of(address) and every kind: Kind {
     are_planned(outbox.lanes[Int(kind)].mailings(), plan, provider, address.name, kind)
+      and outbox.lanes[Int(kind)].lifetime == plan.lifetimes[Int(kind)]
   }
 }
 
@@ -137,6 +138,12 @@ pub fn Link.play_minute(edit self, now: Minute) {
       and offer.kind == kind
       and offer.batch.campaign == campaign
       and offer.batch.messages == messages
+  }
+
+  // Nothing is offered after it has expired.
+  claim before Receiver.receive(_, minute, address, kind, _, _) {
+    last Sender.next_offer returned some(offer)
+      and minute - offer.batch.queued_at < (old @sender).outboxes[address].lanes[Int(kind)].lifetime
   }
 
   // The sender hears each of the provider's replies, as it was given.

@@ -8,7 +8,7 @@ import ./sender/delays { Delay, Delays }
 import ./sender/outbox { Outbox }
 import ./sender/queue { Tally }
 import ./timeline { Sample }
-import ./units { Kind, by_kind }
+import ./units { Kind, Positive, by_kind }
 
 pub data Report {
   // For each kind, in Kind's order, over all the routes.
@@ -46,11 +46,26 @@ pub spec fn Route.counts_all(self, plan: Plan) -> Bool {
   }
 }
 
+// No message was delivered after its lifetime was over.
+pub spec fn Report.keeps_lifetimes(self, plan: Plan) -> Bool {
+  are_in_time(@outcomes, plan) and every route in @routes { are_in_time(route.outcomes, plan) }
+}
+
+spec fn are_in_time(outcomes: [Outcome; 3], plan: Plan) -> Bool {
+  every kind: Kind { outcomes[Int(kind)].is_within(plan.lifetimes[Int(kind)]) }
+}
+
+spec fn Outcome.is_within(self, lifetime: Int) -> Bool {
+  if @delay is some(delay) { delay.longest < lifetime }
+}
+
 // There's a run for each of the plan's providers.
 pub fn Report.of(plan: Plan, runs: [Run]) -> Report {
   proved require is_countable(plan) and runs.size == plan.providers.size
   proved require every at in 0..runs.size { runs[at].counts_all(plan, plan.providers[at].name) }
+  proved require every at in 0..runs.size { runs[at].follows(plan, plan.providers[at]) }
 
+  claim result.keeps_lifetimes(plan)
   claim every route in result.routes { route.counts_all(plan) }
   claim result.routes.size == plan.providers.size * plan.addresses.size
   claim every kind: Kind {
@@ -64,8 +79,15 @@ pub fn Report.of(plan: Plan, runs: [Run]) -> Report {
     runs_add_up(plan, runs, kind)
   }
 
+  prove every run in runs { have_lifetimes(run.actual.sender.outboxes, plan) }
+  prove have_lifetimes(runs.flat_map(run => run.actual.sender.outboxes), plan)
+
   var routes = List<Route>()
-  for at, run in runs { routes.append(routes_of(plan, plan.providers[at].name, run)) }
+  for at, run in runs {
+    invariant every route in routes { are_in_time(route.outcomes, plan) }
+
+    routes.append(routes_of(plan, plan.providers[at].name, run))
+  }
 
   Report {
     outcomes: outcomes_of(runs.flat_map(run => run.actual.sender.outboxes)),
@@ -80,6 +102,9 @@ fn routes_of(plan: Plan, provider: Str, run: Run) -> List<Route> {
 
   claim every route in result { route.counts_all(plan) }
   claim result.size == plan.addresses.size
+  claim if have_lifetimes(run.actual.sender.outboxes, plan) {
+    every route in result { are_in_time(route.outcomes, plan) }
+  }
 
   List.filled_by(plan.addresses.size, at => Route {
     provider,
@@ -90,7 +115,19 @@ fn routes_of(plan: Plan, provider: Str, run: Run) -> List<Route> {
   })
 }
 
+spec fn all_last(outboxes: [Outbox], kind: Kind, lifetime: Int) -> Bool {
+  every outbox in outboxes { outbox.lanes[Int(kind)].lifetime == lifetime }
+}
+
+spec fn have_lifetimes(outboxes: [Outbox], plan: Plan) -> Bool {
+  every kind: Kind { all_last(outboxes, kind, plan.lifetimes[Int(kind)]) }
+}
+
 fn outcomes_of(outboxes: [Outbox]) -> [Outcome; 3] {
+  claim every kind: Kind, lifetime: Positive {
+    if all_last(outboxes, kind, lifetime) { result[Int(kind)].is_within(lifetime) }
+  }
+
   claim every kind: Kind {
     result[Int(kind)].tally.total() == counted_in(outboxes, kind)
   }
@@ -100,9 +137,16 @@ fn outcomes_of(outboxes: [Outbox]) -> [Outcome; 3] {
 
 fn outcome_of(outboxes: [Outbox], kind: Kind) -> Outcome {
   claim result.tally.total() == counted_in(outboxes, kind)
+  claim every lifetime: Positive {
+    if all_last(outboxes, kind, lifetime) { result.is_within(lifetime) }
+  }
 
   var tally = Tally {}, delays = Delays.new()
   for outbox in outboxes {
+    invariant every lifetime: Positive {
+      if all_last(outboxes, kind, lifetime) { delays.are_under(lifetime) }
+    }
+
     queue = outbox.queue(kind)
     tally.add(queue.tally)
     delays.add_all(queue.delays)

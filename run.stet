@@ -26,15 +26,18 @@ pub spec fn Run.counts_all(self, plan: Plan, provider: Str) -> Bool {
   }
 }
 
+// Both of its links were played to the end, with just the mail and the settings of their plans.
+pub spec fn Run.follows(self, plan: Plan, provider: Provider) -> Bool {
+  @actual.has_played(plan, provider, plan.minutes)
+    and @control.has_played(plan.without_newsletters(), provider, plan.minutes)
+}
+
 // The plan has to have passed its check.
 pub fn Run.play(plan: Plan, provider: Provider) -> Run {
   proved require provider.is_valid()
 
   claim if plan.has_time_for_all() { result.counts_all(plan, provider.name) }
-
-  // Both runs are played to the end, with just the mail and the settings that their plans give.
-  claim result.actual.has_played(plan, provider, plan.minutes)
-  claim result.control.has_played(plan.without_newsletters(), provider, plan.minutes)
+  claim result.follows(plan, provider)
 
   quiet_plan = plan.without_newsletters()
   var actual = Link.new(plan, provider), control = Link.new(quiet_plan, provider)

@@ -24,6 +24,8 @@ export fn play(plan: Plan) -> Report fails PlanError {
     every route in result.routes { route.counts_all(plan) }
   }
 
+  claim if succeeds { result.keeps_lifetimes(plan) }
+
   plan.check()
 
   // Providers don't affect each other, so each is played to the end in turn.

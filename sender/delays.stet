@@ -9,20 +9,33 @@ pub data Delay { mean: F64, median: Minute, p95: Minute, p99: Minute, longest: M
 // `counts[n]` messages waited n minutes.
 pub type Delays { counts: List<Size> = [] }
 
+// No message waited for this long.
+pub spec fn Delays.are_under(self, minutes: Int) -> Bool { @counts.size <= minutes }
+
 pub fn Delays.new() -> Delays { Delays {} }
 
 pub fn Delays.add(edit self, minutes: Minute, messages: Size) {
+  claim every limit: Int {
+    if (old self).are_under(limit) and minutes < limit { @are_under(limit) }
+  }
+
   if messages == 0 { return }
   @counts.grow_to(minutes + 1, 0)
   @counts[minutes] += messages
 }
 
 pub fn Delays.add_all(edit self, other: Delays) {
+  claim every limit: Int {
+    if (old self).are_under(limit) and other.are_under(limit) { @are_under(limit) }
+  }
+
   for minutes, messages in other.counts { @add(minutes, messages) }
 }
 
 // Returns none if nothing was delivered.
 pub fn Delays.summary(self) -> Delay? {
+  claim if result is some(delay) { not @are_under(delay.longest) }
+
   total = @counts.sum()
   if total == 0 { return none }
 

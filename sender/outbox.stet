@@ -18,7 +18,7 @@ pub data Address {
 }
 
 // The mail of one kind.
-pub type Lane { schedule: Schedule, pub readonly queue: Queue, lifetime: Positive }
+pub type Lane { schedule: Schedule, pub readonly queue: Queue, pub readonly lifetime: Positive }
   // Every message of its mailings is still to come, or is in exactly one of the queue's counts.
   claim total_of(@schedule.mailings) == @schedule.to_come() + @queue.tally.total()
   // Its mail has joined the queue in the minutes that its mailings say.
@@ -28,6 +28,12 @@ pub type Lane { schedule: Schedule, pub readonly queue: Queue, lifetime: Positiv
       queued_before(@queue.arrivals, end) == due_before(@mailings(), end)
     }
   }
+  // Nothing waits, or has been delivered, past its lifetime. Nor has anything expired before it.
+  claim @queue.has_none_before(@clock() - @lifetime) and @queue.delays.are_under(@lifetime)
+  claim @queue.tally.expired <= @past_lifetime() <= @queue.tally.gone()
+
+// How many of its messages were due so long ago that their lifetime is over.
+pub spec fn Lane.past_lifetime(self) -> Int { due_before(@mailings(), @clock() - @lifetime) }
 
 pub spec fn Lane.clock(self) -> Int { @schedule.clock }
 
@@ -39,7 +45,9 @@ pub spec fn Lane.is_counted_by(self, end: Int) -> Bool {
 }
 
 pub fn Lane.new(mailings: [Mailing], lifetime: Positive) -> Lane {
-  claim is_permutation(result.mailings(), mailings) and result.clock() == 0
+  claim is_permutation(result.mailings(), mailings)
+    and result.clock() == 0
+    and result.lifetime == lifetime
   claim every end: Int {
     due_before(result.mailings(), end) == due_before(mailings, end)
   }
@@ -50,7 +58,11 @@ pub fn Lane.new(mailings: [Mailing], lifetime: Positive) -> Lane {
 fn Lane.start_minute(edit self, now: Minute) {
   proved require now == @clock()
 
-  claim @clock() == now + 1
+  claim @clock() == now + 1 and @lifetime == old @lifetime
+
+  // What expires is just what's left of the mail whose lifetime is over.
+  claim @queue.tally.expired
+    == old @queue.tally.expired + max(@past_lifetime() - old @queue.tally.gone(), 0)
   claim identical(@mailings(), old @mailings()) and @is_counted_by(now + 1)
   claim @queue.tally.bounced == old @queue.tally.bounced
 
@@ -61,7 +73,7 @@ fn Lane.start_minute(edit self, now: Minute) {
 fn Lane.settle(edit self, now: Minute, reply: Reply) {
   proved require now + 1 == @clock()
 
-  claim @clock() == now + 1
+  claim @clock() == now + 1 and @lifetime == old @lifetime
   claim identical(@mailings(), old @mailings()) and @queue.tally.total() == old @queue.tally.total()
 
   @queue.settle(now, reply.delivered, reply.bounced)
@@ -121,7 +133,10 @@ pub spec fn Outbox.has_settings_of(self, address: Address) -> Bool {
 pub spec fn Outbox.has_plan_of(self, other: Outbox) -> Bool {
   @pacer.pacing == other.pacer.pacing
     and @daily_newsletters == other.daily_newsletters
-    and every at in 0..3 { identical(@lanes[at].mailings(), other.lanes[at].mailings()) }
+    and every at in 0..3 {
+      identical(@lanes[at].mailings(), other.lanes[at].mailings())
+        and @lanes[at].lifetime == other.lanes[at].lifetime
+    }
 }
 
 pub spec fn Outbox.is_counted_by(self, end: Int) -> Bool {
@@ -149,6 +164,10 @@ pub fn Outbox.ready(self, kind: Kind, now: Minute) -> Batch? {
   claim if kind is not :newsletter { (result is not none) == @has_ready(kind, now) }
 
   claim if result is some(batch) { @queue(kind).leads_with(batch) }
+  claim if result is some(batch) and @clock == now + 1 {
+    0 <= now - batch.queued_at < @lanes[Int(kind)].lifetime
+  }
+
   claim if result is some(batch) { batch.messages <= @pacer.room(now) }
   claim if result is some(batch) and kind is :newsletter and @daily_limit(now) is some(limit) {
     @newsletters_today + batch.messages <= limit

@@ -59,8 +59,13 @@ pub spec fn Queue.is_all_before(self, end: Int) -> Bool {
     and every batch in @batches.items() { batch.queued_at < end }
 }
 
+// Nothing that was queued before this minute is still waiting.
+pub spec fn Queue.has_none_before(self, start: Int) -> Bool {
+  every batch in @batches.items() { batch.queued_at >= start }
+}
+
 pub fn Queue.new() -> Queue {
-  claim result.tally == Tally {} and result.arrivals.size == 0
+  claim result.tally == Tally {} and result.arrivals.size == 0 and result.delays.are_under(0)
 
   Queue {}
 }
@@ -88,6 +93,7 @@ pub fn Queue.add(edit self, batch: Batch) {
   proved require @is_all_before(batch.queued_at + 1)
 
   claim @tally.total() == old @tally.total() + batch.messages
+  claim identical(@delays, old @delays)
   claim @arrivals == old @arrivals + [batch] and @is_all_before(batch.queued_at + 1)
 
   @batches.push_back(batch)
@@ -103,6 +109,12 @@ pub fn Queue.settle(edit self, now: Minute, delivered: Count, bounced: Count) {
   claim @tally.delivered == old @tally.delivered + delivered
   claim @tally.bounced == old @tally.bounced + bounced
   claim @tally.expired == old @tally.expired
+  claim every lifetime: Int {
+    if (old self).has_none_before(now + 1 - lifetime) and (old @delays).are_under(lifetime) {
+      @has_none_before(now + 1 - lifetime) and @delays.are_under(lifetime)
+    }
+  }
+
   claim @arrivals == old @arrivals
   claim if (old self).is_all_before(now + 1) { @is_all_before(now + 1) }
 
@@ -121,6 +133,11 @@ pub fn Queue.expire(edit self, now: Minute, lifetime: Positive) {
   claim @tally.total() == old @tally.total()
   claim @tally.delivered == old @tally.delivered and @tally.bounced == old @tally.bounced
   claim if @oldest() is some(batch) { now - batch.queued_at < lifetime }
+
+  // All the mail that's old enough expires, and no other.
+  claim @has_none_before(now + 1 - lifetime)
+  claim @tally.expired == old @tally.expired + (old self).waiting_before(now + 1 - lifetime)
+  claim identical(@delays, old @delays)
   claim @arrivals == old @arrivals
   claim if (old self).is_all_before(now + 1) { @is_all_before(now + 1) }
 

@@ -85,7 +85,8 @@ pub fn Schedule.release(edit self, now: Minute, edit queue: Queue) {
     }
   }
 
-  claim queue.tally.gone() == old queue.tally.gone()
+  claim queue.tally == Tally { ..old queue.tally, queued: queue.tally.queued }
+  claim identical(queue.delays, old queue.delays)
 
   // Each message moves from here to the queue, and all of them have when the last mailing ends.
   claim @to_come() + queue.tally.total() == old @to_come() + old queue.tally.total()
@@ -128,7 +129,7 @@ fn queue_due(edit mailings: List<Running>, now: Minute, edit queue: Queue) {
   claim queue.tally.total() + mailings.sum(each => each.left)
     == old queue.tally.total() + (old mailings).sum(each => each.left)
   claim queue.tally == Tally { ..old queue.tally, queued: queue.tally.queued }
-  claim queue.is_all_before(now + 1)
+  claim queue.is_all_before(now + 1) and identical(queue.delays, old queue.delays)
   claim every end: Int {
     if end <= now {
       queued_before(queue.arrivals, end) == queued_before(old queue.arrivals, end)
