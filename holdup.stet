@@ -1,6 +1,12 @@
 // Finds the delays that are the newsletters' doing, by comparing a run with one that has none.
 
+import ./blame {
+  Twins, blames_fairly, difference_is_held_up, held_up_in, is_history_of, lane_in, sums_up,
+  urgent_lanes_are_alike,
+}
 import ./link { Link }
+import ./plan { Plan }
+import ./provider { Provider }
 import ./units { Kind, Minute }
 
 // The minutes in which newsletters held up one kind of urgent mail on one route. Such a minute ends
@@ -17,10 +23,91 @@ pub data Holdup {
   peak_messages: Size,
 }
 
-// Watches one kind of mail from the address at position `at`.
-pub type Watch { at: Size, holdup: Holdup }
+// Watches all the urgent mail to one provider.
+pub type Lookout {
+  // Two for each address: its password resets, and then its receipts.
+  watches: List<Watch>,
+  plan: ProofOnly<Plan>,
+  provider: ProofOnly<Provider>,
+  pub readonly history: ProofOnly<List<Twins>> = proof_only([]),
+}
+  claim is_history_of(@history, @plan, @provider)
+  claim watch_all(@watches, @plan, @provider)
+  claim every watch in @watches {
+    watch.counts == held_up_in(@history, watch.at, watch.holdup.kind)
+  }
 
-pub fn Watch.new(provider: Str, address: Str, at: Size, kind: Kind) -> Watch {
+spec fn watch_all(watches: [Watch], plan: Plan, provider: Provider) -> Bool {
+  watches.size == 2 * plan.addresses.size and every n, watch in watches {
+    watch.is_on(
+      provider.name,
+      plan.addresses[n / 2].name,
+      n / 2,
+      if n % 2 == 0 { :password_reset } else { :receipt },
+    )
+  }
+}
+
+pub spec fn Lookout.has_seen(self, plan: Plan, provider: Provider, minutes: Int) -> Bool {
+  identical(@plan, plan) and identical(@provider, provider) and @history.size == minutes
+}
+
+pub fn Lookout.new(plan: Plan, provider: Provider) -> Lookout {
+  claim result.has_seen(plan, provider, 0)
+
+  var watches = List<Watch>()
+  for at, address in plan.addresses {
+    for kind in [Kind.password_reset, Kind.receipt] {
+      watches.push(Watch.new(provider.name, address.name, at, kind))
+    }
+  }
+
+  Lookout { watches, plan: proof_only(plan), provider: proof_only(provider) }
+}
+
+// Call this at the end of every minute. `control` is the run without newsletters.
+pub fn Lookout.compare(edit self, now: Minute, actual: Link, control: Link) {
+  proved require now == @history.size
+  proved require Twins { actual, control }.have_played(@plan, @provider, now + 1)
+
+  claim @has_seen(old @plan, old @provider, now + 1)
+
+  spec twins = Twins { actual, control }
+  prove every watch in @watches { twins.are_alike(watch.at, watch.holdup.kind) } by {
+    urgent_lanes_are_alike(twins, @plan, @provider, now + 1, watch.at, watch.holdup.kind)
+  }
+
+  for edit watch in @watches { watch.compare(now, actual, control) }
+  @history = proof_only(@history + [twins])
+}
+
+pub fn Lookout.findings(self) -> List<Holdup> {
+  claim blames_fairly(result, @history, @plan, @provider)
+
+  prove every at, address in @plan.addresses {
+    @watches[2 * at].is_on(@provider.name, address.name, at, :password_reset)
+      and @watches[2 * at + 1].is_on(@provider.name, address.name, at, :receipt)
+  }
+
+  @watches.filter_map(watch => watch.finding())
+}
+
+// Watches one kind of mail from the address at position `at`.
+type Watch {
+  at: Size,
+  holdup: Holdup,
+  // How many messages were held up at the end of each minute so far.
+  counts: ProofOnly<List<Int>> = proof_only([]),
+}
+  claim sums_up(@holdup, @counts)
+
+spec fn Watch.is_on(self, provider: Str, address: Str, at: Int, kind: Kind) -> Bool {
+  @at == at and @holdup.provider == provider and @holdup.address == address and @holdup.kind == kind
+}
+
+fn Watch.new(provider: Str, address: Str, at: Size, kind: Kind) -> Watch {
+  claim result.is_on(provider, address, at, kind) and result.counts.size == 0
+
   holdup = Holdup {
     provider,
     address,
@@ -34,11 +121,21 @@ pub fn Watch.new(provider: Str, address: Str, at: Size, kind: Kind) -> Watch {
   Watch { at, holdup }
 }
 
-// Call this at the end of every minute. `control` is the run without newsletters.
-pub fn Watch.compare(edit self, now: Minute, actual: Link, control: Link) {
+fn Watch.compare(edit self, now: Minute, actual: Link, control: Link) {
+  proved require now == @counts.size and Twins { actual, control }.are_alike(@at, @holdup.kind)
+
+  claim @is_on((old @holdup).provider, (old @holdup).address, old @at, (old @holdup).kind)
+  claim @counts.size == now + 1 and @counts[..now] == old @counts
+  claim @counts[now] == Twins { actual, control }.held_up(@at, @holdup.kind)
+
   // Both queues get the same messages, let them go in the same order and expire them at the same
   // age. So the longer one holds all that the shorter one does, and the difference is held up.
   held_up = @queued_in(actual) - @queued_in(control)
+  proof difference_is_held_up(
+    lane_in(actual, @at, @holdup.kind),
+    lane_in(control, @at, @holdup.kind),
+  )
+  @counts = proof_only(@counts + [max(held_up, 0)])
   if held_up <= 0 { return }
 
   if @holdup.minutes == 0 { @holdup.first_minute = now }
@@ -51,6 +148,6 @@ fn Watch.queued_in(self, link: Link) -> Int {
   link.sender.outboxes[@at].queue(@holdup.kind).tally.queued
 }
 
-pub fn Watch.finding(self) -> Holdup? {
+fn Watch.finding(self) -> Holdup? {
   if @holdup.minutes > 0 { @holdup } else { none }
 }

@@ -1,7 +1,8 @@
 // Plays one provider's part of a plan, beside a control run that has no newsletters.
 
+import ./blame { Twins, blames_fairly, is_history_of }
 import ./counting { messages_on }
-import ./holdup { Holdup, Watch }
+import ./holdup { Holdup, Lookout }
 import ./link { Link }
 import ./plan { Plan }
 import ./provider { Provider }
@@ -14,6 +15,8 @@ pub data Run {
   // One for each address.
   timelines: List<Timeline>,
   holdups: List<Holdup>,
+  // Both links at the end of each minute.
+  history: ProofOnly<List<Twins>>,
 }
 
 // Each queue's four counts add up to the messages that the plan gave it.
@@ -38,37 +41,31 @@ pub fn Run.play(plan: Plan, provider: Provider) -> Run {
 
   claim if plan.has_time_for_all() { result.counts_all(plan, provider.name) }
   claim result.follows(plan, provider)
+  claim result.history.size == plan.minutes and is_history_of(result.history, plan, provider)
+  claim blames_fairly(result.holdups, result.history, plan, provider)
 
   quiet_plan = plan.without_newsletters()
   var actual = Link.new(plan, provider), control = Link.new(quiet_plan, provider)
   var timelines = List.filled_by(plan.addresses.size, at => Timeline.new(at))
-  var watches = urgent_watches(plan, provider)
+  var lookout = Lookout.new(plan, provider)
 
   for now in 0..plan.minutes {
     invariant actual.has_played(plan, provider, now)
     invariant control.has_played(quiet_plan, provider, now)
     invariant now == 0 or actual.sender.is_counted_by(now)
+    invariant lookout.has_seen(plan, provider, now)
 
     actual.play_minute(now)
     control.play_minute(now)
+    prove actual.has_played(plan, provider, now + 1)
+    prove control.has_played(quiet_plan, provider, now + 1)
 
-    for edit watch in watches { watch.compare(now, actual, control) }
+    lookout.compare(now, actual, control)
     for edit timeline in timelines {
       timeline.watch(now, actual)
       if plan.has_sample_after(now) { timeline.take_sample(now, actual) }
     }
   }
 
-  Run { actual, control, timelines, holdups: watches.filter_map(watch => watch.finding()) }
-}
-
-fn urgent_watches(plan: Plan, provider: Provider) -> List<Watch> {
-  var watches = List<Watch>()
-  for at, address in plan.addresses {
-    for kind in [Kind.password_reset, Kind.receipt] {
-      watches.push(Watch.new(provider.name, address.name, at, kind))
-    }
-  }
-
-  watches
+  Run { actual, control, timelines, holdups: lookout.findings(), history: lookout.history }
 }
