@@ -71,6 +71,7 @@ pub fn Lookout.compare(edit self, now: Minute, actual: Link, control: Link) {
   proved require Twins { actual, control }.have_played(@plan, @provider, now + 1)
 
   claim @has_seen(old @plan, old @provider, now + 1)
+  claim identical(@history, old @history + [Twins { actual, control }])
 
   spec twins = Twins { actual, control }
   prove every watch in @watches { twins.are_alike(watch.at, watch.holdup.kind) } by {

@@ -149,7 +149,12 @@ pub fn Receiver.reputation(self, address: Size) -> F64 {
 }
 
 // Returns how many complaints about the address have come in so far.
-pub fn Receiver.complaints(self, address: Size) -> Size { @standings[address].complaints }
+pub fn Receiver.complaints(self, address: Size) -> Size {
+  claim result
+    == complaints_due(given_before(@answers, @clock - @provider.complaint_delay), address)
+
+  @standings[address].complaints
+}
 
 pub fn Receiver.hourly_limit(self, address: Size) -> Int {
   claim result == @provider.limit_at(@standings[address].score)

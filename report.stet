@@ -64,6 +64,14 @@ pub fn Report.of(plan: Plan, runs: [Run]) -> Report {
   proved require is_countable(plan) and runs.size == plan.providers.size
   proved require every at in 0..runs.size { runs[at].counts_all(plan, plan.providers[at].name) }
   proved require every at in 0..runs.size { runs[at].follows(plan, plan.providers[at]) }
+  proved require every at in 0..runs.size { runs[at].is_truly_observed(plan, plan.providers[at]) }
+
+  // The holdups and the timelines are the runs' own.
+  claim is_permutation(result.holdups, runs.flat_map(run => run.holdups))
+  claim identical(
+    result.routes.map(route => route.timeline),
+    runs.flat_map(run => run.timelines.map(timeline => timeline.samples)),
+  )
 
   claim result.keeps_lifetimes(plan)
   claim every route in result.routes { route.counts_all(plan) }
@@ -84,6 +92,10 @@ pub fn Report.of(plan: Plan, runs: [Run]) -> Report {
 
   var routes = List<Route>()
   for at, run in runs {
+    invariant identical(
+      routes.map(route => route.timeline),
+      runs[..at].flat_map(each => each.timelines.map(timeline => timeline.samples)),
+    )
     invariant every route in routes { are_in_time(route.outcomes, plan) }
 
     routes.append(routes_of(plan, plan.providers[at].name, run))
@@ -102,6 +114,10 @@ fn routes_of(plan: Plan, provider: Str, run: Run) -> List<Route> {
 
   claim every route in result { route.counts_all(plan) }
   claim result.size == plan.addresses.size
+  claim if run.timelines.size == plan.addresses.size {
+    identical(result.map(route => route.timeline), run.timelines.map(timeline => timeline.samples))
+  }
+
   claim if have_lifetimes(run.actual.sender.outboxes, plan) {
     every route in result { are_in_time(route.outcomes, plan) }
   }

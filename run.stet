@@ -7,7 +7,7 @@ import ./link { Link }
 import ./plan { Plan }
 import ./provider { Provider }
 import ./timeline { Timeline }
-import ./units { Kind }
+import ./units { Kind, Minute }
 
 pub data Run {
   actual: Link,
@@ -35,14 +35,27 @@ pub spec fn Run.follows(self, plan: Plan, provider: Provider) -> Bool {
     and @control.has_played(plan.without_newsletters(), provider, plan.minutes)
 }
 
+// Its holdups and its timelines tell what happened in those two links, minute by minute.
+pub spec fn Run.is_truly_observed(self, plan: Plan, provider: Provider) -> Bool {
+  opaque
+  @history.size == plan.minutes
+    and is_history_of(@history, plan, provider)
+    and blames_fairly(@holdups, @history, plan, provider)
+    and @timelines.size == plan.addresses.size
+    and all_show(@timelines, @history)
+}
+
+spec fn all_show(timelines: [Timeline], history: [Twins]) -> Bool {
+  every at, timeline in timelines { timeline.shows(history, at) }
+}
+
 // The plan has to have passed its check.
 pub fn Run.play(plan: Plan, provider: Provider) -> Run {
   proved require provider.is_valid()
 
   claim if plan.has_time_for_all() { result.counts_all(plan, provider.name) }
   claim result.follows(plan, provider)
-  claim result.history.size == plan.minutes and is_history_of(result.history, plan, provider)
-  claim blames_fairly(result.holdups, result.history, plan, provider)
+  claim result.is_truly_observed(plan, provider)
 
   quiet_plan = plan.without_newsletters()
   var actual = Link.new(plan, provider), control = Link.new(quiet_plan, provider)
@@ -54,6 +67,7 @@ pub fn Run.play(plan: Plan, provider: Provider) -> Run {
     invariant control.has_played(quiet_plan, provider, now)
     invariant now == 0 or actual.sender.is_counted_by(now)
     invariant lookout.has_seen(plan, provider, now)
+    invariant timelines.size == plan.addresses.size and all_show(timelines, lookout.history)
 
     actual.play_minute(now)
     control.play_minute(now)
@@ -61,11 +75,26 @@ pub fn Run.play(plan: Plan, provider: Provider) -> Run {
     prove control.has_played(quiet_plan, provider, now + 1)
 
     lookout.compare(now, actual, control)
-    for edit timeline in timelines {
-      timeline.watch(now, actual)
-      if plan.has_sample_after(now) { timeline.take_sample(now, actual) }
-    }
+    extend_timelines(edit timelines, plan, now, actual, lookout.history)
   }
 
   Run { actual, control, timelines, holdups: lookout.findings(), history: lookout.history }
+}
+
+fn extend_timelines(
+  edit timelines: List<Timeline>,
+  plan: Plan,
+  now: Minute,
+  actual: Link,
+  history: ProofOnly<List<Twins>>,
+) {
+  proved require history.size == now + 1 and identical(history[now].actual, actual)
+  proved require actual.receiver.clock == now + 1 and all_show(timelines, history)
+
+  claim timelines.size == old timelines.size and all_show(timelines, history)
+
+  for edit timeline in timelines {
+    timeline.watch(now, actual)
+    if plan.has_sample_after(now) { timeline.take_sample(now, actual) }
+  }
 }

@@ -1,6 +1,9 @@
 // Samples one route as it's played. It sees the provider's hidden score, but only for the report.
 
+import ./blame { Twins }
 import ./link { Link }
+import ./rates { complaints_due, given_before, replies_to }
+import ./sender/history { stance_after }
 import ./sender/queue { Tally }
 import ./units { Kind, Minute, by_kind }
 
@@ -19,6 +22,20 @@ pub data Sample {
   queues: [QueueSample; 3],
 }
 
+// Its pace and its complaints are what the provider's answers so far make them.
+spec fn Sample.shows(self, link: Link, address: Int) -> Bool {
+  opaque
+  answers = link.receiver.answers
+  address < link.sender.outboxes.size
+    and 0 <= address
+    and @pace
+      == stance_after(link.sender.outboxes[address].pacer.pacing, replies_to(answers, address)).pace
+    and @complaints == complaints_due(
+      given_before(answers, @minute - link.receiver.provider.complaint_delay),
+      address,
+    )
+}
+
 pub data QueueSample {
   tally: Tally,
   // How many minutes the oldest message has waited, or 0 if the queue is empty.
@@ -33,6 +50,13 @@ pub type Timeline {
   pub readonly samples: List<Sample> = [],
 }
 
+// Each sample shows this address in the run with newsletters, at the sample's own minute.
+pub spec fn Timeline.shows(self, history: [Twins], address: Int) -> Bool {
+  @address == address and every sample in @samples {
+    1 <= sample.minute <= history.size and sample.shows(history[sample.minute - 1].actual, address)
+  }
+}
+
 pub fn Timeline.new(address: Size) -> Timeline { Timeline { address } }
 
 // Call this at the end of every minute, so that no spike is missed between two samples.
@@ -44,6 +68,14 @@ pub fn Timeline.watch(edit self, now: Minute, link: Link) {
 }
 
 pub fn Timeline.take_sample(edit self, now: Minute, link: Link) {
+  proved require link.receiver.clock == now + 1
+
+  claim @address == old @address and @samples.size == old @samples.size + 1
+  claim identical(@samples[..old @samples.size], old @samples)
+  claim @samples.last() is some(sample)
+    and sample.minute == now + 1
+    and sample.shows(link, @address)
+
   outbox = link.sender.outboxes[@address]
   queues = by_kind(kind => {
     queue = outbox.queue(kind)

@@ -7,8 +7,9 @@ import ./report { Report }
 import ./run { Run }
 import ./units { Kind }
 
-// Plays the plan minute by minute, and reports what became of its mail.
-export fn play(plan: Plan) -> Report fails PlanError {
+// Plays the plan minute by minute, and reports what became of its mail. It reads no clock and draws
+// no random numbers, so the same plan always gives the same report.
+export fn play(plan: Plan) -> Report fails PlanError uses nothing {
   // Every message is counted exactly once, both in the totals and on its own route.
   claim if succeeds {
     every kind: Kind {
@@ -25,6 +26,10 @@ export fn play(plan: Plan) -> Report fails PlanError {
   }
 
   claim if succeeds { result.keeps_lifetimes(plan) }
+
+  // What's proved of the runs is proved of this report, since it's made from runs of this plan.
+  claim before Report.of(played, _) { identical(played, plan) }
+  claim if succeeds { last Report.of returned report and identical(report, result) }
 
   plan.check()
 
