@@ -73,6 +73,16 @@ pub fn Plan.has_sample_after(self, now: Minute) -> Bool {
 }
 
 pub fn Plan.without_newsletters(self) -> Plan {
+  // The claims on holdups compare a run with this plan's, so they rely on it being just that.
+  claim identical(result, Plan { ..self, campaigns: result.campaigns })
+  claim every campaign in result.campaigns {
+    campaign.kind is not :newsletter and @campaigns.has(campaign)
+  }
+
+  claim every campaign in @campaigns {
+    campaign.kind is :newsletter or result.campaigns.has(campaign)
+  }
+
   Plan { ..self, campaigns: @campaigns.filter(campaign => campaign.kind is not :newsletter) }
 }
 
