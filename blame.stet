@@ -115,7 +115,10 @@ pub proof fn difference_is_held_up(actual: Lane, control: Lane) {
 
   claim held_up(actual, control) == max(actual.queue.tally.queued - control.queue.tally.queued, 0)
 
+  // Both have had the same messages.
   prove actual.queue.tally.total() == control.queue.tally.total()
+
+  // Whatever is old enough to have expired in the control has gone from the actual run too.
   prove control.past_lifetime() <= actual.queue.tally.gone()
 
   count_between(actual, control, actual.queue.tally.total())

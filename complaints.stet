@@ -74,13 +74,7 @@ fn count_complaints(
     }
 
     pending.pop_front()
-    spec before = standings
     charge(provider, complaints, edit standings)
-    prove every at in 0..standings.size {
-      standings[at].score == after_costs(provider, old standings, standings, at)
-    } by {
-      costs_add_up(provider, old standings, before, standings, at)
-    }
   }
 }
 
@@ -107,22 +101,4 @@ fn charge(provider: Provider, complaints: Complaints, edit standings: List<Stand
     cost = if is_own { provider.complaint_cost } else { provider.shared_complaint_cost }
     standing.adjust_score(-(complaints.count * cost), provider.full_trust)
   }
-}
-
-// A score stops at 0, but paying in two steps still comes to the same as paying in one.
-proof fn costs_add_up(
-  provider: Provider,
-  first: [Standing],
-  second: [Standing],
-  third: [Standing],
-  at: Int,
-) {
-  require 0 <= at < first.size and first.size == second.size == third.size
-  require 0
-    <= third[at].complaints - second[at].complaints
-    <= complaints_in(third) - complaints_in(second)
-  require second[at].score == after_costs(provider, first, second, at)
-  require third[at].score == after_costs(provider, second, third, at)
-
-  claim third[at].score == after_costs(provider, first, third, at)
 }

@@ -66,6 +66,8 @@ pub fn Run.play(plan: Plan, provider: Provider) -> Run {
     invariant actual.has_played(plan, provider, now)
     invariant control.has_played(quiet_plan, provider, now)
     invariant now == 0 or actual.sender.is_counted_by(now)
+
+    // The lookout and the timelines have seen each minute so far.
     invariant lookout.has_seen(plan, provider, now)
     invariant timelines.size == plan.addresses.size and all_show(timelines, lookout.history)
 

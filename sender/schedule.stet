@@ -95,12 +95,6 @@ pub fn Schedule.release(edit self, now: Minute, edit queue: Queue) {
   claim queue.tally.bounced == old queue.tally.bounced
 
   while @mailings.get(@started) is some(mailing) and mailing.start <= now {
-    invariant every end: Int {
-      if end >= now {
-        left_in(@running, end) == left_of(@mailings[..@started], end)
-      }
-    }
-
     @running.push(Running { mailing, left: mailing.messages })
     @started += 1
   }
@@ -150,7 +144,6 @@ fn queue_due(edit mailings: List<Running>, now: Minute, edit queue: Queue) {
   prove every end: Int {
     if end > now { left_in(mailings, end) == left_in(old mailings, end) }
   } by {
-    prove left_in(all, end) == left_in(old mailings, end)
     finished_have_nothing_left(all, now + 1, end)
   }
 }

@@ -33,8 +33,4 @@ proof fn due_and_left(mailings: [Mailing], started: Int, end: Int) {
 
   claim total_of(mailings) - due_before(mailings, end)
     == left_of(mailings[..started], end) + mailings[started..].sum(each => each.messages)
-
-  prove total_of(mailings) - due_before(mailings, end) == mailings.sum(each => each.left_at(end))
-  prove mailings[started..].sum(each => each.left_at(end))
-    == mailings[started..].sum(each => each.messages)
 }
