@@ -53,6 +53,10 @@ pub spec fn kept_pace(pacing: Pacing, heard: [Heard]) -> Bool {
     and offered(latest.reply) <= stance_after(pacing, earlier).room(latest.minute)
 }
 
+pub spec fn delivered_of(heard: [Heard], kind: Kind) -> Int {
+  heard.sum(each => if each.kind == kind { each.reply.delivered } else { 0 })
+}
+
 pub spec fn offered_in(heard: [Heard], minute: Int) -> Int {
   heard.sum(each => if each.minute == minute { offered(each.reply) } else { 0 })
 }

@@ -2,7 +2,8 @@
 
 import ../units { Count, Kind, Minute, Positive, Reply, minutes_per_day }
 import ./history {
-  Heard, kept_pace, kept_quiet, newsletters_on, offered, offered_in, stance_after, warm_up_limit,
+  Heard, delivered_of, kept_pace, kept_quiet, newsletters_on, offered, offered_in, stance_after,
+  warm_up_limit,
 }
 import ./pacer { Pacer, Pacing }
 import ./queue { Batch, Queue, queued_before }
@@ -65,6 +66,7 @@ fn Lane.start_minute(edit self, now: Minute) {
     == old @queue.tally.expired + max(@past_lifetime() - old @queue.tally.gone(), 0)
   claim identical(@mailings(), old @mailings()) and @is_counted_by(now + 1)
   claim @queue.tally.bounced == old @queue.tally.bounced
+  claim @queue.tally.delivered == old @queue.tally.delivered
 
   @schedule.release(now, edit @queue)
   @queue.expire(now, @lifetime)
@@ -75,6 +77,8 @@ fn Lane.settle(edit self, now: Minute, reply: Reply) {
 
   claim @clock() == now + 1 and @lifetime == old @lifetime
   claim identical(@mailings(), old @mailings()) and @queue.tally.total() == old @queue.tally.total()
+  claim @queue.tally.delivered == old @queue.tally.delivered + reply.delivered
+  claim @queue.tally.expired == old @queue.tally.expired
 
   @queue.settle(now, reply.delivered, reply.bounced)
 }
@@ -93,6 +97,10 @@ pub type Outbox {
 }
   claim every lane in @lanes { lane.clock() == @clock }
   claim every each in @heard { each.minute < @clock }
+  // Each queue counts as delivered just what the provider said that it delivered.
+  claim every kind: Kind {
+    @lanes[Int(kind)].queue.tally.delivered == delivered_of(@heard, kind)
+  }
   // Its pacing is what its settings and those replies make it, and it has always kept to that.
   claim @pacer.stance() == stance_after(@pacer.pacing, @heard)
   claim kept_pace(@pacer.pacing, @heard)
