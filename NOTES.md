@@ -18,6 +18,7 @@ None.
    complaint rates of those delivered, rounded down.
 9. A message whose campaign has a rate of 0 never bounces or draws a complaint, whichever that rate
    is for.
+10. A provider takes no more in a clock hour than its limits allow, and defers only what they don't.
 
 ## Other rules that a user would notice
 - Urgent mail is "ready" when it's in the queue and its own address may send to that provider, which
@@ -49,7 +50,8 @@ None.
 - Those totals never carry between kinds, addresses or providers, or between a run and its twin
   without newsletters.
 - A complaint that falls due after the plan ends isn't in the report.
-- An hourly limit follows the score within the hour. So if FullTrust is no more than the gap between
-  the cold and warm limits, each delivery makes room for another, and only the warm limit binds.
+- An hourly limit follows the score within the hour, from one batch to the next. So if FullTrust is
+  no more than the gap between the cold and warm limits, each delivery makes room for another in a
+  later batch. A batch that's larger than the room it finds is still partly deferred.
 - An address with a score of 0 at a provider whose cold limit is 0 never gets any mail through.
 - A plan's whole numbers go up to 2,147,483,647, so that their products can't overflow.

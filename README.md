@@ -72,11 +72,28 @@ So although urgent mail goes first, newsletters can still delay it. They use up 
 These hold for every run that returns a report.
 - **Every message is counted once.** For each kind, the queued, delivered, bounced and expired messages add up to the number in the plan, both in the report's outcomes and in each route's. A queue's count of queued messages is exactly what's waiting in it.
 - **Urgent mail goes first.** A provider is offered a newsletter only when no address has a reset or a receipt ready for it, and a receipt only when none has a reset ready. No minute ends with urgent mail still ready. Ready means that it's queued, and its address is neither backing off nor out of pace.
-- **Pacing follows only replies.** What the sender hears is the provider's reply, unchanged, and a minute with no reply leaves its pacing as it was. The code that sets the pace is given just the time and that reply, and can't read a provider's scores.
-- **The sender keeps to its pace.** No batch is larger than what's left of the minute's pace, and the pace never exceeds its maximum. A deferral never raises it, and silences the address for at least its first backoff and at most its longest.
+- **Pacing follows only replies.** All through a run, an address's pace and backoff are a fixed function of its pacing in the plan and of the provider's replies to it, with their minutes. That includes the pace that it starts at, and the pace in each sample of the report. So a score can reach them only by changing a reply.
+- **The sender keeps to its pace.** No batch is larger than what's left of the minute's pace, and no minute's batches add up to more than the max pace. A deferral never raises the pace, and silences the address for at least its first backoff and at most its longest.
+- **The sender keeps to its warm-up.** On each route and each day, the newsletters that are delivered or bounced add up to no more than the plan's limit for that day.
+- **Mail expires on time.** It's queued in the minute that the plan says, leaves each queue oldest first, and expires when its lifetime is up and not before. Nothing is offered after that, and the longest delay in the report's outcomes, and in each route's, is shorter than the lifetime.
+- **A provider keeps to its hourly limits.** It takes as much of each batch as fits, that hour, under both the address's limit at its present score and the warm limit, and no more. No clock hour's mail from all the addresses adds up to more than the warm limit.
 - **Bounces and complaints follow the rates, however the mail is cut up.** Each route's count of bounces of each kind is the sum of the bounce rates of the messages that the provider took, rounded down. An address's complaints, counting those still on their way, are the sum of the complaint rates of its delivered messages, rounded down for each kind. A batch with a rate of 0 draws none.
+- **A complaint counts once, when its delay is up.** In every minute, and in each sample of the report, the complaints that have come in are just those drawn by mail that was delivered at least the provider's delay ago. Each costs its own address and the others once, in the minute that it comes in. Apart from that, a score moves only by its deliveries, its bounces and each midnight's fade, between 0 and full trust.
+- **Newsletters are blamed only for what they did.** The run without them has the same urgent mail in the same minutes, and the same settings. A holdup's minutes are just those that end with a message still waiting that the provider had taken by then in that run, and its peak is the most such messages. Each route and urgent kind that has such a minute has a holdup.
+
+The compiler also checks that `play` reads no clock, random numbers or anything else outside its plan.
 
 ## What's only tested
-Everything else is compared, on random plans, with a slow model that follows each message by itself (tests/). That covers which of the four counts a message ends in, that each batch is given its own campaign's rates, copying the counts of bounces and complaints into the report, expiry, warm-up limits, providers' limits and scores, the timing of complaints, delays, timelines, the run without newsletters, and holdups. Random plans also give the same report when their campaigns are cut into one for each minute. Plain tests cover that good plans are accepted, and the Go package, including that goroutines playing one plan get the same report.
+The proofs stop at the Stet library's report. Plain tests cover the Go package, including that each number crosses it unchanged, and that goroutines playing one plan get the same report. They also cover that good plans are accepted, and the errors for bad ones.
 
-Overflow and indexes that the compiler couldn't rule out are checked at run time, and would make `Play` return an error.
+The rest of the report is compared, on random plans, with a slow model that follows each message by itself (tests/). Some of those plans last a few busy hours. Others last up to six weeks, with complaint delays, lifetimes and backoffs of days, and a warm-up limit for each day. They have a few hundred messages at most. That comparison is the only check, beyond examples, of:
+- which address goes first within a kind, and the order of campaigns that tie
+- that each batch is given its own campaign's rates, and each address its starting score
+- copying each of the four counts into the report, as opposed to their total, and all of the report's outcomes without newsletters
+- the delays themselves, with their mean and percentiles, and the order of the holdups
+- when samples are taken, and their reputation, hourly limit, deferrals, counts and ages
+
+Random plans also give the same report when their campaigns are cut into one for each minute. And the sender's side of the report stays the same when the hidden scores change in ways that change no reply.
+
+## What's checked at run time
+Overflow, indexes and preconditions that the compiler couldn't rule out are checked at run time, and would make `Play` return an error. It isn't proved that a run returns.
