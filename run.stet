@@ -67,8 +67,10 @@ pub fn Run.play(plan: Plan, provider: Provider) -> Run {
     invariant control.has_played(quiet_plan, provider, now)
     invariant now == 0 or actual.sender.is_counted_by(now)
 
-    // The lookout and the timelines have seen each minute so far.
+    // The lookout has seen each minute so far.
     invariant lookout.has_seen(plan, provider, now)
+
+    // Each sample so far shows the minute that it was taken in.
     invariant timelines.size == plan.addresses.size and all_show(timelines, lookout.history)
 
     actual.play_minute(now)
