@@ -50,3 +50,9 @@ test "a campaign whose mail couldn't all be counted is refused by name" {
   expect verdict(plan => { plan.campaigns[0].minutes = 2 })
     == "campaign 'receipt' ends after the plan does"
 }
+
+test "a campaign that lists a provider twice is refused by name" {
+  expect verdict(plan => {
+    plan.campaigns[0].recipients.push(Recipients { provider: "inbox", messages: 1 })
+  }) == "campaign 'receipt' lists provider 'inbox' twice"
+}
