@@ -74,6 +74,38 @@ fn random_provider(edit rng: Rng, name: Str, addresses: [Address]) -> Provider {
   }
 }
 
+// A mistake in putting a plan together: an entry that's there twice, or a name that's misspelled.
+pub type Slip =
+  | repeated_address
+  | repeated_provider
+  | repeated_score
+  | repeated_campaign
+  | repeated_recipients
+  | misspelled_address
+  | misspelled_provider
+
+pub fn plan_with_slip(seed: Int, slip: Slip) -> Plan {
+  var plan = random_plan(seed), rng = random.new(seed)
+  campaign = rng.below(plan.campaigns.size)
+  provider = rng.below(plan.providers.size)
+  match slip {
+    :repeated_address => repeat_one(edit rng, edit plan.addresses)
+    :repeated_provider => repeat_one(edit rng, edit plan.providers)
+    :repeated_score => repeat_one(edit rng, edit plan.providers[provider].starting_scores)
+    :repeated_campaign => repeat_one(edit rng, edit plan.campaigns)
+    :repeated_recipients => repeat_one(edit rng, edit plan.campaigns[campaign].recipients)
+    :misspelled_address => plan.addresses[rng.below(plan.addresses.size)].name = "typo"
+    :misspelled_provider => plan.providers[provider].name = "typo"
+  }
+
+  plan
+}
+
+fn repeat_one<T: Copy + Owned>(edit rng: Rng, edit items: List<T>) {
+  item = rng.choice(items) else return
+  items.push(item)
+}
+
 // Lasts as long as a warm-up. Its delays, lifetimes and backoffs can be minutes, hours or days.
 pub fn long_plan(seed: Int) -> Plan {
   var rng = random.new(seed)

@@ -8,7 +8,7 @@ import ../timeline { QueueSample, Sample }
 import ../units { Kind, by_kind, minutes_per_day }
 import ../warmup { play }
 import ./model { Message, Model, tally_after }
-import ./plans { long_plan, random_plan }
+import ./plans { Slip, long_plan, plan_with_slip, random_plan }
 
 fn modeled_report(plan: Plan) -> Report {
   quiet_plan = Plan { ..plan, campaigns: plan.campaigns.filter(each => each.kind != :newsletter) }
@@ -133,6 +133,12 @@ test "the report is the model's over weeks" (seed: Int) {
   set_time_limit(120s)
   plan = long_plan(seed)
   expect play(plan) == modeled_report(plan)
+}
+
+test "a plan with a slip in it is refused, or else its report is the model's" (seed: Int) {
+  plan = plan_with_slip(seed, each(Slip.all))
+  report = play(plan) catch _ { return }
+  expect report == modeled_report(plan)
 }
 
 // Returns a campaign for each of this one's minutes, with the mail that it queues in that minute.
