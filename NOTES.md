@@ -27,7 +27,7 @@ None.
 - Each address has its own score with each provider. A complaint can cost the other addresses too,
   and all of them share one ceiling.
 - A plan is refused if a campaign runs past its end, since the mail that was never queued would be
-  in none of the four counts.
+  in none of the four counts. It's also refused if a campaign lists a provider twice.
 - Newsletters "begin to delay" urgent mail in the first minute that ends with an urgent message
   still waiting which would have gone by then, had the plan had no newsletters.
 - A plan begins at midnight. Hourly limits reset on the hour, and warm-up limits at midnight.

@@ -46,6 +46,7 @@ pub type Fault =
   | score_above_full_trust(Text)
   | unknown_address(Text)
   | unknown_provider(Text)
+  | duplicate_recipients(Text)
   | ends_after_plan
 
 export fn PlanError.message(self) -> Text {
@@ -60,6 +61,7 @@ export fn PlanError.message(self) -> Text {
     :score_above_full_trust(address) => "provider '{@name}' scores '{address}' above full trust"
     :unknown_address(address) => "campaign '{@name}' is from unknown address '{address}'"
     :unknown_provider(provider) => "campaign '{@name}' goes to unknown provider '{provider}'"
+    :duplicate_recipients(provider) => "campaign '{@name}' lists provider '{provider}' twice"
     :ends_after_plan => "campaign '{@name}' ends after the plan does"
   }
 }
@@ -136,7 +138,8 @@ fn Plan.provider_fault(self, provider: Provider) -> Fault? {
   none
 }
 
-// Each of these faults would leave some of the campaign's messages out of the counts.
+// A provider that's listed twice would have its mail spread unevenly, as two campaigns. The other
+// faults would leave some of the campaign's messages out of the counts.
 fn Plan.campaign_fault(self, campaign: Campaign) -> Fault? {
   claim if result is none {
     @addresses_named(campaign.address) > 0
@@ -147,8 +150,14 @@ fn Plan.campaign_fault(self, campaign: Campaign) -> Fault? {
   if @addresses_named(campaign.address) == 0 { return :unknown_address(campaign.address) }
   if campaign.start + campaign.minutes > @minutes { return :ends_after_plan }
 
-  stray = try campaign.recipients.first_where(each => @providers_named(each.provider) == 0)
-  :unknown_provider(stray.provider)
+  var listed = Set<Text>()
+  for each in campaign.recipients {
+    if @providers_named(each.provider) == 0 { return :unknown_provider(each.provider) }
+    if listed.has(each.provider) { return :duplicate_recipients(each.provider) }
+    listed.add(each.provider)
+  }
+
+  none
 }
 
 fn Plan.addresses_named(self, name: Str) -> Int {
