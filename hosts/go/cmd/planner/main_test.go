@@ -39,6 +39,12 @@ func TestASlowerStartDelaysUrgentMailLater(t *testing.T) {
 	}
 }
 
+func TestNearlyFullTrustIsNotAFullBar(t *testing.T) {
+	if got := bar(0.88); got == '█' {
+		t.Errorf("88%% of full trust is drawn as %c", got)
+	}
+}
+
 func TestUnknownStrategy(t *testing.T) {
 	var out strings.Builder
 	err := run(&out, []string{"blast", "hasty"})
