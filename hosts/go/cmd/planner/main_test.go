@@ -1,6 +1,7 @@
 package main
 
 import (
+	"slices"
 	"strings"
 	"testing"
 
@@ -42,6 +43,22 @@ func TestASlowerStartDelaysUrgentMailLater(t *testing.T) {
 func TestNearlyFullTrustIsNotAFullBar(t *testing.T) {
 	if got := bar(0.88); got == '█' {
 		t.Errorf("88%% of full trust is drawn as %c", got)
+	}
+}
+
+func TestBarsMeanWhatTheLegendSays(t *testing.T) {
+	marks := []rune("·▁▂▃▄▅▆▇█")
+	previous := 0
+	for thousandths := range 2000 {
+		mark := bar(float64(thousandths) / 1000)
+		height := slices.Index(marks, mark)
+		if (mark == '·') != (thousandths == 0) || (mark == '█') != (thousandths >= 1000) {
+			t.Fatalf("%d thousandths is drawn as %c", thousandths, mark)
+		}
+		if height != previous && height != previous+1 {
+			t.Fatalf("%c follows %c at %d thousandths", mark, marks[previous], thousandths)
+		}
+		previous = height
 	}
 }
 
