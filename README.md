@@ -18,8 +18,8 @@ Newsletters begin to delay receipts to Coldmail on day 12 at 09:12.
          receipts     139720      280        0       0     0 min   60 min              0 min
       newsletters     444219     4485  1231296       0   320 min  584 min                  -
 
-  Coldmail  shop@example.com  trust        ▂▂▂▂▂▃▃▃▃▃▃▃▃▃▃▃▃▃▃▃▃▃▃▃▃▄▃▄▄▄▄▄▄▄▄▄▄▄▄▄▄▄▄▄▄▄▄▄▄▄▄▄▃▄▃▃
-                              urgent wait  ······················█·▅·▅·█·█·█·█·▅·█·█▄▅▂██▅▄▄▄▅▅▄▅█▅
+  Coldmail  shop@example.com  trust        ▂▂▂▂▂▂▂▂▂▃▃▃▃▃▃▃▃▃▃▃▃▃▃▃▃▃▃▃▃▃▃▃▃▃▃▃▃▃▃▃▃▃▃▃▃▃▃▃▃▃▃▃▃▃▃▃
+                              urgent wait  ······················█·▄·▄·▇·▇·▇·▇·▄·▇·▇▄▄▂▇▇▄▄▄▄▄▄▄▄▇▄
 ```
 
 ## Call it

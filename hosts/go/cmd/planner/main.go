@@ -110,11 +110,12 @@ func printTimelines(out io.Writer, report *warmup.Report) {
 	fmt.Fprintln(out)
 }
 
-// bar returns a dot for 0, and otherwise a bar that's full at 1 or more.
+// bar returns a dot for 0, and otherwise a bar that's full only at 1 or more.
 func bar(level float64) rune {
 	if level == 0 {
 		return '·'
 	}
 	bars := []rune("▁▂▃▄▅▆▇█")
-	return bars[min(int(level*float64(len(bars))), len(bars)-1)]
+	full := len(bars) - 1
+	return bars[min(int(level*float64(full)), full)]
 }
