@@ -1,6 +1,7 @@
 package main
 
 import (
+	"errors"
 	"slices"
 	"strings"
 	"testing"
@@ -68,5 +69,31 @@ func TestUnknownStrategy(t *testing.T) {
 	want := `no strategy is named "hasty"; try blast, double, gentle, steady, separate`
 	if err == nil || err.Error() != want || out.Len() > 0 {
 		t.Errorf("got %v, after printing %q", err, &out)
+	}
+}
+
+var errFull = errors.New("the disk is full")
+
+// smallDisk fails once it has been given more bytes than it has room for.
+type smallDisk struct{ room int }
+
+func (d *smallDisk) Write(data []byte) (int, error) {
+	written := min(len(data), d.room)
+	d.room -= written
+	if written < len(data) {
+		return written, errFull
+	}
+	return written, nil
+}
+
+func TestOutputThatIsCutShortIsAnError(t *testing.T) {
+	var whole strings.Builder
+	if err := run(&whole, []string{"gentle"}); err != nil {
+		t.Fatal(err)
+	}
+	for _, room := range []int{0, whole.Len() / 2, whole.Len() - 1} {
+		if err := run(&smallDisk{room}, []string{"gentle"}); !errors.Is(err, errFull) {
+			t.Errorf("got %v, with room for %d of %d bytes", err, room, whole.Len())
+		}
 	}
 }
