@@ -3,6 +3,7 @@
 package main
 
 import (
+	"bufio"
 	"fmt"
 	"io"
 	"os"
@@ -20,11 +21,13 @@ func main() {
 	}
 }
 
-func run(out io.Writer, names []string) error {
+func run(destination io.Writer, names []string) error {
 	chosen, err := choose(names)
 	if err != nil {
 		return err
 	}
+	// This keeps the first error in writing, which Flush returns.
+	out := bufio.NewWriter(destination)
 	for _, strategy := range chosen {
 		report, err := warmup.Play(strategy.plan())
 		if err != nil {
@@ -35,7 +38,7 @@ func run(out io.Writer, names []string) error {
 		printTimelines(out, report)
 	}
 	fmt.Fprintln(out, "Each bar is half a day. A full one is full trust, or a wait of an hour or more.")
-	return nil
+	return out.Flush()
 }
 
 func choose(names []string) ([]strategy, error) {
