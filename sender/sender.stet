@@ -10,6 +10,17 @@ import ./queue { Batch }
 // A batch on its way to the provider. `address` is a position in the plan.
 pub data Offer { address: Size, kind: Kind, batch: Batch }
 
+// The more urgent kind goes first, then the older batch, and then the plan's earlier address.
+spec fn Offer.is_no_later_than(self, address: Int, kind: Kind, batch: Batch) -> Bool {
+  if @kind != kind {
+    Int(@kind) < Int(kind)
+  } else if @batch.queued_at != batch.queued_at {
+    @batch.queued_at < batch.queued_at
+  } else {
+    @address <= address
+  }
+}
+
 // There's an outbox for each address, in the plan's order.
 pub data Sender { outboxes: List<Outbox> }
 
@@ -71,6 +82,15 @@ pub fn Sender.next_offer(self, now: Minute) -> Offer? {
 
   claim if result is some(offer) { @is_ready(offer, now) }
 
+  // No mail that may go is passed over, whatever its kind or its address.
+  claim every at, outbox in @outboxes {
+    every kind: Kind {
+      if outbox.ready(kind, now) is some(batch) {
+        result is some(offer) and offer.is_no_later_than(at, kind, batch)
+      }
+    }
+  }
+
   @oldest_ready(:password_reset, now)
     else @oldest_ready(:receipt, now)
     else @oldest_ready(:newsletter, now)
@@ -84,9 +104,21 @@ spec fn Sender.is_ready(self, offer: Offer, now: Minute) -> Bool {
 fn Sender.oldest_ready(self, kind: Kind, now: Minute) -> Offer? {
   claim if kind is not :newsletter { (result is not none) == @has_ready(kind, now) }
   claim if result is some(offer) { offer.kind == kind and @is_ready(offer, now) }
+  claim every at, outbox in @outboxes {
+    if outbox.ready(kind, now) is some(batch) {
+      result is some(offer) and offer.is_no_later_than(at, kind, batch)
+    }
+  }
 
   var oldest: Offer? = none
   for address, outbox in @outboxes {
+    invariant if oldest is some(offer) { offer.kind == kind and offer.address < address }
+    invariant every at in 0..address {
+      if @outboxes[at].ready(kind, now) is some(batch) {
+        oldest is some(offer) and offer.is_no_later_than(at, kind, batch)
+      }
+    }
+
     batch = outbox.ready(kind, now) else continue
     if oldest is some(offer) and offer.batch.queued_at <= batch.queued_at { continue }
     oldest = Offer { address, kind, batch }
