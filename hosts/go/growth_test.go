@@ -44,10 +44,36 @@ func timeToPlay(t *testing.T, plan Plan) time.Duration {
 	return used() - before
 }
 
-// Both plans have the same mail, and the same routes times minutes.
+// The two plans of each pair have the same mail, and the same routes times minutes. The larger may
+// take a few times as long, but work for each pair of addresses would make it up to 100.
 func TestManyAddressesCostLittleMoreForTheSameMail(t *testing.T) {
-	few, many := timeToPlay(t, busyPlan(20, 100*Day/2)), timeToPlay(t, busyPlan(2000, Day/2))
-	if many > 6*few {
-		t.Errorf("20 addresses took %v, and 2000 took %v", few, many)
+	for traffic, change := range map[string]func(*Plan){
+		"mail that goes at once": func(*Plan) {},
+		"backlogs of different ages": func(plan *Plan) {
+			for n := range plan.Campaigns {
+				start := n / 2 % (6 * Hour)
+				campaign := &plan.Campaigns[n]
+				campaign.Start, campaign.Minutes, campaign.Recipients["p"] = start, 1, 2*plan.Minutes
+			}
+			plan.Lifetimes = [3]int{plan.Minutes, plan.Minutes, plan.Minutes}
+		},
+		"deferrals": func(plan *Plan) {
+			plan.Providers[0].ColdHourlyLimit = 0
+		},
+		"complaints": func(plan *Plan) {
+			plan.Providers[0].ComplaintCost, plan.Providers[0].SharedComplaintCost = 2, 1
+			for n := range plan.Campaigns {
+				plan.Campaigns[n].ComplaintRate = 1
+			}
+		},
+	} {
+		few, many := busyPlan(20, 100*Day/2), busyPlan(2000, Day/2)
+		change(&few)
+		change(&many)
+		fewTook, manyTook := timeToPlay(t, few), timeToPlay(t, many)
+		t.Logf("with %s, 20 addresses took %v, and 2000 took %v", traffic, fewTook, manyTook)
+		if manyTook > 6*fewTook {
+			t.Errorf("with %s, 2000 addresses took %d times as long as 20", traffic, manyTook/fewTook)
+		}
 	}
 }
