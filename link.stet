@@ -73,13 +73,10 @@ pub fn Link.new(plan: Plan, provider: Provider) -> Link {
 
   addresses = plan.addresses.map(address => address.name)
   qualities = plan.campaigns.map(campaign => campaign.quality)
+  outboxes =
+    List.filled_by(plan.addresses.size, at => outbox_for(plan, plan.addresses[at], provider.name))
 
-  Link {
-    sender: Sender {
-      outboxes: plan.addresses.map(address => outbox_for(plan, address, provider.name)),
-    },
-    receiver: Receiver.new(provider, addresses, qualities),
-  }
+  Link { sender: Sender(outboxes), receiver: Receiver.new(provider, addresses, qualities) }
 }
 
 fn outbox_for(plan: Plan, address: Address, provider: Str) -> Outbox {
@@ -159,7 +156,7 @@ pub fn Link.play_minute(edit self, now: Minute) {
   claim not @sender.has_ready(:password_reset, now) and not @sender.has_ready(:receipt, now)
 
   // The sender isn't stopped while it has anything else to offer, either.
-  claim @sender.next_offer(now) is none
+  claim @sender.next_offer() is none
 
   // No message is lost or counted twice.
   claim @sender.has_plan_of(old @sender) and @sender.is_counted_by(now + 1)
@@ -167,7 +164,7 @@ pub fn Link.play_minute(edit self, now: Minute) {
   @receiver.start_minute(now)
   @sender.start_minute(now)
 
-  while @sender.next_offer(now) is some(offer) {
+  while @sender.next_offer() is some(offer) {
     invariant agree_on_bounces(@sender, @receiver)
     invariant agree_on_replies(@sender, @receiver)
 

@@ -4,25 +4,61 @@
 
 import ../units { Kind, Minute, Reply }
 import ./history { Heard }
+import ./line { Line, Offer }
 import ./outbox { Outbox }
-import ./queue { Batch }
 
-// A batch on its way to the provider. `address` is a position in the plan.
-pub data Offer { address: Size, kind: Kind, batch: Batch }
+pub type Sender {
+  // One for each address, in the plan's order.
+  pub readonly outboxes: List<Outbox>,
+  // Keeps each address's first offer, so that finding the next one needn't ask them all.
+  line: Line,
+  // The latest minute that has started, or 0 if none has.
+  pub readonly minute: ProofOnly<Minute> = proof_only(0),
+}
+  claim is_line_for(@line, @outboxes, @minute)
 
-// The more urgent kind goes first, then the older batch, and then the plan's earlier address.
-spec fn Offer.is_no_later_than(self, address: Int, kind: Kind, batch: Batch) -> Bool {
-  if @kind != kind {
-    Int(@kind) < Int(kind)
-  } else if @batch.queued_at != batch.queued_at {
-    @batch.queued_at < batch.queued_at
-  } else {
-    @address <= address
+spec fn is_line_for(line: Line, outboxes: [Outbox], now: Minute) -> Bool {
+  line.offers.size == outboxes.size
+    and every at in 0..outboxes.size { line.offers[at] == first_offer(outboxes[at], at, now) }
+}
+
+pub fn Sender.new(take outboxes: List<Outbox>) -> Sender {
+  claim identical(result.outboxes, outboxes) and result.minute == 0
+
+  var line = Line.new()
+  line_up(edit line, outboxes, 0)
+  Sender { outboxes, line }
+}
+
+fn line_up(edit line: Line, outboxes: [Outbox], now: Minute) {
+  claim is_line_for(line, outboxes, now)
+
+  line.clear()
+  for address, outbox in outboxes {
+    invariant is_line_for(line, outboxes[..address], now)
+
+    line.add(first_offer(outbox, address, now))
   }
 }
 
-// There's an outbox for each address, in the plan's order.
-pub data Sender { outboxes: List<Outbox> }
+// Returns the address's oldest batch of the most urgent kind that's ready.
+fn first_offer(outbox: Outbox, address: Size, now: Minute) -> Offer? {
+  claim if result is some(offer) {
+    offer.address == address and outbox.ready(offer.kind, now) == offer.batch
+  }
+
+  claim every kind: Kind {
+    if outbox.ready(kind, now) is not none {
+      result is some(offer) and Int(offer.kind) <= Int(kind)
+    }
+  }
+
+  for kind in Kind.all {
+    if outbox.ready(kind, now) is some(batch) { return Offer { address, kind, batch } }
+  }
+
+  none
+}
 
 pub spec fn Sender.has_ready(self, kind: Kind, now: Minute) -> Bool {
   any outbox in @outboxes { outbox.has_ready(kind, now) }
@@ -44,7 +80,7 @@ pub spec fn Sender.is_counted_by(self, end: Int) -> Bool {
 
 // This many minutes have started.
 pub spec fn Sender.is_at(self, clock: Int) -> Bool {
-  every outbox in @outboxes { outbox.clock == clock }
+  @minute == max(clock - 1, 0) and every outbox in @outboxes { outbox.clock == clock }
 }
 
 pub fn Sender.start_minute(edit self, now: Minute) {
@@ -61,10 +97,14 @@ pub fn Sender.start_minute(edit self, now: Minute) {
   }
 
   for edit outbox in @outboxes { outbox.start_minute(now) }
+  line_up(edit @line, @outboxes, now)
+  @minute = proof_only(now)
 }
 
 // Returns the oldest batch of the most urgent kind that's ready, or none if nothing is.
-pub fn Sender.next_offer(self, now: Minute) -> Offer? {
+pub fn Sender.next_offer(self) -> Offer? {
+  spec now = @minute
+
   // Urgent mail that's ready, on any address, goes ahead of newsletters and is never left behind.
   claim if result is none or result is some(Offer { kind: :newsletter, .. }) {
     not @has_ready(:password_reset, now) and not @has_ready(:receipt, now)
@@ -91,45 +131,16 @@ pub fn Sender.next_offer(self, now: Minute) -> Offer? {
     }
   }
 
-  @oldest_ready(:password_reset, now)
-    else @oldest_ready(:receipt, now)
-    else @oldest_ready(:newsletter, now)
+  @line.first()
 }
 
 spec fn Sender.is_ready(self, offer: Offer, now: Minute) -> Bool {
   offer.address < @outboxes.size and @outboxes[offer.address].ready(offer.kind, now) == offer.batch
 }
 
-// A tie goes to the address that's first in the plan.
-fn Sender.oldest_ready(self, kind: Kind, now: Minute) -> Offer? {
-  claim if kind is not :newsletter { (result is not none) == @has_ready(kind, now) }
-  claim if result is some(offer) { offer.kind == kind and @is_ready(offer, now) }
-  claim every at, outbox in @outboxes {
-    if outbox.ready(kind, now) is some(batch) {
-      result is some(offer) and offer.is_no_later_than(at, kind, batch)
-    }
-  }
-
-  var oldest: Offer? = none
-  for address, outbox in @outboxes {
-    invariant if oldest is some(offer) { offer.kind == kind and offer.address < address }
-    invariant every at in 0..address {
-      if @outboxes[at].ready(kind, now) is some(batch) {
-        oldest is some(offer) and offer.is_no_later_than(at, kind, batch)
-      }
-    }
-
-    batch = outbox.ready(kind, now) else continue
-    if oldest is some(offer) and offer.batch.queued_at <= batch.queued_at { continue }
-    oldest = Offer { address, kind, batch }
-  }
-
-  oldest
-}
-
 pub fn Sender.hear(edit self, offer: Offer, now: Minute, reply: Reply) {
   require reply.taken() + reply.deferred == offer.batch.messages
-  proved require @is_at(now + 1) and @next_offer(now) == offer
+  proved require @is_at(now + 1) and @next_offer() == offer
 
   claim @is_at(now + 1)
   claim @outboxes[offer.address].heard
@@ -151,4 +162,5 @@ pub fn Sender.hear(edit self, offer: Offer, now: Minute, reply: Reply) {
   }
 
   @outboxes[offer.address].hear(offer.kind, now, reply)
+  @line.advance(first_offer(@outboxes[offer.address], offer.address, now))
 }

@@ -29,7 +29,7 @@ fn outbox_with(mail: [(Kind, Minute, Count)], daily_newsletters: List<Count> = [
 fn Sender.send_all(edit self, now: Minute) -> List<(Int, Kind, Int)> {
   var offers = List<(Int, Kind, Int)>()
   @start_minute(now)
-  while @next_offer(now) is some(offer) {
+  while @next_offer() is some(offer) {
     offers.push((offer.address, offer.kind, offer.batch.messages))
     @hear(offer, now, Reply { delivered: offer.batch.messages, bounced: 0, deferred: 0 })
   }
@@ -43,38 +43,31 @@ fn Sender.expect_silence(edit self, from: Minute, end: Minute) {
 }
 
 test "urgent mail goes ahead of older newsletters, and they share the pace" {
-  var sender = Sender {
-    outboxes: [outbox_with([(:newsletter, 0, 99), (:receipt, 1, 3), (:password_reset, 1, 2)])],
-  }
+  var sender =
+    Sender([outbox_with([(:newsletter, 0, 99), (:receipt, 1, 3), (:password_reset, 1, 2)])])
 
   expect sender.send_all(0) == [(0, :newsletter, 10)]
   expect sender.send_all(1) == [(0, :password_reset, 2), (0, :receipt, 3), (0, :newsletter, 5)]
 }
 
 test "urgent mail goes ahead of another address's newsletters" {
-  var sender = Sender {
-    outboxes: [outbox_with([(:newsletter, 0, 4)]), outbox_with([(:receipt, 0, 3)])],
-  }
+  var sender = Sender([outbox_with([(:newsletter, 0, 4)]), outbox_with([(:receipt, 0, 3)])])
 
   expect sender.send_all(0) == [(1, :receipt, 3), (0, :newsletter, 4)]
 }
 
 test "within a kind, the oldest mail goes first" {
-  var sender = Sender {
-    outboxes: [outbox_with([(:receipt, 1, 4)]), outbox_with([(:receipt, 0, 13)])],
-  }
+  var sender = Sender([outbox_with([(:receipt, 1, 4)]), outbox_with([(:receipt, 0, 13)])])
 
   expect sender.send_all(0) == [(1, :receipt, 10)]
   expect sender.send_all(1) == [(1, :receipt, 3), (0, :receipt, 4)]
 }
 
 test "a deferral silences its own address and no other" {
-  var sender = Sender {
-    outboxes: [outbox_with([(:receipt, 0, 3)]), outbox_with([(:newsletter, 1, 4)])],
-  }
+  var sender = Sender([outbox_with([(:receipt, 0, 3)]), outbox_with([(:newsletter, 1, 4)])])
 
   sender.start_minute(0)
-  offer = sender.next_offer(0) else panic("the receipts are ready")
+  offer = sender.next_offer() else panic("the receipts are ready")
   sender.hear(offer, 0, Reply { delivered: 1, bounced: 0, deferred: 2 })
   expect sender.send_all(1) == [(1, :newsletter, 4)]
   sender.expect_silence(2, 5)
@@ -82,9 +75,8 @@ test "a deferral silences its own address and no other" {
 }
 
 test "the warm-up limits each day's newsletters, and not urgent mail" {
-  var sender = Sender {
-    outboxes: [outbox_with([(:newsletter, 0, 99), (:receipt, 1439, 9)], daily_newsletters: [2, 6])],
-  }
+  var sender =
+    Sender([outbox_with([(:newsletter, 0, 99), (:receipt, 1439, 9)], daily_newsletters: [2, 6])])
 
   expect sender.send_all(0) == [(0, :newsletter, 2)]
   sender.expect_silence(1, 1439)
