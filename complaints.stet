@@ -68,26 +68,43 @@ fn count_complaints(
     standings[at].score == after_costs(provider, old standings, standings, at)
   }
 
+  first = pending.first() else return
+  if first.due_at > now { return }
+
+  // A complaint costs every address something, so the minute's complaints are charged together.
+  var counts = List<Size>.filled(standings.size, 0)
   while pending.first() is some(complaints) and complaints.due_at <= now {
+    invariant counts.size == standings.size
     invariant every at in 0..standings.size {
-      standings[at].score == after_costs(provider, old standings, standings, at)
+      counts[at] + due_in_all(pending.items(), at) == due_in_all((old pending).items(), at)
+    }
+
+    invariant every at in 0..standings.size {
+      every end: Size {
+        if end > now {
+          counts[at] + due_before(pending.items(), at, end)
+            == due_before((old pending).items(), at, end)
+        }
+      }
     }
 
     pending.pop_front()
-    charge(provider, complaints, edit standings)
+    counts[complaints.address] += complaints.count
   }
+
+  charge(provider, counts, edit standings)
 }
 
-fn charge(provider: Provider, complaints: Complaints, edit standings: List<Standing>) {
+// `counts` has how many complaints have just come in about each address.
+fn charge(provider: Provider, counts: [Size], edit standings: List<Standing>) {
+  proved require counts.size == standings.size
   proved require every standing in standings { standing.score <= provider.full_trust }
 
   claim standings.size == old standings.size
-  claim complaints_in(standings) == complaints_in(old standings) + complaints.count
+  claim complaints_in(standings) == complaints_in(old standings) + counts.sum()
   claim every at in 0..standings.size {
     standings[at].is_otherwise((old standings)[at])
-      and standings[at].complaints
-        == (old standings)[at].complaints
-          + if at == complaints.address { complaints.count } else { 0 }
+      and standings[at].complaints == (old standings)[at].complaints + counts[at]
       and standings[at].score <= provider.full_trust
   }
 
@@ -95,10 +112,11 @@ fn charge(provider: Provider, complaints: Complaints, edit standings: List<Stand
     standings[at].score == after_costs(provider, old standings, standings, at)
   }
 
-  standings[complaints.address].complaints += complaints.count
+  total = counts.sum()
   for address, edit standing in standings {
-    is_own = address == complaints.address
-    cost = if is_own { provider.complaint_cost } else { provider.shared_complaint_cost }
-    standing.adjust_score(-(complaints.count * cost), provider.full_trust)
+    own = counts[address]
+    standing.complaints += own
+    cost = own * provider.complaint_cost + (total - own) * provider.shared_complaint_cost
+    standing.adjust_score(-cost, provider.full_trust)
   }
 }

@@ -192,6 +192,13 @@ pub fn Receiver.start_minute(edit self, now: Minute) {
     for edit standing in @standings { standing.fade(@provider.daily_fade) }
   }
 
+  prove complaints_in(@standings) == complaints_in(old @standings)
+  prove every at in 0..@standings.size {
+    spec kept = if now > 0 and now % 1440 == 0 { whole - @provider.daily_fade } else { whole }
+    @standings[at].score == (old @standings)[at].score * kept / whole
+      and @standings[at].complaints == (old @standings)[at].complaints
+  }
+
   count_complaints(@provider, now, edit @pending, edit @standings)
   @clock = proof_only(now + 1)
 }

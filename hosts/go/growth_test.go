@@ -44,8 +44,9 @@ func timeToPlay(t *testing.T, plan Plan) time.Duration {
 	return used() - before
 }
 
-// The two plans of each pair have the same mail, and the same routes times minutes. The larger may
-// take a few times as long, but work for each pair of addresses would make it up to 100.
+// The two plans of each pair have the same mail, and the same routes times minutes. The one with
+// many addresses takes up to 4 times as long, since they outgrow the processor's cache. Work for
+// each pair of addresses would make that 25 or more.
 func TestManyAddressesCostLittleMoreForTheSameMail(t *testing.T) {
 	for traffic, change := range map[string]func(*Plan){
 		"mail that goes at once": func(*Plan) {},
@@ -72,7 +73,7 @@ func TestManyAddressesCostLittleMoreForTheSameMail(t *testing.T) {
 		change(&many)
 		fewTook, manyTook := timeToPlay(t, few), timeToPlay(t, many)
 		t.Logf("with %s, 20 addresses took %v, and 2000 took %v", traffic, fewTook, manyTook)
-		if manyTook > 6*fewTook {
+		if manyTook > 12*fewTook {
 			t.Errorf("with %s, 2000 addresses took %d times as long as 20", traffic, manyTook/fewTook)
 		}
 	}
