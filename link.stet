@@ -70,6 +70,7 @@ pub fn Link.new(plan: Plan, provider: Provider) -> Link {
   proved require provider.is_valid()
 
   claim result.has_played(plan, provider, 0)
+  claim every at, address in plan.addresses { result.receiver.has_starting_score(at, address.name) }
 
   addresses = plan.addresses.map(address => address.name)
   qualities = plan.campaigns.map(campaign => campaign.quality)

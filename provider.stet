@@ -124,6 +124,23 @@ pub type Receiver {
       }
     }
   }
+  // A score moves only when a minute starts or a batch is answered.
+  claim every method {
+    @clock > old @clock or @answers.size > old @answers.size or @standings == old @standings
+  }
+
+// The address at this position has the score that the provider lists for its name, or else 0.
+pub spec fn Receiver.has_starting_score(self, at: Int, name: Str) -> Bool {
+  listed = @provider.starting_scores
+  0 <= at < @standings.size
+    and if any start in listed { start.address == name } {
+      any start in listed {
+        start.address == name and start.score == @standings[at].score
+      }
+    } else {
+      @standings[at].score == 0
+    }
+}
 
 // The complaints about an address that have come in, and those that are on their way.
 spec fn Receiver.complaints_drawn(self, address: Int) -> Int {
@@ -134,6 +151,7 @@ pub fn Receiver.new(provider: Provider, addresses: [Text], campaigns: [ListQuali
   proved require provider.is_valid()
 
   claim identical(result.provider, provider) and result.clock == 0 and result.answers.size == 0
+  claim every at, name in addresses { result.has_starting_score(at, name) }
 
   standings = addresses.map(address => {
     known = provider.starting_scores.first_where(start => start.address == address)
