@@ -46,6 +46,40 @@ pub spec fn Route.counts_all(self, plan: Plan) -> Bool {
   }
 }
 
+// It has the names of this provider and the address at this position, and that address's counts.
+spec fn Route.is_of(self, plan: Plan, provider: Str, run: Run, at: Int) -> Bool {
+  opaque
+  0 <= at < min(plan.addresses.size, run.actual.sender.outboxes.size)
+    and at < run.control.sender.outboxes.size
+    and @provider == provider
+    and @address == plan.addresses[at].name
+    and have_counts_of(@outcomes, [run.actual.sender.outboxes[at]])
+    and have_counts_of(@without_newsletters, [run.control.sender.outboxes[at]])
+}
+
+// For each run so far, there's a route from each address, in the plan's order.
+spec fn are_routes_of(routes: [Route], plan: Plan, runs: [Run]) -> Bool {
+  runs.size <= plan.providers.size
+    and routes.size == runs.size * plan.addresses.size
+    and every n, run in runs {
+      every at in 0..plan.addresses.size {
+        routes.get(n * plan.addresses.size + at) is some(route)
+          and route.is_of(plan, plan.providers[n].name, run, at)
+      }
+    }
+}
+
+spec fn have_counts_of(outcomes: [Outcome; 3], outboxes: [Outbox]) -> Bool {
+  every kind: Kind { is_sum_of(outcomes[Int(kind)].tally, outboxes, kind) }
+}
+
+spec fn is_sum_of(tally: Tally, outboxes: [Outbox], kind: Kind) -> Bool {
+  tally.queued == outboxes.sum(each => each.lanes[Int(kind)].queue.tally.queued)
+    and tally.delivered == outboxes.sum(each => each.lanes[Int(kind)].queue.tally.delivered)
+    and tally.bounced == outboxes.sum(each => each.lanes[Int(kind)].queue.tally.bounced)
+    and tally.expired == outboxes.sum(each => each.lanes[Int(kind)].queue.tally.expired)
+}
+
 // No message was delivered after its lifetime was over.
 pub spec fn Report.keeps_lifetimes(self, plan: Plan) -> Bool {
   are_in_time(@outcomes, plan) and every route in @routes { are_in_time(route.outcomes, plan) }
@@ -73,6 +107,14 @@ pub fn Report.of(plan: Plan, runs: [Run]) -> Report {
     runs.flat_map(run => run.timelines.map(timeline => timeline.samples)),
   )
 
+  // So is each of the four counts, and each route has the right names.
+  claim are_routes_of(result.routes, plan, runs)
+  claim have_counts_of(result.outcomes, runs.flat_map(run => run.actual.sender.outboxes))
+  claim have_counts_of(
+    result.without_newsletters,
+    runs.flat_map(run => run.control.sender.outboxes),
+  )
+
   claim result.keeps_lifetimes(plan)
   claim every route in result.routes { route.counts_all(plan) }
   claim result.routes.size == plan.providers.size * plan.addresses.size
@@ -96,6 +138,7 @@ pub fn Report.of(plan: Plan, runs: [Run]) -> Report {
       routes.map(route => route.timeline),
       runs[..at].flat_map(each => each.timelines.map(timeline => timeline.samples)),
     )
+    invariant are_routes_of(routes, plan, runs[..at])
     invariant every route in routes { are_in_time(route.outcomes, plan) }
 
     routes.append(routes_of(plan, plan.providers[at].name, run))
@@ -114,6 +157,7 @@ fn routes_of(plan: Plan, provider: Str, run: Run) -> List<Route> {
 
   claim every route in result { route.counts_all(plan) }
   claim result.size == plan.addresses.size
+  claim every at, route in result { route.is_of(plan, provider, run, at) }
   claim if run.timelines.size == plan.addresses.size {
     identical(result.map(route => route.timeline), run.timelines.map(timeline => timeline.samples))
   }
@@ -140,6 +184,7 @@ spec fn have_lifetimes(outboxes: [Outbox], plan: Plan) -> Bool {
 }
 
 fn outcomes_of(outboxes: [Outbox]) -> [Outcome; 3] {
+  claim have_counts_of(result, outboxes)
   claim every kind: Kind, lifetime: Positive {
     if all_last(outboxes, kind, lifetime) { result[Int(kind)].is_within(lifetime) }
   }
@@ -152,6 +197,7 @@ fn outcomes_of(outboxes: [Outbox]) -> [Outcome; 3] {
 }
 
 fn outcome_of(outboxes: [Outbox], kind: Kind) -> Outcome {
+  claim is_sum_of(result.tally, outboxes, kind)
   claim result.tally.total() == counted_in(outboxes, kind)
   claim every lifetime: Positive {
     if all_last(outboxes, kind, lifetime) { result.is_within(lifetime) }
