@@ -168,6 +168,7 @@ pub fn Link.play_minute(edit self, now: Minute) {
   while @sender.next_offer() is some(offer) {
     invariant agree_on_bounces(@sender, @receiver)
     invariant agree_on_replies(@sender, @receiver)
+    decreases @sender.room(now)
 
     reply =
       @receiver.receive(now, offer.address, offer.kind, offer.batch.campaign, offer.batch.messages)

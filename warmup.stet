@@ -31,6 +31,8 @@ export fn play(plan: Plan) -> Report fails PlanError uses nothing {
   claim before Report.of(played, _) { identical(played, plan) }
   claim if succeeds { last Report.of returned report and identical(report, result) }
 
+  claim terminates
+
   plan.check()
 
   // Providers don't affect each other, so each is played to the end in turn.

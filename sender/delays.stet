@@ -12,6 +12,14 @@ pub type Delays { counts: List<Size> = [] }
 // No message waited for this long.
 pub spec fn Delays.are_under(self, minutes: Int) -> Bool { @counts.size <= minutes }
 
+// At least this share of the messages waited no longer, which isn't so of any shorter delay.
+spec fn Delays.has_percentile(self, percent: Int, minutes: Int) -> Bool {
+  0 <= minutes < @counts.size
+    and @counts[..minutes].sum() * 100
+      < @counts.sum() * percent
+      <= @counts[..minutes + 1].sum() * 100
+}
+
 pub fn Delays.new() -> Delays { Delays {} }
 
 pub fn Delays.add(edit self, minutes: Minute, messages: Size) {
@@ -35,6 +43,13 @@ pub fn Delays.add_all(edit self, other: Delays) {
 // Returns none if nothing was delivered.
 pub fn Delays.summary(self) -> Delay? {
   claim if result is some(delay) { not @are_under(delay.longest) }
+  claim (result is none) == (@counts.sum() == 0)
+  claim if result is some(delay) {
+    @has_percentile(50, delay.median)
+      and @has_percentile(95, delay.p95)
+      and @has_percentile(99, delay.p99)
+      and @has_percentile(100, delay.longest)
+  }
 
   total = @counts.sum()
   if total == 0 { return none }
@@ -52,8 +67,12 @@ pub fn Delays.summary(self) -> Delay? {
 }
 
 fn Delays.percentile(self, percent: Int, total: Size) -> Minute {
+  claim if total == @counts.sum() and total * percent > 0 { @has_percentile(percent, result) }
+
   var seen = 0
   for minutes, messages in @counts {
+    invariant seen == @counts[..minutes].sum()
+
     seen += messages
     if seen * 100 >= total * percent { return minutes }
   }

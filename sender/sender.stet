@@ -64,6 +64,11 @@ pub spec fn Sender.has_ready(self, kind: Kind, now: Minute) -> Bool {
   any outbox in @outboxes { outbox.has_ready(kind, now) }
 }
 
+// How many more messages the addresses' paces allow in this minute.
+pub spec fn Sender.room(self, now: Minute) -> Int {
+  @outboxes.sum(outbox => outbox.pacer.stance().room(now))
+}
+
 pub spec fn Sender.is_paced_as(self, other: Sender) -> Bool {
   @outboxes.size == other.outboxes.size
     and every at in 0..@outboxes.size { identical(@outboxes[at].pacer, other.outboxes[at].pacer) }
@@ -147,6 +152,9 @@ pub fn Sender.hear(edit self, offer: Offer, now: Minute, reply: Reply) {
     == (old @outboxes)[offer.address].heard + [Heard { minute: now, kind: offer.kind, reply }]
   claim @has_plan_of(old self)
   claim if (old self).is_counted_by(now + 1) { @is_counted_by(now + 1) }
+
+  // Each batch uses some of the minute up, so the minute ends.
+  claim 0 <= @room(now) < (old self).room(now)
 
   // A reply changes only the address that it was for.
   claim @outboxes[offer.address].pacer.has_heeded((old @outboxes)[offer.address].pacer, now, reply)
