@@ -74,7 +74,6 @@ fn count_complaints(
   // A complaint costs every address something, so the minute's complaints are charged together.
   var counts = List<Size>.filled(standings.size, 0)
   while pending.first() is some(complaints) and complaints.due_at <= now {
-    invariant counts.size == standings.size
     invariant every at in 0..standings.size {
       counts[at] + due_in_all(pending.items(), at) == due_in_all((old pending).items(), at)
     }

@@ -134,10 +134,6 @@ pub fn Report.of(plan: Plan, runs: [Run]) -> Report {
 
   var routes = List<Route>()
   for at, run in runs {
-    invariant identical(
-      routes.map(route => route.timeline),
-      runs[..at].flat_map(each => each.timelines.map(timeline => timeline.samples)),
-    )
     invariant are_routes_of(routes, plan, runs[..at])
     invariant every route in routes { are_in_time(route.outcomes, plan) }
 

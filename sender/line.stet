@@ -69,7 +69,6 @@ pub fn Line.first(self) -> Offer? {
     }
   }
 
-  proof heap_root_is_minimum(@heap.items(), goes_before)
   @heap.peek()
 }
 

@@ -35,6 +35,7 @@ fn line_up(edit line: Line, outboxes: [Outbox], now: Minute) {
 
   line.clear()
   for address, outbox in outboxes {
+    // The line has the first offer of each address so far.
     invariant is_line_for(line, outboxes[..address], now)
 
     line.add(first_offer(outbox, address, now))
