@@ -1,7 +1,23 @@
 # Notes
 
 ## Open questions
-None.
+SPEC.md doesn't settle these. Each says what the program does today.
+
+- **Should the size of a batch change what a provider does?** It works out its limit and the score
+  once for each batch. With limits of 100 cold and 1100 warm, full trust at 1000 and a pace of 1000,
+  one campaign of 1000 receipts waits up to 45 minutes, and ten of 100 in that same minute don't
+  wait at all. At full trust, a bounce that costs 40 in a batch of 50 leaves the score as it was,
+  and takes 40 off it if the 50 go singly. The alternative is to work both out for each message.
+- **Should a fade carry its fraction of a point?** A score is rounded down at each midnight, so any
+  fade costs at least a point a day. A score of 100 that fades by 0.1% a day is 72 after four weeks,
+  and not 97. It hardly shows in scores of many thousands. The alternative is a running total, as
+  for bounces.
+- **Should addresses take turns in a tie?** The first in the plan always wins. If two each queue 100
+  resets in one minute at a pace of 100, and the provider takes 100 an hour in all, the first gets
+  all of its through and the second none. The alternative is to rotate who goes first.
+- **Should `Play` limit its memory?** It doesn't, so a plan that's sampled every minute for years can
+  use up the machine's. It returns an error only if the system refuses an allocation. The
+  alternative is a limit that the caller sets.
 
 ## Rules that must always hold
 1. Every message in my plan is counted exactly once: as queued, delivered, bounced or expired.

@@ -57,7 +57,11 @@ if delay := report.Outcomes[warmup.Receipt].Delay; delay != nil {
 Newsletters delay mail to Bigbox from minute 552.
 Receipts wait for up to 60 minutes.
 ```
-hosts/go/plan.go and report.go describe every field. A bad plan gives an error that wraps `ErrInvalidPlan` and names the fault. Time and memory grow with the minutes, routes and campaigns, and not with the messages. Ninety days of hourly campaigns from 4 addresses to 10 providers take about a second. A year from 8 to 20, sampled hourly, takes about 10 seconds and 1 GB.
+hosts/go/plan.go and report.go describe every field. A bad plan gives an error that wraps `ErrInvalidPlan` and names the fault.
+
+Time grows with the routes times the minutes, and with the batches, of which a campaign has up to one a minute for each provider, however many messages it has. Ninety days of hourly campaigns from 4 addresses to 10 providers take about a second. A year from 8 to 20, sampled hourly, takes about 10 seconds and 1 GB. Each route also reads through all the campaigns once, which shows with hundreds of providers: four weeks of hourly campaigns take 2 seconds to 200 of them, and 17 to 800.
+
+Memory grows with the campaigns, the samples and the batches that are waiting. A hundred campaigns that each back up for four weeks at 10 providers take 2 GB. `Play` has no limit on memory, and can't be canceled.
 
 ## What happens in a minute
 1. **Each provider updates its opinion.** It keeps a hidden score for each address. A delivery earns a point, a bounce costs points at once, and a complaint costs them after a delay. Some of the score fades each midnight.
@@ -70,30 +74,31 @@ So although urgent mail goes first, newsletters can still delay it. They use up 
 
 ## What's proved
 These hold for every run that returns a report.
-- **Every message is counted once.** For each kind, the queued, delivered, bounced and expired messages add up to the number in the plan, both in the report's outcomes and in each route's. A queue's count of queued messages is exactly what's waiting in it.
+- **Every message is counted once.** For each kind, the queued, delivered, bounced and expired messages add up to the number in the plan, both in the report's outcomes and in each route's. There's one route for each provider and address, in the plan's order. Each of the four counts, with newsletters and without, is that of the queues that it covers. A queue's count of queued messages is exactly what's waiting in it.
 - **Urgent mail goes first.** A provider is offered a newsletter only when no address has a reset or a receipt ready for it, and a receipt only when none has a reset ready. No minute ends with urgent mail still ready. Ready means that it's queued, and its address is neither backing off nor out of pace.
+- **No mail is passed over.** Within a kind, the oldest batch that may go is offered first, and a tie goes to the address that's first in the plan. No minute ends with a newsletter that the pace and the warm-up would have let go.
 - **Pacing follows only replies.** All through a run, an address's pace and backoff are a fixed function of its pacing in the plan and of the provider's replies to it, with their minutes. That includes the pace that it starts at, and the pace in each sample of the report. So a score can reach them only by changing a reply.
 - **The sender keeps to its pace.** No batch is larger than what's left of the minute's pace, and no minute's batches add up to more than the max pace. A deferral never raises the pace, and silences the address for at least its first backoff and at most its longest.
 - **The sender keeps to its warm-up.** On each route and each day, the newsletters that are delivered or bounced add up to no more than the plan's limit for that day.
 - **Mail expires on time.** It's queued in the minute that the plan says, leaves each queue oldest first, and expires when its lifetime is up and not before. Nothing is offered after that, and the longest delay in the report's outcomes, and in each route's, is shorter than the lifetime.
 - **A provider keeps to its hourly limits.** It takes as much of each batch as fits, that hour, under both the address's limit at its present score and the warm limit, and no more. No clock hour's mail from all the addresses adds up to more than the warm limit.
 - **Bounces and complaints follow the rates, however the mail is cut up.** Each route's count of bounces of each kind is the sum of the bounce rates of the messages that the provider took, rounded down. An address's complaints, counting those still on their way, are the sum of the complaint rates of its delivered messages, rounded down for each kind. A batch with a rate of 0 draws none.
-- **A complaint counts once, when its delay is up.** In every minute, and in each sample of the report, the complaints that have come in are just those drawn by mail that was delivered at least the provider's delay ago. Each costs its own address and the others once, in the minute that it comes in. Apart from that, a score moves only by its deliveries, its bounces and each midnight's fade, between 0 and full trust.
+- **A complaint counts once, when its delay is up.** In every minute, and in each sample of the report, the complaints that have come in are just those drawn by mail that was delivered at least the provider's delay ago. Each costs its own address and the others once, in the minute that it comes in. Apart from that, a score starts where the plan says, and moves only by its deliveries, its bounces and each midnight's fade, between 0 and full trust.
 - **Newsletters are blamed only for what they did.** The run without them has the same urgent mail in the same minutes, and the same settings. A holdup's minutes are just those that end with a message still waiting that the provider had taken by then in that run, and its peak is the most such messages. Each route and urgent kind that has such a minute has a holdup.
 
-The compiler also checks that `play` reads no clock, random numbers or anything else outside its plan.
+It's also proved that `play` never loops forever, and that the median, percentiles and longest delay are right for the delays that were recorded. The compiler checks that it reads no clock, random numbers or anything else outside its plan.
 
 ## What's only tested
-The proofs stop at the Stet library's report. Plain tests cover the Go package, including that each number crosses it unchanged, and that goroutines playing one plan get the same report. They also cover that good plans are accepted, and the errors for bad ones.
+The proofs stop at the Stet library's report. Plain tests cover the Go package, including that each number crosses it unchanged, and that goroutines playing one plan get the same report. They also cover that good plans are accepted, the errors for bad ones, and that 2000 addresses take not much longer than 20 for the same mail.
 
-The rest of the report is compared, on random plans, with a slow model that follows each message by itself (tests/). Some of those plans last a few busy hours. Others last up to six weeks, with complaint delays, lifetimes and backoffs of days, and a warm-up limit for each day. They have a few hundred messages at most. That comparison is the only check, beyond examples, of:
-- which address goes first within a kind, and the order of campaigns that tie
-- that each batch is given its own campaign's rates, and each address its starting score
-- copying each of the four counts into the report, as opposed to their total, and all of the report's outcomes without newsletters
-- the delays themselves, with their mean and percentiles, and the order of the holdups
+The rest of the report is compared, on random plans, with a slow model that follows each message by itself (tests/). Some of those plans last a few busy hours. Others last up to six weeks, with complaint delays, lifetimes and backoffs of days, and a warm-up limit for each day. They have a few hundred messages, three addresses and two providers at most. That comparison is the only check, beyond examples, of:
+- the order of an address's campaigns that tie
+- that each batch is given its own campaign's rates
+- recording each message's delay, adding those up over the routes, and their mean
+- the order of the holdups, and that none is listed twice
 - when samples are taken, and their reputation, hourly limit, deferrals, counts and ages
 
-Random plans also give the same report when their campaigns are cut into one for each minute. And the sender's side of the report stays the same when the hidden scores change in ways that change no reply.
+A random plan with a repeated entry or a misspelled name is either refused or gets the model's report. Random plans also give the same report when their campaigns are cut into one for each minute. And the sender's side of the report stays the same when the hidden scores change in ways that change no reply.
 
 ## What's checked at run time
-Overflow, indexes and preconditions that the compiler couldn't rule out are checked at run time, and would make `Play` return an error. It isn't proved that a run returns.
+Overflow, indexes and preconditions that the compiler couldn't rule out are checked at run time, and would make `Play` return an error. It isn't proved that they always pass.
