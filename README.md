@@ -89,7 +89,7 @@ These hold for every run that returns a report.
 It's also proved that `play` never loops forever, and that the median, percentiles and longest delay are right for the delays that were recorded. The compiler checks that it reads no clock, random numbers or anything else outside its plan.
 
 ## What's only tested
-The proofs stop at the Stet library's report. Plain tests cover the Go package, including that each number crosses it unchanged, and that goroutines playing one plan get the same report. They also cover that good plans are accepted, the errors for bad ones, and that 2000 addresses take not much longer than 20 for the same mail.
+The proofs stop at the Stet library's report. Plain tests cover the Go package, including that each number crosses it unchanged, and that goroutines playing one plan get the same report. They also cover that good plans are accepted, the errors for bad ones, and that the same mail takes at most 12 times as long from 2000 addresses as from 20.
 
 The rest of the report is compared, on random plans, with a slow model that follows each message by itself (tests/). Some of those plans last a few busy hours. Others last up to six weeks, with complaint delays, lifetimes and backoffs of days, and a warm-up limit for each day. They have a few hundred messages, three addresses and two providers at most. That comparison is the only check, beyond examples, of:
 - the order of an address's campaigns that tie
