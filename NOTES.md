@@ -1,23 +1,7 @@
 # Notes
 
 ## Open questions
-SPEC.md doesn't settle these. Each says what the program does today.
-
-- **Should the size of a batch change what a provider does?** It works out its limit and the score
-  once for each batch. With limits of 100 cold and 1100 warm, full trust at 1000 and a pace of 1000,
-  one campaign of 1000 receipts waits up to 45 minutes, and ten of 100 in that same minute don't
-  wait at all. At full trust, a bounce that costs 40 in a batch of 50 leaves the score as it was,
-  and takes 40 off it if the 50 go singly. The alternative is to work both out for each message.
-- **Should a fade carry its fraction of a point?** A score is rounded down at each midnight, so any
-  fade costs at least a point a day. A score of 100 that fades by 0.1% a day is 72 after four weeks,
-  and not 97. It hardly shows in scores of many thousands. The alternative is a running total, as
-  for bounces.
-- **Should addresses take turns in a tie?** The first in the plan always wins. If two each queue 100
-  resets in one minute at a pace of 100, and the provider takes 100 an hour in all, the first gets
-  all of its through and the second none. The alternative is to rotate who goes first.
-- **Should `Play` limit its memory?** It doesn't, so a plan that's sampled every minute for years can
-  use up the machine's. It returns an error only if the system refuses an allocation. The
-  alternative is a limit that the caller sets.
+There are none.
 
 ## Rules that must always hold
 1. Every message in my plan is counted exactly once: as queued, delivered, bounced or expired.
@@ -35,6 +19,10 @@ SPEC.md doesn't settle these. Each says what the program does today.
 9. A message whose campaign has a rate of 0 never bounces or draws a complaint, whichever that rate
    is for.
 10. A provider takes no more in a clock hour than its limits allow, and defers only what they don't.
+11. A route with a ramp never offers a newsletter beyond its hour's allowance, or later in an hour in
+    which a deferral stepped it back. Mail that every limit allows is never held back.
+12. An allowance stays between my lowest and highest, and follows only from my settings, the clock
+    and that route's replies, never from hidden scores or complaints.
 
 ## Other rules that a user would notice
 - Urgent mail is "ready" when it's in the queue and its own address may send to that provider, which
@@ -52,9 +40,15 @@ SPEC.md doesn't settle these. Each says what the program does today.
 - Ages are taken at the end of a minute, so a message that's still waiting is at least 1 minute old.
 - A campaign queues its first message to each provider in its first minute.
 - Among mail of the same kind and age, the address that's first in the plan goes first, then the
-  campaign that started first, and then the one that's first in the plan.
+  campaign that started first, and then the one that's first in the plan. Addresses don't take turns,
+  so the first can get all of an hour that they share.
 - A batch is one campaign's mail from one minute. A provider may take part of it, and the rest keeps
   its place and its age.
+- A provider works out its limit and the score once for each batch, so a batch's size matters. One
+  campaign of 1000 can wait where ten of 100 wouldn't, and at full trust a batch's deliveries can
+  make up for its bounces.
+- A score is rounded down at each midnight, and the fraction isn't carried. So any fade costs at
+  least a point a day: a score of 100 that fades by 0.1% a day is 72 after four weeks.
 - Only the first of a run of deferrals halves the pace, which is rounded up. A batch that's taken
   whole ends the run. Bounces don't slow the sender, and it never hears of complaints.
 - The warm-up limit counts the newsletters that were delivered or bounced, and not deferred ones.
@@ -71,3 +65,31 @@ SPEC.md doesn't settle these. Each says what the program does today.
   later batch. A batch that's larger than the room it finds is still partly deferred.
 - An address with a score of 0 at a provider whose cold limit is 0 never gets any mail through.
 - A plan's whole numbers go up to 2,147,483,647, so that their products can't overflow.
+- `Play` doesn't limit its memory, so a plan that's sampled every minute for years can use up the
+  machine's. It returns an error only if the system refuses an allocation.
+
+### Ramps
+- An address may have a ramp. Each of its routes then keeps its own allowance, in newsletters an
+  hour, which starts at the ramp's number for that provider, or else at its general one.
+- A batch of newsletters is no larger than the allowance less the newsletters that were taken
+  (delivered or bounced) in this clock hour. The rest wait, and may expire. The pace and the warm-up
+  limits still apply. A ramp never limits or counts urgent mail.
+- Stepping back multiplies the allowance by 1 less the cut, rounded down, but not below the lowest.
+- A deferral of any kind of mail, whole or partial, steps the route back at once if it has offered a
+  newsletter in this clock hour, counting the deferred batch. It then offers no more newsletters in
+  that hour, and further deferrals in that hour don't step it back again.
+- At each midnight inside the plan, before that minute's mail, a route judges the day that has ended.
+  The midnight at which a plan ends isn't inside it.
+  1. If its bounced newsletters are more than the bounce limit times its taken newsletters, it steps
+     back, even if it already did that day. That step belongs to the day that has ended.
+  2. Otherwise it grows, if the newsletters taken in some hour of that day reached the allowance, and
+     it didn't step back on that day or in the rest days just before it. Growing multiplies the
+     allowance by 1 plus the growth, rounded up, but not above the highest.
+  3. Otherwise it stays.
+- A step back that leaves the number as it was still starts the rest, and still pauses the hour if a
+  deferral caused it.
+- A route's steps in the report are its start, at minute 0, and then each change of the number, in
+  order. A midnight's step and a deferral's can share a minute. A route with no ramp has no steps.
+- A plan is refused if a ramp's lowest allowance is under 1, a starting allowance is outside its
+  lowest and highest, a number is out of range, or a named provider is unknown or listed twice. The
+  general starting allowance has to be in range even if every provider has its own.
