@@ -1,0 +1,37 @@
+// Three choices that SPEC.md left open, and that the owner has settled.
+
+import ../plan { Campaign }
+import ../provider { StartingScore }
+import ../samples { address_named, burst, plan_with }
+import ../units { Kind, minutes_per_day }
+import ../warmup { play }
+
+fn longest_wait_at_a_new_provider(receipts: [Campaign]) -> Int? {
+  var plan = plan_with(receipts)
+  (plan.addresses[0].pacing.starting_pace, plan.addresses[0].pacing.max_pace) = (1000, 1000)
+  plan.providers[0].warm_hourly_limit = 1100
+  play(plan).outcomes[Int(Kind.receipt)].delay?.longest
+}
+
+test "a limit is worked out once for each batch, so a large one waits where small ones don't" {
+  expect longest_wait_at_a_new_provider([burst(:receipt, 0, 1000)]) == 45
+  expect longest_wait_at_a_new_provider(List.filled(10, burst(:receipt, 0, 100))) == 0
+}
+
+test "a fade doesn't carry its fraction of a point" {
+  var plan = plan_with([])
+  plan.minutes = 28 * minutes_per_day + 1
+  plan.providers[0].starting_scores = [StartingScore { address: "mail", score: 100 }]
+  plan.providers[0].daily_fade = 1000
+
+  expect play(plan).routes[0].timeline.last()?.reputation == 0.072
+}
+
+test "addresses don't take turns in a tie" {
+  resets = burst(:password_reset, 0, 100)
+  var plan = plan_with([Campaign { ..resets, address: "shop" }, resets])
+  (plan.addresses[0].pacing.starting_pace, plan.addresses[0].pacing.max_pace) = (100, 100)
+  plan.addresses.push(address_named("shop"))
+
+  expect play(plan).routes.map(route => route.outcomes[0].tally.delivered) == [100, 0]
+}
