@@ -2,6 +2,7 @@
 
 import ./counting { is_countable }
 import ./provider { ListQuality, Provider }
+import ./sender/allowance { ProviderStart, Ramp }
 import ./sender/outbox { Address }
 import ./units { Count, Kind, Minute, Positive }
 
@@ -39,6 +40,10 @@ pub type Fault =
   | duplicate_address
   | pace_above_max
   | backoff_above_max
+  | start_out_of_bounds
+  | start_for_unknown_provider(Text)
+  | duplicate_start(Text)
+  | provider_start_out_of_bounds(Text)
   | duplicate_provider
   | cold_above_warm
   | score_for_unknown_address(Text)
@@ -54,6 +59,12 @@ export fn PlanError.message(self) -> Text {
     :duplicate_address => "address '{@name}' is listed twice"
     :pace_above_max => "address '{@name}' has a starting pace above its max pace"
     :backoff_above_max => "address '{@name}' has a first backoff above its max backoff"
+    :start_out_of_bounds => "address '{@name}' starts its ramp outside its lowest and highest"
+    :start_for_unknown_provider(provider) =>
+      "address '{@name}' starts its ramp for unknown provider '{provider}'"
+    :duplicate_start(provider) => "address '{@name}' starts its ramp for '{provider}' twice"
+    :provider_start_out_of_bounds(provider) =>
+      "address '{@name}' starts its ramp for '{provider}' outside its lowest and highest"
     :duplicate_provider => "provider '{@name}' is listed twice"
     :cold_above_warm => "provider '{@name}' has a cold hourly limit above its warm one"
     :score_for_unknown_address(address) => "provider '{@name}' scores unknown address '{address}'"
@@ -118,6 +129,21 @@ fn Plan.address_fault(self, address: Address) -> Fault? {
   if @addresses_named(address.name) > 1 { return :duplicate_address }
   if address.pacing.starting_pace > address.pacing.max_pace { return :pace_above_max }
   if address.pacing.first_backoff > address.pacing.max_backoff { return :backoff_above_max }
+  @ramp_fault(try address.ramp)
+}
+
+// A lowest that's above the highest leaves no start within them.
+fn Plan.ramp_fault(self, ramp: Ramp) -> Fault? {
+  if not ramp.policy.allows(ramp.starting_allowance) { return :start_out_of_bounds }
+
+  var listed = Set<Text>()
+  for ProviderStart { provider, allowance } in ramp.provider_starts {
+    if @providers_named(provider) == 0 { return :start_for_unknown_provider(provider) }
+    if listed.has(provider) { return :duplicate_start(provider) }
+    if not ramp.policy.allows(allowance) { return :provider_start_out_of_bounds(provider) }
+    listed.add(provider)
+  }
+
   none
 }
 

@@ -1,5 +1,5 @@
 import ./provider { StartingScore }
-import ./samples { address_named, burst, plan_with, provider_named }
+import ./samples { address_named, burst, plan_with, provider_named, ramp_from }
 
 // Returns what's said of a good plan after this change to it.
 fn verdict(change: fn(edit Plan)) -> Text {
@@ -16,6 +16,10 @@ fn verdict_on_scores(scores: [(Str, Count)]) -> Text {
   })
 }
 
+fn verdict_on_ramp(ramp: Ramp) -> Text {
+  verdict(plan => { plan.addresses[0].ramp = ramp })
+}
+
 test "a plan may be empty, and a campaign may end in its last minute" {
   expect verdict(_ => {}) == "good"
   Plan { ..plan_with([]), addresses: [], providers: [] }.check()
@@ -28,6 +32,25 @@ test "a bad address is refused by name" {
     == "address 'mail' has a starting pace above its max pace"
   expect verdict(plan => { plan.addresses[0].pacing.first_backoff = 6 })
     == "address 'mail' has a first backoff above its max backoff"
+}
+
+test "a ramp may start anywhere from its lowest to its highest" {
+  expect verdict_on_ramp(ramp_from(each(10, 200), [("inbox", each(10, 200))])) == "good"
+}
+
+test "a bad ramp is refused by its address's name" {
+  outside = "address 'mail' starts its ramp outside its lowest and highest"
+  expect verdict_on_ramp(ramp_from(each(9, 201), [("inbox", 100)])) == outside
+  expect verdict_on_ramp(ramp_from(100, [("inbox", each(9, 201))]))
+    == "address 'mail' starts its ramp for 'inbox' outside its lowest and highest"
+  expect verdict_on_ramp(ramp_from(100, [("inbox", 50), ("outbox", 50)]))
+    == "address 'mail' starts its ramp for unknown provider 'outbox'"
+  expect verdict_on_ramp(ramp_from(100, [("inbox", 50), ("inbox", 50)]))
+    == "address 'mail' starts its ramp for 'inbox' twice"
+
+  var upside_down = ramp_from(100)
+  (upside_down.policy.lowest, upside_down.policy.highest) = (200, 10)
+  expect verdict_on_ramp(upside_down) == outside
 }
 
 test "a bad provider is refused by name" {

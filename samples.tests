@@ -2,9 +2,10 @@
 
 import ./plan { Campaign, Plan, Recipients }
 import ./provider { ListQuality, Provider }
+import ./sender/allowance { Policy, ProviderStart, Ramp }
 import ./sender/outbox { Address }
 import ./sender/pacer { Pacing }
-import ./units { Count, Kind, Minute }
+import ./units { Count, Kind, Minute, Positive }
 
 // Sends a steady 50 messages a minute, until a deferral halves that.
 pub fn address_named(name: Str) -> Address {
@@ -17,6 +18,21 @@ pub fn address_named(name: Str) -> Address {
   }
 
   Address { name, pacing, daily_newsletters: [] }
+}
+
+// Stays from 10 to 200. Each of `starts` is a provider and its own starting allowance.
+pub fn ramp_from(starting_allowance: Positive, starts: [(Str, Positive)] = []) -> Ramp {
+  policy = Policy {
+    lowest: 10,
+    highest: 200,
+    growth: 250_000,
+    cut: 500_000,
+    bounce_limit: 50_000,
+    rest_days: 1,
+  }
+
+  provider_starts = starts.map(((provider, allowance)) => ProviderStart { provider, allowance })
+  Ramp { starting_allowance, provider_starts, policy }
 }
 
 // Takes 100 messages an hour, whatever it thinks of the sender.

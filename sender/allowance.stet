@@ -5,7 +5,18 @@ import ../units {
   Count, Fraction, Kind, Minute, Positive, Reply, minutes_per_day, minutes_per_hour, whole,
 }
 
-// How an allowance moves. An allowance is in newsletters an hour.
+// How an address finds the newsletters that each provider will bear. An allowance is in newsletters
+// an hour, and each route keeps its own.
+pub data Ramp {
+  starting_allowance: Positive,
+  // The providers that start at some other allowance.
+  provider_starts: List<ProviderStart>,
+  policy: Policy,
+}
+
+pub data ProviderStart { provider: Text, allowance: Positive }
+
+// How an allowance moves.
 pub data Policy {
   lowest: Positive,
   highest: Positive,

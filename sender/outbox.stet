@@ -1,6 +1,7 @@
 // All the mail from one address to one provider, and the limits on sending it.
 
 import ../units { Count, Kind, Minute, Positive, Reply, minutes_per_day }
+import ./allowance { Ramp }
 import ./history {
   Heard, delivered_of, kept_pace, kept_quiet, newsletters_on, offered, offered_in, stance_after,
   warm_up_limit,
@@ -16,6 +17,8 @@ pub data Address {
   // The warm-up: how many newsletters each provider may get on each day. The last limit goes on
   // for the days after it, and an empty list is no limit. Urgent mail isn't limited or counted.
   daily_newsletters: List<Count>,
+  // Without one, newsletters have no hourly allowance.
+  ramp: Ramp? = none,
 }
 
 // The mail of one kind.
