@@ -88,7 +88,7 @@ fn outbox_for(plan: Plan, address: Address, provider: Str) -> Outbox {
     Lane.new(mailings_for(plan, provider, address.name, kind), plan.lifetimes[Int(kind)])
   })
 
-  Outbox.new(address, lanes)
+  Outbox.new(address, provider, lanes)
 }
 
 fn mailings_for(plan: Plan, provider: Str, address: Str, kind: Kind) -> List<Mailing> {

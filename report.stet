@@ -4,6 +4,7 @@ import ./counting { counted_in, is_countable, messages_of, messages_on, runs_add
 import ./holdup { Holdup }
 import ./plan { Plan }
 import ./run { Run }
+import ./sender/allowance { Step }
 import ./sender/delays { Delay, Delays }
 import ./sender/outbox { Outbox }
 import ./sender/queue { Tally }
@@ -30,6 +31,8 @@ pub data Route {
   without_newsletters: [Outcome; 3],
   // A sample after every `sample_minutes`, and one at the end.
   timeline: List<Sample>,
+  // Its starting allowance, and then each change, in order. It's empty if there's no ramp.
+  steps: List<Step>,
 }
 
 // What became of one kind of mail by the end of the run.
@@ -168,6 +171,7 @@ fn routes_of(plan: Plan, provider: Str, run: Run) -> List<Route> {
     outcomes: outcomes_of(run.actual.sender.outboxes[at..at + 1]),
     without_newsletters: outcomes_of(run.control.sender.outboxes[at..at + 1]),
     timeline: run.timelines[at].samples,
+    steps: run.actual.sender.outboxes[at].steps(),
   })
 }
 

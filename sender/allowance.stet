@@ -16,6 +16,11 @@ pub data Ramp {
 
 pub data ProviderStart { provider: Text, allowance: Positive }
 
+pub fn Ramp.start_for(self, provider: Str) -> Positive {
+  @provider_starts.first_where(each => each.provider == provider)?.allowance
+    else @starting_allowance
+}
+
 // How an allowance moves.
 pub data Policy {
   lowest: Positive,

@@ -1,7 +1,7 @@
 // All the mail from one address to one provider, and the limits on sending it.
 
 import ../units { Count, Kind, Minute, Positive, Reply, minutes_per_day }
-import ./allowance { Ramp }
+import ./allowance { Allowance, Ramp, Step }
 import ./history {
   Heard, delivered_of, kept_pace, kept_quiet, newsletters_on, offered, offered_in, stance_after,
   warm_up_limit,
@@ -92,6 +92,8 @@ pub type Outbox {
   pub readonly pacer: Pacer,
   pub readonly daily_newsletters: List<Count>,
   newsletters_today: Size = 0,
+  // This is none if the address has no ramp.
+  pub readonly allowance: Allowance?,
   pub readonly deferrals: Size = 0,
   // Every reply that it has heard in this run.
   pub readonly heard: ProofOnly<List<Heard>> = proof_only([]),
@@ -125,14 +127,21 @@ pub type Outbox {
   }
   claim @newsletters_today == newsletters_on(@heard, (@clock - 1) / 1440)
 
-pub fn Outbox.new(address: Address, take lanes: [Lane; 3]) -> Outbox {
+pub fn Outbox.new(address: Address, provider: Str, take lanes: [Lane; 3]) -> Outbox {
   require address.pacing.is_valid()
   proved require every lane in lanes { lane.clock() == 0 }
 
   claim result.has_settings_of(address) and result.heard.size == 0 and result.clock == 0
 
-  Outbox { lanes, pacer: Pacer.new(address.pacing), daily_newsletters: address.daily_newsletters }
+  Outbox {
+    lanes,
+    pacer: Pacer.new(address.pacing),
+    daily_newsletters: address.daily_newsletters,
+    allowance: address.ramp.map(ramp => Allowance.new(ramp.policy, ramp.start_for(provider))),
+  }
 }
+
+pub fn Outbox.steps(self) -> List<Step> { @allowance?.steps else [] }
 
 pub fn Outbox.queue(self, kind: Kind) -> read Queue { @lanes[Int(kind)].queue }
 
@@ -165,6 +174,7 @@ pub fn Outbox.start_minute(edit self, now: Minute) {
   claim every kind: Kind { @bounced(kind) == (old self).bounced(kind) }
 
   if now % minutes_per_day == 0 { @newsletters_today = 0 }
+  if edit @allowance is some(allowance) { allowance.start_minute(now) }
   for edit lane in @lanes { lane.start_minute(now) }
   @clock = proof_only(now + 1)
 }
@@ -201,6 +211,10 @@ pub fn Outbox.ready(self, kind: Kind, now: Minute) -> Batch? {
     messages = min(messages, limit - @newsletters_today)
   }
 
+  if kind is :newsletter and @allowance is some(allowance) {
+    messages = min(messages, allowance.room())
+  }
+
   Batch { ..oldest, messages: try Positive.of(messages) }
 }
 
@@ -227,6 +241,7 @@ pub fn Outbox.hear(edit self, kind: Kind, now: Minute, reply: Reply) {
   }
 
   @pacer.hear(now, reply)
+  if edit @allowance is some(allowance) { allowance.hear(kind, now, reply) }
   @lanes[Int(kind)].settle(now, reply)
   if kind is :newsletter { @newsletters_today += reply.taken() }
   if reply.deferred > 0 { @deferrals += 1 }

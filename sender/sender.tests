@@ -22,7 +22,7 @@ fn outbox_with(mail: [(Kind, Minute, Count)], daily_newsletters: List<Count> = [
     Lane.new(mailings, lifetime: 10_000)
   })
 
-  Outbox.new(Address { name: "", pacing, daily_newsletters }, lanes)
+  Outbox.new(Address { name: "", pacing, daily_newsletters }, "", lanes)
 }
 
 // Plays a minute in which everything is delivered. Returns each offer's address, kind and size.

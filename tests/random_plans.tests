@@ -32,6 +32,7 @@ fn modeled_report(plan: Plan) -> Report {
           plan,
         ),
         timeline: modeled_timeline(model, at),
+        steps: [],
       })
     }
   }

@@ -1,0 +1,153 @@
+// Whole plans in which an address has a ramp.
+
+import ../plan { Campaign, Plan, Recipients }
+import ../provider { Provider }
+import ../report { Route }
+import ../samples { burst, provider_named, ramp_from }
+import ../sender/allowance { Reason }
+import ../sender/outbox { Address }
+import ../sender/pacer { Pacing }
+import ../sender/queue { Tally }
+import ../units { Count, Kind, minutes_per_day }
+import ../warmup { play }
+
+fn provider_taking(name: Str, limit: Count) -> Provider {
+  Provider { ..provider_named(name), cold_hourly_limit: limit, warm_hourly_limit: limit }
+}
+
+// Its ramp starts at 100, and its pace is 1000.
+fn ramped_plan(days: Int, campaigns: [Campaign], hourly_limit: Count = 1000) -> Plan {
+  pacing = Pacing {
+    starting_pace: 1000,
+    max_pace: 1000,
+    pace_step: 0,
+    first_backoff: 2,
+    max_backoff: 30,
+  }
+
+  Plan {
+    minutes: days * minutes_per_day,
+    sample_minutes: 1,
+    lifetimes: [30, 1440, 1440],
+    addresses: [Address { name: "mail", pacing, daily_newsletters: [], ramp: ramp_from(100) }],
+    providers: [provider_taking("inbox", hourly_limit)],
+    campaigns,
+  }
+}
+
+// Returns a newsletter campaign at the start of each day.
+fn daily(messages: [Count]) -> List<Campaign> {
+  List.filled_by(messages.size, day => burst(:newsletter, day * minutes_per_day, messages[day]))
+}
+
+fn Route.moves(self) -> List<(Int, Int, Reason)> {
+  @steps.map(step => (step.minute, step.allowance, step.reason))
+}
+
+fn Route.tally(self, kind: Kind) -> Tally { @outcomes[Int(kind)].tally }
+
+fn Route.longest_newsletter_wait(self) -> Int? { @outcomes[Int(Kind.newsletter)].delay?.longest }
+
+// Returns each minute in which a count rose, and by how much.
+fn rises(counts: [Int]) -> List<(Int, Int)> {
+  List
+    .filled_by(counts.size, now => (now, counts[now] - (counts.get(now - 1) else 0)))
+    .filter(((_, rise)) => rise > 0)
+}
+
+fn Route.deliveries(self, kind: Kind) -> List<(Int, Int)> {
+  rises(@timeline.map(sample => sample.queues[Int(kind)].tally.delivered))
+}
+
+fn Route.deferral_minutes(self) -> List<Int> {
+  rises(@timeline.map(sample => sample.deferrals)).flat_map(((now, n)) => List.filled(n, now))
+}
+
+test "the allowance grows after each day that reached it, up to the highest" {
+  route = play(ramped_plan(6, daily([250, 250, 150, 250, 250]))).routes[0]
+
+  expect route.tally(:newsletter) == Tally { delivered: 1150 }
+  expect route.longest_newsletter_wait() == 120
+  expect route.moves() == [
+    (0, 100, :start),
+    (1440, 125, :growth),
+    (2880, 157, :growth),
+    (5760, 197, :growth),
+    (7200, 200, :growth),
+  ]
+}
+
+test "the daily limit still applies, and the midnight that ends a plan isn't judged" {
+  var plan = ramped_plan(2, [burst(:receipt, 0, 500), burst(:newsletter, 0, 150)])
+  plan.addresses[0].daily_newsletters = [120]
+
+  route = play(plan).routes[0]
+  expect route.deliveries(:receipt) == [(0, 500)]
+  expect route.deliveries(:newsletter) == [(0, 100), (60, 20)]
+  expect route.tally(:newsletter) == Tally { delivered: 120, expired: 30 }
+  expect route.moves() == [(0, 100, :start), (1440, 125, :growth)]
+
+  plan.minutes = minutes_per_day
+  shorter = play(plan).routes[0]
+  expect shorter.tally(:newsletter) == Tally { delivered: 120, queued: 30 }
+  expect shorter.moves() == [(0, 100, :start)]
+}
+
+test "a deferral cuts the allowance, which rests before it grows" {
+  route = play(ramped_plan(4, daily([200, 200, 200]), hourly_limit: 80)).routes[0]
+
+  expect route.tally(:newsletter) == Tally { delivered: 600 }
+  expect route.longest_newsletter_wait() == 180 and route.deferral_minutes() == [0]
+  expect route.moves() == [(0, 100, :start), (0, 50, :deferral), (4320, 63, :growth)]
+}
+
+test "deferred resets step the route back only if it has offered a newsletter in that hour" {
+  mail = [burst(:newsletter, 0, 10), burst(:password_reset, 5, 100), burst(:newsletter, 10, 10)]
+
+  route = play(ramped_plan(1, mail, hourly_limit: 80)).routes[0]
+  expect route.deferral_minutes() == [5, 7, 11, 19] and route.tally(:password_reset).expired == 30
+  expect route.deliveries(:newsletter) == [(0, 10), (60, 10)]
+  expect route.moves() == [(0, 100, :start), (5, 50, :deferral)]
+
+  later = play(ramped_plan(1, mail[1..], hourly_limit: 80)).routes[0]
+  expect later.deferral_minutes() == [5, 7, 11, 19, 35]
+  expect later.tally(:password_reset).expired == 20
+  expect later.deliveries(:newsletter) == [(65, 10)]
+  expect later.moves() == [(0, 100, :start), (35, 50, :deferral)]
+}
+
+test "newsletters that bounce over the limit step the route back, and receipts don't" {
+  var plan = ramped_plan(5, daily([100, 100, 100, 100]) + [burst(:receipt, 0, 50)])
+  for at, rate in [50_000, 60_000, 0, 0, 1_000_000] {
+    plan.campaigns[at].quality.bounce_rate = rate
+  }
+
+  route = play(plan).routes[0]
+  expect route.tally(:newsletter) == Tally { delivered: 389, bounced: 11 }
+  expect route.moves()
+    == [(0, 100, :start), (1440, 125, :growth), (2880, 62, :bounces), (5760, 78, :growth)]
+}
+
+test "each route has its own allowance, and an address without a ramp has none" {
+  var plan = ramped_plan(2, [burst(:newsletter, 0, 100), burst(:newsletter, 0, 300)])
+  plan.providers.push(provider_taking("post", 5))
+  plan.addresses.push(Address { ..plan.addresses[0], name: "shop", ramp: none })
+  plan.addresses[0].ramp = ramp_from(100, [("post", 12)])
+  plan.campaigns[0].recipients.push(Recipients { provider: "post", messages: 12 })
+  plan.campaigns[1].address = "shop"
+
+  [mail_to_inbox, shop_to_inbox, mail_to_post, shop_to_post] = play(plan).routes else panic("four")
+  expect mail_to_inbox.moves() == [(0, 100, :start), (1440, 125, :growth)]
+  expect mail_to_post.moves() == [(0, 12, :start), (0, 10, :deferral)]
+  expect mail_to_post.deliveries(:newsletter) == [(0, 5), (60, 5), (120, 2)]
+  expect mail_to_post.deferral_minutes() == [0, 60]
+  expect shop_to_inbox.deliveries(:newsletter) == [(0, 300)]
+  expect shop_to_inbox.steps == [] and shop_to_post.steps == []
+}
+
+test "a midnight's step comes before its mail, whose deferral belongs to the new day" {
+  plan = ramped_plan(5, daily([100, 125, 62, 62]), hourly_limit: 110)
+
+  expect play(plan).routes[0].moves()
+    == [(0, 100, :start), (1440, 125, :growth), (1440, 62, :deferral), (5760, 78, :growth)]
+}
