@@ -3,9 +3,9 @@
 import ../plan { Plan }
 import ../provider { Provider, StartingScore }
 import ../report { Report }
-import ../units { Count, Positive, max_count }
+import ../units { Count, Positive, max_count, whole }
 import ../warmup { play }
-import ./plans { long_plan, random_plan }
+import ./plans { long_plan, ramped_plan, random_plan }
 
 type Trust = stranger | partial(Count) | full
 
@@ -65,6 +65,19 @@ test "scores that move no limit change nothing that the sender does" (seed: Int,
 test "scores that move no limit change nothing over weeks" (seed: Int, opinion: Opinion) {
   set_time_limit(120s)
   expect_no_effect(opinion, with_flat_limits(long_plan(seed)))
+}
+
+test "scores and complaints that move no limit change no ramp" (seed: Int, opinion: Opinion) {
+  set_time_limit(120s)
+  var plan = with_flat_limits(ramped_plan(seed))
+  expect_no_effect(opinion, plan)
+
+  expected = senders_side(plan)
+  for edit campaign in plan.campaigns {
+    campaign.quality.complaint_rate = whole - campaign.quality.complaint_rate
+  }
+
+  expect senders_side(plan) == expected
 }
 
 test "limits that move but are never reached change nothing" (seed: Int, opinion: Opinion) {

@@ -3,6 +3,7 @@
 
 import ../plan { Plan }
 import ../provider { Provider }
+import ../sender/allowance { Reason, Step }
 import ../sender/queue { Tally }
 import ../units { Kind }
 
@@ -33,6 +34,9 @@ pub data AddressState {
   deferrals: Int = 0,
 }
 
+// Where a ramp started or moved, even if that left its number as it was, and the day it belongs to.
+pub data Move { address: Int, day: Int, step: Step }
+
 // One provider's part of a run.
 pub data Model {
   plan: Plan,
@@ -41,6 +45,9 @@ pub data Model {
   addresses: List<AddressState>,
   // `addresses` at the end of each minute.
   history: List<List<AddressState>> = [],
+  moves: List<Move> = [],
+  // The address and the minute of each batch of newsletters that was offered.
+  newsletter_offers: List<(Int, Int)> = [],
 }
 
 pub fn Model.play(plan: Plan, provider: Provider) -> Model {
@@ -54,6 +61,7 @@ pub fn Model.play(plan: Plan, provider: Provider) -> Model {
   var model = Model { plan, provider, messages: all_messages(plan, provider), addresses }
   for now in 0..plan.minutes {
     model.update_scores(now)
+    model.update_ramps(now)
     model.expire(now)
     model.send(now)
     model.history.push(model.addresses)
@@ -116,9 +124,9 @@ fn Model.send(edit self, now: Int) {
     lead = @messages[first]
     if lead.fate is not :waiting or lead.queued_at > now or room[lead.address] == 0 { continue }
 
-    size = min(room[lead.address], @left_of_warm_up(lead, now))
+    size = min(room[lead.address], min(@left_of_warm_up(lead, now), @left_of_allowance(lead, now)))
     if size == 0 {
-      // The day's warm-up limit is reached, and newsletters are all that the address has left.
+      // A limit on newsletters is reached, and newsletters are all that the address has left.
       room[lead.address] = 0
       continue
     }
@@ -133,6 +141,8 @@ fn Model.send(edit self, now: Int) {
     is_deferred = @receive(offered, lead.address, now) < offered.size
     room[lead.address] = if is_deferred { 0 } else { room[lead.address] - offered.size }
     @adjust_pace(lead.address, now, is_deferred, is_full: room[lead.address] == 0)
+    if lead.kind is :newsletter { @newsletter_offers.push((lead.address, now)) }
+    if is_deferred { @heed_deferral(lead.address, now) }
   }
 }
 
@@ -146,6 +156,90 @@ fn Model.left_of_warm_up(self, message: Message, now: Int) -> Int {
       and each.address == message.address
       and each.left_at / 1440 == now / 1440
   })
+}
+
+fn Model.left_of_allowance(self, message: Message, now: Int) -> Int {
+  at = message.address
+  if message.kind is not :newsletter or @plan.addresses[at].ramp is none { return Int.max_value() }
+  if @is_paused(at, now) { return 0 }
+
+  @allowance(at) - @taken_newsletters(at).count(each => each.left_at / 60 == now / 60)
+}
+
+fn Model.taken_newsletters(self, at: Int) -> List<Message> {
+  @mail(at, :newsletter).filter(each => each.is_taken())
+}
+
+fn Model.allowance(self, at: Int) -> Int {
+  @moves.last_where(move => move.address == at)?.step.allowance else panic("it has a ramp")
+}
+
+fn Model.is_paused(self, at: Int, now: Int) -> Bool {
+  @moves.any(move => {
+    move.address == at and move.step.reason is :deferral and move.step.minute / 60 == now / 60
+  })
+}
+
+fn Model.heed_deferral(edit self, at: Int, now: Int) {
+  has_offered =
+    @newsletter_offers.any(((address, minute)) => address == at and minute / 60 == now / 60)
+  if has_offered and not @is_paused(at, now) { @move(at, now, now / 1440, :deferral) }
+}
+
+fn Model.update_ramps(edit self, now: Int) {
+  if now % 1440 != 0 { return }
+
+  for at in 0..@addresses.size {
+    if now == 0 { @move(at, 0, 0, :start) } else { @judge_day(at, now / 1440 - 1) }
+  }
+}
+
+fn Model.judge_day(edit self, at: Int, day: Int) {
+  policy = @plan.addresses[at].ramp?.policy else return
+  taken = @taken_newsletters(at).filter(each => each.left_at / 1440 == day)
+  bounced = taken.count(each => each.fate is :bounced)
+  is_reached = taken.any(one => {
+    taken.count(other => other.left_at / 60 == one.left_at / 60) >= @allowance(at)
+  })
+
+  is_resting = @moves.any(move => {
+    move.address == at
+      and move.step.reason is :deferral | :bounces
+      and day - policy.rest_days <= move.day <= day
+  })
+
+  if bounced * 1_000_000 > policy.bounce_limit * taken.size {
+    @move(at, (day + 1) * 1440, day, :bounces)
+  } else if is_reached and not is_resting {
+    @move(at, (day + 1) * 1440, day, :growth)
+  }
+}
+
+// This rounds what's gained or lost, where the library rounds the product.
+fn Model.move(edit self, at: Int, minute: Int, day: Int, reason: Reason) {
+  ramp = @plan.addresses[at].ramp else return
+  allowance = match reason {
+    :start => {
+      own = ramp.provider_starts.filter(each => each.provider == @provider.name)
+      if own.is_empty() { ramp.starting_allowance } else { own.sum(each => each.allowance) }
+    }
+    :growth => {
+      gain = (@allowance(at) * ramp.policy.growth + 999_999) / 1_000_000
+      min(@allowance(at) + gain, ramp.policy.highest)
+    }
+    :deferral | :bounces => {
+      loss = (@allowance(at) * ramp.policy.cut + 999_999) / 1_000_000
+      max(@allowance(at) - loss, ramp.policy.lowest)
+    }
+  }
+
+  @moves.push(Move { address: at, day, step: Step { minute, allowance, reason } })
+}
+
+pub fn Model.steps(self, at: Int) -> List<Step> {
+  var steps = @moves.filter(move => move.address == at).map(move => move.step)
+  steps.dedup_by(step => step.allowance)
+  steps
 }
 
 pub fn Model.hourly_limit(self, score: Int) -> Int {

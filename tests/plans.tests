@@ -3,6 +3,7 @@
 import random { Rng }
 import ../plan { Campaign, Plan, Recipients }
 import ../provider { ListQuality, Provider, StartingScore }
+import ../sender/allowance { Policy, ProviderStart, Ramp }
 import ../sender/outbox { Address }
 import ../sender/pacer { Pacing }
 import ../units { Kind, by_kind, minutes_per_day }
@@ -163,4 +164,78 @@ fn warming_address(edit rng: Rng, name: Str, days: Int) -> Address {
   address.pacing.max_backoff = address.pacing.first_backoff - 1 + random_span(edit rng, days)
   address.daily_newsletters = List.filled_by(rng.below(days + 3), _ => rng.below(16))
   address
+}
+
+// Gives most of the addresses a ramp that's low enough to hold their newsletters back.
+pub fn with_ramps(take plan: Plan, seed: Int) -> Plan {
+  var rng = random.new(~seed)
+  for edit address in plan.addresses {
+    if rng.below(5) > 0 { address.ramp = random_ramp(edit rng, plan.providers) }
+  }
+
+  plan
+}
+
+fn random_ramp(edit rng: Rng, providers: [Provider]) -> Ramp {
+  lowest = rng.between(1, 3)
+  highest = lowest + rng.below(14)
+  Ramp {
+    starting_allowance: rng.between(lowest, highest),
+    provider_starts: providers[rng.below(providers.size + 1)..].map(each => ProviderStart {
+      provider: each.name,
+      allowance: rng.between(lowest, highest),
+    }),
+    policy: Policy {
+      lowest,
+      highest,
+      growth: [0, 1, 250_000, 333_333, 1_000_000][rng.below(5)],
+      cut: [0, 1, 333_333, 500_000, 1_000_000][rng.below(5)],
+      bounce_limit: [0, 70_000, 250_000, 500_000, 1_000_000][rng.below(5)],
+      rest_days: rng.below(4),
+    },
+  }
+}
+
+// Has a newsletter on each of several days, often with urgent mail beside it, so that its ramps
+// grow, fall and rest. Some start just before an hour or a day ends.
+pub fn ramped_plan(seed: Int) -> Plan {
+  var plan = random_plan(seed), rng = random.new(seed)
+  days = rng.between(3, 7)
+  plan.addresses.truncate(2)
+  for edit address in plan.addresses {
+    for edit limit in address.daily_newsletters { limit += 5 }
+  }
+
+  for edit provider in plan.providers {
+    provider.starting_scores = []
+    provider.cold_hourly_limit = rng.between(2, 14)
+    provider.warm_hourly_limit = provider.cold_hourly_limit + rng.below(10)
+  }
+
+  plan.campaigns = []
+  for day in 0..days {
+    start = day * minutes_per_day + [0, 590, 1430][rng.below(3)]
+    for kind in [Kind.newsletter, Kind.all[rng.below(3)]][..rng.between(1, 2)] {
+      plan.campaigns.push(Campaign {
+        name: "",
+        kind,
+        address: plan.addresses[rng.below(2 * plan.addresses.size - 1) / 2].name,
+        start: start + rng.below(3) * 5,
+        minutes: rng.between(1, 1 + 40 * rng.below(2)),
+        quality: ListQuality {
+          bounce_rate: [0, 0, 0, 70_000, 250_000, 500_000][rng.below(6)],
+          complaint_rate: random_rate(edit rng),
+        },
+        recipients: plan.providers.map(each => Recipients {
+          provider: each.name,
+          messages: rng.below(20),
+        }),
+      })
+    }
+  }
+
+  plan.minutes = days * minutes_per_day + rng.between(50, 200)
+  plan.sample_minutes = rng.between(60, 2000)
+  plan.lifetimes = by_kind(_ => random_span(edit rng, 2))
+  with_ramps(plan, seed)
 }

@@ -3,12 +3,13 @@
 import ../holdup { Holdup }
 import ../plan { Campaign, Plan, Recipients }
 import ../report { Outcome, Report, Route }
+import ../sender/allowance { Reason, Step }
 import ../sender/delays { Delay }
 import ../timeline { QueueSample, Sample }
 import ../units { Kind, by_kind, minutes_per_day }
 import ../warmup { play }
 import ./model { Message, Model, tally_after }
-import ./plans { Slip, long_plan, plan_with_slip, random_plan }
+import ./plans { Slip, long_plan, plan_with_slip, ramped_plan, random_plan, with_ramps }
 
 fn modeled_report(plan: Plan) -> Report {
   quiet_plan = Plan { ..plan, campaigns: plan.campaigns.filter(each => each.kind != :newsletter) }
@@ -32,7 +33,7 @@ fn modeled_report(plan: Plan) -> Report {
           plan,
         ),
         timeline: modeled_timeline(model, at),
-        steps: [],
+        steps: model.steps(at),
       })
     }
   }
@@ -136,6 +137,17 @@ test "the report is the model's over weeks" (seed: Int) {
   expect play(plan) == modeled_report(plan)
 }
 
+test "the report is the model's with ramps" (seed: Int) {
+  plan = with_ramps(random_plan(seed), seed)
+  expect play(plan) == modeled_report(plan)
+}
+
+test "the report is the model's over days of ramping" (seed: Int) {
+  set_time_limit(120s)
+  plan = ramped_plan(seed)
+  expect play(plan) == modeled_report(plan)
+}
+
 test "a plan with a slip in it is refused, or else its report is the model's" (seed: Int) {
   plan = plan_with_slip(seed, each(Slip.all))
   report = play(plan) catch _ { return }
@@ -172,6 +184,24 @@ test "the random plans reach every fate, and holdups" {
   expect tallies.count(tally => tally.queued > 0) >= 20
   expect tallies.count(tally => tally.bounced > 0) >= 20
   expect tallies.count(tally => tally.expired > 0) >= 20
+}
+
+test "the ramped plans reach every kind of step, and rests that matter" {
+  set_time_limit(120s)
+  var steps = List<Step>(), rested = 0
+  for seed in 0..60 {
+    var plan = ramped_plan(seed)
+    report = play(plan)
+    steps.extend(report.routes.flat_map(route => route.steps))
+    for edit address in plan.addresses {
+      if edit address.ramp is some(ramp) { ramp.policy.rest_days = 0 }
+    }
+
+    if play(plan) != report { rested += 1 }
+  }
+
+  for reason in Reason.all { expect steps.count(step => step.reason == reason) >= 20 }
+  expect rested >= 5
 }
 
 // Returns how many of the first 60 long plans have another report after this change.
