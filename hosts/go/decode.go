@@ -35,7 +35,12 @@ func decodeRoute(route C.warmup_Route) Route {
 		Outcomes:           decodeKinds(route.outcomes.data, decodeOutcome),
 		WithoutNewsletters: decodeKinds(route.without_newsletters.data, decodeOutcome),
 		Timeline:           decodeList(route.timeline.data, route.timeline.size, decodeSample),
+		Steps:              decodeList(route.steps.data, route.steps.size, decodeStep),
 	}
+}
+
+func decodeStep(step C.warmup_Step) Step {
+	return Step{Minute: int(step.minute), Allowance: int(step.allowance), Reason: Reason(step.reason)}
 }
 
 func decodeSample(sample C.warmup_Sample) Sample {

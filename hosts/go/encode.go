@@ -52,6 +52,30 @@ func (e *encoder) address(address Address) C.warmup_Address {
 	limits.data, limits.size = encodeList(e, address.DailyNewsletters, func(limit int) C.int64_t {
 		return e.count("DailyNewsletters", limit)
 	})
+	if address.Ramp != nil {
+		out.ramp = C.warmup_RampOrNone{is_some: true, value: e.ramp(*address.Ramp)}
+	}
+	return out
+}
+
+func (e *encoder) ramp(ramp Ramp) C.warmup_Ramp {
+	out := C.warmup_Ramp{
+		starting_allowance: e.positive("StartingAllowance", ramp.StartingAllowance),
+		policy: C.warmup_Policy{
+			lowest:       e.positive("Lowest", ramp.Lowest),
+			highest:      e.positive("Highest", ramp.Highest),
+			growth:       e.fraction("Growth", ramp.Growth),
+			cut:          e.fraction("Cut", ramp.Cut),
+			bounce_limit: e.fraction("BounceLimit", ramp.BounceLimit),
+			rest_days:    e.count("RestDays", ramp.RestDays),
+		},
+	}
+	starts := &out.provider_starts
+	providers := slices.Sorted(maps.Keys(ramp.ProviderStarts))
+	starts.data, starts.size = encodeList(e, providers, func(provider string) C.warmup_ProviderStart {
+		allowance := e.positive("ProviderStarts", ramp.ProviderStarts[provider])
+		return C.warmup_ProviderStart{provider: e.text(provider), allowance: allowance}
+	})
 	return out
 }
 

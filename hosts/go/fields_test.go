@@ -41,6 +41,10 @@ func TestEveryNumberReachesTheLibrary(t *testing.T) {
 				StartingPace: big + 5, MaxPace: big + 6, PaceStep: big + 7, FirstBackoff: big + 8, MaxBackoff: big + 9,
 			},
 			DailyNewsletters: countFrom(10, 60),
+			Ramp: &Ramp{
+				StartingAllowance: big + 81, ProviderStarts: map[string]int{"": big + 82}, Lowest: big + 83,
+				Highest: big + 84, RestDays: big + 85, Growth: 0.999_998, Cut: 0.000_002, BounceLimit: 0.000_251,
+			},
 		}},
 		Providers: []Provider{{
 			ColdHourlyLimit: big + 70, WarmHourlyLimit: big + 71, FullTrust: big + 72, BounceCost: big + 73,
@@ -71,6 +75,12 @@ func TestEveryNumberReachesTheLibrary(t *testing.T) {
 	expectEqual(t, ints(
 		provider.daily_fade, campaign.quality.bounce_rate, campaign.quality.complaint_rate,
 	), []int{999_999, 1, 249})
+
+	ramp, policy := address.ramp.value, address.ramp.value.policy
+	expectEqual(t, ints(
+		ramp.starting_allowance, ramp.provider_starts.data.allowance, policy.lowest, policy.highest, policy.rest_days,
+	), countFrom(81, 5))
+	expectEqual(t, ints(policy.growth, policy.cut, policy.bounce_limit), []int{999_998, 2, 251})
 }
 
 func TestEveryNumberComesBack(t *testing.T) {
@@ -78,6 +88,10 @@ func TestEveryNumberComesBack(t *testing.T) {
 	holdup.first_minute, holdup.last_minute, holdup.minutes, holdup.peak_messages = big, big+1, big+2, 1<<40
 	expectEqual(t, decodeHoldup(holdup),
 		Holdup{FirstMinute: big, LastMinute: big + 1, Minutes: big + 2, PeakMessages: 1 << 40})
+
+	step := inputOf(decodeStep)
+	step.minute, step.allowance = big, big+1
+	expectEqual(t, decodeStep(step), Step{Minute: big, Allowance: big + 1})
 
 	// Counts can go beyond the largest number in a plan.
 	tally := inputOf(decodeTally)

@@ -34,6 +34,26 @@ type Address struct {
 	// DailyNewsletters is the warm-up: how many newsletters each provider may get on each day. The
 	// last limit goes on for the days after it, and an empty list is no limit.
 	DailyNewsletters []int
+	Ramp             *Ramp // If it's nil, newsletters have no hourly allowance.
+}
+
+// Ramp is how an address finds the newsletters that each provider will bear. Each of its routes
+// keeps its own allowance, in newsletters an hour, and goes only by its own replies. It never limits
+// or counts urgent mail.
+//
+// A route steps back when any mail is deferred in a clock hour in which it has offered a newsletter,
+// and offers no more of them in that hour. At midnight it steps back if too many of the day's
+// newsletters bounced. Otherwise it grows, if some hour of that day used the whole allowance and it
+// didn't step back on that day or in the RestDays before it.
+type Ramp struct {
+	StartingAllowance int
+	ProviderStarts    map[string]int // By provider. One that isn't listed starts at StartingAllowance.
+	Lowest            int            // At least 1.
+	Highest           int
+	Growth            float64 // The share that an allowance gains. The new one is rounded up.
+	Cut               float64 // The share that it loses in a step back. The new one is rounded down.
+	BounceLimit       float64 // The largest share of a day's taken newsletters that may bounce.
+	RestDays          int
 }
 
 // Pacing is how an address finds the speed that a provider will bear. A pace is in messages a minute.

@@ -27,7 +27,26 @@ type Route struct {
 	Outcomes           [3]Outcome // By Kind.
 	WithoutNewsletters [3]Outcome
 	Timeline           []Sample // A sample after every SampleMinutes, and one at the end.
+	Steps              []Step   // Its starting allowance, and then each change, in order. It's empty if there's no ramp.
 }
+
+// Step gives a route's allowance from Minute on, in newsletters an hour.
+type Step struct {
+	Minute    int
+	Allowance int
+	Reason    Reason
+}
+
+// Reason is why a route took a step.
+type Reason int
+
+// The reasons for a step. An allowance falls for the last two.
+const (
+	Start Reason = iota
+	Growth
+	Deferral
+	Bounces
+)
 
 // Sample is a route when Minute minutes have been played. Its counts are since the plan began.
 type Sample struct {

@@ -42,6 +42,16 @@ func TestALargePlan(t *testing.T) {
 	expectAllCounted(t, mustPlay(t, largePlan(90, 4, 10)), 90*24*10*10_000)
 }
 
+func TestALargePlanWithRamps(t *testing.T) {
+	plan := largePlan(90, 4, 10)
+	for n := range plan.Addresses {
+		plan.Addresses[n].Ramp = &Ramp{
+			StartingAllowance: 100, Lowest: 10, Highest: 20_000, Growth: 0.5, Cut: 0.25, BounceLimit: 0.02,
+		}
+	}
+	expectAllCounted(t, mustPlay(t, plan), 90*24*10*10_000)
+}
+
 func TestTheLargestNumbersDoNotOverflow(t *testing.T) {
 	const most = math.MaxInt32
 	for _, rates := range [][2]float64{{0, 0}, {1, 0}, {0, 1}, {0.5, 0.5}} {
@@ -58,6 +68,11 @@ func TestTheLargestNumbersDoNotOverflow(t *testing.T) {
 				Kind: Kind(n % 3), Address: "a", Minutes: 1 + n, BounceRate: rates[0], ComplaintRate: rates[1],
 				Recipients: map[string]int{"p": most},
 			})
+		}
+		expectAllCounted(t, mustPlay(t, plan), 10*most)
+
+		plan.Addresses[0].Ramp = &Ramp{
+			StartingAllowance: most, Lowest: 1, Highest: most, Growth: 1, BounceLimit: 0.5, RestDays: most,
 		}
 		expectAllCounted(t, mustPlay(t, plan), 10*most)
 	}
