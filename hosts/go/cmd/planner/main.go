@@ -35,6 +35,7 @@ func run(destination io.Writer, names []string) error {
 		}
 		fmt.Fprintf(out, "%s: %s\n%s\n\n", strategy.name, strategy.summary, verdict(report))
 		printOutcomes(out, report)
+		printAllowances(out, report)
 		printTimelines(out, report)
 	}
 	fmt.Fprintln(out, "Each bar is half a day. A full one is full trust, or a wait of an hour or more.")
@@ -92,6 +93,40 @@ func waits(delay *warmup.Delay) (p95, longest string) {
 		return "-", "-"
 	}
 	return fmt.Sprintf("%d min", delay.P95), fmt.Sprintf("%d min", delay.Longest)
+}
+
+// printAllowances prints nothing if no route has a ramp.
+func printAllowances(out io.Writer, report *warmup.Report) {
+	var lines strings.Builder
+	for _, route := range report.Routes {
+		if len(route.Steps) > 0 {
+			last := route.Steps[len(route.Steps)-1]
+			fmt.Fprintf(&lines, "  %s ends at %d newsletters an hour, and %s.\n",
+				route.Provider, last.Allowance, falls(route.Steps))
+		}
+	}
+	if lines.Len() > 0 {
+		fmt.Fprintln(out, &lines)
+	}
+}
+
+// falls says how often an allowance fell.
+func falls(steps []warmup.Step) string {
+	count := 0
+	for _, step := range steps {
+		if step.Reason == warmup.Deferral || step.Reason == warmup.Bounces {
+			count++
+		}
+	}
+	switch count {
+	case 0:
+		return "never fell"
+	case 1:
+		return "fell once"
+	case 2:
+		return "fell twice"
+	}
+	return fmt.Sprintf("fell %d times", count)
 }
 
 // printTimelines draws a bar for each sample.

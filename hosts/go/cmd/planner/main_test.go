@@ -41,6 +41,47 @@ func TestASlowerStartDelaysUrgentMailLater(t *testing.T) {
 	}
 }
 
+func TestARampSavesNearlyAllTheResets(t *testing.T) {
+	chosen, err := choose([]string{"ramp"})
+	if err != nil {
+		t.Fatal(err)
+	}
+	report, err := warmup.Play(chosen[0].plan())
+	if err != nil {
+		t.Fatal(err)
+	}
+	want := warmup.Tally{Delivered: 1_238_494, Bounced: 12_509, Expired: 428_997}
+	if got := report.Outcomes[warmup.Newsletter].Tally; got != want {
+		t.Errorf("the newsletters come to %+v, and not %+v", got, want)
+	}
+	if got := report.Outcomes[warmup.PasswordReset].Expired; got != 6 {
+		t.Errorf("%d resets expire, and not 6", got)
+	}
+}
+
+func TestOnlyTheRampPrintsAllowances(t *testing.T) {
+	var out strings.Builder
+	if err := run(&out, nil); err != nil {
+		t.Fatal(err)
+	}
+	want := `
+  Bigbox ends at 5000 newsletters an hour, and never fell.
+  Coldmail ends at 702 newsletters an hour, and fell 3 times.
+  Tinypost ends at 2042 newsletters an hour, and fell twice.
+`
+	others, ramp, _ := strings.Cut(out.String(), "\nramp: ")
+	if !strings.Contains(ramp, want) || strings.Contains(others, "an hour, and") {
+		t.Errorf("only the ramp should have %s in:\n%s", want, &out)
+	}
+}
+
+func TestBouncesCountAsAFall(t *testing.T) {
+	steps := []warmup.Step{{Reason: warmup.Start}, {Reason: warmup.Growth}, {Reason: warmup.Bounces}}
+	if got := falls(steps); got != "fell once" {
+		t.Errorf("got %q", got)
+	}
+}
+
 func TestNearlyFullTrustIsNotAFullBar(t *testing.T) {
 	if got := bar(0.88); got == '█' {
 		t.Errorf("88%% of full trust is drawn as %c", got)
@@ -66,7 +107,7 @@ func TestBarsMeanWhatTheLegendSays(t *testing.T) {
 func TestUnknownStrategy(t *testing.T) {
 	var out strings.Builder
 	err := run(&out, []string{"blast", "hasty"})
-	want := `no strategy is named "hasty"; try blast, double, gentle, steady, separate`
+	want := `no strategy is named "hasty"; try blast, double, gentle, steady, separate, ramp`
 	if err == nil || err.Error() != want || out.Len() > 0 {
 		t.Errorf("got %v, after printing %q", err, &out)
 	}

@@ -24,18 +24,22 @@ type strategy struct {
 	address string
 	limits  []int // The newsletters a day to each provider.
 	maxPace int
+	ramp    *warmup.Ramp
 }
 
 var strategies = []strategy{
-	{"blast", "the whole list at once, from the shop's address", shop, nil, 200},
-	{"double", "500 to each provider, doubling every day", shop, ramp(500, 2), 200},
-	{"gentle", "500 to each provider, and 15% more every day", shop, ramp(500, 1.15), 200},
-	{"steady", "like gentle, but never more than 20 messages a minute", shop, ramp(500, 1.15), 20},
-	{"separate", "doubling every day, from an address of its own", news, ramp(500, 2), 200},
+	{"blast", "the whole list at once, from the shop's address", shop, nil, 200, nil},
+	{"double", "500 to each provider, doubling every day", shop, daily(500, 2), 200, nil},
+	{"gentle", "500 to each provider, and 15% more every day", shop, daily(500, 1.15), 200, nil},
+	{"steady", "like gentle, but never more than 20 messages a minute", shop, daily(500, 1.15), 20, nil},
+	{"separate", "doubling every day, from an address of its own", news, daily(500, 2), 200, nil},
+	{"ramp", "like blast, but with an hourly allowance that follows each provider's replies", shop, nil, 200, &warmup.Ramp{
+		StartingAllowance: 1000, Lowest: 50, Highest: 5000, Growth: 0.1, Cut: 0.5, BounceLimit: 0.05, RestDays: 3,
+	}},
 }
 
-// ramp returns daily limits that grow by a factor each day, up to the whole list.
-func ramp(first, growth float64) []int {
+// daily returns limits that grow by a factor each day, up to the whole list.
+func daily(first, growth float64) []int {
 	var limits []int
 	for limit := first; len(limits) < days; limit *= growth {
 		limits = append(limits, int(min(limit, subscribers)))
@@ -81,7 +85,7 @@ func (s strategy) plan() warmup.Plan {
 		Lifetimes: [3]int{
 			warmup.PasswordReset: 30, warmup.Receipt: 2 * warmup.Day, warmup.Newsletter: 14 * warmup.Hour,
 		},
-		Addresses: []warmup.Address{{Name: shop, Pacing: pacing, DailyNewsletters: s.limits}},
+		Addresses: []warmup.Address{{Name: shop, Pacing: pacing, DailyNewsletters: s.limits, Ramp: s.ramp}},
 		Providers: providers(),
 		Campaigns: []warmup.Campaign{
 			{
@@ -96,7 +100,7 @@ func (s strategy) plan() warmup.Plan {
 	}
 	if s.address != shop {
 		plan.Addresses = append(plan.Addresses, warmup.Address{
-			Name: s.address, Pacing: pacing, DailyNewsletters: s.limits,
+			Name: s.address, Pacing: pacing, DailyNewsletters: s.limits, Ramp: s.ramp,
 		})
 	}
 
