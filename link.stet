@@ -45,7 +45,7 @@ spec fn Link.carries(self, plan: Plan, provider: Str) -> Bool {
 }
 
 spec fn outbox_carries(outbox: Outbox, plan: Plan, provider: Str, address: Address) -> Bool {
-  outbox.has_settings_of(address) and every kind: Kind {
+  outbox.has_settings_of(address, provider) and every kind: Kind {
     are_planned(outbox.lanes[Int(kind)].mailings(), plan, provider, address.name, kind)
       and outbox.lanes[Int(kind)].lifetime == plan.lifetimes[Int(kind)]
   }

@@ -49,7 +49,8 @@ pub spec fn Route.counts_all(self, plan: Plan) -> Bool {
   }
 }
 
-// It has the names of this provider and the address at this position, and that address's counts.
+// It has the names of this provider and the address at this position, and that address's counts
+// and steps.
 spec fn Route.is_of(self, plan: Plan, provider: Str, run: Run, at: Int) -> Bool {
   opaque
   0 <= at < min(plan.addresses.size, run.actual.sender.outboxes.size)
@@ -58,6 +59,7 @@ spec fn Route.is_of(self, plan: Plan, provider: Str, run: Run, at: Int) -> Bool 
     and @address == plan.addresses[at].name
     and have_counts_of(@outcomes, [run.actual.sender.outboxes[at]])
     and have_counts_of(@without_newsletters, [run.control.sender.outboxes[at]])
+    and run.actual.sender.outboxes[at].has_steps(@steps)
 }
 
 // For each run so far, there's a route from each address, in the plan's order.
@@ -110,7 +112,7 @@ pub fn Report.of(plan: Plan, runs: [Run]) -> Report {
     runs.flat_map(run => run.timelines.map(timeline => timeline.samples)),
   )
 
-  // So is each of the four counts, and each route has the right names.
+  // So is each of the four counts, and each route has the right names and steps.
   claim are_routes_of(result.routes, plan, runs)
   claim have_counts_of(result.outcomes, runs.flat_map(run => run.actual.sender.outboxes))
   claim have_counts_of(

@@ -13,6 +13,13 @@ fn reply(delivered: Count = 0, bounced: Count = 0, deferred: Count = 0) -> Reply
   Reply { delivered, bounced, deferred }
 }
 
+// Returns an allowance in its first minute.
+fn started(rules: Policy, start: Positive) -> Allowance {
+  var allowance = Allowance.new(rules, start)
+  allowance.start_minute(0)
+  allowance
+}
+
 // Starts each minute after `now`, up to and including `end`.
 fn Allowance.wait(edit self, now: Minute, end: Minute) {
   for minute in now + 1..=end { @start_minute(minute) }
@@ -25,11 +32,11 @@ fn Allowance.use_day(edit self, day: Int) {
 }
 
 fn Allowance.changes(self) -> List<(Int, Int, Reason)> {
-  @steps[1..].map(step => (step.minute, step.allowance, step.reason))
+  @steps()[1..].map(step => (step.minute, step.allowance, step.reason))
 }
 
 test "the newsletters that are taken use up the clock hour's room, and urgent mail doesn't" {
-  var allowance = Allowance.new(policy, 100)
+  var allowance = started(policy, 100)
   allowance.hear(:receipt, 0, reply(delivered: 500))
   allowance.hear(:newsletter, 0, reply(delivered: 60, bounced: 1))
   allowance.wait(0, 59)
@@ -37,11 +44,11 @@ test "the newsletters that are taken use up the clock hour's room, and urgent ma
 
   allowance.wait(59, 60)
   expect allowance.room() == 100
-  expect allowance.steps == [Step { minute: 0, allowance: 100, reason: :start }]
+  expect allowance.steps() == [Step { minute: 0, allowance: 100, reason: :start }]
 }
 
 test "a deferral steps back once, and only in an hour in which a newsletter was offered" {
-  var allowance = Allowance.new(policy, 101)
+  var allowance = started(policy, 101)
   allowance.hear(:receipt, 0, reply(deferred: 1))
   expect allowance.room() == 101
 
@@ -58,7 +65,7 @@ test "a deferral steps back once, and only in an hour in which a newsletter was 
 }
 
 test "a step back that changes nothing isn't listed, but pauses the hour and starts the rest" {
-  var allowance = Allowance.new(policy, 10)
+  var allowance = started(policy, 10)
   allowance.hear(:newsletter, 0, reply(deferred: 1))
   expect allowance.room() == 0
 
@@ -69,7 +76,7 @@ test "a step back that changes nothing isn't listed, but pauses the hour and sta
 
 test "bounces step back on top of a deferral, and the rest follows the day that they were on" {
   rest_days = each(0, 1, 3)
-  var allowance = Allowance.new(Policy { ..policy, rest_days }, 100)
+  var allowance = started(Policy { ..policy, rest_days }, 100)
   allowance.hear(:newsletter, 0, reply(delivered: 18, bounced: 1, deferred: 1))
   allowance.wait(0, 1440)
   for day in 1..2 + rest_days { allowance.use_day(day) }
@@ -79,7 +86,7 @@ test "bounces step back on top of a deferral, and the rest follows the day that 
 }
 
 test "a day earns growth only if one hour used the whole allowance" {
-  var allowance = Allowance.new(policy, 100)
+  var allowance = started(policy, 100)
   allowance.hear(:newsletter, 0, reply(delivered: 99))
   allowance.wait(0, 60)
   allowance.hear(:newsletter, 60, reply(delivered: 99))
@@ -100,7 +107,7 @@ test "the largest numbers don't overflow" {
     rest_days: max_count,
   }
 
-  var allowance = Allowance.new(widest, max_count - 1)
+  var allowance = started(widest, max_count - 1)
   allowance.use_day(0)
   for hour in 24..48 {
     allowance.hear(:newsletter, hour * 60, reply(bounced: max_count))

@@ -2,6 +2,7 @@
 
 import ../units { Count, Kind, Minute, Positive, Reply, minutes_per_day }
 import ./allowance { Allowance, Ramp, Step }
+import ./course { course_at, moves_of }
 import ./history {
   Heard, delivered_of, kept_pace, kept_quiet, newsletters_on, offered, offered_in, stance_after,
   warm_up_limit,
@@ -126,12 +127,14 @@ pub type Outbox {
     }
   }
   claim @newsletters_today == newsletters_on(@heard, (@clock - 1) / 1440)
+  // Its allowance has had each of its minutes and replies, and no others.
+  claim if @allowance is some(allowance) { allowance.heard == @heard and allowance.clock == @clock }
 
 pub fn Outbox.new(address: Address, provider: Str, take lanes: [Lane; 3]) -> Outbox {
   require address.pacing.is_valid()
   proved require every lane in lanes { lane.clock() == 0 }
 
-  claim result.has_settings_of(address) and result.heard.size == 0 and result.clock == 0
+  claim result.has_settings_of(address, provider) and result.heard.size == 0 and result.clock == 0
 
   Outbox {
     lanes,
@@ -141,18 +144,48 @@ pub fn Outbox.new(address: Address, provider: Str, take lanes: [Lane; 3]) -> Out
   }
 }
 
-pub fn Outbox.steps(self) -> List<Step> { @allowance?.steps else [] }
+// They're the steps that the ramp's settings and its replies make, up to the latest minute.
+pub spec fn Outbox.has_steps(self, steps: [Step]) -> Bool {
+  allowance = @allowance else return steps.size == 0
+  moves_of(steps) == course_at(allowance.policy, allowance.start, @heard, max(@clock - 1, 0)).moves
+    and every step in steps {
+      allowance.policy.lowest <= step.allowance <= allowance.policy.highest
+    }
+}
+
+pub fn Outbox.steps(self) -> List<Step> {
+  claim @has_steps(result)
+
+  if @allowance is some(allowance) { allowance.steps() } else { [] }
+}
 
 pub fn Outbox.queue(self, kind: Kind) -> read Queue { @lanes[Int(kind)].queue }
 
-pub spec fn Outbox.has_settings_of(self, address: Address) -> Bool {
-  @pacer.pacing == address.pacing and @daily_newsletters == address.daily_newsletters
+pub spec fn Outbox.has_settings_of(self, address: Address, provider: Str) -> Bool {
+  @pacer.pacing == address.pacing
+    and @daily_newsletters == address.daily_newsletters
+    and if address.ramp is some(ramp) {
+      @allowance is some(allowance)
+        and allowance.policy == ramp.policy
+        and ramp.starts_at(provider, allowance.start)
+    } else {
+      @allowance is none
+    }
+}
+
+spec fn have_one_ramp(one: Allowance?, other: Allowance?) -> Bool {
+  if one is some(first) {
+    other is some(second) and first.policy == second.policy and first.start == second.start
+  } else {
+    other is none
+  }
 }
 
 // It has the same mail and settings as the other.
 pub spec fn Outbox.has_plan_of(self, other: Outbox) -> Bool {
   @pacer.pacing == other.pacer.pacing
     and @daily_newsletters == other.daily_newsletters
+    and have_one_ramp(@allowance, other.allowance)
     and every at in 0..3 {
       identical(@lanes[at].mailings(), other.lanes[at].mailings())
         and @lanes[at].lifetime == other.lanes[at].lifetime
@@ -194,14 +227,20 @@ pub fn Outbox.ready(self, kind: Kind, now: Minute) -> Batch? {
     @newsletters_today + batch.messages <= limit
   }
 
-  // Nothing but the pacer and the warm-up holds back any mail.
+  // Nothing but the pacer, the warm-up and the ramp holds back any mail.
   claim if @clock == now + 1 and @queue(kind).oldest() is some(oldest) {
     spec paced = min(oldest.messages, @pacer.room(now))
+    spec allowed = if kind is :newsletter and @allowance is some(allowance) {
+      min(paced, allowance.room_at(now))
+    } else {
+      paced
+    }
+
     (result?.messages else 0)
       == if kind is :newsletter and warm_up_limit(@daily_newsletters, now / 1440) is some(limit) {
-        min(paced, limit - newsletters_on(@heard, now / 1440))
+        min(allowed, limit - newsletters_on(@heard, now / 1440))
       } else {
-        paced
+        allowed
       }
   }
 
