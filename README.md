@@ -8,7 +8,7 @@ stet release warmup.stet --lib c -o hosts/go/lib
 cd hosts/go
 go run ./cmd/planner gentle
 ```
-With no argument, it compares five ways for a shop to start a newsletter. Here's part of what it prints, with a bar for each half day:
+With no argument, it compares six ways for a shop to start a newsletter. Here's part of what it prints, with a bar for each half day:
 ```text
 gentle: 500 to each provider, and 15% more every day
 Newsletters begin to delay receipts to Coldmail on day 12 at 09:12.
@@ -20,6 +20,13 @@ Newsletters begin to delay receipts to Coldmail on day 12 at 09:12.
 
   Coldmail  shop@example.com  trust        ▂▂▂▂▂▂▂▂▂▃▃▃▃▃▃▃▃▃▃▃▃▃▃▃▃▃▃▃▃▃▃▃▃▃▃▃▃▃▃▃▃▃▃▃▃▃▃▃▃▃▃▃▃▃▃▃
                               urgent wait  ······················█·▄·▄·▇·▇·▇·▇·▄·▇·▇▄▄▂▇▇▄▄▄▄▄▄▄▄▇▄
+```
+
+The last of them, `ramp`, lets each provider's replies set its hourly allowance. It delivers 1,238,494 newsletters and loses 6 resets, and also prints:
+```text
+  Bigbox ends at 5000 newsletters an hour, and never fell.
+  Coldmail ends at 702 newsletters an hour, and fell 3 times.
+  Tinypost ends at 2042 newsletters an hour, and fell twice.
 ```
 
 ## Call it
@@ -57,18 +64,25 @@ if delay := report.Outcomes[warmup.Receipt].Delay; delay != nil {
 Newsletters delay mail to Bigbox from minute 552.
 Receipts wait for up to 60 minutes.
 ```
+To have an address find each provider's limit by itself, give it a ramp. Each of its routes then has `Steps` in the report, with the minute, the new allowance and the reason for each.
+```go
+Ramp: &warmup.Ramp{
+	StartingAllowance: 1000, ProviderStarts: map[string]int{"Bigbox": 250}, // Newsletters an hour.
+	Lowest: 50, Highest: 5000, Growth: 0.1, Cut: 0.5, BounceLimit: 0.05, RestDays: 3,
+},
+```
 hosts/go/plan.go and report.go describe every field. A bad plan gives an error that wraps `ErrInvalidPlan` and names the fault.
 
 Time grows with the routes times the minutes, and with the batches, of which a campaign has up to one a minute for each provider, however many messages it has. Ninety days of hourly campaigns from 4 addresses to 10 providers take about a second. A year from 8 to 20, sampled hourly, takes about 10 seconds and 1 GB. Each route also reads through all the campaigns once, which shows with hundreds of providers: four weeks of hourly campaigns take 2 seconds to 200 of them, and 17 to 800.
 
-Memory grows with the campaigns, the samples and the batches that are waiting. A hundred campaigns that each back up for four weeks at 10 providers take 2 GB. `Play` has no limit on memory, and can't be canceled.
+Memory grows with the campaigns, the samples, the ramps' steps and the batches that are waiting. A hundred campaigns that each back up for four weeks at 10 providers take 2 GB. `Play` has no limit on memory, and can't be canceled.
 
 ## What happens in a minute
 1. **Each provider updates its opinion.** It keeps a hidden score for each address. A delivery earns a point, a bounce costs points at once, and a complaint costs them after a delay. Some of the score fades each midnight.
-2. **Mail that's due is queued,** and mail that has waited for its whole lifetime expires.
-3. **The sender offers batches:** password resets, then receipts, then newsletters, each oldest first. An address keeps within its pace, and its newsletters within the day's warm-up limit.
+2. **Mail that's due is queued,** and mail that has waited for its whole lifetime expires. At midnight, a route with a ramp judges the day that has ended. Its allowance steps back if too many newsletters bounced. Otherwise it grows if some hour used all of it, unless it stepped back that day or is still resting.
+3. **The sender offers batches:** password resets, then receipts, then newsletters, each oldest first. An address keeps within its pace, and its newsletters within the day's warm-up limit and the hour's allowance, if it has a ramp.
 4. **The provider takes what its hourly limit allows,** and defers the rest. That limit rises in a straight line with the score, from the cold limit to the warm one. Each message adds its campaign's rates to running totals for its route and kind, and bounces or draws a complaint when one of them reaches the next whole number.
-5. **The sender reacts to each reply.** A deferral halves the address's pace and silences it for a while. A minute that used the whole pace with no deferral raises it.
+5. **The sender reacts to each reply.** A deferral halves the address's pace and silences it for a while. A minute that used the whole pace with no deferral raises it. If a route with a ramp has offered a newsletter in this clock hour, a deferral also steps its allowance back, and stops its newsletters for the rest of the hour. NOTES.md has a ramp's exact rules.
 
 So although urgent mail goes first, newsletters can still delay it. They use up the hour's limit, set off backoffs and draw complaints. To tell those delays from the ones that urgent mail would have had anyway, every plan is also played without its newsletters.
 
@@ -76,10 +90,12 @@ So although urgent mail goes first, newsletters can still delay it. They use up 
 These hold for every run that returns a report.
 - **Every message is counted once.** For each kind, the queued, delivered, bounced and expired messages add up to the number in the plan, both in the report's outcomes and in each route's. There's one route for each provider and address, in the plan's order. Each of the four counts, with newsletters and without, is that of the queues that it covers. A queue's count of queued messages is exactly what's waiting in it.
 - **Urgent mail goes first.** A provider is offered a newsletter only when no address has a reset or a receipt ready for it, and a receipt only when none has a reset ready. No minute ends with urgent mail still ready. Ready means that it's queued, and its address is neither backing off nor out of pace.
-- **No mail is passed over.** Within a kind, the oldest batch that may go is offered first, and a tie goes to the address that's first in the plan. No minute ends with a newsletter that the pace and the warm-up would have let go.
+- **No mail is passed over.** Within a kind, the oldest batch that may go is offered first, and a tie goes to the address that's first in the plan. No minute ends with a newsletter that the pace, the warm-up and the ramp would have let go, and a batch is as large as they allow.
 - **Pacing follows only replies.** All through a run, an address's pace and backoff are a fixed function of its pacing in the plan and of the provider's replies to it, with their minutes. That includes the pace that it starts at, and the pace in each sample of the report. So a score can reach them only by changing a reply.
 - **The sender keeps to its pace.** No batch is larger than what's left of the minute's pace, and no minute's batches add up to more than the max pace. A deferral never raises the pace, and silences the address for at least its first backoff and at most its longest.
 - **The sender keeps to its warm-up.** On each route and each day, the newsletters that are delivered or bounced add up to no more than the plan's limit for that day.
+- **A route keeps to its allowance.** With a ramp, no batch of newsletters is larger than the allowance less the newsletters taken in that clock hour, and none is offered later in an hour in which a deferral stepped the route back. So no hour takes more than the highest allowance, or defers two of a route's batches of newsletters. A ramp never holds back urgent mail.
+- **An allowance follows only the settings, the clock and its route's replies.** It starts where the plan says for that provider, moves by the ramp's rules and in no other way, and stays between the lowest and the highest. So a score or a complaint can reach it only by changing a reply. A route's steps in the report are just that start and those changes, in order, with their minutes and reasons, and a route with no ramp has none.
 - **Mail expires on time.** It's queued in the minute that the plan says, leaves each queue oldest first, and expires when its lifetime is up and not before. Nothing is offered after that, and the longest delay in the report's outcomes, and in each route's, is shorter than the lifetime.
 - **A provider keeps to its hourly limits.** It takes as much of each batch as fits, that hour, under both the address's limit at its present score and the warm limit, and no more. No clock hour's mail from all the addresses adds up to more than the warm limit.
 - **Bounces and complaints follow the rates, however the mail is cut up.** Each route's count of bounces of each kind is the sum of the bounce rates of the messages that the provider took, rounded down. An address's complaints, counting those still on their way, are the sum of the complaint rates of its delivered messages, rounded down for each kind. A batch with a rate of 0 draws none.
@@ -89,16 +105,16 @@ These hold for every run that returns a report.
 It's also proved that `play` never loops forever, and that the median, percentiles and longest delay are right for the delays that were recorded. The compiler checks that it reads no clock, random numbers or anything else outside its plan.
 
 ## What's only tested
-The proofs stop at the Stet library's report. Plain tests cover the Go package, including that each number crosses it unchanged, and that goroutines playing one plan get the same report. They also cover that good plans are accepted, the errors for bad ones, and that the same mail takes at most 12 times as long from 2000 addresses as from 20.
+The proofs stop at the Stet library's report. Plain tests cover the Go package, including that each number crosses it unchanged, and that goroutines playing one plan get the same report. They also cover that good plans are accepted, that bad ones (bad ramps among them) are refused with the right errors, and that the same mail takes at most 12 times as long from 2000 addresses as from 20.
 
-The rest of the report is compared, on random plans, with a slow model that follows each message by itself (tests/). Some of those plans last a few busy hours. Others last up to six weeks, with complaint delays, lifetimes and backoffs of days, and a warm-up limit for each day. They have a few hundred messages, three addresses and two providers at most. That comparison is the only check, beyond examples, of:
+The rest of the report is compared, on random plans, with a slow model that follows each message by itself (tests/). Some of those plans last a few busy hours. Others last up to six weeks, with complaint delays, lifetimes and backoffs of days, and a warm-up limit for each day. Ramps are tried on the busy ones, and on plans of up to a week with a newsletter each day. They have a few hundred messages, three addresses and two providers at most. That comparison is the only check, beyond examples, of:
 - the order of an address's campaigns that tie
 - that each batch is given its own campaign's rates
 - recording each message's delay, adding those up over the routes, and their mean
 - the order of the holdups, and that none is listed twice
 - when samples are taken, and their reputation, hourly limit, deferrals, counts and ages
 
-A random plan with a repeated entry or a misspelled name is either refused or gets the model's report. Random plans also give the same report when their campaigns are cut into one for each minute. And the sender's side of the report stays the same when the hidden scores change in ways that change no reply.
+A random plan with a repeated entry or a misspelled name is either refused or gets the model's report. Random plans also give the same report when their campaigns are cut into one for each minute. And the sender's side of the report stays the same when the hidden scores change in ways that change no reply, and so do a ramp's steps when the complaints do.
 
 ## What's checked at run time
 Overflow, indexes and preconditions that the compiler couldn't rule out are checked at run time, and would make `Play` return an error. It isn't proved that they always pass.
