@@ -1,7 +1,11 @@
 # Notes
 
 ## Open questions
-There are none.
+- **What becomes of mail that a campaign hasn't queued yet when its cutoff comes?** The ticket says
+  that the campaign "queues nothing more", and counts only its waiting messages as expired. That
+  would leave the rest in none of the four counts, against rule 1. So for now they count as expired
+  too, all in the cutoff's minute. Of 240 newsletters spread over minutes 0 to 59 with a cutoff of
+  30, the last 120 expire in minute 30, along with any that are waiting. Is that what you want?
 
 ## Rules that must always hold
 1. Every message in my plan is counted exactly once: as queued, delivered, bounced or expired.
@@ -23,6 +27,9 @@ There are none.
     which a deferral stepped it back. Mail that every limit allows is never held back.
 12. An allowance stays between my lowest and highest, and follows only from my settings, the clock
     and that route's replies, never from hidden scores or complaints.
+13. No newsletter is offered in or after the minute of its campaign's cutoff.
+14. A cutoff removes only its own campaign's mail. All other waiting mail keeps its order and its
+    age.
 
 ## Other rules that a user would notice
 - Urgent mail is "ready" when it's in the queue and its own address may send to that provider, which
@@ -93,3 +100,16 @@ There are none.
 - A plan is refused if a ramp's lowest allowance is under 1, a starting allowance is outside its
   lowest and highest, a number is out of range, or a named provider is unknown or listed twice. The
   general starting allowance has to be in range even if every provider has its own.
+
+### Cutoffs
+- A newsletter campaign may have a cutoff, which is a minute of the plan. At the start of that
+  minute, before any mail is offered, the campaign is over at every provider. Its waiting messages
+  expire, wherever they stand in the queue, and so do those that it hasn't queued yet.
+- Until then, a campaign is spread over all of its minutes. A cutoff doesn't hurry it.
+- A message whose lifetime is up before its cutoff expires then.
+- A cutoff at or after the plan's end is allowed, and does nothing.
+- Mail that was taken before a cutoff stays delivered or bounced, and its complaints still come in.
+- A cutoff doesn't itself change a pace, a backoff, an allowance or a paused hour.
+- A plan is refused if a password reset or receipt campaign has a cutoff, or a cutoff is out of range
+  or isn't later than its campaign's start. So a cutoff of 0 is refused, and doesn't mean "none".
+- A campaign that runs past the plan's end is refused even if its cutoff would stop it in time.
