@@ -28,6 +28,9 @@ pub data Campaign {
   minutes: Positive,
   quality: ListQuality,
   recipients: List<Recipients>,
+  // The minute in which a newsletter goes stale. All of its mail that hasn't been taken by the
+  // start of that minute expires, whether it's waiting or hasn't been queued yet.
+  cutoff: Minute? = none,
 }
 
 // How many of a campaign's messages go to one provider.
@@ -53,6 +56,8 @@ pub type Fault =
   | unknown_provider(Text)
   | duplicate_recipients(Text)
   | ends_after_plan
+  | cutoff_on_urgent_mail
+  | cutoff_not_after_start
 
 export fn PlanError.message(self) -> Text {
   match @fault {
@@ -74,6 +79,8 @@ export fn PlanError.message(self) -> Text {
     :unknown_provider(provider) => "campaign '{@name}' goes to unknown provider '{provider}'"
     :duplicate_recipients(provider) => "campaign '{@name}' lists provider '{provider}' twice"
     :ends_after_plan => "campaign '{@name}' ends after the plan does"
+    :cutoff_on_urgent_mail => "campaign '{@name}' has a cutoff, but isn't a newsletter"
+    :cutoff_not_after_start => "campaign '{@name}' has a cutoff that isn't later than its start"
   }
 }
 
@@ -164,8 +171,8 @@ fn Plan.provider_fault(self, provider: Provider) -> Fault? {
   none
 }
 
-// A provider that's listed twice would have its mail spread unevenly, as two campaigns. The other
-// faults would leave some of the campaign's messages out of the counts.
+// A provider that's listed twice would have its mail spread unevenly, as two campaigns. An unknown
+// name or a late end would leave some of the campaign's messages out of the counts.
 fn Plan.campaign_fault(self, campaign: Campaign) -> Fault? {
   claim if result is none {
     @addresses_named(campaign.address) > 0
@@ -175,6 +182,10 @@ fn Plan.campaign_fault(self, campaign: Campaign) -> Fault? {
 
   if @addresses_named(campaign.address) == 0 { return :unknown_address(campaign.address) }
   if campaign.start + campaign.minutes > @minutes { return :ends_after_plan }
+  if campaign.cutoff is some(cutoff) {
+    if campaign.kind is not :newsletter { return :cutoff_on_urgent_mail }
+    if cutoff <= campaign.start { return :cutoff_not_after_start }
+  }
 
   var listed = Set<Text>()
   for each in campaign.recipients {

@@ -79,3 +79,26 @@ test "a campaign that lists a provider twice is refused by name" {
     plan.campaigns[0].recipients.push(Recipients { provider: "inbox", messages: 1 })
   }) == "campaign 'receipt' lists provider 'inbox' twice"
 }
+
+fn verdict_on_cutoff(kind: Kind, start: Minute, cutoff: Minute) -> Text {
+  verdict(plan => plan.campaigns.push(Campaign { ..burst(kind, start, 10), name: "sale", cutoff }))
+}
+
+test "a newsletter's cutoff may be any minute after its start, even beyond the plan" {
+  expect verdict_on_cutoff(:newsletter, 10, each(11, 120, 2_147_483_647)) == "good"
+}
+
+test "a bad cutoff is refused by its campaign's name" {
+  expect verdict_on_cutoff(each(Kind.password_reset, Kind.receipt), 0, 100)
+    == "campaign 'sale' has a cutoff, but isn't a newsletter"
+
+  too_early = "campaign 'sale' has a cutoff that isn't later than its start"
+  expect verdict_on_cutoff(:newsletter, 10, each(0, 9, 10)) == too_early
+  expect verdict_on_cutoff(:newsletter, 0, 0) == too_early
+}
+
+test "a cutoff doesn't excuse a campaign that ends after the plan" {
+  sale = Campaign { ..burst(:newsletter, 0, 10), minutes: 121, cutoff: 60 }
+  expect verdict(plan => plan.campaigns.push(sale))
+    == "campaign 'newsletter' ends after the plan does"
+}
