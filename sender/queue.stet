@@ -1,6 +1,7 @@
 // The mail of one kind that waits to go from one address to one provider, oldest first.
 
 import ../units { Count, Minute, Positive }
+import ./backlog { Backlog }
 import ./delays { Delays }
 
 // Messages of one campaign that were queued in the same minute.
@@ -9,6 +10,12 @@ pub data Batch {
   campaign: Size,
   queued_at: Minute,
   messages: Positive,
+  // The campaign's cutoff, if it has one.
+  cutoff: Minute? = none,
+}
+
+pub fn Batch.is_cut_off_before(self, minute: Int) -> Bool {
+  @cutoff is some(cutoff) and cutoff < minute
 }
 
 // How many messages are in each state.
@@ -26,7 +33,7 @@ pub fn Tally.add(edit self, other: Tally) {
 }
 
 pub type Queue {
-  batches: Deque<Batch> = Deque(),
+  batches: Backlog = Backlog.new(),
   pub readonly tally: Tally = Tally {},
   pub readonly delays: Delays = Delays.new(),
   // Every batch that has joined it, at the size that it had then.
@@ -96,7 +103,7 @@ pub fn Queue.add(edit self, batch: Batch) {
   claim identical(@delays, old @delays)
   claim @arrivals == old @arrivals + [batch] and @is_all_before(batch.queued_at + 1)
 
-  @batches.push_back(batch)
+  @batches.push(batch)
   @tally.queued += batch.messages
   @arrivals = proof_only(@arrivals + [batch])
 }
@@ -118,10 +125,8 @@ pub fn Queue.settle(edit self, now: Minute, delivered: Count, bounced: Count) {
   claim @arrivals == old @arrivals
   claim if (old self).is_all_before(now + 1) { @is_all_before(now + 1) }
 
-  oldest = @batches.pop_front() else never
-  left = oldest.messages - delivered - bounced
-  if left > 0 { @batches.push_front(Batch { ..oldest, messages: left }) }
-
+  oldest = @oldest() else never
+  @batches.remove_first(delivered + bounced)
   @tally.queued -= delivered + bounced
   @tally.delivered += delivered
   @tally.bounced += bounced
@@ -142,8 +147,15 @@ pub fn Queue.expire(edit self, now: Minute, lifetime: Positive) {
   claim if (old self).is_all_before(now + 1) { @is_all_before(now + 1) }
 
   while @oldest() is some(batch) and now - batch.queued_at >= lifetime {
-    @batches.pop_front()
+    @batches.remove_first(batch.messages)
     @tally.queued -= batch.messages
     @tally.expired += batch.messages
   }
+}
+
+// Call this for each minute in turn. It gives up on the messages whose cutoff has come.
+pub fn Queue.cut_off(edit self, now: Minute) {
+  messages = @batches.cut_off(now)
+  @tally.queued -= messages
+  @tally.expired += messages
 }
