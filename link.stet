@@ -116,6 +116,7 @@ fn mailings_for(plan: Plan, provider: Str, address: Str, kind: Kind) -> List<Mai
         start: campaign.start,
         minutes: campaign.minutes,
         messages: recipients.messages,
+        cutoff: campaign.cutoff,
       })
     }
   }

@@ -73,6 +73,7 @@ fn Lane.start_minute(edit self, now: Minute) {
   claim @queue.tally.delivered == old @queue.tally.delivered
 
   @schedule.release(now, edit @queue)
+  @queue.cut_off(now)
   @queue.expire(now, @lifetime)
 }
 

@@ -6,7 +6,13 @@ import ../units { Count, Minute, Positive }
 import ./queue { Batch, Queue, Tally, queued_before }
 
 // A campaign's messages to one provider, which are spread evenly over its minutes.
-pub data Mailing { campaign: Size, start: Minute, minutes: Positive, messages: Count }
+pub data Mailing {
+  campaign: Size,
+  start: Minute,
+  minutes: Positive,
+  messages: Count,
+  cutoff: Minute? = none,
+} where if cutoff is some(minute) { minute > start }
 
 // A mailing that has started, and how much of it hasn't been queued yet.
 type Running { mailing: Mailing, left: Count }
@@ -134,7 +140,8 @@ fn queue_due(edit mailings: List<Running>, now: Minute, edit queue: Queue) {
     left = running.mailing.left_after(now)
     if left < running.left {
       messages = running.left - left
-      queue.add(Batch { campaign: running.mailing.campaign, queued_at: now, messages })
+      Mailing { campaign, cutoff, .. } = running.mailing
+      queue.add(Batch { campaign, queued_at: now, messages, cutoff })
       running.left = left
     }
   }
@@ -152,6 +159,9 @@ fn queue_due(edit mailings: List<Running>, now: Minute, edit queue: Queue) {
 fn Mailing.left_after(self, now: Minute) -> Count {
   claim if @start + @minutes <= now + 1 { result == 0 }
   claim result == @left_at(now + 1)
+
+  // All that's left falls due at the cutoff, only to expire at once. So it's still counted.
+  if @cutoff is some(cutoff) and cutoff <= now { return 0 }
 
   minutes_left = (@start + @minutes - (now + 1)).clamp(0, @minutes)
   @messages * minutes_left / @minutes

@@ -16,7 +16,7 @@ fn provider_taking(name: Str, limit: Count) -> Provider {
 }
 
 // Its ramp starts at 100, and its pace is 1000.
-fn ramped_plan(days: Int, campaigns: [Campaign], hourly_limit: Count = 1000) -> Plan {
+pub fn ramped_plan(days: Int, campaigns: [Campaign], hourly_limit: Count = 1000) -> Plan {
   pacing = Pacing {
     starting_pace: 1000,
     max_pace: 1000,
@@ -49,7 +49,7 @@ fn Route.tally(self, kind: Kind) -> Tally { @outcomes[Int(kind)].tally }
 fn Route.longest_newsletter_wait(self) -> Int? { @outcomes[Int(Kind.newsletter)].delay?.longest }
 
 // Returns each minute in which a count rose, and by how much.
-fn rises(counts: [Int]) -> List<(Int, Int)> {
+pub fn rises(counts: [Int]) -> List<(Int, Int)> {
   List
     .filled_by(counts.size, now => (now, counts[now] - (counts.get(now - 1) else 0)))
     .filter(((_, rise)) => rise > 0)

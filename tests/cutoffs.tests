@@ -1,0 +1,167 @@
+// Whole plans in which a newsletter campaign has a cutoff.
+
+import ../holdup { Holdup }
+import ../plan { Campaign, Plan, Recipients }
+import ../provider { Provider }
+import ../report { Route }
+import ../samples { burst }
+import ../sender/outbox { Address }
+import ../sender/queue { Tally }
+import ../units { Count, Kind, Minute, max_count }
+import ../warmup { play }
+import ./ramps { ramped_plan, rises }
+
+fn newsletters(start: Minute, messages: Count, cutoff: Minute? = none) -> Campaign {
+  Campaign { ..burst(:newsletter, start, messages), cutoff }
+}
+
+// Lasts a day, and its ramp sends 100 newsletters an hour.
+fn steady_plan(campaigns: [Campaign]) -> Plan {
+  var plan = ramped_plan(1, campaigns)
+  edit ramp = plan.addresses[0].ramp else panic("it has a ramp")
+  (ramp.policy.lowest, ramp.policy.highest) = (100, 100)
+  plan.providers[0].complaint_delay = 360
+  plan
+}
+
+// Lasts a day and has no ramp, and its provider takes 100 messages an hour.
+fn crowded_plan(campaigns: [Campaign]) -> Plan {
+  var plan = ramped_plan(1, campaigns, hourly_limit: 100)
+  plan.addresses[0].ramp = none
+  plan
+}
+
+fn Route.tally(self, kind: Kind = :newsletter) -> Tally { @outcomes[Int(kind)].tally }
+
+fn Route.deliveries(self, kind: Kind = :newsletter) -> List<(Int, Int)> {
+  rises(@timeline.map(sample => sample.queues[Int(kind)].tally.delivered))
+}
+
+fn Route.expiries(self) -> List<(Int, Int)> {
+  rises(@timeline.map(sample => sample.queues[Int(Kind.newsletter)].tally.expired))
+}
+
+test "waiting mail expires at the start of the cutoff's minute, before any is offered" {
+  route = play(steady_plan([newsletters(0, 350, cutoff: 120)])).routes[0]
+  expect route.tally() == Tally { delivered: 200, expired: 150 }
+  expect route.expiries() == [(120, 150)]
+
+  later = play(steady_plan([newsletters(0, 350, cutoff: 121)])).routes[0]
+  expect later.tally() == Tally { delivered: 300, expired: 50 }
+}
+
+test "a cutoff takes mail from the middle of the queue, and the rest keeps its order and age" {
+  mail = [newsletters(0, 250), newsletters(10, 100, cutoff: 90), newsletters(20, 100)]
+
+  route = play(steady_plan(mail)).routes[0]
+  expect route.expiries() == [(90, 100)]
+  expect route.deliveries() == [(0, 100), (60, 100), (120, 100), (180, 50)]
+  expect route.tally() == Tally { delivered: 350, expired: 100 }
+  expect route.outcomes[Int(Kind.newsletter)].delay?.longest == 160
+
+  sample = route.timeline[119]
+  queue = sample.queues[Int(Kind.newsletter)]
+  expect sample.minute == 120 and queue.oldest_age == 120
+  expect queue.tally == Tally { queued: 150, delivered: 200, expired: 100 }
+}
+
+test "mail whose lifetime is up before its cutoff expires then" {
+  var plan = steady_plan([newsletters(0, 350, cutoff: 200)])
+  plan.lifetimes[Int(Kind.newsletter)] = 90
+
+  report = play(plan)
+  expect report.routes[0].tally() == Tally { delivered: 200, expired: 150 }
+  expect report.routes[0].expiries() == [(90, 150)]
+
+  plan.campaigns[0].cutoff = 90
+  expect play(plan) == report
+}
+
+test "a cutoff at or after the plan's end does nothing" {
+  var plan = Plan { ..steady_plan([newsletters(0, 350, cutoff: 179)]), minutes: 180 }
+  expect play(plan).routes[0].tally() == Tally { delivered: 300, expired: 50 }
+
+  plan.campaigns[0].cutoff = each(180, 5000, max_count)
+  report = play(plan)
+  expect report.routes[0].tally() == Tally { delivered: 300, queued: 50 }
+
+  plan.campaigns[0].cutoff = none
+  expect play(plan) == report
+}
+
+test "complaints still come in after the cutoff" {
+  var sale = Campaign { ..newsletters(0, 240, cutoff: 90), minutes: 60 }
+  sale.quality.complaint_rate = 10_000
+
+  route = play(steady_plan([sale])).routes[0]
+  expect route.tally() == Tally { delivered: 200, expired: 40 } and route.expiries() == [(90, 40)]
+  expect rises(route.timeline.map(sample => sample.complaints)) == [(384, 1), (420, 1)]
+}
+
+test "a cutoff leaves the next hour to urgent mail" {
+  var plan = crowded_plan([newsletters(0, 300), burst(:password_reset, 70, 10)])
+  expect play(plan).routes[0].tally(:password_reset) == Tally { expired: 10 }
+
+  plan.campaigns[0].cutoff = 60
+  report = play(plan)
+  expect report.routes[0].tally() == Tally { delivered: 100, expired: 200 }
+  expect report.routes[0].deliveries(:password_reset) == [(70, 10)] and report.holdups == []
+}
+
+test "a cutoff doesn't end a backoff" {
+  report = play(crowded_plan([newsletters(59, 300, cutoff: 60), burst(:password_reset, 60, 10)]))
+
+  expect report.routes[0].deliveries(:password_reset) == [(61, 10)]
+  expect report.routes[0].tally() == Tally { delivered: 100, expired: 200 }
+  expect report.holdups == [
+    Holdup {
+      provider: "inbox",
+      address: "mail",
+      kind: :password_reset,
+      first_minute: 60,
+      last_minute: 60,
+      minutes: 1,
+      peak_messages: 10,
+    },
+  ]
+}
+
+test "a cutoff doesn't end a paused hour, or restore the allowance or the pace" {
+  mail = [newsletters(0, 200, cutoff: 10), newsletters(20, 60)]
+
+  route = play(ramped_plan(1, mail, hourly_limit: 80)).routes[0]
+  expect route.deliveries() == [(0, 80), (60, 50), (120, 10)] and route.expiries() == [(10, 120)]
+  expect route.steps.map(step => step.allowance) == [100, 50]
+  expect route.timeline.all(sample => sample.pace == 500 and sample.deferrals == 1)
+}
+
+test "mail that hasn't been queued by the cutoff expires then too, so that it's counted" {
+  route = play(steady_plan([Campaign { ..newsletters(0, 240, cutoff: 30), minutes: 60 }])).routes[0]
+
+  // Four a minute fill the hour's allowance in 25 minutes, so 20 are waiting and 120 are to come.
+  expect route.deliveries() == List.filled_by(25, now => (now, 4))
+  expect route.expiries() == [(30, 140)]
+  expect route.timeline[29].queues[Int(Kind.newsletter)].tally.queued == 20
+  expect route.timeline[30..].all(sample => sample.queues[Int(Kind.newsletter)].peak_age == 0)
+  expect route.tally() == Tally { delivered: 100, expired: 140 }
+}
+
+test "a campaign is over at every provider, and mail without a cutoff stays" {
+  var plan = steady_plan([
+    newsletters(0, 150, cutoff: 30),
+    newsletters(0, 7),
+    newsletters(5, 20, cutoff: 30),
+    Campaign { ..newsletters(0, 150), address: "shop" },
+  ])
+
+  plan.addresses.push(Address { ..plan.addresses[0], name: "shop" })
+  plan.providers.push(Provider { ..plan.providers[0], name: "post" })
+  plan.campaigns[0].recipients.push(Recipients { provider: "post", messages: 400 })
+
+  expect play(plan).routes.map(route => route.tally()) == [
+    Tally { delivered: 107, expired: 70 },
+    Tally { delivered: 150 },
+    Tally { delivered: 100, expired: 300 },
+    Tally {},
+  ]
+}
