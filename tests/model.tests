@@ -110,9 +110,13 @@ fn Model.update_scores(edit self, now: Int) {
   }
 }
 
+// A cutoff also takes the messages whose minute hasn't come, so they never wait.
 fn Model.expire(edit self, now: Int) {
   for edit message in @messages {
-    if message.fate is :waiting and now == message.queued_at + @plan.lifetimes[Int(message.kind)] {
+    if message.fate is not :waiting { continue }
+
+    is_too_old = now == message.queued_at + @plan.lifetimes[Int(message.kind)]
+    if is_too_old or @plan.campaigns[message.campaign].cutoff == now {
       (message.fate, message.left_at) = (:expired, now)
     }
   }

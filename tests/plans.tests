@@ -239,3 +239,28 @@ pub fn ramped_plan(seed: Int) -> Plan {
   plan.lifetimes = by_kind(_ => random_span(edit rng, 2))
   with_ramps(plan, seed)
 }
+
+// Gives most of the newsletters a cutoff. It may come while the campaign is still being queued, on
+// the hour, at midnight, with another campaign's, as a lifetime ends, or after the plan has.
+pub fn with_cutoffs(take plan: Plan, seed: Int) -> Plan {
+  var rng = random.new(seed +% 1), previous = 0
+  for edit campaign in plan.campaigns {
+    if campaign.kind is not :newsletter or rng.below(3) == 0 { continue }
+
+    start = campaign.start
+    choices = [
+      start + rng.between(1, campaign.minutes),
+      start + rng.between(1, 20),
+      (start + 1).round_up(60),
+      (start + 1).round_up(minutes_per_day),
+      max(previous, start + 1),
+      start + plan.lifetimes[Int(Kind.newsletter)],
+      rng.between(start + 1, plan.minutes),
+    ]
+
+    previous = choices[rng.below(choices.size)]
+    campaign.cutoff = previous
+  }
+
+  plan
+}

@@ -9,7 +9,9 @@ import ../timeline { QueueSample, Sample }
 import ../units { Kind, by_kind, minutes_per_day }
 import ../warmup { play }
 import ./model { Message, Model, tally_after }
-import ./plans { Slip, long_plan, plan_with_slip, ramped_plan, random_plan, with_ramps }
+import ./plans {
+  Slip, long_plan, plan_with_slip, ramped_plan, random_plan, with_cutoffs, with_ramps,
+}
 
 fn modeled_report(plan: Plan) -> Report {
   quiet_plan = Plan { ..plan, campaigns: plan.campaigns.filter(each => each.kind != :newsletter) }
@@ -148,6 +150,20 @@ test "the report is the model's over days of ramping" (seed: Int) {
   expect play(plan) == modeled_report(plan)
 }
 
+test "the report is the model's with cutoffs" (seed: Int) {
+  plan = with_cutoffs(random_plan(seed), seed)
+  expect play(plan) == modeled_report(plan)
+
+  ramped = with_ramps(plan, seed)
+  expect play(ramped) == modeled_report(ramped)
+}
+
+test "the report is the model's with cutoffs over days of ramping" (seed: Int) {
+  set_time_limit(120s)
+  plan = with_cutoffs(ramped_plan(seed), seed)
+  expect play(plan) == modeled_report(plan)
+}
+
 test "a plan with a slip in it is refused, or else its report is the model's" (seed: Int) {
   plan = plan_with_slip(seed, each(Slip.all))
   report = play(plan) catch _ { return }
@@ -202,6 +218,25 @@ test "the ramped plans reach every kind of step, and rests that matter" {
 
   for reason in Reason.all { expect steps.count(step => step.reason == reason) >= 20 }
   expect rested >= 5
+}
+
+test "the cutoffs reach mail that's first in line, behind other mail, and not queued yet" {
+  var first = 0, behind = 0, unqueued = 0
+  for seed in 0..100 {
+    plan = with_cutoffs(random_plan(seed), seed)
+    mail = Model.play(plan, plan.providers[0]).mail(0, :newsletter)
+    for at, campaign in plan.campaigns {
+      cutoff = campaign.cutoff else continue
+      if cutoff >= plan.minutes { continue }
+
+      waiting = mail.filter(each => each.is_waiting_after(cutoff - 1))
+      place = waiting.find_where(each => each.campaign == at)
+      if place == 0 { first += 1 } else if place is not none { behind += 1 }
+      if mail.any(each => each.campaign == at and each.queued_at >= cutoff) { unqueued += 1 }
+    }
+  }
+
+  expect first >= 10 and behind >= 10 and unqueued >= 10
 }
 
 // Returns how many of the first 60 long plans have another report after this change.
