@@ -114,6 +114,9 @@ func (e *encoder) campaign(campaign Campaign) C.warmup_Campaign {
 			complaint_rate: e.fraction("ComplaintRate", campaign.ComplaintRate),
 		},
 	}
+	if campaign.Cutoff != nil {
+		out.cutoff = C.warmup_IntOrNone{is_some: true, value: e.count("Cutoff", *campaign.Cutoff)}
+	}
 	recipients := &out.recipients
 	providers := slices.Sorted(maps.Keys(campaign.Recipients))
 	recipients.data, recipients.size = encodeList(e, providers, func(provider string) C.warmup_Recipients {

@@ -52,7 +52,7 @@ func TestEveryNumberReachesTheLibrary(t *testing.T) {
 			StartingScores: map[string]int{"": big + 77}, DailyFade: 0.999_999,
 		}},
 		Campaigns: []Campaign{{
-			Start: big + 78, Minutes: big + 79, Recipients: map[string]int{"": big + 80},
+			Start: big + 78, Minutes: big + 79, Recipients: map[string]int{"": big + 80}, Cutoff: minute(big + 86),
 			BounceRate: 0.000_001, ComplaintRate: 0.000_249, // The float for this is just under 249 millionths.
 		}},
 	})
@@ -72,6 +72,7 @@ func TestEveryNumberReachesTheLibrary(t *testing.T) {
 		provider.starting_scores.data.score,
 	), countFrom(70, 8))
 	expectEqual(t, ints(campaign.start, campaign.minutes, campaign.recipients.data.messages), countFrom(78, 3))
+	expectEqual(t, ints(campaign.cutoff.value), countFrom(86, 1))
 	expectEqual(t, ints(
 		provider.daily_fade, campaign.quality.bounce_rate, campaign.quality.complaint_rate,
 	), []int{999_999, 1, 249})

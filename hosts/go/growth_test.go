@@ -78,3 +78,23 @@ func TestManyAddressesCostLittleMoreForTheSameMail(t *testing.T) {
 		}
 	}
 }
+
+// A newsletter that never goes stale backs up for the whole plan, and a small campaign joins it in
+// each minute. Searching that queue at each of their cutoffs would take billions of steps.
+func TestCutoffsCostLittleInALongQueue(t *testing.T) {
+	plan := busyPlan(1, 90*Day)
+	plan.Lifetimes[Newsletter], plan.Addresses[0].DailyNewsletters = plan.Minutes, []int{100}
+	for start := range plan.Minutes {
+		plan.Campaigns = append(plan.Campaigns, newsletter("a0", start, map[string]int{"p": 1}))
+	}
+	without := timeToPlay(t, plan)
+
+	for n := 2; n < len(plan.Campaigns); n++ {
+		plan.Campaigns[n].Cutoff = minute(plan.Campaigns[n].Start + 7*Day)
+	}
+	with := timeToPlay(t, plan)
+	t.Logf("the plan took %v without cutoffs, and %v with them", without, with)
+	if with > 5*without {
+		t.Errorf("cutoffs made it take %d times as long", with/without)
+	}
+}

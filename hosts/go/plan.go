@@ -90,4 +90,8 @@ type Campaign struct {
 	BounceRate    float64        // The share of the messages taken that bounce.
 	ComplaintRate float64        // The share of the messages delivered that draw a complaint.
 	Recipients    map[string]int // How many messages go to each provider, by its name.
+	// Cutoff is the minute of the plan in which a newsletter goes stale, or nil if it never does. It has
+	// to be later than Start. All of the campaign's mail that hasn't been taken by the start of that
+	// minute expires, whether it's waiting or hasn't been queued yet. Urgent mail can't have one.
+	Cutoff *int
 }

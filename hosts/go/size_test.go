@@ -52,6 +52,15 @@ func TestALargePlanWithRamps(t *testing.T) {
 	expectAllCounted(t, mustPlay(t, plan), 90*24*10*10_000)
 }
 
+// Every other newsletter goes stale, some while they're being queued and some up to two days later.
+func TestALargePlanWithCutoffs(t *testing.T) {
+	plan := largePlan(90, 4, 10)
+	for n := int(Newsletter); n < len(plan.Campaigns); n += 6 {
+		plan.Campaigns[n].Cutoff = minute(plan.Campaigns[n].Start + 1 + n%(2*Day))
+	}
+	expectAllCounted(t, mustPlay(t, plan), 90*24*10*10_000)
+}
+
 func TestTheLargestNumbersDoNotOverflow(t *testing.T) {
 	const most = math.MaxInt32
 	for _, rates := range [][2]float64{{0, 0}, {1, 0}, {0, 1}, {0.5, 0.5}} {
@@ -75,6 +84,13 @@ func TestTheLargestNumbersDoNotOverflow(t *testing.T) {
 			StartingAllowance: most, Lowest: 1, Highest: most, Growth: 1, BounceLimit: 0.5, RestDays: most,
 		}
 		expectAllCounted(t, mustPlay(t, plan), 10*most)
+
+		for _, cutoff := range []int{5, most} {
+			for n := int(Newsletter); n < len(plan.Campaigns); n += 3 {
+				plan.Campaigns[n].Cutoff = minute(cutoff)
+			}
+			expectAllCounted(t, mustPlay(t, plan), 10*most)
+		}
 	}
 }
 
