@@ -39,7 +39,7 @@ pub fn Backlog.remove_first(edit self, messages: Count) {
 
   left = first.messages - messages
   if left > 0 {
-    @batches.push_front(Batch { ..first, messages: left })
+    @batches.push_front(Batch { ..first, messages: u32(left) })
   } else {
     drop_cut_off(edit @batches, @clock)
   }
@@ -48,6 +48,10 @@ pub fn Backlog.remove_first(edit self, messages: Count) {
 // Call this for each minute in turn. Removes the messages whose cutoff it is, and returns how many.
 pub fn Backlog.cut_off(edit self, now: Minute) -> Size {
   @clock = now + 1
+
+  // Most queues have no cutoffs, and this saves them a hash in every minute.
+  if @by_cutoff.is_empty() { return 0 }
+
   messages = @by_cutoff.swap_remove(now) else return 0
   drop_cut_off(edit @batches, @clock)
   messages

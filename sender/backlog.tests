@@ -1,10 +1,10 @@
-type Few = Int where 1 <= it <= 4
+type Few = u32 where 1 <= it <= 4
 
 // A batch may have a cutoff, which is this minute or one of the next three.
 type Action = push(Few, Few?) | remove(Few) | end_minute
 
 test "a backlog acts as a list that's searched at each cutoff" (actions: List<Action>) {
-  var backlog = Backlog.new(), list = List<Batch>(), now = 0
+  var backlog = Backlog.new(), list = List<Batch>(), now = u32(0)
   for campaign, action in actions {
     match action {
       :push(messages, span) => {

@@ -255,7 +255,7 @@ pub fn Outbox.ready(self, kind: Kind, now: Minute) -> Batch? {
     messages = min(messages, allowance.room())
   }
 
-  Batch { ..oldest, messages: try Positive.of(messages) }
+  Batch { ..oldest, messages: u32(try Positive.of(messages)) }
 }
 
 // Mail of this kind is waiting, and the address is neither backing off nor out of pace.

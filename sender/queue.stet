@@ -1,18 +1,21 @@
 // The mail of one kind that waits to go from one address to one provider, oldest first.
 
-import ../units { Count, Minute, Positive }
+import ../units { Count, Minute, Positive, max_count }
 import ./backlog { Backlog }
 import ./delays { Delays }
+
+// A Count in half the space, since millions of batches may be waiting.
+type SmallCount = u32 where it <= max_count
 
 // Messages of one campaign that were queued in the same minute.
 pub data Batch {
   // The campaign's position in the plan.
   campaign: Size,
-  queued_at: Minute,
-  messages: Positive,
+  queued_at: SmallCount,
+  messages: SmallCount,
   // The campaign's cutoff, if it has one.
-  cutoff: Minute? = none,
-}
+  cutoff: SmallCount? = none,
+} where messages > 0
 
 pub fn Batch.is_cut_off_before(self, minute: Int) -> Bool {
   @cutoff is some(cutoff) and cutoff < minute
@@ -156,6 +159,8 @@ pub fn Queue.expire(edit self, now: Minute, lifetime: Positive) {
 // Call this for each minute in turn. It gives up on the messages whose cutoff has come.
 pub fn Queue.cut_off(edit self, now: Minute) {
   messages = @batches.cut_off(now)
+  if messages == 0 { return }
+
   @tally.queued -= messages
   @tally.expired += messages
 }

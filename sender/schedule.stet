@@ -105,7 +105,8 @@ pub fn Schedule.release(edit self, now: Minute, edit queue: Queue) {
     @started += 1
   }
 
-  queue_due(edit @running, now, edit queue)
+  // Most queues get nothing in most minutes, and skipping the call saves much of a run's time.
+  if not @running.is_empty() { queue_due(edit @running, now, edit queue) }
   @clock = proof_only(now + 1)
 
   prove @running.sum(each => each.left) == left_in(@running, now + 1)
@@ -139,9 +140,13 @@ fn queue_due(edit mailings: List<Running>, now: Minute, edit queue: Queue) {
   for edit running in mailings {
     left = running.mailing.left_after(now)
     if left < running.left {
-      messages = running.left - left
-      Mailing { campaign, cutoff, .. } = running.mailing
-      queue.add(Batch { campaign, queued_at: now, messages, cutoff })
+      queue.add(Batch {
+        campaign: running.mailing.campaign,
+        queued_at: u32(now),
+        messages: u32(running.left - left),
+        cutoff: running.mailing.cutoff.map(minute => u32(minute)),
+      })
+
       running.left = left
     }
   }
