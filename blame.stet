@@ -22,10 +22,15 @@ pub spec fn lane_in(link: Link, at: Int, kind: Kind) -> Lane {
 }
 
 // Two lanes get the same mail in the same minutes, so a number means the same message in both.
+// That takes neither to have lost any to a cutoff.
 pub spec fn are_alike(one: Lane, other: Lane) -> Bool {
-  one.clock() == other.clock() and one.lifetime == other.lifetime and every end: Int {
-    due_before(one.mailings(), end) == due_before(other.mailings(), end)
-  }
+  one.queue.is_uncut
+    and other.queue.is_uncut
+    and one.clock() == other.clock()
+    and one.lifetime == other.lifetime
+    and every end: Int {
+      due_before(one.mailings(), end) == due_before(other.mailings(), end)
+    }
 }
 
 // A lane's messages are numbered from 0 in the order that they join it, and leave in that order.
@@ -150,10 +155,13 @@ pub proof fn urgent_lanes_are_alike(
   at: Int,
   kind: Kind,
 ) {
-  require twins.have_played(plan, provider, minutes)
+  require twins.have_played(plan, provider, minutes) and plan.has_no_urgent_cutoffs()
   require 0 <= at < plan.addresses.size and kind is not :newsletter
 
   claim twins.are_alike(at, kind)
+
+  urgent_lane_is_uncut(twins.actual, plan, provider, minutes, at, kind)
+  urgent_lane_is_uncut(twins.control, plan.without_newsletters(), provider, minutes, at, kind)
 
   prove every end: Int {
     planned_before(
@@ -166,6 +174,22 @@ pub proof fn urgent_lanes_are_alike(
   } by {
     urgent_mail_is_kept(plan.campaigns, provider.name, plan.addresses[at].name, kind, end)
   }
+}
+
+proof fn urgent_lane_is_uncut(
+  link: Link,
+  plan: Plan,
+  provider: Provider,
+  minutes: Int,
+  at: Int,
+  kind: Kind,
+) {
+  require link.has_played(plan, provider, minutes) and plan.has_no_urgent_cutoffs()
+  require 0 <= at < plan.addresses.size and kind is not :newsletter
+
+  claim lane_in(link, at, kind).queue.is_uncut
+
+  prove every mailing in lane_in(link, at, kind).mailings() { mailing.cutoff is none }
 }
 
 proof fn urgent_mail_is_kept(

@@ -36,7 +36,8 @@ pub spec fn messages_on(campaigns: [Campaign], provider: Str, address: Str, kind
   })
 }
 
-// Those of them that are due to be queued before this minute.
+// Those of them that are due to be queued before this minute. What's left of a campaign falls due
+// at its cutoff, when it expires.
 pub spec fn planned_before(
   campaigns: [Campaign],
   provider: Str,
@@ -55,7 +56,12 @@ pub spec fn planned_before(
 
 pub spec fn due_to(campaign: Campaign, recipients: [Recipients], provider: Str, end: Int) -> Int {
   recipients.sum(each => if each.provider == provider {
-    each.messages - left_of_spread(each.messages, campaign.minutes, end - campaign.start)
+    each.messages
+      - if campaign.is_cut_off_before(end) {
+        0
+      } else {
+        left_of_spread(each.messages, campaign.minutes, end - campaign.start)
+      }
   } else {
     0
   })

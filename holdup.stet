@@ -67,7 +67,7 @@ pub fn Lookout.new(plan: Plan, provider: Provider) -> Lookout {
 
 // Call this at the end of every minute. `control` is the run without newsletters.
 pub fn Lookout.compare(edit self, now: Minute, actual: Link, control: Link) {
-  proved require now == @history.size
+  proved require now == @history.size and @plan.has_no_urgent_cutoffs()
   proved require Twins { actual, control }.have_played(@plan, @provider, now + 1)
 
   claim @has_seen(old @plan, old @provider, now + 1)

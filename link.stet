@@ -1,7 +1,7 @@
 // The sender and one provider, minute by minute. This is the only place where the two meet.
 
 import ./counting { due_to, messages_on, planned_before }
-import ./plan { Plan }
+import ./plan { Campaign, Plan }
 import ./provider { Provider, Receiver }
 import ./rates { bounces_in, replies_to }
 import ./sender/outbox { Address, Lane, Outbox }
@@ -60,9 +60,19 @@ spec fn are_planned(
 ) -> Bool {
   total_of(mailings) == messages_on(plan.campaigns, provider, address, kind)
     and if plan.has_time_for_all() { all_end_by(mailings, plan.minutes) }
+    and have_cutoffs_of(mailings, plan.campaigns, kind)
     and every end: Int {
       due_before(mailings, end) == planned_before(plan.campaigns, provider, address, kind, end)
     }
+}
+
+// Each mailing is of a campaign of this kind, and has that campaign's cutoff.
+spec fn have_cutoffs_of(mailings: [Mailing], campaigns: [Campaign], kind: Kind) -> Bool {
+  every mailing in mailings {
+    mailing.campaign < campaigns.size
+      and campaigns[mailing.campaign].kind == kind
+      and campaigns[mailing.campaign].cutoff == mailing.cutoff
+  }
 }
 
 // The plan has to have passed its check.
@@ -143,6 +153,16 @@ pub fn Link.play_minute(edit self, now: Minute) {
   claim before Receiver.receive(_, minute, address, kind, _, _) {
     last Sender.next_offer returned some(offer)
       and minute - offer.batch.queued_at < (old @sender).outboxes[address].lanes[Int(kind)].lifetime
+  }
+
+  // Nor is anything offered in or after the minute of the cutoff that the plan gives its campaign.
+  claim before Receiver.receive(_, minute, _, _, campaign, _) {
+    every plan: Plan, provider: Str {
+      if (old self).carries(plan, provider) {
+        campaign < plan.campaigns.size
+          and if plan.campaigns[campaign].cutoff is some(cutoff) { minute < cutoff }
+      }
+    }
   }
 
   // The sender hears each of the provider's replies, as it was given.

@@ -33,6 +33,10 @@ pub data Campaign {
   cutoff: Minute? = none,
 }
 
+pub spec fn Campaign.is_cut_off_before(self, minute: Int) -> Bool {
+  @cutoff is some(cutoff) and cutoff < minute
+}
+
 // How many of a campaign's messages go to one provider.
 pub data Recipients { provider: Text, messages: Count }
 
@@ -88,6 +92,10 @@ pub spec fn Plan.has_time_for_all(self) -> Bool {
   every campaign in @campaigns { campaign.start + campaign.minutes <= @minutes }
 }
 
+pub spec fn Plan.has_no_urgent_cutoffs(self) -> Bool {
+  every campaign in @campaigns { campaign.kind is :newsletter or campaign.cutoff is none }
+}
+
 pub fn Plan.has_sample_after(self, now: Minute) -> Bool {
   (now + 1) % @sample_minutes == 0 or now + 1 == @minutes
 }
@@ -108,7 +116,7 @@ pub fn Plan.without_newsletters(self) -> Plan {
 
 // Fails with the plan's first fault, if it has one.
 pub fn Plan.check(self) {
-  claim if succeeds { is_countable(self) }
+  claim if succeeds { is_countable(self) and @has_no_urgent_cutoffs() }
   claim if succeeds {
     every provider in @providers { provider.is_valid() }
   }
@@ -177,6 +185,7 @@ fn Plan.campaign_fault(self, campaign: Campaign) -> Fault? {
   claim if result is none {
     @addresses_named(campaign.address) > 0
       and campaign.start + campaign.minutes <= @minutes
+      and (campaign.kind is :newsletter or campaign.cutoff is none)
       and every each in campaign.recipients { @providers_named(each.provider) > 0 }
   }
 

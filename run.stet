@@ -51,7 +51,7 @@ spec fn all_show(timelines: [Timeline], history: [Twins]) -> Bool {
 
 // The plan has to have passed its check.
 pub fn Run.play(plan: Plan, provider: Provider) -> Run {
-  proved require provider.is_valid()
+  proved require provider.is_valid() and plan.has_no_urgent_cutoffs()
 
   claim if plan.has_time_for_all() { result.counts_all(plan, provider.name) }
   claim result.follows(plan, provider)

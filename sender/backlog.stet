@@ -15,24 +15,71 @@ pub type Backlog {
   // The cutoffs before this minute have passed.
   pub readonly clock: Size = 0,
 }
+  claim if @batches.first() is some(batch) { not batch.is_cut_off_before(@clock) }
+  claim every cutoff: Int {
+    if cutoff >= @clock {
+      (@by_cutoff.get(cutoff) else 0) == with_cutoff(@batches.items(), cutoff)
+    }
+  }
+
+pub spec fn with_cutoff(batches: [Batch], minute: Int) -> Int {
+  batches.sum(batch => if batch.cutoff is some(cutoff) and cutoff == minute {
+    batch.messages
+  } else {
+    0
+  })
+}
+
+pub spec fn uncut(batches: [Batch], clock: Int) -> [Batch] {
+  batches.filter(batch => not batch.is_cut_off_before(clock))
+}
 
 // The batches that are still waiting.
 pub spec fn Backlog.items(self) -> [Batch] {
-  @batches.items().filter(batch => not batch.is_cut_off_before(@clock))
+  opaque
+
+  claim every batch in result { not batch.is_cut_off_before(@clock) }
+
+  uncut(@batches.items(), @clock)
 }
 
-pub fn Backlog.new() -> Backlog { Backlog {} }
+pub fn Backlog.new() -> Backlog {
+  claim result.items().size == 0 and result.clock == 0
 
-pub fn Backlog.first(self) -> Batch? { @batches.first() }
+  Backlog {}
+}
+
+pub fn Backlog.first(self) -> Batch? {
+  claim result == @items().first()
+
+  @batches.first()
+}
 
 pub fn Backlog.push(edit self, batch: Batch) {
+  proved require not batch.is_cut_off_before(@clock)
+
+  claim @items() == old @items() + [batch] and @clock == old @clock
+
   @batches.push_back(batch)
   if batch.cutoff is some(cutoff) { @by_cutoff.get_or_insert(cutoff, 0) += batch.messages }
+}
+
+// They're the earlier batches, without this many of the first one's messages.
+pub spec fn are_left_after(batches: [Batch], earlier: [Batch], messages: Int) -> Bool {
+  first = earlier.first() else return false
+  if messages == first.messages { return batches == earlier[1..] }
+
+  batches.first() is some(rest)
+    and rest.messages == first.messages - messages
+    and rest == Batch { ..first, messages: rest.messages }
+    and batches == earlier.with_item_at(0, rest)
 }
 
 // Removes some or all of the first batch's messages. The rest keep their place.
 pub fn Backlog.remove_first(edit self, messages: Count) {
   require @first() is some(batch) and messages <= batch.messages
+
+  claim are_left_after(@items(), old @items(), messages) and @clock == old @clock
 
   first = @batches.pop_front() else never
   if first.cutoff is some(cutoff) { @by_cutoff[cutoff] -= messages }
@@ -47,6 +94,12 @@ pub fn Backlog.remove_first(edit self, messages: Count) {
 
 // Call this for each minute in turn. Removes the messages whose cutoff it is, and returns how many.
 pub fn Backlog.cut_off(edit self, now: Minute) -> Size {
+  proved require now == @clock
+
+  claim @clock == now + 1 and result == with_cutoff(old @items(), now)
+  claim @items() == uncut(old @items(), now + 1)
+
+  proof one_more_cutoff(@batches.items(), now)
   @clock = now + 1
 
   // Most queues have no cutoffs, and this saves them a hash in every minute.
@@ -58,5 +111,27 @@ pub fn Backlog.cut_off(edit self, now: Minute) -> Size {
 }
 
 fn drop_cut_off(edit batches: Deque<Batch>, clock: Size) {
-  while batches.first() is some(batch) and batch.is_cut_off_before(clock) { batches.pop_front() }
+  claim if batches.first() is some(batch) { not batch.is_cut_off_before(clock) }
+  claim uncut(batches.items(), clock) == uncut(old batches.items(), clock)
+  claim every cutoff: Int {
+    if cutoff >= clock {
+      with_cutoff(batches.items(), cutoff) == with_cutoff(old batches.items(), cutoff)
+    }
+  }
+
+  while batches.first() is some(batch) and batch.cutoff is some(cutoff) and cutoff < clock {
+    decreases batches.size
+
+    batches.pop_front()
+  }
+}
+
+proof fn one_more_cutoff(batches: [Batch], now: Int) {
+  claim uncut(uncut(batches, now), now + 1) == uncut(batches, now + 1)
+  claim with_cutoff(uncut(batches, now), now) == with_cutoff(batches, now)
+  claim if with_cutoff(batches, now) == 0 {
+    every batch in batches {
+      batch.is_cut_off_before(now + 1) == batch.is_cut_off_before(now)
+    }
+  }
 }

@@ -2,14 +2,15 @@
 
 import ../units { Count, Kind, Minute, Positive, Reply, minutes_per_day }
 import ./allowance { Allowance, Ramp, Step }
+import ./backlog { are_left_after, uncut }
 import ./course { course_at, moves_of }
 import ./history {
   Heard, delivered_of, kept_pace, kept_quiet, newsletters_on, offered, offered_in, stance_after,
   warm_up_limit,
 }
 import ./pacer { Pacer, Pacing }
-import ./queue { Batch, Queue, queued_before }
-import ./schedule { Mailing, Schedule, all_end_by, due_before, total_of }
+import ./queue { Batch, Queue, queued_before, queued_from }
+import ./schedule { Mailing, Schedule, all_end_by, due_before, is_from, total_of }
 
 // An address that mail is sent from. It's paced separately for each provider.
 pub data Address {
@@ -33,9 +34,17 @@ pub type Lane { schedule: Schedule, pub readonly queue: Queue, pub readonly life
       queued_before(@queue.arrivals, end) == due_before(@mailings(), end)
     }
   }
-  // Nothing waits, or has been delivered, past its lifetime. Nor has anything expired before it.
+  // Nothing waits, or has been delivered, past its lifetime. Nor has anything expired before it,
+  // unless a cutoff has come.
   claim @queue.has_none_before(@clock() - @lifetime) and @queue.delays.are_under(@lifetime)
-  claim @queue.tally.expired <= @past_lifetime() <= @queue.tally.gone()
+  claim @past_lifetime() <= @queue.tally.gone()
+  claim if @queue.is_uncut { @queue.tally.expired <= @past_lifetime() }
+  claim @queue.is_uncut or any mailing in @mailings() { mailing.is_cut_off_before(@clock()) }
+  // Each batch has its own campaign's cutoff, and none waits once that has come.
+  claim @queue.clock() == @clock()
+  claim every batch in @queue.waiting() {
+    is_from(batch, @mailings()) and not batch.is_cut_off_before(@clock())
+  }
 
 // How many of its messages were due so long ago that their lifetime is over.
 pub spec fn Lane.past_lifetime(self) -> Int { due_before(@mailings(), @clock() - @lifetime) }
@@ -47,6 +56,13 @@ pub spec fn Lane.mailings(self) -> [Mailing] { @schedule.mailings }
 // If its mailings are over by `end`, the queue has counted every one of their messages.
 pub spec fn Lane.is_counted_by(self, end: Int) -> Bool {
   if all_end_by(@mailings(), end) { @queue.tally.total() == total_of(@mailings()) }
+}
+
+// Since it was `earlier`, it has lost just the mail whose cutoff has come or whose lifetime is
+// over. The rest has kept its order and its age, and any new mail is behind it.
+spec fn Lane.keeps_fresh_mail_of(self, earlier: Lane) -> Bool {
+  all = earlier.queue.waiting() + @queue.arrivals_since(earlier.queue)
+  @queue.waiting() == queued_from(uncut(all, @clock()), @clock() - @lifetime)
 }
 
 pub fn Lane.new(mailings: [Mailing], lifetime: Positive) -> Lane {
@@ -65,9 +81,14 @@ fn Lane.start_minute(edit self, now: Minute) {
 
   claim @clock() == now + 1 and @lifetime == old @lifetime
 
-  // What expires is just what's left of the mail whose lifetime is over.
-  claim @queue.tally.expired
-    == old @queue.tally.expired + max(@past_lifetime() - old @queue.tally.gone(), 0)
+  claim @keeps_fresh_mail_of(old self)
+
+  // Without a cutoff, what expires is just what's left of the mail whose lifetime is over.
+  claim if @queue.is_uncut {
+    @queue.tally.expired
+      == old @queue.tally.expired + max(@past_lifetime() - old @queue.tally.gone(), 0)
+  }
+
   claim identical(@mailings(), old @mailings()) and @is_counted_by(now + 1)
   claim @queue.tally.bounced == old @queue.tally.bounced
   claim @queue.tally.delivered == old @queue.tally.delivered
@@ -84,6 +105,7 @@ fn Lane.settle(edit self, now: Minute, reply: Reply) {
   claim identical(@mailings(), old @mailings()) and @queue.tally.total() == old @queue.tally.total()
   claim @queue.tally.delivered == old @queue.tally.delivered + reply.delivered
   claim @queue.tally.expired == old @queue.tally.expired
+  claim are_left_after(@queue.waiting(), old @queue.waiting(), reply.taken())
 
   @queue.settle(now, reply.delivered, reply.bounced)
 }
@@ -206,6 +228,7 @@ pub fn Outbox.start_minute(edit self, now: Minute) {
   claim identical(@pacer, old @pacer) and @heard == old @heard and @clock == now + 1
   claim @has_plan_of(old self) and @is_counted_by(now + 1)
   claim every kind: Kind { @bounced(kind) == (old self).bounced(kind) }
+  claim every at in 0..3 { @lanes[at].keeps_fresh_mail_of((old @lanes)[at]) }
 
   if now % minutes_per_day == 0 { @newsletters_today = 0 }
   if edit @allowance is some(allowance) { allowance.start_minute(now) }
@@ -221,6 +244,10 @@ pub fn Outbox.ready(self, kind: Kind, now: Minute) -> Batch? {
   claim if result is some(batch) { @queue(kind).leads_with(batch) }
   claim if result is some(batch) and @clock == now + 1 {
     0 <= now - batch.queued_at < @lanes[Int(kind)].lifetime
+  }
+
+  claim if result is some(batch) {
+    is_from(batch, @lanes[Int(kind)].mailings()) and not batch.is_cut_off_before(@clock)
   }
 
   claim if result is some(batch) { batch.messages <= @pacer.room(now) }
@@ -276,6 +303,11 @@ pub fn Outbox.hear(edit self, kind: Kind, now: Minute, reply: Reply) {
   claim @pacer.has_heeded(old @pacer, now, reply)
   claim @has_plan_of(old self)
   claim if (old self).is_counted_by(now + 1) { @is_counted_by(now + 1) }
+
+  // Only what the provider took leaves a queue, and that's from the front.
+  claim are_left_after(@queue(kind).waiting(), (old self).queue(kind).waiting(), reply.taken())
+  claim every at in 0..3 { at == Int(kind) or identical(@lanes[at], (old @lanes)[at]) }
+
   claim every each: Kind {
     @bounced(each) == (old self).bounced(each) + if each == kind { reply.bounced } else { 0 }
   }

@@ -1,7 +1,7 @@
 // The mail of one kind that waits to go from one address to one provider, oldest first.
 
 import ../units { Count, Minute, Positive, max_count }
-import ./backlog { Backlog }
+import ./backlog { Backlog, are_left_after, uncut, with_cutoff }
 import ./delays { Delays }
 
 // A Count in half the space, since millions of batches may be waiting.
@@ -17,7 +17,7 @@ pub data Batch {
   cutoff: SmallCount? = none,
 } where messages > 0
 
-pub fn Batch.is_cut_off_before(self, minute: Int) -> Bool {
+pub spec fn Batch.is_cut_off_before(self, minute: Int) -> Bool {
   @cutoff is some(cutoff) and cutoff < minute
 }
 
@@ -41,15 +41,46 @@ pub type Queue {
   pub readonly delays: Delays = Delays.new(),
   // Every batch that has joined it, at the size that it had then.
   pub readonly arrivals: ProofOnly<List<Batch>> = proof_only([]),
+  // No cutoff has removed any of its mail.
+  pub readonly is_uncut: ProofOnly<Bool> = proof_only(true),
 }
   // What's counted as queued is exactly what's still waiting.
   claim @tally.queued == @batches.items().sum(batch => batch.messages)
   claim @tally.total() == @arrivals.sum(batch => batch.messages)
-  // Messages leave in the order that they came, so the ones that have gone are the earliest.
+  // Messages leave in the order that they came, so the ones that have gone are the earliest. Only a
+  // cutoff can take later ones first.
   claim are_oldest_first(@batches.items())
   claim every end: Int {
-    @waiting_before(end) == max(queued_before(@arrivals, end) - @tally.gone(), 0)
+    if @is_uncut {
+      @waiting_before(end) == max(queued_before(@arrivals, end) - @tally.gone(), 0)
+    }
   }
+  claim every end: Int {
+    @waiting_before(end) >= queued_before(@arrivals, end) - @tally.gone()
+  }
+
+// The batches that are waiting, in the order that they'll go.
+pub spec fn Queue.waiting(self) -> [Batch] { @batches.items() }
+
+// The cutoffs before this minute have passed.
+pub spec fn Queue.clock(self) -> Int { @batches.clock }
+
+// The batches that have joined it since it was `earlier`.
+pub spec fn Queue.arrivals_since(self, earlier: Queue) -> [Batch] {
+  @arrivals[min(earlier.arrivals.size, @arrivals.size)..]
+}
+
+// Since it was `earlier`, batches have joined it at the back, and none have left.
+pub spec fn Queue.has_grown_from(self, earlier: Queue) -> Bool {
+  @arrivals.size >= earlier.arrivals.size
+    and @waiting() == earlier.waiting() + @arrivals_since(earlier)
+    and @clock() == earlier.clock()
+    and @is_uncut == earlier.is_uncut
+}
+
+pub spec fn queued_from(batches: [Batch], start: Int) -> [Batch] {
+  batches.filter(batch => batch.queued_at >= start)
+}
 
 spec fn are_oldest_first(batches: [Batch]) -> Bool {
   every later in 0..batches.size {
@@ -76,12 +107,14 @@ pub spec fn Queue.has_none_before(self, start: Int) -> Bool {
 
 pub fn Queue.new() -> Queue {
   claim result.tally == Tally {} and result.arrivals.size == 0 and result.delays.are_under(0)
+  claim result.waiting().size == 0 and result.clock() == 0 and result.is_uncut
 
   Queue {}
 }
 
 pub fn Queue.oldest(self) -> Batch? {
   claim (result is none) == (@tally.queued == 0)
+  claim result == @waiting().first()
 
   @batches.first()
 }
@@ -91,6 +124,7 @@ pub spec fn Queue.leads_with(self, batch: Batch) -> Bool {
   @oldest() is some(oldest)
     and batch.campaign == oldest.campaign
     and batch.queued_at == oldest.queued_at
+    and batch.cutoff == oldest.cutoff
     and batch.messages <= oldest.messages
 }
 
@@ -101,7 +135,10 @@ pub fn Queue.age_after(self, now: Minute) -> Size {
 
 pub fn Queue.add(edit self, batch: Batch) {
   proved require @is_all_before(batch.queued_at + 1)
+  proved require not batch.is_cut_off_before(@clock())
 
+  claim @waiting() == old @waiting() + [batch]
+  claim @clock() == old @clock() and @is_uncut == old @is_uncut
   claim @tally.total() == old @tally.total() + batch.messages
   claim identical(@delays, old @delays)
   claim @arrivals == old @arrivals + [batch] and @is_all_before(batch.queued_at + 1)
@@ -115,6 +152,8 @@ pub fn Queue.add(edit self, batch: Batch) {
 pub fn Queue.settle(edit self, now: Minute, delivered: Count, bounced: Count) {
   require @oldest() is some(batch) and delivered + bounced <= batch.messages
 
+  claim are_left_after(@waiting(), old @waiting(), delivered + bounced)
+  claim @clock() == old @clock() and @is_uncut == old @is_uncut
   claim @tally.total() == old @tally.total()
   claim @tally.delivered == old @tally.delivered + delivered
   claim @tally.bounced == old @tally.bounced + bounced
@@ -144,12 +183,18 @@ pub fn Queue.expire(edit self, now: Minute, lifetime: Positive) {
 
   // All the mail that's old enough expires, and no other.
   claim @has_none_before(now + 1 - lifetime)
+  claim @waiting() == queued_from(old @waiting(), now + 1 - lifetime)
+  claim @clock() == old @clock() and @is_uncut == old @is_uncut
   claim @tally.expired == old @tally.expired + (old self).waiting_before(now + 1 - lifetime)
   claim identical(@delays, old @delays)
   claim @arrivals == old @arrivals
   claim if (old self).is_all_before(now + 1) { @is_all_before(now + 1) }
 
   while @oldest() is some(batch) and now - batch.queued_at >= lifetime {
+    invariant queued_from(@waiting(), now + 1 - lifetime)
+      == queued_from(old @waiting(), now + 1 - lifetime)
+    decreases @waiting().size
+
     @batches.remove_first(batch.messages)
     @tally.queued -= batch.messages
     @tally.expired += batch.messages
@@ -158,9 +203,23 @@ pub fn Queue.expire(edit self, now: Minute, lifetime: Positive) {
 
 // Call this for each minute in turn. It gives up on the messages whose cutoff has come.
 pub fn Queue.cut_off(edit self, now: Minute) {
+  proved require now == @clock()
+
+  // All the mail with this cutoff expires. The rest is just as it was, and in the same order.
+  claim @waiting() == uncut(old @waiting(), now + 1) and @clock() == now + 1
+  claim @tally.expired == old @tally.expired + with_cutoff(old @waiting(), now)
+  claim @is_uncut == (old @is_uncut and with_cutoff(old @waiting(), now) == 0)
+  claim if @is_uncut { @waiting() == old @waiting() }
+
+  claim @tally.total() == old @tally.total()
+  claim @tally.delivered == old @tally.delivered and @tally.bounced == old @tally.bounced
+  claim identical(@delays, old @delays) and @arrivals == old @arrivals
+  claim if (old self).is_all_before(now + 1) { @is_all_before(now + 1) }
+
   messages = @batches.cut_off(now)
   if messages == 0 { return }
 
   @tally.queued -= messages
   @tally.expired += messages
+  @is_uncut = proof_only(false)
 }

@@ -49,8 +49,23 @@ pub spec fn left_of_spread(messages: Count, minutes: Positive, elapsed: Int) -> 
   messages * min(max(minutes - elapsed, 0), minutes) / minutes
 }
 
+pub spec fn Mailing.is_cut_off_before(self, minute: Int) -> Bool {
+  @cutoff is some(cutoff) and cutoff < minute
+}
+
+// The batch has the campaign and the cutoff of one of these mailings.
+pub spec fn is_from(batch: Batch, mailings: [Mailing]) -> Bool {
+  any mailing in mailings { mailing.has_made(batch) }
+}
+
+spec fn Mailing.has_made(self, batch: Batch) -> Bool {
+  @campaign == batch.campaign
+    and (@cutoff else -1) == (batch.cutoff.map(minute => Int(minute)) else -1)
+}
+
 // How many of its messages are still to come when this minute begins.
 spec fn Mailing.left_at(self, minute: Int) -> Int {
+  if @is_cut_off_before(minute) { return 0 }
   left_of_spread(@messages, @minutes, minute - @start)
 }
 
@@ -81,7 +96,10 @@ pub fn Schedule.new(mailings: [Mailing]) -> Schedule {
 
 // Queues the mail that's due by the end of this minute.
 pub fn Schedule.release(edit self, now: Minute, edit queue: Queue) {
-  proved require now == @clock and queue.is_all_before(now + 1)
+  proved require now == @clock and queue.is_all_before(now + 1) and queue.clock() <= now
+
+  claim queue.has_grown_from(old queue)
+  claim every batch in queue.arrivals_since(old queue) { is_from(batch, @mailings) }
 
   // Each message is queued in the minute that it's due, and is marked with that minute.
   claim @clock == now + 1 and queue.is_all_before(now + 1)
@@ -115,7 +133,7 @@ pub fn Schedule.release(edit self, now: Minute, edit queue: Queue) {
 
 // Queues this minute's share of each running mailing, and drops those that have nothing left.
 fn queue_due(edit mailings: List<Running>, now: Minute, edit queue: Queue) {
-  proved require queue.is_all_before(now + 1)
+  proved require queue.is_all_before(now + 1) and queue.clock() <= now
   proved require every each in mailings { each.left == each.mailing.left_at(now) }
 
   claim every each in mailings { each.left == each.mailing.left_at(now + 1) }
@@ -125,6 +143,11 @@ fn queue_due(edit mailings: List<Running>, now: Minute, edit queue: Queue) {
 
   claim every end: Int {
     if end > now { left_in(mailings, end) == left_in(old mailings, end) }
+  }
+
+  claim queue.has_grown_from(old queue)
+  claim every batch in queue.arrivals_since(old queue) {
+    any each in old mailings { each.mailing.has_made(batch) }
   }
 
   claim queue.tally.total() + mailings.sum(each => each.left)
