@@ -71,15 +71,20 @@ Ramp: &warmup.Ramp{
 	Lowest: 50, Highest: 5000, Growth: 0.1, Cut: 0.5, BounceLimit: 0.05, RestDays: 3,
 },
 ```
+If a newsletter goes stale, give its campaign a cutoff, which is a minute of the plan. Whatever hasn't been taken by the start of that minute expires, even if it hasn't been queued yet.
+```go
+saleEnds := 18 * warmup.Hour
+plan.Campaigns[1].Cutoff = &saleEnds
+```
 hosts/go/plan.go and report.go describe every field. A bad plan gives an error that wraps `ErrInvalidPlan` and names the fault.
 
-Time grows with the routes times the minutes, and with the batches, of which a campaign has up to one a minute for each provider, however many messages it has. Ninety days of hourly campaigns from 4 addresses to 10 providers take about a second. A year from 8 to 20, sampled hourly, takes about 10 seconds and 1 GB. Each route also reads through all the campaigns once, which shows with hundreds of providers: four weeks of hourly campaigns take 2 seconds to 200 of them, and 17 to 800.
+Time grows with the routes times the minutes, and with the batches, of which a campaign has up to one a minute for each provider, however many messages it has. Ninety days of hourly campaigns from 4 addresses to 10 providers take about a second. A year from 8 to 20, sampled hourly, takes about 10 seconds and 1 GB, with or without cutoffs. Each route also reads through all the campaigns once, which shows with hundreds of providers: four weeks of hourly campaigns take 2 seconds to 200 of them, and 17 to 800.
 
 Memory grows with the campaigns, the samples, the ramps' steps and the batches that are waiting. A hundred campaigns that each back up for four weeks at 10 providers take 2 GB. `Play` has no limit on memory, and can't be canceled.
 
 ## What happens in a minute
 1. **Each provider updates its opinion.** It keeps a hidden score for each address. A delivery earns a point, a bounce costs points at once, and a complaint costs them after a delay. Some of the score fades each midnight.
-2. **Mail that's due is queued,** and mail that has waited for its whole lifetime expires. At midnight, a route with a ramp judges the day that has ended. Its allowance steps back if too many newsletters bounced. Otherwise it grows if some hour used all of it, unless it stepped back that day or is still resting.
+2. **Mail that's due is queued,** and mail that has waited for its whole lifetime expires. So does all that's left of a campaign whose cutoff has come, wherever it stands in the queue. At midnight, a route with a ramp judges the day that has ended. Its allowance steps back if too many newsletters bounced. Otherwise it grows if some hour used all of it, unless it stepped back that day or is still resting.
 3. **The sender offers batches:** password resets, then receipts, then newsletters, each oldest first. An address keeps within its pace, and its newsletters within the day's warm-up limit and the hour's allowance, if it has a ramp.
 4. **The provider takes what its hourly limit allows,** and defers the rest. That limit rises in a straight line with the score, from the cold limit to the warm one. Each message adds its campaign's rates to running totals for its route and kind, and bounces or draws a complaint when one of them reaches the next whole number.
 5. **The sender reacts to each reply.** A deferral halves the address's pace and silences it for a while. A minute that used the whole pace with no deferral raises it. If a route with a ramp has offered a newsletter in this clock hour, a deferral also steps its allowance back, and stops its newsletters for the rest of the hour. NOTES.md has a ramp's exact rules.
@@ -96,7 +101,9 @@ These hold for every run that returns a report.
 - **The sender keeps to its warm-up.** On each route and each day, the newsletters that are delivered or bounced add up to no more than the plan's limit for that day.
 - **A route keeps to its allowance.** With a ramp, no batch of newsletters is larger than the allowance less the newsletters taken in that clock hour, and none is offered later in an hour in which a deferral stepped the route back. So no hour takes more than the highest allowance, or defers two of a route's batches of newsletters. A ramp never holds back urgent mail.
 - **An allowance follows only the settings, the clock and its route's replies.** It starts where the plan says for that provider, moves by the ramp's rules and in no other way, and stays between the lowest and the highest. So a score or a complaint can reach it only by changing a reply. A route's steps in the report are just that start and those changes, in order, with their minutes and reasons, and a route with no ramp has none.
-- **Mail expires on time.** It's queued in the minute that the plan says, leaves each queue oldest first, and expires when its lifetime is up and not before. Nothing is offered after that, and the longest delay in the report's outcomes, and in each route's, is shorter than the lifetime.
+- **Mail expires on time.** Unless a cutoff takes it first, it's queued in the minute that the plan says, leaves each queue oldest first, and expires when its lifetime is up and not before. Nothing is offered after that, and the longest delay in the report's outcomes, and in each route's, is shorter than the lifetime.
+- **No newsletter is offered in or after the minute of its campaign's cutoff.** None is still waiting then, and the mail that the campaign hadn't queued is counted as expired in that minute.
+- **A cutoff removes only its own campaign's mail.** Each minute takes out of a queue just the batches whose own campaign's cutoff has come or whose lifetime is up, and what the provider takes from the front. The rest keep their order, their size and their age. These two go by the campaign that a batch is marked with. That it's marked with the right one, among those of its route and kind, is only tested.
 - **A provider keeps to its hourly limits.** It takes as much of each batch as fits, that hour, under both the address's limit at its present score and the warm limit, and no more. No clock hour's mail from all the addresses adds up to more than the warm limit.
 - **Bounces and complaints follow the rates, however the mail is cut up.** Each route's count of bounces of each kind is the sum of the bounce rates of the messages that the provider took, rounded down. An address's complaints, counting those still on their way, are the sum of the complaint rates of its delivered messages, rounded down for each kind. A batch with a rate of 0 draws none.
 - **A complaint counts once, when its delay is up.** In every minute, and in each sample of the report, the complaints that have come in are just those drawn by mail that was delivered at least the provider's delay ago. Each costs its own address and the others once, in the minute that it comes in. Apart from that, a score starts where the plan says, and moves only by its deliveries, its bounces and each midnight's fade, between 0 and full trust.
@@ -105,11 +112,11 @@ These hold for every run that returns a report.
 It's also proved that `play` never loops forever, and that the median, percentiles and longest delay are right for the delays that were recorded. The compiler checks that it reads no clock, random numbers or anything else outside its plan.
 
 ## What's only tested
-The proofs stop at the Stet library's report. Plain tests cover the Go package, including that each number crosses it unchanged, and that goroutines playing one plan get the same report. They also cover that good plans are accepted, that bad ones (bad ramps among them) are refused with the right errors, and that the same mail takes at most 12 times as long from 2000 addresses as from 20.
+The proofs stop at the Stet library's report. Plain tests cover the Go package, including that each number crosses it unchanged, and that goroutines playing one plan get the same report. They also cover that good plans are accepted, that bad ones (bad ramps and cutoffs among them) are refused with the right errors, that the same mail takes at most 12 times as long from 2000 addresses as from 20, and that a cutoff in every minute makes a plan with a long queue take at most 5 times as long.
 
-The rest of the report is compared, on random plans, with a slow model that follows each message by itself (tests/). Some of those plans last a few busy hours. Others last up to six weeks, with complaint delays, lifetimes and backoffs of days, and a warm-up limit for each day. Ramps are tried on the busy ones, and on plans of up to a week with a newsletter each day. They have a few hundred messages, three addresses and two providers at most. That comparison is the only check, beyond examples, of:
+The rest of the report is compared, on random plans, with a slow model that follows each message by itself (tests/). Some of those plans last a few busy hours. Others last up to six weeks, with complaint delays, lifetimes and backoffs of days, and a warm-up limit for each day. Ramps and cutoffs are tried on the busy ones, and on plans of up to a week with a newsletter each day. They have a few hundred messages, three addresses and two providers at most. That comparison is the only check, beyond examples, of:
 - the order of an address's campaigns that tie
-- that each batch is given its own campaign's rates
+- that each batch is given its own campaign's rates and cutoff
 - recording each message's delay, adding those up over the routes, and their mean
 - the order of the holdups, and that none is listed twice
 - when samples are taken, and their reputation, hourly limit, deferrals, counts and ages
