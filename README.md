@@ -80,7 +80,7 @@ hosts/go/plan.go and report.go describe every field. A bad plan gives an error t
 
 Time grows with the routes times the minutes, and with the batches, of which a campaign has up to one a minute for each provider, however many messages it has. Ninety days of hourly campaigns from 4 addresses to 10 providers take about a second. A year from 8 to 20, sampled hourly, takes about 10 seconds and 1 GB, with or without cutoffs. Each route also reads through all the campaigns once, which shows with hundreds of providers: four weeks of hourly campaigns take 2 seconds to 200 of them, and 17 to 800.
 
-Memory grows with the campaigns, the samples, the ramps' steps and the batches that are waiting. A hundred campaigns that each back up for four weeks at 10 providers take 2 GB. `Play` has no limit on memory, and can't be canceled.
+Memory grows with the campaigns, the samples, the ramps' steps and the batches that are waiting. One that's cut off keeps its memory until the mail ahead of it has gone. A hundred campaigns that each back up for four weeks at 10 providers take 2 GB. `Play` has no limit on memory, and can't be canceled.
 
 ## What happens in a minute
 1. **Each provider updates its opinion.** It keeps a hidden score for each address. A delivery earns a point, a bounce costs points at once, and a complaint costs them after a delay. Some of the score fades each midnight.
