@@ -92,22 +92,25 @@ Memory grows with the campaigns, the samples, the ramps' steps and the batches t
 So although urgent mail goes first, newsletters can still delay it. They use up the hour's limit, set off backoffs and draw complaints. To tell those delays from the ones that urgent mail would have had anyway, every plan is also played without its newsletters.
 
 ## What's proved
-These hold for every run that returns a report.
-- **Every message is counted once.** For each kind, the queued, delivered, bounced and expired messages add up to the number in the plan, both in the report's outcomes and in each route's. There's one route for each provider and address, in the plan's order. Each of the four counts, with newsletters and without, is that of the queues that it covers. A queue's count of queued messages is exactly what's waiting in it.
-- **Urgent mail goes first.** A provider is offered a newsletter only when no address has a reset or a receipt ready for it, and a receipt only when none has a reset ready. No minute ends with urgent mail still ready. Ready means that it's queued, and its address is neither backing off nor out of pace.
-- **No mail is passed over.** Within a kind, the oldest batch that may go is offered first, and a tie goes to the address that's first in the plan. No minute ends with a newsletter that the pace, the warm-up and the ramp would have let go, and a batch is as large as they allow.
-- **Pacing follows only replies.** All through a run, an address's pace and backoff are a fixed function of its pacing in the plan and of the provider's replies to it, with their minutes. That includes the pace that it starts at, and the pace in each sample of the report. So a score can reach them only by changing a reply.
-- **The sender keeps to its pace.** No batch is larger than what's left of the minute's pace, and no minute's batches add up to more than the max pace. A deferral never raises the pace, and silences the address for at least its first backoff and at most its longest.
+These hold for every run that returns a report. A *route* is the mail from one address to one provider, and has a queue for each kind. A *batch* is one campaign's mail from one minute on a route, or the part of it that's offered.
+
+The rules on cutoffs and rates share a gap. They go by the campaign that a batch is marked with, and by the rates that the provider was handed for that campaign. That the mark is the right one, and that those rates are the plan's, is only tested.
+
+- **Every message is counted once.** For each kind, the queued, delivered, bounced and expired messages add up to the number in the plan, both in the report's outcomes and in each route's. There's one route for each provider and address, in the plan's order. Each of the four counts, with newsletters and without, is added up from the right queues, and the queued messages are exactly those still waiting.
+- **Urgent mail goes first.** A provider is offered a newsletter only when no address has a reset or a receipt ready for it, and a receipt only when none has a reset ready. No minute ends with urgent mail still ready. Ready means that it's queued, and its address is neither backing off nor out of pace. So one address's newsletters can still go while another's urgent mail waits.
+- **No mail is passed over.** Within a kind, a provider is offered the oldest batch that may go, and a tie goes to the address that's first in the plan. No minute ends with a newsletter that the pace, the warm-up and the ramp would have let go, and a batch is as large as they allow.
+- **Pacing follows only replies.** All through a run, a route's pace and backoff depend only on its address's pacing in the plan, the provider's replies on that route, and when they came. That includes the pace that it starts at, and the pace in each sample of the report. So a score can reach them only by changing a reply.
+- **Each route keeps to its pace.** No batch is larger than what's left of the minute's pace, and a route's batches in one minute add up to no more than the max pace. A deferral never raises the pace, and silences that route for at least the first backoff and at most the longest. An address is paced separately for each provider, so with three providers it can send three times its max pace.
 - **The sender keeps to its warm-up.** On each route and each day, the newsletters that are delivered or bounced add up to no more than the plan's limit for that day.
-- **A route keeps to its allowance.** With a ramp, no batch of newsletters is larger than the allowance less the newsletters taken in that clock hour, and none is offered later in an hour in which a deferral stepped the route back. So no hour takes more than the highest allowance, or defers two of a route's batches of newsletters. A ramp never holds back urgent mail.
+- **A route keeps to its allowance.** With a ramp, no batch of newsletters is larger than the allowance less the newsletters taken in that clock hour, and none is offered later in an hour in which a deferral stepped the route back. So in one clock hour, no more of a route's newsletters are taken than the highest allowance, and at most one batch of them is deferred. A ramp never holds back urgent mail.
 - **An allowance follows only the settings, the clock and its route's replies.** It starts where the plan says for that provider, moves by the ramp's rules and in no other way, and stays between the lowest and the highest. So a score or a complaint can reach it only by changing a reply. A route's steps in the report are just that start and those changes, in order, with their minutes and reasons, and a route with no ramp has none.
 - **Mail expires on time.** Unless a cutoff takes it first, it's queued in the minute that the plan says, leaves each queue oldest first, and expires when its lifetime is up and not before. Nothing is offered after that, and the longest delay in the report's outcomes, and in each route's, is shorter than the lifetime.
 - **No newsletter is offered in or after the minute of its campaign's cutoff.** None is still waiting then, and the mail that the campaign hadn't queued is counted as expired in that minute.
-- **A cutoff removes only its own campaign's mail.** Each minute takes out of a queue just the batches whose own campaign's cutoff has come or whose lifetime is up, and what the provider takes from the front. The rest keep their order, their size and their age. These two go by the campaign that a batch is marked with. That it's marked with the right one, among those of its route and kind, is only tested.
+- **A cutoff removes only its own campaign's mail.** Each minute takes out of a queue just the batches whose own campaign's cutoff has come or whose lifetime is up, and what the provider takes from the front. The rest keep their order, their size and their age.
 - **A provider keeps to its hourly limits.** It takes as much of each batch as fits, that hour, under both the address's limit at its present score and the warm limit, and no more. No clock hour's mail from all the addresses adds up to more than the warm limit.
-- **Bounces and complaints follow the rates, however the mail is cut up.** Each route's count of bounces of each kind is the sum of the bounce rates of the messages that the provider took, rounded down. An address's complaints, counting those still on their way, are the sum of the complaint rates of its delivered messages, rounded down for each kind. A batch with a rate of 0 draws none.
+- **Bounces and complaints follow the rates, however the mail is cut up.** Each route's count of bounces of each kind is the sum of the bounce rates of the messages that the provider took, rounded down. A route's complaints, counting those still on their way, are the sum of the complaint rates of its delivered messages, rounded down for each kind. A batch with a rate of 0 draws none.
 - **A complaint counts once, when its delay is up.** In every minute, and in each sample of the report, the complaints that have come in are just those drawn by mail that was delivered at least the provider's delay ago. Each costs its own address and the others once, in the minute that it comes in. Apart from that, a score starts where the plan says, and moves only by its deliveries, its bounces and each midnight's fade, between 0 and full trust.
-- **Newsletters are blamed only for what they did.** The run without them has the same urgent mail in the same minutes, and the same settings. A holdup's minutes are just those that end with a message still waiting that the provider had taken by then in that run, and its peak is the most such messages. Each route and urgent kind that has such a minute has a holdup.
+- **Newsletters are blamed only for what they did.** The run without them has the same urgent mail in the same minutes, and the same settings. An urgent message is held up if it's still waiting at the end of a minute, when that run's provider had already taken it. The report has a holdup for just the routes and kinds where that happens, with just those minutes, and the most messages that were held up at once.
 
 It's also proved that `play` never loops forever, and that the median, percentiles and longest delay are right for the delays that were recorded. The compiler checks that it reads no clock, random numbers or anything else outside its plan.
 
