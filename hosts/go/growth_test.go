@@ -30,18 +30,19 @@ func busyPlan(addresses, minutes int) Plan {
 	return plan
 }
 
-// timeToPlay is in the processor's time, so that other programs on the machine hardly change it.
-func timeToPlay(t *testing.T, plan Plan) time.Duration {
-	used := func() time.Duration {
-		var usage syscall.Rusage
-		if err := syscall.Getrusage(syscall.RUSAGE_SELF, &usage); err != nil {
-			t.Fatal(err)
-		}
-		return time.Duration(usage.Utime.Nano() + usage.Stime.Nano())
+// timeUsed is the processor's time, so that other programs on the machine hardly change it.
+func timeUsed() time.Duration {
+	var usage syscall.Rusage
+	if err := syscall.Getrusage(syscall.RUSAGE_SELF, &usage); err != nil {
+		panic(err)
 	}
-	before := used()
+	return time.Duration(usage.Utime.Nano() + usage.Stime.Nano())
+}
+
+func timeToPlay(t *testing.T, plan Plan) time.Duration {
+	before := timeUsed()
 	mustPlay(t, plan)
-	return used() - before
+	return timeUsed() - before
 }
 
 // The two plans of each pair have the same mail, and the same routes times minutes. The one with

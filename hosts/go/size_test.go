@@ -31,6 +31,22 @@ func largePlan(days, addresses, providers int) Plan {
 	return plan
 }
 
+// roomyPlan has no mail yet. Its providers take 100,000 messages an hour, whatever they think of it.
+func roomyPlan(minutes, addresses, providers int) Plan {
+	plan := Plan{Minutes: minutes, SampleMinutes: Day, Lifetimes: [3]int{30, 2 * Day, 3 * Day}}
+	for n := range addresses {
+		pacing := Pacing{StartingPace: 100, MaxPace: 1000, PaceStep: 5, FirstBackoff: 1, MaxBackoff: 30}
+		plan.Addresses = append(plan.Addresses, Address{Name: fmt.Sprint("a", n), Pacing: pacing})
+	}
+	for n := range providers {
+		plan.Providers = append(plan.Providers, Provider{
+			Name: fmt.Sprint("p", n), ColdHourlyLimit: 100_000, WarmHourlyLimit: 100_000, FullTrust: 1000,
+			ComplaintDelay: Hour,
+		})
+	}
+	return plan
+}
+
 func expectAllCounted(t *testing.T, report *Report, eachKind int) {
 	t.Helper()
 	for _, outcome := range report.Outcomes {

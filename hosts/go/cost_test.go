@@ -1,0 +1,97 @@
+//go:build linux
+
+package warmup
+
+import (
+	"bytes"
+	"encoding/gob"
+	"fmt"
+	"log"
+	"os"
+	"os/exec"
+	"strings"
+	"testing"
+	"time"
+)
+
+// cost is what a plan took in a process of its own, where no other test's memory is counted.
+type cost struct {
+	Time   time.Duration
+	PeakKB int
+}
+
+func (c cost) String() string { return fmt.Sprintf("%v and %d MB", c.Time, c.PeakKB/1024) }
+
+// costOf runs the test binary again, and TestMain plays the plan there.
+func costOf(t *testing.T, plan Plan) (measured cost) {
+	t.Helper()
+	var in, out bytes.Buffer
+	if err := gob.NewEncoder(&in).Encode(plan); err != nil {
+		t.Fatal(err)
+	}
+	child := exec.Command(os.Args[0])
+	child.Env = append(os.Environ(), "WARMUP_MEASURE=1")
+	child.Stdin, child.Stdout, child.Stderr = &in, &out, os.Stderr
+	if err := child.Run(); err != nil {
+		t.Fatal(err)
+	}
+	if err := gob.NewDecoder(&out).Decode(&measured); err != nil {
+		t.Fatal(err)
+	}
+	return measured
+}
+
+func TestMain(m *testing.M) {
+	if os.Getenv("WARMUP_MEASURE") == "" {
+		os.Exit(m.Run())
+	}
+	var plan Plan
+	check(gob.NewDecoder(os.Stdin).Decode(&plan))
+	check(gob.NewEncoder(os.Stdout).Encode(measure(plan)))
+}
+
+func measure(plan Plan) cost {
+	before := timeUsed()
+	_, err := Play(plan)
+	check(err)
+	return cost{Time: timeUsed() - before, PeakKB: statusKB("VmHWM")}
+}
+
+func statusKB(field string) (size int) {
+	status, err := os.ReadFile("/proc/self/status")
+	check(err)
+	_, rest, _ := strings.Cut(string(status), field+":")
+	_, err = fmt.Sscan(rest, &size)
+	check(err)
+	return size
+}
+
+func check(err error) {
+	if err != nil {
+		log.Fatal(err)
+	}
+}
+
+func expectLittleMoreCost(t *testing.T, few, many Plan) {
+	t.Helper()
+	fewCost, manyCost := costOf(t, few), costOf(t, many)
+	t.Logf("few took %v, and many took %v", fewCost, manyCost)
+	if manyCost.Time > 5*fewCost.Time || manyCost.PeakKB > 2*fewCost.PeakKB {
+		t.Error("that's over five times the time, or twice the memory")
+	}
+}
+
+func TestACampaignCostsNothingAtOtherProviders(t *testing.T) {
+	receiptsTo := func(providers int) Plan {
+		plan := roomyPlan(Day, 1, providers)
+		for n := range 144_000 {
+			plan.Campaigns = append(plan.Campaigns, Campaign{
+				Kind: Receipt, Address: "a0", Start: n / 100, Minutes: 1,
+				Recipients: map[string]int{plan.Providers[n%providers].Name: 1},
+			})
+		}
+		expectEqual(t, mustPlay(t, plan).Outcomes[Receipt].Tally, Tally{Delivered: 144_000})
+		return plan
+	}
+	expectLittleMoreCost(t, receiptsTo(3), receiptsTo(400))
+}
