@@ -7,6 +7,7 @@ import (
 	"encoding/gob"
 	"fmt"
 	"log"
+	"math/rand"
 	"os"
 	"os/exec"
 	"strings"
@@ -94,4 +95,32 @@ func TestACampaignCostsNothingAtOtherProviders(t *testing.T) {
 		return plan
 	}
 	expectLittleMoreCost(t, receiptsTo(3), receiptsTo(400))
+}
+
+// The same random campaigns are dealt out among few routes, and then among many. The plan is short,
+// so that the routes themselves cost little.
+func TestCampaignsCostOnlyOnTheirOwnRoutes(t *testing.T) {
+	dealtAmong := func(addresses, providers int) Plan {
+		plan, random := roomyPlan(20, addresses, providers), rand.New(rand.NewSource(1))
+		for range 60_000 {
+			campaign := Campaign{
+				Kind: Kind(random.Intn(3)), Address: plan.Addresses[random.Intn(addresses)].Name,
+				Start: random.Intn(10), Minutes: 1 + random.Intn(10),
+				BounceRate: random.Float64(), ComplaintRate: random.Float64(), Recipients: map[string]int{},
+			}
+			for range random.Intn(4) {
+				campaign.Recipients[plan.Providers[random.Intn(providers)].Name] = random.Intn(4)
+			}
+			if campaign.Kind == Newsletter && random.Intn(2) == 0 {
+				campaign.Cutoff = minute(campaign.Start + 1 + random.Intn(10))
+			}
+			plan.Campaigns = append(plan.Campaigns, campaign)
+		}
+		return plan
+	}
+	for _, many := range [][2]int{{1, 2000}, {2000, 3}, {60, 60}} {
+		t.Run(fmt.Sprintf("%d addresses and %d providers", many[0], many[1]), func(t *testing.T) {
+			expectLittleMoreCost(t, dealtAmong(1, 3), dealtAmong(many[0], many[1]))
+		})
+	}
 }
