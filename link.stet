@@ -83,11 +83,10 @@ pub fn Link.new(plan: Plan, provider: Provider) -> Link {
   claim every at, address in plan.addresses { result.receiver.has_starting_score(at, address.name) }
 
   addresses = plan.addresses.map(address => address.name)
-  qualities = plan.campaigns.map(campaign => campaign.quality)
   outboxes =
     List.filled_by(plan.addresses.size, at => outbox_for(plan, plan.addresses[at], provider.name))
 
-  Link { sender: Sender(outboxes), receiver: Receiver.new(provider, addresses, qualities) }
+  Link { sender: Sender(outboxes), receiver: Receiver.new(provider, addresses) }
 }
 
 fn outbox_for(plan: Plan, address: Address, provider: Str) -> Outbox {
@@ -135,17 +134,16 @@ fn mailings_for(plan: Plan, provider: Str, address: Str, kind: Kind) -> List<Mai
 }
 
 // Call this for each minute in turn, from 0.
-pub fn Link.play_minute(edit self, now: Minute) {
-  proved require now == @receiver.clock
+pub fn Link.play_minute(edit self, plan: Plan, now: Minute) {
+  proved require now == @receiver.clock and @carries(plan, @receiver.provider.name)
 
   claim @receiver.clock == now + 1 and identical(@receiver.provider, old @receiver.provider)
 
   // The provider gets only what the sender has just chosen, so it gets urgent mail first.
-  claim before Receiver.receive(_, _, address, kind, campaign, messages) {
+  claim before Receiver.receive(_, _, address, kind, _, messages) {
     last Sender.next_offer returned some(offer)
       and offer.address == address
       and offer.kind == kind
-      and offer.batch.campaign == campaign
       and offer.batch.messages == messages
   }
 
@@ -155,14 +153,12 @@ pub fn Link.play_minute(edit self, now: Minute) {
       and minute - offer.batch.queued_at < (old @sender).outboxes[address].lanes[Int(kind)].lifetime
   }
 
-  // Nor is anything offered in or after the minute of the cutoff that the plan gives its campaign.
-  claim before Receiver.receive(_, minute, _, _, campaign, _) {
-    every plan: Plan, provider: Str {
-      if (old self).carries(plan, provider) {
-        campaign < plan.campaigns.size
-          and if plan.campaigns[campaign].cutoff is some(cutoff) { minute < cutoff }
-      }
-    }
+  // A batch has the rates that the plan gives its campaign, and is only offered before its cutoff.
+  claim before Receiver.receive(_, minute, _, _, quality, _) {
+    last Sender.next_offer returned some(offer)
+      and plan.campaigns.get(offer.batch.campaign) is some(campaign)
+      and quality == campaign.quality
+      and if campaign.cutoff is some(cutoff) { minute < cutoff }
   }
 
   // The sender hears each of the provider's replies, as it was given.
@@ -191,8 +187,8 @@ pub fn Link.play_minute(edit self, now: Minute) {
     invariant agree_on_replies(@sender, @receiver)
     decreases @sender.room(now)
 
-    reply =
-      @receiver.receive(now, offer.address, offer.kind, offer.batch.campaign, offer.batch.messages)
+    quality = plan.campaigns[offer.batch.campaign].quality
+    reply = @receiver.receive(now, offer.address, offer.kind, quality, offer.batch.messages)
     @sender.hear(offer, now, reply)
   }
 }

@@ -64,11 +64,10 @@ type Standing {
 // A sum of rates. Its whole numbers are handed out as they're reached, so only the rest is kept.
 type RunningTotal { remainder: Fraction = 0 } where remainder < whole
 
-// A provider during a run. Addresses and campaigns go by their positions in the plan.
+// A provider during a run. Addresses go by their positions in the plan.
 pub type Receiver {
   pub readonly provider: Provider,
   standings: List<Standing>,
-  qualities: List<ListQuality>,
   taken_this_hour: Size = 0,
   // They all have the same delay, so they're in the order that they fall due.
   pending: Deque<Complaints> = Deque(),
@@ -147,7 +146,7 @@ spec fn Receiver.complaints_drawn(self, address: Int) -> Int {
   @standings[address].complaints + due_in_all(@pending.items(), address)
 }
 
-pub fn Receiver.new(provider: Provider, addresses: [Text], campaigns: [ListQuality]) -> Receiver {
+pub fn Receiver.new(provider: Provider, addresses: [Text]) -> Receiver {
   proved require provider.is_valid()
 
   claim identical(result.provider, provider) and result.clock == 0 and result.answers.size == 0
@@ -158,7 +157,7 @@ pub fn Receiver.new(provider: Provider, addresses: [Text], campaigns: [ListQuali
     Standing { score: known?.score else 0 }
   })
 
-  Receiver { provider, standings, qualities: campaigns }
+  Receiver { provider, standings }
 }
 
 // Returns the address's score as a share of full trust, from 0 to 1.
@@ -227,16 +226,14 @@ pub fn Receiver.receive(
   now: Minute,
   address: Size,
   kind: Kind,
-  campaign: Size,
+  quality: ListQuality,
   messages: Count,
 ) -> Reply {
   proved require now + 1 == @clock
 
   claim @clock == old @clock
   claim result.delivered + result.bounced + result.deferred == messages
-  claim @answers
-    == old @answers
-      + [Answer { minute: now, address, kind, quality: @qualities[campaign], reply: result }]
+  claim @answers == old @answers + [Answer { minute: now, address, kind, quality, reply: result }]
 
   // It takes all that the hour's two limits leave room for, and no more.
   spec own_room = (old @provider).limit_at((old @standings)[address].score)
@@ -257,8 +254,8 @@ pub fn Receiver.receive(
   }
 
   // A clean list never pays for what another campaign left over.
-  claim if @qualities[campaign].bounce_rate == 0 { result.bounced == 0 }
-  claim if @qualities[campaign].complaint_rate == 0 {
+  claim if quality.bounce_rate == 0 { result.bounced == 0 }
+  claim if quality.complaint_rate == 0 {
     @complaints_drawn(address) == (old self).complaints_drawn(address)
   }
 
@@ -267,7 +264,6 @@ pub fn Receiver.receive(
   @taken_this_hour += taken
   @standings[address].taken_this_hour += taken
 
-  quality = @qualities[campaign]
   bounced = @standings[address].bounce_totals[Int(kind)].add(taken, quality.bounce_rate)
   delivered = taken - bounced
   count = @standings[address].complaint_totals[Int(kind)].add(delivered, quality.complaint_rate)

@@ -15,19 +15,13 @@ const wary = Provider {
 const stranger = 0
 const known = 1
 
-// The campaigns.
-const clean = 0
-const stale = 1
-const annoying = 2
+// The mailing lists.
+const clean = ListQuality { bounce_rate: 0, complaint_rate: 0 }
+const stale = ListQuality { bounce_rate: 100_000, complaint_rate: 0 }
+const annoying = ListQuality { bounce_rate: 0, complaint_rate: 20_000 }
 
 fn receiver_of(provider: Provider) -> Receiver {
-  campaigns = [
-    ListQuality { bounce_rate: 0, complaint_rate: 0 },
-    ListQuality { bounce_rate: 100_000, complaint_rate: 0 },
-    ListQuality { bounce_rate: 0, complaint_rate: 20_000 },
-  ]
-
-  var receiver = Receiver.new(provider, ["stranger", "known"], campaigns)
+  var receiver = Receiver.new(provider, ["stranger", "known"])
   receiver.start_minute(0)
   receiver
 }

@@ -73,8 +73,8 @@ pub fn Run.play(plan: Plan, provider: Provider) -> Run {
     // Each sample so far shows the minute that it was taken in.
     invariant timelines.size == plan.addresses.size and all_show(timelines, lookout.history)
 
-    actual.play_minute(now)
-    control.play_minute(now)
+    actual.play_minute(plan, now)
+    control.play_minute(quiet_plan, now)
     prove actual.has_played(plan, provider, now + 1)
     prove control.has_played(quiet_plan, provider, now + 1)
 
