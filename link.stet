@@ -1,11 +1,10 @@
 // The sender and one provider, minute by minute. This is the only place where the two meet.
 
-import ./counting { due_to, messages_on, planned_before }
-import ./plan { Campaign, Plan }
+import ./plan { Plan }
 import ./provider { Provider, Receiver }
 import ./rates { bounces_in, replies_to }
+import ./routing { Routing, are_planned }
 import ./sender/outbox { Address, Lane, Outbox }
-import ./sender/schedule { Mailing, all_end_by, due_before, total_of }
 import ./sender/sender { Sender }
 import ./units { Kind, Minute, by_kind }
 
@@ -51,86 +50,34 @@ spec fn outbox_carries(outbox: Outbox, plan: Plan, provider: Str, address: Addre
   }
 }
 
-spec fn are_planned(
-  mailings: [Mailing],
-  plan: Plan,
-  provider: Str,
-  address: Str,
-  kind: Kind,
-) -> Bool {
-  total_of(mailings) == messages_on(plan.campaigns, provider, address, kind)
-    and if plan.has_time_for_all() { all_end_by(mailings, plan.minutes) }
-    and have_cutoffs_of(mailings, plan.campaigns, kind)
-    and every end: Int {
-      due_before(mailings, end) == planned_before(plan.campaigns, provider, address, kind, end)
-    }
-}
-
-// Each mailing is of a campaign of this kind, and has that campaign's cutoff.
-spec fn have_cutoffs_of(mailings: [Mailing], campaigns: [Campaign], kind: Kind) -> Bool {
-  every mailing in mailings {
-    mailing.campaign < campaigns.size
-      and campaigns[mailing.campaign].kind == kind
-      and campaigns[mailing.campaign].cutoff == mailing.cutoff
-  }
-}
-
 // The plan has to have passed its check.
-pub fn Link.new(plan: Plan, provider: Provider) -> Link {
+pub fn Link.new(routing: Routing, provider: Provider) -> Link {
   proved require provider.is_valid()
 
-  claim result.has_played(plan, provider, 0)
-  claim every at, address in plan.addresses { result.receiver.has_starting_score(at, address.name) }
+  claim result.has_played(routing.plan, provider, 0)
+  claim every at, address in routing.plan.addresses {
+    result.receiver.has_starting_score(at, address.name)
+  }
 
+  plan = routing.plan
   addresses = plan.addresses.map(address => address.name)
-  outboxes =
-    List.filled_by(plan.addresses.size, at => outbox_for(plan, plan.addresses[at], provider.name))
+  outboxes = List.filled_by(
+    plan.addresses.size,
+    at => outbox_for(routing, plan.addresses[at], provider.name),
+  )
 
   Link { sender: Sender(outboxes), receiver: Receiver.new(provider, addresses) }
 }
 
-fn outbox_for(plan: Plan, address: Address, provider: Str) -> Outbox {
-  claim outbox_carries(result, plan, provider, address)
+fn outbox_for(routing: Routing, address: Address, provider: Str) -> Outbox {
+  claim outbox_carries(result, routing.plan, provider, address)
   claim result.heard.size == 0 and result.clock == 0
 
   lanes = by_kind(kind => {
-    Lane.new(mailings_for(plan, provider, address.name, kind), plan.lifetimes[Int(kind)])
+    Lane.new(routing.mailings(provider, address.name, kind), routing.plan.lifetimes[Int(kind)])
   })
 
   Outbox.new(address, provider, lanes)
-}
-
-fn mailings_for(plan: Plan, provider: Str, address: Str, kind: Kind) -> List<Mailing> {
-  claim are_planned(result, plan, provider, address, kind)
-
-  var mailings = List<Mailing>()
-  for at, campaign in plan.campaigns {
-    invariant every end: Int {
-      due_before(mailings, end)
-        == planned_before(plan.campaigns[..at], provider, address, kind, end)
-    }
-
-    if campaign.address != address or campaign.kind != kind { continue }
-
-    for n, recipients in campaign.recipients {
-      invariant every end: Int {
-        due_before(mailings, end)
-          == planned_before(plan.campaigns[..at], provider, address, kind, end)
-            + due_to(campaign, campaign.recipients[..n], provider, end)
-      }
-
-      if recipients.provider != provider { continue }
-      mailings.push(Mailing {
-        campaign: at,
-        start: campaign.start,
-        minutes: campaign.minutes,
-        messages: recipients.messages,
-        cutoff: campaign.cutoff,
-      })
-    }
-  }
-
-  mailings
 }
 
 // Call this for each minute in turn, from 0.

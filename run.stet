@@ -6,6 +6,7 @@ import ./holdup { Holdup, Lookout }
 import ./link { Link }
 import ./plan { Plan }
 import ./provider { Provider }
+import ./routing { Routing }
 import ./timeline { Timeline }
 import ./units { Kind, Minute }
 
@@ -50,21 +51,22 @@ spec fn all_show(timelines: [Timeline], history: [Twins]) -> Bool {
 }
 
 // The plan has to have passed its check.
-pub fn Run.play(plan: Plan, provider: Provider) -> Run {
-  proved require provider.is_valid() and plan.has_no_urgent_cutoffs()
+pub fn Run.play(routing: Routing, quiet: Routing, provider: Provider) -> Run {
+  proved require identical(quiet.plan, routing.plan.without_newsletters())
+  proved require provider.is_valid() and routing.plan.has_no_urgent_cutoffs()
 
-  claim if plan.has_time_for_all() { result.counts_all(plan, provider.name) }
-  claim result.follows(plan, provider)
-  claim result.is_truly_observed(plan, provider)
+  claim if routing.plan.has_time_for_all() { result.counts_all(routing.plan, provider.name) }
+  claim result.follows(routing.plan, provider)
+  claim result.is_truly_observed(routing.plan, provider)
 
-  quiet_plan = plan.without_newsletters()
-  var actual = Link.new(plan, provider), control = Link.new(quiet_plan, provider)
+  plan = routing.plan
+  var actual = Link.new(routing, provider), control = Link.new(quiet, provider)
   var timelines = List.filled_by(plan.addresses.size, at => Timeline.new(at))
   var lookout = Lookout.new(plan, provider)
 
   for now in 0..plan.minutes {
     invariant actual.has_played(plan, provider, now)
-    invariant control.has_played(quiet_plan, provider, now)
+    invariant control.has_played(quiet.plan, provider, now)
     invariant now == 0 or actual.sender.is_counted_by(now)
 
     // The lookout has seen each minute so far.
@@ -74,9 +76,9 @@ pub fn Run.play(plan: Plan, provider: Provider) -> Run {
     invariant timelines.size == plan.addresses.size and all_show(timelines, lookout.history)
 
     actual.play_minute(plan, now)
-    control.play_minute(quiet_plan, now)
+    control.play_minute(quiet.plan, now)
     prove actual.has_played(plan, provider, now + 1)
-    prove control.has_played(quiet_plan, provider, now + 1)
+    prove control.has_played(quiet.plan, provider, now + 1)
 
     lookout.compare(now, actual, control)
     extend_timelines(edit timelines, plan, now, actual, lookout.history)

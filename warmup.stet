@@ -4,6 +4,7 @@
 import ./counting { messages_of }
 import ./plan { Plan, PlanError }
 import ./report { Report }
+import ./routing { Routing }
 import ./run { Run }
 import ./units { Kind }
 
@@ -35,6 +36,9 @@ export fn play(plan: Plan) -> Report fails PlanError uses nothing {
 
   plan.check()
 
+  quiet_plan = plan.without_newsletters()
+  (routing, quiet) = (Routing.new(plan), Routing.new(quiet_plan))
+
   // Providers don't affect each other, so each is played to the end in turn.
-  Report.of(plan, plan.providers.map(provider => Run.play(plan, provider)))
+  Report.of(plan, plan.providers.map(provider => Run.play(routing, quiet, provider)))
 }
