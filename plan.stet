@@ -121,24 +121,47 @@ pub fn Plan.check(self) {
     every provider in @providers { provider.is_valid() }
   }
 
+  checker = Checker.new(self)
   for address in @addresses {
-    if @address_fault(address) is some(fault) { fail PlanError { name: address.name, fault } }
+    if checker.address_fault(address) is some(fault) {
+      fail PlanError { name: address.name, fault }
+    }
   }
 
   for provider in @providers {
-    if @provider_fault(provider) is some(fault) { fail PlanError { name: provider.name, fault } }
+    if checker.provider_fault(provider) is some(fault) {
+      fail PlanError { name: provider.name, fault }
+    }
   }
 
   // No listed name is shared, so a name that a campaign uses matches one at most.
-  prove every name: Str { @addresses_named(name) <= 1 }
-  prove every name: Str { @providers_named(name) <= 1 }
+  prove every name: Str { checker.addresses_named(name) <= 1 }
+  prove every name: Str { checker.providers_named(name) <= 1 }
 
   for campaign in @campaigns {
-    if @campaign_fault(campaign) is some(fault) { fail PlanError { name: campaign.name, fault } }
+    if checker.campaign_fault(campaign) is some(fault) {
+      fail PlanError { name: campaign.name, fault }
+    }
   }
 }
 
-fn Plan.address_fault(self, address: Address) -> Fault? {
+// Counts the plan's names once, so that looking one up doesn't take longer when there are more.
+type Checker { minutes: Positive, addresses: Map<Text, Int>, providers: Map<Text, Int> }
+
+fn Checker.new(plan: Plan) -> Checker {
+  claim result.minutes == plan.minutes
+  claim every name: Str {
+    result.addresses_named(name) == plan.addresses.count(address => address.name == name)
+      and result.providers_named(name) == plan.providers.count(provider => provider.name == name)
+  }
+
+  var addresses = Map<Text, Int>(), providers = Map<Text, Int>()
+  for address in plan.addresses { addresses.increment(address.name) }
+  for provider in plan.providers { providers.increment(provider.name) }
+  Checker { minutes: plan.minutes, addresses, providers }
+}
+
+fn Checker.address_fault(self, address: Address) -> Fault? {
   claim if result is none { @addresses_named(address.name) <= 1 }
 
   if @addresses_named(address.name) > 1 { return :duplicate_address }
@@ -148,7 +171,7 @@ fn Plan.address_fault(self, address: Address) -> Fault? {
 }
 
 // A lowest that's above the highest leaves no start within them.
-fn Plan.ramp_fault(self, ramp: Ramp) -> Fault? {
+fn Checker.ramp_fault(self, ramp: Ramp) -> Fault? {
   if not ramp.policy.allows(ramp.starting_allowance) { return :start_out_of_bounds }
 
   var listed = Set<Text>()
@@ -162,7 +185,7 @@ fn Plan.ramp_fault(self, ramp: Ramp) -> Fault? {
   none
 }
 
-fn Plan.provider_fault(self, provider: Provider) -> Fault? {
+fn Checker.provider_fault(self, provider: Provider) -> Fault? {
   claim if result is none { @providers_named(provider.name) <= 1 and provider.is_valid() }
 
   if @providers_named(provider.name) > 1 { return :duplicate_provider }
@@ -181,7 +204,7 @@ fn Plan.provider_fault(self, provider: Provider) -> Fault? {
 
 // A provider that's listed twice would have its mail spread unevenly, as two campaigns. An unknown
 // name or a late end would leave some of the campaign's messages out of the counts.
-fn Plan.campaign_fault(self, campaign: Campaign) -> Fault? {
+fn Checker.campaign_fault(self, campaign: Campaign) -> Fault? {
   claim if result is none {
     @addresses_named(campaign.address) > 0
       and campaign.start + campaign.minutes <= @minutes
@@ -206,10 +229,6 @@ fn Plan.campaign_fault(self, campaign: Campaign) -> Fault? {
   none
 }
 
-fn Plan.addresses_named(self, name: Str) -> Int {
-  @addresses.count(address => address.name == name)
-}
+fn Checker.addresses_named(self, name: Str) -> Int { @addresses.get(name) else 0 }
 
-fn Plan.providers_named(self, name: Str) -> Int {
-  @providers.count(provider => provider.name == name)
-}
+fn Checker.providers_named(self, name: Str) -> Int { @providers.get(name) else 0 }
