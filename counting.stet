@@ -69,7 +69,7 @@ pub spec fn due_to(campaign: Campaign, recipients: [Recipients], provider: Str, 
 
 spec fn messages_in(recipients: [Recipients]) -> Int { recipients.sum(each => each.messages) }
 
-spec fn messages_to(recipients: [Recipients], provider: Str) -> Int {
+pub spec fn messages_to(recipients: [Recipients], provider: Str) -> Int {
   recipients.sum(each => if each.provider == provider { each.messages } else { 0 })
 }
 

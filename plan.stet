@@ -146,7 +146,7 @@ pub fn Plan.check(self) {
 }
 
 // Counts the plan's names once, so that looking one up doesn't take longer when there are more.
-type Checker { minutes: Positive, addresses: Map<Text, Int>, providers: Map<Text, Int> }
+type Checker { minutes: Positive, addresses: Map<Text, Size>, providers: Map<Text, Size> }
 
 fn Checker.new(plan: Plan) -> Checker {
   claim result.minutes == plan.minutes
@@ -155,9 +155,9 @@ fn Checker.new(plan: Plan) -> Checker {
       and result.providers_named(name) == plan.providers.count(provider => provider.name == name)
   }
 
-  var addresses = Map<Text, Int>(), providers = Map<Text, Int>()
-  for address in plan.addresses { addresses.increment(address.name) }
-  for provider in plan.providers { providers.increment(provider.name) }
+  var addresses = Map<Text, Size>(), providers = Map<Text, Size>()
+  for address in plan.addresses { addresses.get_or_insert(address.name, 0) += 1 }
+  for provider in plan.providers { providers.get_or_insert(provider.name, 0) += 1 }
   Checker { minutes: plan.minutes, addresses, providers }
 }
 
@@ -229,6 +229,6 @@ fn Checker.campaign_fault(self, campaign: Campaign) -> Fault? {
   none
 }
 
-fn Checker.addresses_named(self, name: Str) -> Int { @addresses.get(name) else 0 }
+fn Checker.addresses_named(self, name: Str) -> Size { @addresses.get(name) else 0 }
 
-fn Checker.providers_named(self, name: Str) -> Int { @providers.get(name) else 0 }
+fn Checker.providers_named(self, name: Str) -> Size { @providers.get(name) else 0 }

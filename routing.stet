@@ -1,35 +1,91 @@
 // Sorts a plan's mail out by queue, once, so that no route has to read another's campaigns.
 
-import ./counting { due_to, messages_on, planned_before }
-import ./plan { Campaign, Plan }
+import ./counting { due_to, messages_on, messages_to, planned_before }
+import ./plan { Campaign, Plan, Recipients }
 import ./sender/schedule { Mailing, all_end_by, due_before, total_of }
 import ./units { Kind }
 
 pub type Routing { pub readonly plan: read Plan, by_queue: Map<QueueName, List<Mailing>> }
+  claim every name: QueueName {
+    are_planned(mailings_in(@by_queue, name), @plan, name.provider, name.address, name.kind)
+  }
 
 type QueueName { provider: Text, address: Text, kind: Kind }
 
-pub fn Routing.new(plan: Plan) -> Routing {
-  var by_queue = Map<QueueName, List<Mailing>>()
-  for at, campaign in plan.campaigns {
-    for recipients in campaign.recipients {
-      name = QueueName {
-        provider: recipients.provider,
-        address: campaign.address,
-        kind: campaign.kind,
-      }
+spec fn mailings_in(by_queue: Map<QueueName, List<Mailing>>, name: QueueName) -> [Mailing] {
+  by_queue.get(name) else []
+}
 
-      by_queue.get_or_insert(name, []).push(Mailing {
-        campaign: at,
-        start: campaign.start,
-        minutes: campaign.minutes,
-        messages: recipients.messages,
-        cutoff: campaign.cutoff,
-      })
+pub fn Routing.new(plan: Plan) -> Routing {
+  claim identical(result.plan, plan)
+
+  var by_queue = Map<QueueName, List<Mailing>>()
+  for at in 0..plan.campaigns.size {
+    invariant every name: QueueName { keep_to_plan(mailings_in(by_queue, name), plan, name.kind) }
+
+    invariant every name: QueueName {
+      total_of(mailings_in(by_queue, name))
+        == messages_on(plan.campaigns[..at], name.provider, name.address, name.kind)
     }
+
+    invariant every name: QueueName, end: Int {
+      due_before(mailings_in(by_queue, name), end)
+        == planned_before(plan.campaigns[..at], name.provider, name.address, name.kind, end)
+    }
+
+    add_campaign(edit by_queue, plan, at)
   }
 
   Routing { plan, by_queue }
+}
+
+// Gives the campaign at this position a mailing for each provider that it lists.
+fn add_campaign(edit by_queue: Map<QueueName, List<Mailing>>, plan: Plan, at: Size) {
+  proved require at < plan.campaigns.size
+  proved require every name: QueueName {
+    keep_to_plan(mailings_in(by_queue, name), plan, name.kind)
+  }
+
+  claim every name: QueueName { keep_to_plan(mailings_in(by_queue, name), plan, name.kind) }
+  claim every name: QueueName {
+    total_of(mailings_in(by_queue, name))
+      == total_of(mailings_in(old by_queue, name))
+        + messages_on([plan.campaigns[at]], name.provider, name.address, name.kind)
+  }
+
+  claim every name: QueueName, end: Int {
+    due_before(mailings_in(by_queue, name), end)
+      == due_before(mailings_in(old by_queue, name), end)
+        + planned_before([plan.campaigns[at]], name.provider, name.address, name.kind, end)
+  }
+
+  campaign = plan.campaigns[at]
+  Campaign { address, kind, start, minutes, cutoff, .. } = campaign
+  for n, Recipients { provider, messages } in campaign.recipients {
+    invariant every name: QueueName { keep_to_plan(mailings_in(by_queue, name), plan, name.kind) }
+    invariant every name: QueueName {
+      total_of(mailings_in(by_queue, name))
+        == total_of(mailings_in(old by_queue, name))
+          + if name.address == address and name.kind == kind {
+            messages_to(campaign.recipients[..n], name.provider)
+          } else {
+            0
+          }
+    }
+
+    invariant every name: QueueName, end: Int {
+      due_before(mailings_in(by_queue, name), end)
+        == due_before(mailings_in(old by_queue, name), end)
+          + if name.address == address and name.kind == kind {
+            due_to(campaign, campaign.recipients[..n], name.provider, end)
+          } else {
+            0
+          }
+    }
+
+    mailing = Mailing { campaign: at, start, minutes, messages, cutoff }
+    by_queue.get_or_insert(QueueName { provider, address, kind }, []).push(mailing)
+  }
 }
 
 // Returns the mail for one queue, in the plan's order.
@@ -47,11 +103,16 @@ pub spec fn are_planned(
   kind: Kind,
 ) -> Bool {
   total_of(mailings) == messages_on(plan.campaigns, provider, address, kind)
-    and if plan.has_time_for_all() { all_end_by(mailings, plan.minutes) }
-    and have_cutoffs_of(mailings, plan.campaigns, kind)
+    and keep_to_plan(mailings, plan, kind)
     and every end: Int {
       due_before(mailings, end) == planned_before(plan.campaigns, provider, address, kind, end)
     }
+}
+
+// Each mailing has its campaign's cutoff, and ends in time if the campaigns do.
+spec fn keep_to_plan(mailings: [Mailing], plan: Plan, kind: Kind) -> Bool {
+  have_cutoffs_of(mailings, plan.campaigns, kind)
+    and if plan.has_time_for_all() { all_end_by(mailings, plan.minutes) }
 }
 
 // Each mailing is of a campaign of this kind, and has that campaign's cutoff.
