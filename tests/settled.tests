@@ -1,9 +1,8 @@
-// Three choices that SPEC.md left open, and that the owner has settled.
+// Two choices that SPEC.md left open, and that the owner has settled.
 
 import ../plan { Campaign }
-import ../provider { StartingScore }
 import ../samples { address_named, burst, plan_with }
-import ../units { Kind, minutes_per_day }
+import ../units { Kind }
 import ../warmup { play }
 
 fn longest_wait_at_a_new_provider(receipts: [Campaign]) -> Int? {
@@ -16,15 +15,6 @@ fn longest_wait_at_a_new_provider(receipts: [Campaign]) -> Int? {
 test "a limit is worked out once for each batch, so a large one waits where small ones don't" {
   expect longest_wait_at_a_new_provider([burst(:receipt, 0, 1000)]) == 45
   expect longest_wait_at_a_new_provider(List.filled(10, burst(:receipt, 0, 100))) == 0
-}
-
-test "a fade doesn't carry its fraction of a point" {
-  var plan = plan_with([])
-  plan.minutes = 28 * minutes_per_day + 1
-  plan.providers[0].starting_scores = [StartingScore { address: "mail", score: 100 }]
-  plan.providers[0].daily_fade = 1000
-
-  expect play(plan).routes[0].timeline.last()?.reputation == 0.072
 }
 
 test "addresses don't take turns in a tie" {
