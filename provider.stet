@@ -73,6 +73,8 @@ pub type Receiver {
   pending: Deque<Complaints> = Deque(),
   // Every batch that it has answered in this run.
   pub readonly answers: ProofOnly<List<Answer>> = proof_only([]),
+  // The standings that each midnight found.
+  midnights: ProofOnly<List<List<Standing>>> = proof_only([]),
   // How many minutes have started.
   pub readonly clock: ProofOnly<Size> = proof_only(0),
 }
@@ -123,6 +125,7 @@ pub type Receiver {
       }
     }
   }
+  claim @midnights.size == max(@clock - 1, 0) / 1440
   // A score moves only when a minute starts or a batch is answered.
   claim every method {
     @clock > old @clock or @answers.size > old @answers.size or @standings == old @standings
@@ -139,6 +142,16 @@ pub spec fn Receiver.has_starting_score(self, at: Int, name: Str) -> Bool {
     } else {
       @standings[at].score == 0
     }
+}
+
+// The sum of each midnight's score times the daily fade, in millionths.
+spec fn fade_total(midnights: [List<Standing>], address: Int, daily_fade: Int) -> Int {
+  midnights.sum(standings => (standings.get(address)?.score else 0) * daily_fade)
+}
+
+// What fading is to have cost an address, over the whole run so far.
+spec fn Receiver.lost_to_fading(self, address: Int) -> Int {
+  fade_total(@midnights, address, @provider.daily_fade) / whole
 }
 
 // The complaints about an address that have come in, and those that are on their way.
@@ -186,18 +199,28 @@ pub fn Receiver.start_minute(edit self, now: Minute) {
 
   claim identical(@answers, old @answers) and @clock == now + 1
 
+  claim @midnights
+    == if now > 0 and now % 1440 == 0 { old @midnights + [old @standings] } else { old @midnights }
+
   // A score fades at each midnight, and then pays once for each complaint that has just come in.
   claim @standings.size == old @standings.size
   claim every at in 0..@standings.size {
     spec own = @standings[at].complaints - (old @standings)[at].complaints
     spec others = complaints_in(@standings) - complaints_in(old @standings) - own
-    spec kept = if now > 0 and now % 1440 == 0 { whole - @provider.daily_fade } else { whole }
     @standings[at].score == max(
-      (old @standings)[at].score * kept / whole
+      (old @standings)[at].score
+        - (@lost_to_fading(at) - (old self).lost_to_fading(at))
         - own * @provider.complaint_cost
         - others * @provider.shared_complaint_cost,
       0,
     )
+  }
+
+  // Fading never adds to a score, overdraws it, or takes a whole point more than that day's share.
+  claim every at in 0..@standings.size {
+    spec score = (old @standings)[at].score
+    spec lost = @lost_to_fading(at) - (old self).lost_to_fading(at)
+    0 <= lost <= score and lost * whole < score * @provider.daily_fade + whole
   }
 
   if now % minutes_per_hour == 0 {
@@ -206,6 +229,7 @@ pub fn Receiver.start_minute(edit self, now: Minute) {
   }
 
   if now > 0 and now % minutes_per_day == 0 {
+    @midnights = proof_only(@midnights + [old @standings])
     for edit standing in @standings { standing.fade(@provider.daily_fade) }
   }
 
@@ -231,7 +255,7 @@ pub fn Receiver.receive(
 ) -> Reply {
   proved require now + 1 == @clock
 
-  claim @clock == old @clock
+  claim @clock == old @clock and @midnights == old @midnights
   claim result.delivered + result.bounced + result.deferred == messages
   claim @answers == old @answers + [Answer { minute: now, address, kind, quality, reply: result }]
 

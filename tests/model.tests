@@ -88,12 +88,21 @@ fn all_messages(plan: Plan, provider: Provider) -> List<Message> {
   )
 }
 
-fn Model.update_scores(edit self, now: Int) {
-  for at, edit address in @addresses {
-    if now > 0 and now % 1440 == 0 {
-      address.score = address.score * (1_000_000 - @provider.daily_fade) / 1_000_000
-    }
+// What an address loses in this many midnights. Each finds the score that the minute before left.
+fn Model.lost_to_fading(self, at: Int, midnights: Int) -> Int {
+  scores = List.filled_by(midnights, day => @history[day * 1440 + 1439][at].score)
+  scores.sum(score => score * @provider.daily_fade) / 1_000_000
+}
 
+fn Model.update_scores(edit self, now: Int) {
+  if now > 0 and now % 1440 == 0 {
+    for at in 0..@addresses.size {
+      lost = @lost_to_fading(at, now / 1440) - @lost_to_fading(at, now / 1440 - 1)
+      @addresses[at].score -= lost
+    }
+  }
+
+  for at, edit address in @addresses {
     for message in @messages {
       if not message.draws_complaint or message.left_at + @provider.complaint_delay != now {
         continue
