@@ -30,6 +30,8 @@
 13. No newsletter is offered in or after the minute of its campaign's cutoff.
 14. A cutoff removes only its own campaign's mail. All other waiting mail keeps its order and its
     age.
+15. A score's losses to fading, over the whole run, are the sum of each midnight's score times the
+    daily fade, rounded down.
 
 ## Other rules that a user would notice
 - Urgent mail is "ready" when it's in the queue and its own address may send to that provider, which
@@ -54,8 +56,12 @@
 - A provider works out its limit and the score once for each batch, so a batch's size matters. One
   campaign of 1000 can wait where ten of 100 wouldn't, and at full trust a batch's deliveries can
   make up for its bounces.
-- A score is rounded down at each midnight, and the fraction isn't carried. So any fade costs at
-  least a point a day: a score of 100 that fades by 0.1% a day is 72 after four weeks.
+- Each address has a running total of fade with each provider, in exact millionths. It starts at 0,
+  and lasts for the whole run, even when the score reaches 0 or full trust. It never carries between
+  addresses or providers, or between a run and its twin without newsletters.
+- Each midnight, before that minute's complaints, adds the score times the daily fade to that total.
+  The score loses the total's whole points, and the fraction stays for the next midnight. So a score
+  of 100 that fades by 0.1% a day is 98 after four weeks.
 - Only the first of a run of deferrals halves the pace, which is rounded up. A batch that's taken
   whole ends the run. Bounces don't slow the sender, and it never hears of complaints.
 - The warm-up limit counts the newsletters that were delivered or bounced, and not deferred ones.

@@ -14,12 +14,12 @@ gentle: 500 to each provider, and 15% more every day
 Newsletters begin to delay receipts to Coldmail on day 12 at 09:12.
 
                    delivered  bounced  expired  queued  p95 wait  longest  if no newsletters
-  password resets      27905        0       95       0     0 min   29 min              0 min
-         receipts     139720      280        0       0     0 min   60 min              0 min
-      newsletters     444219     4485  1231296       0   320 min  584 min                  -
+  password resets      27876        0      124       0     0 min   29 min              0 min
+         receipts     139720      280        0       0     0 min   61 min              0 min
+      newsletters     444219     4485  1231296       0   321 min  622 min                  -
 
   Coldmail  shop@example.com  trust        ▂▂▂▂▂▂▂▂▂▃▃▃▃▃▃▃▃▃▃▃▃▃▃▃▃▃▃▃▃▃▃▃▃▃▃▃▃▃▃▃▃▃▃▃▃▃▃▃▃▃▃▃▃▃▃▃
-                              urgent wait  ······················█·▄·▄·▇·▇·▇·▇·▄·▇·▇▄▄▂▇▇▄▄▄▄▄▄▄▄▇▄
+                              urgent wait  ······················▇·▇·▄·█·▇·█·▇·▄·█▇▄▄▄▄▇▄▇▇▄▄█▄▄▄█▇
 ```
 
 The last of them, `ramp`, lets each provider's replies set its hourly allowance. It delivers 1,238,494 newsletters and loses 6 resets, and also prints:
@@ -83,7 +83,7 @@ Time grows with the routes times the minutes, and with the batches, of which a c
 Memory grows with the campaigns, the samples, the ramps' steps and the batches that are waiting. One that's cut off keeps its memory until the mail ahead of it has gone. A hundred campaigns that each back up for four weeks at 10 providers take 2 GB. `Play` has no limit on memory, and can't be canceled.
 
 ## What happens in a minute
-1. **Each provider updates its opinion.** It keeps a hidden score for each address. A delivery earns a point, a bounce costs points at once, and a complaint costs them after a delay. Some of the score fades each midnight.
+1. **Each provider updates its opinion.** It keeps a hidden score for each address. A delivery earns a point, a bounce costs points at once, and a complaint costs them after a delay. Some of the score fades each midnight, and a fraction of a point is carried to the next.
 2. **Mail that's due is queued,** and mail that has waited for its whole lifetime expires. So does all that's left of a campaign whose cutoff has come, wherever it stands in the queue. At midnight, a route with a ramp judges the day that has ended. Its allowance steps back if too many newsletters bounced. Otherwise it grows if some hour used all of it, unless it stepped back that day or is still resting.
 3. **The sender offers batches:** password resets, then receipts, then newsletters, each oldest first. An address keeps within its pace, and its newsletters within the day's warm-up limit and the hour's allowance, if it has a ramp.
 4. **The provider takes what its hourly limit allows,** and defers the rest. That limit rises in a straight line with the score, from the cold limit to the warm one. Each message adds its campaign's rates to running totals for its route and kind, and bounces or draws a complaint when one of them reaches the next whole number.
@@ -110,6 +110,7 @@ The rules on cutoffs and rates share a gap. They go by the campaign that a batch
 - **A provider keeps to its hourly limits.** It takes as much of each batch as fits, that hour, under both the address's limit at its present score and the warm limit, and no more. No clock hour's mail from all the addresses adds up to more than the warm limit.
 - **Bounces and complaints follow the rates, however the mail is cut up.** Each route's count of bounces of each kind is the sum of the bounce rates of the messages that the provider took, rounded down. A route's complaints, counting those still on their way, are the sum of the complaint rates of its delivered messages, rounded down for each kind. A batch with a rate of 0 draws none.
 - **A complaint counts once, when its delay is up.** In every minute, and in each sample of the report, the complaints that have come in are just those drawn by mail that was delivered at least the provider's delay ago. Each costs its own address and the others once, in the minute that it comes in. Apart from that, a score starts where the plan says, and moves only by its deliveries, its bounces and each midnight's fade, between 0 and full trust.
+- **A score fades by what the plan says.** Its losses to fading, over the whole run, are the sum of each midnight's score times the daily fade, rounded down. No midnight adds to a score, or takes a whole point more than its own share.
 - **Newsletters are blamed only for what they did.** The run without them has the same urgent mail in the same minutes, and the same settings. An urgent message is held up if it's still waiting at the end of a minute, when that run's provider had already taken it. The report has a holdup for just the routes and kinds where that happens, with just those minutes, and the most messages that were held up at once.
 
 It's also proved that `play` never loops forever, and that the median, percentiles and longest delay are right for the delays that were recorded. The compiler checks that it reads no clock, random numbers or anything else outside its plan.

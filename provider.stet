@@ -27,7 +27,7 @@ pub data Provider {
   shared_complaint_cost: Count,
   // The minutes from a delivery to its complaint.
   complaint_delay: Positive,
-  // The share of each score that's forgotten at midnight.
+  // The share of each score that's forgotten at midnight. A fraction of a point is carried.
   daily_fade: Fraction,
 }
 
@@ -56,6 +56,7 @@ type Standing {
   score: Count,
   taken_this_hour: Size = 0,
   complaints: Size = 0,
+  fade_total: RunningTotal = RunningTotal {},
   // For each kind, in Kind's order.
   bounce_totals: [RunningTotal; 3] = [RunningTotal {}; 3],
   complaint_totals: [RunningTotal; 3] = [RunningTotal {}; 3],
@@ -106,6 +107,10 @@ pub type Receiver {
       @standings[address].complaint_totals[Int(kind)].remainder
         == complaint_total(@answers, address, kind) % whole
     }
+  }
+  claim every address in 0..@standings.size {
+    @standings[address].fade_total.remainder
+      == fade_total(@midnights, address, @provider.daily_fade) % whole
   }
   // The complaints that have come in are those about mail that's at least the delay old.
   claim every address in 0..@standings.size {
@@ -235,8 +240,10 @@ pub fn Receiver.start_minute(edit self, now: Minute) {
 
   prove complaints_in(@standings) == complaints_in(old @standings)
   prove every at in 0..@standings.size {
-    spec kept = if now > 0 and now % 1440 == 0 { whole - @provider.daily_fade } else { whole }
-    @standings[at].score == (old @standings)[at].score * kept / whole
+    spec total = fade_total(@midnights, at, @provider.daily_fade)
+    @standings[at].score
+        == (old @standings)[at].score - (total / whole - (old self).lost_to_fading(at))
+      and @standings[at].fade_total.remainder == total % whole
       and @standings[at].complaints == (old @standings)[at].complaints
   }
 
@@ -348,19 +355,20 @@ fn Receiver.room(self, address: Size) -> Size {
 
 fn Standing.fade(edit self, share: Fraction) {
   claim @score <= old @score
-  claim self == Standing { ..old self, score: @score }
-    and @score == old @score * (whole - share) / whole
+  claim self == Standing { ..old self, score: @score, fade_total: @fade_total }
+  claim (old @score - @score) * whole + @fade_total.remainder
+    == old @fade_total.remainder + old @score * share
 
-  @score = @score * (whole - share) / whole
+  @score -= @fade_total.add(@score, share)
 }
 
 fn Standing.adjust_score(edit self, points: Int, full_trust: Positive) {
   @score = (@score + points).clamp(0, full_trust)
 }
 
-// Adds the rate once for each message, and returns how many whole numbers that reaches.
-fn RunningTotal.add(edit self, messages: Count, rate: Fraction) -> Count {
-  total = @remainder + messages * rate
+// Adds the rate that many times, and returns how many whole numbers that reaches.
+fn RunningTotal.add(edit self, times: Count, rate: Fraction) -> Count {
+  total = @remainder + times * rate
   @remainder = total % whole
   total / whole
 }

@@ -77,7 +77,7 @@ type Provider struct {
 	ComplaintCost       int
 	SharedComplaintCost int     // What a complaint costs each of the sender's other addresses.
 	ComplaintDelay      int     // The minutes from a delivery to its complaint.
-	DailyFade           float64 // The share of each score that's forgotten at midnight.
+	DailyFade           float64 // The share of each score that's forgotten at midnight. A fraction of a point is carried.
 }
 
 // Campaign is mail that's queued evenly over Minutes, beginning at Start. It has to end within the plan.
