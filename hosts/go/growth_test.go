@@ -99,3 +99,22 @@ func TestCutoffsCostLittleInALongQueue(t *testing.T) {
 		t.Errorf("cutoffs made it take %d times as long", with/without)
 	}
 }
+
+func TestLongCampaignsCostLittleMoreThanShortOnes(t *testing.T) {
+	timeIfTheyLast := func(minutes int) time.Duration {
+		plan := roomyPlan(365*Day, 1, 10)
+		for range 2000 {
+			plan.Campaigns = append(plan.Campaigns, Campaign{
+				Kind: Newsletter, Address: "a0", Minutes: minutes, Recipients: toEachProvider(plan, 100),
+			})
+		}
+		before := timeUsed()
+		expectEqual(t, mustPlay(t, plan).Outcomes[Newsletter].Tally, Tally{Delivered: 2_000_000})
+		return timeUsed() - before
+	}
+	short, long := timeIfTheyLast(100), timeIfTheyLast(365*Day)
+	t.Logf("short campaigns took %v, and long ones took %v", short, long)
+	if long > 5*short {
+		t.Errorf("long campaigns took %d times as long", long/short)
+	}
+}

@@ -47,6 +47,14 @@ func roomyPlan(minutes, addresses, providers int) Plan {
 	return plan
 }
 
+func toEachProvider(plan Plan, messages int) map[string]int {
+	recipients := map[string]int{}
+	for _, provider := range plan.Providers {
+		recipients[provider.Name] = messages
+	}
+	return recipients
+}
+
 func expectAllCounted(t *testing.T, report *Report, eachKind int) {
 	t.Helper()
 	for _, outcome := range report.Outcomes {
