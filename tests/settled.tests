@@ -1,7 +1,8 @@
-// Two choices that SPEC.md left open, and that the owner has settled.
+// Choices that SPEC.md left open, and that the owner has settled.
 
 import ../plan { Campaign }
 import ../samples { address_named, burst, plan_with }
+import ../sender/queue { Tally }
 import ../units { Kind }
 import ../warmup { play }
 
@@ -24,4 +25,14 @@ test "addresses don't take turns in a tie" {
   plan.addresses.push(address_named("shop"))
 
   expect play(plan).routes.map(route => route.outcomes[0].tally.delivered) == [100, 0]
+}
+
+test "of two campaigns that tie, the one that started first goes first" {
+  var late = Campaign { ..burst(:newsletter, 300, 6), minutes: 360 }
+  late.quality.bounce_rate = 1_000_000
+  var plan = plan_with([late, Campaign { ..burst(:newsletter, 0, 11), minutes: 660 }])
+  (plan.minutes, plan.lifetimes[Int(Kind.newsletter)]) = (660, 1)
+  (plan.providers[0].cold_hourly_limit, plan.providers[0].warm_hourly_limit) = (1, 1)
+
+  expect play(plan).outcomes[Int(Kind.newsletter)].tally == Tally { delivered: 11, expired: 6 }
 }

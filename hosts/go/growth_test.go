@@ -4,6 +4,7 @@ package warmup
 
 import (
 	"fmt"
+	"math/rand"
 	"syscall"
 	"testing"
 	"time"
@@ -116,5 +117,36 @@ func TestLongCampaignsCostLittleMoreThanShortOnes(t *testing.T) {
 	t.Logf("short campaigns took %v, and long ones took %v", short, long)
 	if long > 5*short {
 		t.Errorf("long campaigns took %d times as long", long/short)
+	}
+}
+
+// The same random campaigns queue one message a minute, and then are stretched over the weeks. Each
+// message is a batch either way. Their queues also have a campaign that's busy in every minute.
+func TestIdleMinutesCostACampaignNothing(t *testing.T) {
+	for _, most := range []int{2, 20, 200} {
+		planOf := func(stretch func(messages int) int) Plan {
+			plan, random := roomyPlan(90*Day, 1, 1), rand.New(rand.NewSource(1))
+			for n := range 400_000 / (most + 20) {
+				messages := random.Intn(most + 1)
+				campaign := Campaign{
+					Kind: Kind(n % 3), Address: "a0", Start: random.Intn(30 * Day),
+					Minutes: max(stretch(messages), 1), Recipients: toEachProvider(plan, messages),
+				}
+				if n < 3 {
+					campaign.Start, campaign.Minutes, campaign.Recipients["p0"] = 0, plan.Minutes, plan.Minutes
+				} else if campaign.Kind == Newsletter && n%2 == 0 {
+					campaign.Cutoff = minute(campaign.Start + campaign.Minutes)
+				}
+				plan.Campaigns = append(plan.Campaigns, campaign)
+			}
+			return plan
+		}
+		random := rand.New(rand.NewSource(2))
+		short := timeToPlay(t, planOf(func(messages int) int { return messages }))
+		long := timeToPlay(t, planOf(func(int) int { return Day + random.Intn(59*Day) }))
+		t.Logf("with up to %d messages, short campaigns took %v, and long ones took %v", most, short, long)
+		if long > 5*short {
+			t.Errorf("with up to %d messages, long campaigns took %d times as long", most, long/short)
+		}
 	}
 }
