@@ -25,9 +25,8 @@ pub data Address {
 
 // The mail of one kind.
 pub type Lane { schedule: Schedule, pub readonly queue: Queue, pub readonly lifetime: Positive }
-  // Every message of its mailings is still to come, or is in exactly one of the queue's counts.
-  claim total_of(@schedule.mailings) == @schedule.to_come() + @queue.tally.total()
-  // Its mail has joined the queue in the minutes that its mailings say.
+  // Its mail has joined the queue in the minutes that its mailings say, and each message that has
+  // is in exactly one of the queue's counts.
   claim @queue.is_all_before(@clock()) and @queue.tally.total() == due_before(@mailings(), @clock())
   claim every end: Int {
     if end <= @clock() {
@@ -95,6 +94,8 @@ fn Lane.start_minute(edit self, now: Minute) {
 
   @schedule.release(now, edit @queue)
   @queue.cut_off(now)
+  prove queued_before(@queue.arrivals, now + 1 - @lifetime) == @past_lifetime()
+  prove (old self).past_lifetime() <= @past_lifetime()
   @queue.expire(now, @lifetime)
 }
 

@@ -2,6 +2,7 @@
 
 part proofs/schedule
 
+import hint
 import ../units { Count, Minute, Positive }
 import ./queue { Batch, Queue, Tally, queued_before }
 
@@ -14,29 +15,40 @@ pub data Mailing {
   cutoff: Minute? = none,
 } where if cutoff is some(minute) { minute > start }
 
-// A mailing that has started, and how much of it hasn't been queued yet.
-type Running { mailing: Mailing, left: Count }
+// A mailing's next turn to queue some mail.
+type Turn {
+  // The mailing's position in the schedule.
+  at: Size,
+  minute: Size,
+  // How much of the mailing hasn't been queued yet.
+  left: Count,
+}
+
+// A mailing rests if its next turn is further off than this. Passing over it for this many minutes
+// costs less than a trip through the heap.
+const short_gap = 16
 
 pub type Schedule {
-  // In order of their starts. Those before `started` are running or over.
+  // In order of their starts, which is also the order in which they queue a minute's mail.
   pub readonly mailings: List<Mailing>,
-  started: Size = 0,
-  running: List<Running> = [],
+  // These turns are looked at in each minute, and are in the order of their mailings.
+  running: List<Turn> = [],
+  // These cost nothing until their minute comes.
+  resting: Heap<Turn>,
   // How many minutes have been released.
   pub readonly clock: ProofOnly<Size> = proof_only(0),
 }
-  claim @started <= @mailings.size
-  claim every running in @running { @mailings.has(running.mailing) }
-  claim are_in_order(@mailings)
-  claim every mailing in @mailings[@started..] { mailing.start >= @clock }
-  claim every running in @running { running.left == running.mailing.left_at(@clock) }
-  claim @to_come() == total_of(@mailings) - due_before(@mailings, @clock)
-  // The mailings that have been dropped from `running` had nothing left.
-  claim every end: Int {
-    if end >= @clock {
-      left_in(@running, end) == left_of(@mailings[..@started], end)
-    }
+  claim are_in_order(@mailings) and are_in_place(@running) and is_heap(@resting.items(), is_sooner)
+  // Each mailing that has mail left has one turn, which is the next minute that it has any due.
+  claim are_right(@running, @mailings, @clock) and are_right(@resting.items(), @mailings, @clock)
+  claim (every turn in @running { turn.left > 0 })
+    and every turn in @resting.items() { turn.left > 0 }
+  claim every at in 0..@mailings.size {
+    turns_of(@running, at) + turns_of(@resting.items(), at)
+      == if @mailings[at].left_at(@clock) > 0 { 1 } else { 0 }
   }
+
+fn is_sooner(one: Turn, other: Turn) -> Bool { one.minute < other.minute }
 
 // How many messages are still to come, of some that are spread evenly over these minutes.
 pub spec fn left_of_spread(messages: Count, minutes: Positive, elapsed: Int) -> Int {
@@ -74,9 +86,24 @@ pub spec fn due_before(mailings: [Mailing], end: Int) -> Int {
   mailings.sum(mailing => mailing.messages - mailing.left_at(end))
 }
 
-// The messages that haven't been queued yet.
-pub spec fn Schedule.to_come(self) -> Int {
-  @mailings[@started..].sum(mailing => mailing.messages) + @running.sum(running => running.left)
+// The batches that these mailings queue in this minute, in their order.
+pub spec fn due_in(mailings: [Mailing], minute: Minute) -> [Batch] {
+  opaque
+  mailings.flat_map(mailing => mailing.due_in(minute))
+}
+
+spec fn Mailing.due_in(self, minute: Minute) -> [Batch] {
+  messages = @left_at(minute) - @left_at(minute + 1)
+  if messages <= 0 { return [] }
+
+  [
+    Batch {
+      campaign: @campaign,
+      queued_at: u32(minute),
+      messages: u32(messages),
+      cutoff: @cutoff.map(cutoff => u32(cutoff)),
+    },
+  ]
 }
 
 pub spec fn total_of(mailings: [Mailing]) -> Int { mailings.sum(mailing => mailing.messages) }
@@ -87,16 +114,31 @@ pub spec fn all_end_by(mailings: [Mailing], end: Int) -> Bool {
 
 pub fn Schedule.new(mailings: [Mailing]) -> Schedule {
   claim is_permutation(result.mailings, mailings)
-  claim result.to_come() == total_of(mailings) and total_of(result.mailings) == total_of(mailings)
+  claim total_of(result.mailings) == total_of(mailings)
 
   claim result.clock == 0
 
-  Schedule { mailings: mailings.sorted_by(mailing => mailing.start) }
+  sorted = mailings.sorted_by(mailing => mailing.start)
+  var resting = Heap<Turn>()
+  for at, mailing in sorted {
+    invariant is_heap(resting.items(), is_sooner) and are_right(resting.items(), sorted, 0)
+    invariant every n in 0..sorted.size {
+      turns_of(resting.items(), n) == if n < at and sorted[n].messages > 0 { 1 } else { 0 }
+    }
+
+    if mailing.messages == 0 { continue }
+    resting.push(Turn { at, minute: mailing.start, left: mailing.messages }, is_sooner)
+  }
+
+  Schedule { mailings: sorted, resting }
 }
 
 // Queues the mail that's due by the end of this minute.
 pub fn Schedule.release(edit self, now: Minute, edit queue: Queue) {
   proved require now == @clock and queue.is_all_before(now + 1) and queue.clock() <= now
+
+  // Each mailing queues just its share of the minute, in one batch, and they go in their order.
+  claim queue.arrivals == old queue.arrivals + due_in(@mailings, now)
 
   claim queue.has_grown_from(old queue)
   claim every batch in queue.arrivals_since(old queue) { is_from(batch, @mailings) }
@@ -113,74 +155,148 @@ pub fn Schedule.release(edit self, now: Minute, edit queue: Queue) {
   claim identical(queue.delays, old queue.delays)
 
   // Each message moves from here to the queue, and all of them have when the last mailing ends.
-  claim @to_come() + queue.tally.total() == old @to_come() + old queue.tally.total()
-  claim if all_end_by(@mailings, now + 1) { @to_come() == 0 }
+  claim queue.tally.total() - old queue.tally.total()
+    == due_before(@mailings, now + 1) - due_before(@mailings, now)
+  claim queued_before(queue.arrivals, now + 1) == queue.tally.total()
+  claim if all_end_by(@mailings, now + 1) { due_before(@mailings, now + 1) == total_of(@mailings) }
   claim identical(@mailings, old @mailings)
   claim queue.tally.bounced == old queue.tally.bounced
 
-  while @mailings.get(@started) is some(mailing) and mailing.start <= now {
-    @running.push(Running { mailing, left: mailing.messages })
-    @started += 1
+  // Most queues get nothing in most minutes, and skipping the calls saves much of a run's time.
+  if @resting.peek() is some(first) and first.minute <= now {
+    wake(edit @running, edit @resting, now)
   }
 
-  // Most queues get nothing in most minutes, and skipping the call saves much of a run's time.
-  if not @running.is_empty() { queue_due(edit @running, now, edit queue) }
-  @clock = proof_only(now + 1)
+  prove every turn in @resting.items() { turn.minute > now }
+  prove are_right(@running, @mailings, now) and are_right(@resting.items(), @mailings, now)
+  proof resting_have_nothing_due(@running, @resting.items(), @mailings, now)
+  proof turns_queue_all(@running, @mailings, @mailings.size, now)
+  proof due_in_adds_up(@mailings, now)
 
-  prove @running.sum(each => each.left) == left_in(@running, now + 1)
-  proof due_and_left(@mailings, @started, now + 1)
+  if not @running.is_empty() {
+    queue_due(@mailings, edit @running, now, edit queue)
+    proof finished_have_no_turn(@running, @mailings, now + 1)
+    set_aside(edit @running, edit @resting, now)
+  }
+
+  @clock = proof_only(now + 1)
 }
 
-// Queues this minute's share of each running mailing, and drops those that have nothing left.
-fn queue_due(edit mailings: List<Running>, now: Minute, edit queue: Queue) {
+// Puts the resting turns whose minute has come in their places among the running ones.
+fn wake(edit running: List<Turn>, edit resting: Heap<Turn>, now: Minute) {
+  proved require is_heap(resting.items(), is_sooner)
+
+  claim are_in_place(running) and is_heap(resting.items(), is_sooner)
+  claim every turn in resting.items() { turn.minute > now and (old resting).items().has(turn) }
+  claim every turn in running { (old running).has(turn) or (old resting).items().has(turn) }
+  claim every at: Int {
+    turns_of(running, at) + turns_of(resting.items(), at)
+      == turns_of(old running, at) + turns_of((old resting).items(), at)
+  }
+
+  hint.no_inline()
+  while resting.peek() is some(first) and first.minute <= now {
+    invariant every at: Int {
+      turns_of(running, at) + turns_of(resting.items(), at)
+        == turns_of(old running, at) + turns_of((old resting).items(), at)
+    }
+
+    decreases resting.size
+
+    running.push(first)
+    resting.pop(is_sooner)
+  }
+
+  running.sort_by_int(turn => turn.at)
+}
+
+// Queues the mail of each turn whose minute has come, and moves that turn on.
+fn queue_due(mailings: [Mailing], edit turns: List<Turn>, now: Minute, edit queue: Queue) {
   proved require queue.is_all_before(now + 1) and queue.clock() <= now
-  proved require every each in mailings { each.left == each.mailing.left_at(now) }
+  proved require are_right(turns, mailings, now) and every turn in turns { turn.left > 0 }
 
-  claim every each in mailings { each.left == each.mailing.left_at(now + 1) }
-  claim every each in mailings {
-    any was in old mailings { was.mailing == each.mailing }
-  }
-
-  claim every end: Int {
-    if end > now { left_in(mailings, end) == left_in(old mailings, end) }
-  }
-
+  claim are_right(turns, mailings, now + 1)
+  claim turns.size == old turns.size and every n, turn in turns { turn.at == (old turns)[n].at }
+  claim every at: Int { turns_of(turns, at) == turns_of(old turns, at) }
+  claim queue.arrivals == old queue.arrivals + queued_by(old turns, mailings, now)
   claim queue.has_grown_from(old queue)
-  claim every batch in queue.arrivals_since(old queue) {
-    any each in old mailings { each.mailing.has_made(batch) }
-  }
-
-  claim queue.tally.total() + mailings.sum(each => each.left)
-    == old queue.tally.total() + (old mailings).sum(each => each.left)
   claim queue.tally == Tally { ..old queue.tally, queued: queue.tally.queued }
   claim queue.is_all_before(now + 1) and identical(queue.delays, old queue.delays)
-  claim every end: Int {
-    if end <= now {
-      queued_before(queue.arrivals, end) == queued_before(old queue.arrivals, end)
+
+  hint.no_inline()
+  for n, edit turn in turns {
+    invariant queue.arrivals == old queue.arrivals + queued_by((old turns)[..n], mailings, now)
+    invariant queue.has_grown_from(old queue)
+
+    turn.queue_due(mailings[turn.at], now, edit queue)
+  }
+}
+
+fn Turn.queue_due(edit self, mailing: Mailing, now: Minute, edit queue: Queue) {
+  proved require queue.is_all_before(now + 1) and queue.clock() <= now
+  proved require @is_right(mailing, now) and @left > 0
+
+  claim @is_right(mailing, now + 1) and @at == old @at
+  claim queue.arrivals == old queue.arrivals + mailing.due_in(now)
+  claim queue.has_grown_from(old queue)
+  claim queue.tally == Tally { ..old queue.tally, queued: queue.tally.queued }
+  claim queue.is_all_before(now + 1) and identical(queue.delays, old queue.delays)
+
+  if @minute > now { return }
+
+  left = mailing.left_after(now)
+  queue.add(Batch {
+    campaign: mailing.campaign,
+    queued_at: u32(now),
+    messages: u32(@left - left),
+    cutoff: mailing.cutoff.map(minute => u32(minute)),
+  })
+
+  @left = left
+  if left > 0 { @minute = mailing.next_minute(now, left) }
+}
+
+// Drops the turns that have nothing left, and rests those that are a long way off.
+fn set_aside(edit running: List<Turn>, edit resting: Heap<Turn>, now: Minute) {
+  proved require are_in_place(running) and is_heap(resting.items(), is_sooner)
+
+  claim are_in_place(running) and is_heap(resting.items(), is_sooner)
+  claim every turn in running { turn.left > 0 and (old running).has(turn) }
+  claim every turn in resting.items() {
+    (old resting).items().has(turn) or turn.left > 0 and (old running).has(turn)
+  }
+
+  claim every at: Int {
+    turns_of(running, at) + turns_of(resting.items(), at)
+      == turns_of(unfinished(old running), at) + turns_of((old resting).items(), at)
+  }
+
+  hint.no_inline()
+  for n, turn in running {
+    invariant every at: Int {
+      turns_of(resting.items(), at)
+        == turns_of((old resting).items(), at) + running[..n].count(
+          each => each.at == at and each.left > 0 and each.minute > now + short_gap
+        )
     }
+
+    if turn.left > 0 and turn.minute > now + short_gap { resting.push(turn, is_sooner) }
   }
 
-  for edit running in mailings {
-    left = running.mailing.left_after(now)
-    if left < running.left {
-      queue.add(Batch {
-        campaign: running.mailing.campaign,
-        queued_at: u32(now),
-        messages: u32(running.left - left),
-        cutoff: running.mailing.cutoff.map(minute => u32(minute)),
-      })
+  running.retain(turn => turn.left > 0 and turn.minute <= now + short_gap)
+}
 
-      running.left = left
-    }
-  }
+// Returns the next minute in which it queues any of the messages that it has left after this one.
+fn Mailing.next_minute(self, now: Minute, left: Count) -> Size {
+  proved require now >= @start and left == @left_at(now + 1) and left > 0
 
-  spec all = mailings
-  mailings.retain(running => running.left > 0)
-  prove every end: Int {
-    if end > now { left_in(mailings, end) == left_in(old mailings, end) }
-  } by {
-    finished_have_nothing_left(all, now + 1, end)
-  }
+  claim result > now and @left_at(result) == left and @left_at(result + 1) < left
+
+  // Most mailings have mail in every minute, and this saves them a division.
+  if @messages >= @minutes { return now + 1 }
+
+  minute = @start + (@messages - left) * @minutes / @messages
+  min(minute, @cutoff else minute)
 }
 
 // This rounds down, so a mailing's first message is always queued in its first minute.
