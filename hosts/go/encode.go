@@ -17,12 +17,13 @@ import (
 // refuses a value that's out of range too, but can't say which field had it.
 type encoder struct {
 	pinner runtime.Pinner
-	place  string // What's being encoded, as in "campaign 'sale'".
+	names  map[string]C.warmup_Text // The addresses and providers that campaigns have named so far.
+	place  string                   // What's being encoded, as in "campaign 'sale'".
 	err    error
 }
 
 func (e *encoder) plan(plan Plan) C.warmup_Plan {
-	e.place = "the plan"
+	e.place, e.names = "the plan", map[string]C.warmup_Text{}
 	out := C.warmup_Plan{
 		minutes:        e.positive("Minutes", plan.Minutes),
 		sample_minutes: e.positive("SampleMinutes", plan.SampleMinutes),
@@ -106,7 +107,7 @@ func (e *encoder) campaign(campaign Campaign) C.warmup_Campaign {
 	out := C.warmup_Campaign{
 		name:    e.text(campaign.Name),
 		kind:    C.warmup_Kind(e.between("Kind", int(campaign.Kind), 0, int(Newsletter))),
-		address: e.text(campaign.Address),
+		address: e.name(campaign.Address),
 		start:   e.count("Start", campaign.Start),
 		minutes: e.positive("Minutes", campaign.Minutes),
 		quality: C.warmup_ListQuality{
@@ -121,7 +122,7 @@ func (e *encoder) campaign(campaign Campaign) C.warmup_Campaign {
 	providers := slices.Sorted(maps.Keys(campaign.Recipients))
 	recipients.data, recipients.size = encodeList(e, providers, func(provider string) C.warmup_Recipients {
 		messages := e.count("Recipients", campaign.Recipients[provider])
-		return C.warmup_Recipients{provider: e.text(provider), messages: messages}
+		return C.warmup_Recipients{provider: e.name(provider), messages: messages}
 	})
 	return out
 }
@@ -136,6 +137,16 @@ func encodeList[In, Out any](e *encoder, items []In, encode func(In) Out) (*Out,
 	}
 	e.pinner.Pin(&out[0])
 	return &out[0], C.size_t(len(out))
+}
+
+// name lays out each name once, since pinning a copy for every campaign is slow.
+func (e *encoder) name(name string) C.warmup_Text {
+	text, ok := e.names[name]
+	if !ok {
+		text = e.text(name)
+		e.names[name] = text
+	}
+	return text
 }
 
 func (e *encoder) text(text string) C.warmup_Text {
