@@ -162,7 +162,8 @@ pub fn Schedule.release(edit self, now: Minute, edit queue: Queue) {
   claim identical(@mailings, old @mailings)
   claim queue.tally.bounced == old queue.tally.bounced
 
-  // Most queues get nothing in most minutes, and skipping the calls saves much of a run's time.
+  // Most queues get nothing in most minutes, and most turns stay where they are. Skipping the
+  // calls then, and keeping the rare ones out of line, saves much of a run's time.
   if @resting.peek() is some(first) and first.minute <= now {
     wake(edit @running, edit @resting, now)
   }
@@ -176,7 +177,7 @@ pub fn Schedule.release(edit self, now: Minute, edit queue: Queue) {
   if not @running.is_empty() {
     queue_due(@mailings, edit @running, now, edit queue)
     proof finished_have_no_turn(@running, @mailings, now + 1)
-    set_aside(edit @running, edit @resting, now)
+    if not @running.all(turn => turn.is_soon(now)) { set_aside(edit @running, edit @resting, now) }
   }
 
   @clock = proof_only(now + 1)
@@ -223,7 +224,6 @@ fn queue_due(mailings: [Mailing], edit turns: List<Turn>, now: Minute, edit queu
   claim queue.tally == Tally { ..old queue.tally, queued: queue.tally.queued }
   claim queue.is_all_before(now + 1) and identical(queue.delays, old queue.delays)
 
-  hint.no_inline()
   for n, edit turn in turns {
     invariant queue.arrivals == old queue.arrivals + queued_by((old turns)[..n], mailings, now)
     invariant queue.has_grown_from(old queue)
@@ -256,6 +256,8 @@ fn Turn.queue_due(edit self, mailing: Mailing, now: Minute, edit queue: Queue) {
   if left > 0 { @minute = mailing.next_minute(now, left) }
 }
 
+fn Turn.is_soon(self, now: Minute) -> Bool { @left > 0 and @minute <= now + short_gap }
+
 // Drops the turns that have nothing left, and rests those that are a long way off.
 fn set_aside(edit running: List<Turn>, edit resting: Heap<Turn>, now: Minute) {
   proved require are_in_place(running) and is_heap(resting.items(), is_sooner)
@@ -280,10 +282,10 @@ fn set_aside(edit running: List<Turn>, edit resting: Heap<Turn>, now: Minute) {
         )
     }
 
-    if turn.left > 0 and turn.minute > now + short_gap { resting.push(turn, is_sooner) }
+    if turn.left > 0 and not turn.is_soon(now) { resting.push(turn, is_sooner) }
   }
 
-  running.retain(turn => turn.left > 0 and turn.minute <= now + short_gap)
+  running.retain(turn => turn.is_soon(now))
 }
 
 // Returns the next minute in which it queues any of the messages that it has left after this one.
