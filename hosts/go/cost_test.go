@@ -10,24 +10,31 @@ import (
 	"math/rand"
 	"os"
 	"os/exec"
+	"runtime"
 	"strings"
 	"testing"
 	"time"
 )
 
-// cost is what a plan took in a process of its own, where no other test's memory is counted.
+// trial is a plan to play in a process of its own, where no other test's memory is counted.
+type trial struct {
+	Plan    Plan
+	Replays int
+}
+
 type cost struct {
-	Time   time.Duration
-	PeakKB int
+	Time   time.Duration // Of the first play.
+	PeakKB int           // Of the first play.
+	HeldKB int           // After the last, with each report dropped and collected.
 }
 
 func (c cost) String() string { return fmt.Sprintf("%v and %d MB", c.Time, c.PeakKB/1024) }
 
 // costOf runs the test binary again, and TestMain plays the plan there.
-func costOf(t *testing.T, plan Plan) (measured cost) {
+func costOf(t *testing.T, trial trial) (measured cost) {
 	t.Helper()
 	var in, out bytes.Buffer
-	if err := gob.NewEncoder(&in).Encode(plan); err != nil {
+	if err := gob.NewEncoder(&in).Encode(trial); err != nil {
 		t.Fatal(err)
 	}
 	child := exec.Command(os.Args[0])
@@ -46,16 +53,26 @@ func TestMain(m *testing.M) {
 	if os.Getenv("WARMUP_MEASURE") == "" {
 		os.Exit(m.Run())
 	}
-	var plan Plan
-	check(gob.NewDecoder(os.Stdin).Decode(&plan))
-	check(gob.NewEncoder(os.Stdout).Encode(measure(plan)))
+	var trial trial
+	check(gob.NewDecoder(os.Stdin).Decode(&trial))
+	check(gob.NewEncoder(os.Stdout).Encode(trial.measure()))
 }
 
-func measure(plan Plan) cost {
+func (t trial) measure() cost {
 	before := timeUsed()
-	_, err := Play(plan)
+	t.play()
+	measured := cost{Time: timeUsed() - before, PeakKB: statusKB("VmHWM")}
+	for range t.Replays {
+		t.play()
+	}
+	measured.HeldKB = statusKB("VmRSS")
+	return measured
+}
+
+func (t trial) play() {
+	_, err := Play(t.Plan)
 	check(err)
-	return cost{Time: timeUsed() - before, PeakKB: statusKB("VmHWM")}
+	runtime.GC()
 }
 
 func statusKB(field string) (size int) {
@@ -75,7 +92,7 @@ func check(err error) {
 
 func expectLittleMoreCost(t *testing.T, few, many Plan) {
 	t.Helper()
-	fewCost, manyCost := costOf(t, few), costOf(t, many)
+	fewCost, manyCost := costOf(t, trial{Plan: few}), costOf(t, trial{Plan: many})
 	t.Logf("few took %v, and many took %v", fewCost, manyCost)
 	if manyCost.Time > 5*fewCost.Time || manyCost.PeakKB > 2*fewCost.PeakKB {
 		t.Error("that's over five times the time, or twice the memory")
@@ -123,4 +140,23 @@ func TestCampaignsCostOnlyOnTheirOwnRoutes(t *testing.T) {
 			expectLittleMoreCost(t, dealtAmong(1, 3), dealtAmong(many[0], many[1]))
 		})
 	}
+}
+
+func expectLittleHeld(t *testing.T, trial trial) {
+	t.Helper()
+	measured := costOf(t, trial)
+	t.Logf("the first play took %v, and the process ended up holding %d MB", measured, measured.HeldKB/1024)
+	if 2*measured.HeldKB > 3*measured.PeakKB {
+		t.Error("that's over one and a half times the first play's peak")
+	}
+}
+
+func TestPlayingAgainHoldsLittleMoreMemory(t *testing.T) {
+	t.Parallel()
+	plan := roomyPlan(90*Day, 8, 20)
+	plan.SampleMinutes, plan.Campaigns = Hour, largePlan(90, 8, 20).Campaigns
+	for n := range plan.Campaigns {
+		plan.Campaigns[n].Recipients = toEachProvider(plan, 1000)
+	}
+	expectLittleHeld(t, trial{Plan: plan, Replays: 12})
 }
