@@ -20,6 +20,8 @@ import (
 type trial struct {
 	Plan    Plan
 	Replays int
+	// Go moves a goroutine between threads as it likes. This is the worst that it can do.
+	OnNewThreads bool
 }
 
 type cost struct {
@@ -63,7 +65,11 @@ func (t trial) measure() cost {
 	t.play()
 	measured := cost{Time: timeUsed() - before, PeakKB: statusKB("VmHWM")}
 	for range t.Replays {
-		t.play()
+		if t.OnNewThreads {
+			onNewThread(t.play)
+		} else {
+			t.play()
+		}
 	}
 	measured.HeldKB = statusKB("VmRSS")
 	return measured
@@ -73,6 +79,18 @@ func (t trial) play() {
 	_, err := Play(t.Plan)
 	check(err)
 	runtime.GC()
+}
+
+// onNewThread leaves its thread alive, so that the next can't inherit its memory.
+func onNewThread(work func()) {
+	done := make(chan bool)
+	go func() {
+		runtime.LockOSThread()
+		work()
+		done <- true
+		select {}
+	}()
+	<-done
 }
 
 func statusKB(field string) (size int) {
@@ -159,4 +177,31 @@ func TestPlayingAgainHoldsLittleMoreMemory(t *testing.T) {
 		plan.Campaigns[n].Recipients = toEachProvider(plan, 1000)
 	}
 	expectLittleHeld(t, trial{Plan: plan, Replays: 12})
+}
+
+// An allocator treats blocks by their size, so each of these spends its memory in a different way.
+func TestNoKindOfMemoryIsKeptBetweenPlays(t *testing.T) {
+	t.Parallel()
+	oneLongTimeline, manyTimelines := roomyPlan(90*Day, 1, 1), roomyPlan(1000, 10, 20)
+	oneLongTimeline.SampleMinutes, manyTimelines.SampleMinutes = 1, 1
+
+	longQueues := roomyPlan(2*Day, 1, 5)
+	longQueues.Addresses[0].DailyNewsletters = []int{100}
+	for range 100 {
+		longQueues.Campaigns = append(longQueues.Campaigns, Campaign{
+			Kind: Newsletter, Address: "a0", Minutes: 2 * Day, Recipients: toEachProvider(longQueues, 2*Day),
+		})
+	}
+
+	manyRoutes := roomyPlan(5, 100, 60)
+	for _, address := range manyRoutes.Addresses {
+		manyRoutes.Campaigns = append(manyRoutes.Campaigns, newsletter(address.Name, 0, toEachProvider(manyRoutes, 1)))
+	}
+
+	for name, plan := range map[string]Plan{
+		"one long timeline": oneLongTimeline, "many timelines": manyTimelines,
+		"long queues": longQueues, "many routes": manyRoutes, "many campaigns": largePlan(14, 1, 40),
+	} {
+		t.Run(name, func(t *testing.T) { expectLittleHeld(t, trial{Plan: plan, Replays: 8, OnNewThreads: true}) })
+	}
 }
