@@ -12,6 +12,7 @@ import (
 	"errors"
 	"fmt"
 	"runtime"
+	"time"
 	"unsafe"
 )
 
@@ -36,6 +37,9 @@ func Play(plan Plan) (*Report, error) {
 	// The reason that a call stopped is kept by its thread.
 	runtime.LockOSThread()
 	defer runtime.UnlockOSThread()
+
+	// This runs once the heap below has been freed.
+	defer returnFreedMemory(time.Now())
 
 	// The library points into its heap, which therefore has to be in C's memory. Freeing the heap
 	// frees the result.
