@@ -53,3 +53,23 @@ func TestTheReadmeExampleRunsWithAndWithoutVendoring(t *testing.T) {
 	runGo(t, caller, "mod", "vendor")
 	expectEqual(t, runGo(t, caller, "run", "-mod=vendor", "."), output)
 }
+
+// The library is deleted once it's vendored, so the planner can't use any file that was left behind.
+func TestAVendoredCopyIsAllThatACallerNeeds(t *testing.T) {
+	t.Parallel()
+	library := t.TempDir()
+	if err := os.CopyFS(library, os.DirFS(".")); err != nil {
+		t.Fatal(err)
+	}
+	files := map[string]string{}
+	for _, path := range must(filepath.Glob("cmd/planner/*.go")) {
+		files[filepath.Base(path)] = string(must(os.ReadFile(path)))
+	}
+	caller := newCaller(t, library, files)
+
+	runGo(t, caller, "mod", "vendor")
+	if err := os.RemoveAll(library); err != nil {
+		t.Fatal(err)
+	}
+	expectEqual(t, runGo(t, caller, "run", "-mod=vendor", "."), runGo(t, ".", "run", "./cmd/planner"))
+}
