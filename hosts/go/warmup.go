@@ -8,7 +8,7 @@ package warmup
 import "C"
 
 import (
-	_ "embed"
+	"embed"
 	"errors"
 	"fmt"
 	"runtime"
@@ -16,10 +16,11 @@ import (
 	"unsafe"
 )
 
-// Go's build cache doesn't look at an archive in LDFLAGS, so this makes it notice a new one.
+// Nothing reads this, and the linker leaves it out. It makes `go mod vendor` copy the folder, and
+// Go's build cache notice when a file in it changes.
 //
-//go:embed lib/libwarmup.a
-var _ string
+//go:embed lib
+var _ embed.FS
 
 // ErrInvalidPlan is wrapped by each error that's the plan's fault.
 var ErrInvalidPlan = errors.New("invalid plan")
