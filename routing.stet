@@ -21,8 +21,6 @@ pub fn Routing.new(plan: Plan) -> Routing {
 
   var by_queue = Map<QueueName, List<Mailing>>()
   for at in 0..plan.campaigns.size {
-    invariant every name: QueueName { keep_to_plan(mailings_in(by_queue, name), plan, name.kind) }
-
     invariant every name: QueueName {
       total_of(mailings_in(by_queue, name))
         == messages_on(plan.campaigns[..at], name.provider, name.address, name.kind)

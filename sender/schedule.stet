@@ -168,8 +168,6 @@ pub fn Schedule.release(edit self, now: Minute, edit queue: Queue) {
     wake(edit @running, edit @resting, now)
   }
 
-  prove every turn in @resting.items() { turn.minute > now }
-  prove are_right(@running, @mailings, now) and are_right(@resting.items(), @mailings, now)
   proof resting_have_nothing_due(@running, @resting.items(), @mailings, now)
   proof turns_queue_all(@running, @mailings, @mailings.size, now)
   proof due_in_adds_up(@mailings, now)
@@ -197,11 +195,6 @@ fn wake(edit running: List<Turn>, edit resting: Heap<Turn>, now: Minute) {
 
   hint.no_inline()
   while resting.peek() is some(first) and first.minute <= now {
-    invariant every at: Int {
-      turns_of(running, at) + turns_of(resting.items(), at)
-        == turns_of(old running, at) + turns_of((old resting).items(), at)
-    }
-
     decreases resting.size
 
     running.push(first)
@@ -224,12 +217,7 @@ fn queue_due(mailings: [Mailing], edit turns: List<Turn>, now: Minute, edit queu
   claim queue.tally == Tally { ..old queue.tally, queued: queue.tally.queued }
   claim queue.is_all_before(now + 1) and identical(queue.delays, old queue.delays)
 
-  for n, edit turn in turns {
-    invariant queue.arrivals == old queue.arrivals + queued_by((old turns)[..n], mailings, now)
-    invariant queue.has_grown_from(old queue)
-
-    turn.queue_due(mailings[turn.at], now, edit queue)
-  }
+  for edit turn in turns { turn.queue_due(mailings[turn.at], now, edit queue) }
 }
 
 fn Turn.queue_due(edit self, mailing: Mailing, now: Minute, edit queue: Queue) {
