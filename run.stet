@@ -50,7 +50,7 @@ spec fn all_show(timelines: [Timeline], history: [Twins]) -> Bool {
   every at, timeline in timelines { timeline.shows(history, at) }
 }
 
-// The plan has to have passed its check.
+// The plan has to have passed its check. `quiet` has the same plan without its newsletters.
 pub fn Run.play(routing: Routing, quiet: Routing, provider: Provider) -> Run {
   proved require identical(quiet.plan, routing.plan.without_newsletters())
   proved require provider.is_valid() and routing.plan.has_no_urgent_cutoffs()
@@ -58,6 +58,11 @@ pub fn Run.play(routing: Routing, quiet: Routing, provider: Provider) -> Run {
   claim if routing.plan.has_time_for_all() { result.counts_all(routing.plan, provider.name) }
   claim result.follows(routing.plan, provider)
   claim result.is_truly_observed(routing.plan, provider)
+
+  // A link takes each batch's rates from the plan that it's handed.
+  claim before Link.play_minute(_, played, _) {
+    identical(played, routing.plan) or identical(played, quiet.plan)
+  }
 
   plan = routing.plan
   var actual = Link.new(routing, provider), control = Link.new(quiet, provider)
