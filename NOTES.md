@@ -1,11 +1,7 @@
 # Notes
 
 ## Open questions
-- **What becomes of mail that a campaign hasn't queued yet when its cutoff comes?** The ticket says
-  that the campaign "queues nothing more", and counts only its waiting messages as expired. That
-  would leave the rest in none of the four counts, against rule 1. So for now they count as expired
-  too, all in the cutoff's minute. Of 240 newsletters spread over minutes 0 to 59 with a cutoff of
-  30, the last 120 expire in minute 30, along with any that are waiting. Is that what you want?
+There are none.
 
 ## Rules that must always hold
 1. Every message in my plan is counted exactly once: as queued, delivered, bounced or expired.
@@ -32,6 +28,8 @@
     age.
 15. A score's losses to fading, over the whole run, are the sum of each midnight's score times the
     daily fade, rounded down.
+16. Every message is queued in the minute, and in the order, that the plan says, with its own
+    campaign's rates and cutoff.
 
 ## Other rules that a user would notice
 - Urgent mail is "ready" when it's in the queue and its own address may send to that provider, which
@@ -110,7 +108,8 @@
 ### Cutoffs
 - A newsletter campaign may have a cutoff, which is a minute of the plan. At the start of that
   minute, before any mail is offered, the campaign is over at every provider. Its waiting messages
-  expire, wherever they stand in the queue, and so do those that it hasn't queued yet.
+  expire, wherever they stand in the queue, and those that it hasn't queued yet count as expired
+  in that minute too.
 - Until then, a campaign is spread over all of its minutes. A cutoff doesn't hurry it.
 - A message whose lifetime is up before its cutoff expires then.
 - A cutoff at or after the plan's end is allowed, and does nothing.

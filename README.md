@@ -30,7 +30,7 @@ The last of them, `ramp`, lets each provider's replies set its hourly allowance.
 ```
 
 ## Call it
-Add `require warmup v0.0.0` and `replace warmup => PATH/hosts/go` to your go.mod, and import `warmup`.
+Add `require warmup v0.0.0` and `replace warmup => PATH/hosts/go` to your go.mod, and import `warmup`. If you vendor your dependencies, run `go mod vendor` after each build of the library.
 ```go
 report, err := warmup.Play(warmup.Plan{
 	Minutes:       warmup.Day,
@@ -78,9 +78,24 @@ plan.Campaigns[1].Cutoff = &saleEnds
 ```
 hosts/go/plan.go and report.go describe every field. A bad plan gives an error that wraps `ErrInvalidPlan` and names the fault.
 
-Time grows with the routes times the minutes, and with the batches, of which a campaign has up to one a minute for each provider, however many messages it has. Ninety days of hourly campaigns from 4 addresses to 10 providers take about a second. A year from 8 to 20, sampled hourly, takes about 10 seconds and 1 GB, with or without cutoffs. Each route also reads through all the campaigns once, which shows with hundreds of providers: four weeks of hourly campaigns take 2 seconds to 200 of them, and 17 to 800.
+## Time and memory
+Time grows with the routes times the minutes, with the campaigns, and with the batches, of which a campaign has up to one a minute for each provider that it lists, however many messages it has. A campaign costs nothing at other addresses or providers, and a long gap between its batches costs no more than a short one.
 
-Memory grows with the campaigns, the samples, the ramps' steps and the batches that are waiting. One that's cut off keeps its memory until the mail ahead of it has gone. A hundred campaigns that each back up for four weeks at 10 providers take 2 GB. `Play` has no limit on memory, and can't be canceled.
+Memory grows with the routes, the campaigns and the providers that each lists, the samples, the ramps' steps and the batches that are waiting. One that's cut off keeps its memory until the mail ahead of it has gone. `Play` has no limit on memory, and can't be canceled.
+
+| Plan | Seconds | GB |
+|-|-:|-:|
+| Ninety days of hourly campaigns from 4 addresses to 10 providers, sampled hourly | 1 | 0.1 |
+| A year of them from 8 addresses to 20 providers | 11 | 1 |
+| Four weeks of them from one address to 400 providers, sampled daily | 7 | 0.3 |
+| The same to 800 providers | 14 | 0.6 |
+| The same to 400, cut into a campaign for each provider, which makes 806,400 | 8 | 0.9 |
+| 2000 campaigns of 100 messages to each of 10 providers, which each last a year | 0.6 | 0.02 |
+| A hundred campaigns that each back up for four weeks at 10 providers | 2 | 2 |
+
+You can play one plan after another with nothing to set. After that 1 GB year has been played 13 times, with each report dropped and collected, the process has peaked at 1 GB and holds 0.3.
+- **On Linux with glibc,** which would otherwise keep a play's memory for each thread, `Play` gives it back with `malloc_trim`, unless the play took under 10 ms. Importing the package also sets `M_TRIM_THRESHOLD` to 1 MB and `M_MMAP_THRESHOLD` to 4 MB. That applies to all the C code in your process, and overrides those settings in the environment.
+- **On macOS, Windows, the BSDs and Linux with musl,** `Play` frees its memory, but it's up to the C library when the system gets it back. That hasn't been measured. If your process grows there, play your plans from one goroutine that has called `runtime.LockOSThread`, so that each can reuse the last one's memory, or play each in a process of its own.
 
 ## What happens in a minute
 1. **Each provider updates its opinion.** It keeps a hidden score for each address. A delivery earns a point, a bounce costs points at once, and a complaint costs them after a delay. Some of the score fades each midnight, and a fraction of a point is carried to the next.
@@ -94,7 +109,7 @@ So although urgent mail goes first, newsletters can still delay it. They use up 
 ## What's proved
 These hold for every run that returns a report. A *route* is the mail from one address to one provider, and has a queue for each kind. A *batch* is one campaign's mail from one minute on a route, or the part of it that's offered.
 
-The rules on cutoffs and rates share a gap. They go by the campaign that a batch is marked with, and by the rates that the provider was handed for that campaign. That the mark is the right one, and that those rates are the plan's, is only tested.
+The rules on cutoffs and rates share a gap. They go by the rates and the cutoff that the plan gives the campaign that a batch is marked with. That a campaign's mail gets its own mark, when the plan is sorted out by route, is only tested.
 
 - **Every message is counted once.** For each kind, the queued, delivered, bounced and expired messages add up to the number in the plan, both in the report's outcomes and in each route's. There's one route for each provider and address, in the plan's order. Each of the four counts, with newsletters and without, is added up from the right queues, and the queued messages are exactly those still waiting.
 - **Urgent mail goes first.** A provider is offered a newsletter only when no address has a reset or a receipt ready for it, and a receipt only when none has a reset ready. No minute ends with urgent mail still ready. Ready means that it's queued, and its address is neither backing off nor out of pace. So one address's newsletters can still go while another's urgent mail waits.
@@ -116,11 +131,16 @@ The rules on cutoffs and rates share a gap. They go by the campaign that a batch
 It's also proved that `play` never loops forever, and that the median, percentiles and longest delay are right for the delays that were recorded. The compiler checks that it reads no clock, random numbers or anything else outside its plan.
 
 ## What's only tested
-The proofs stop at the Stet library's report. Plain tests cover the Go package, including that each number crosses it unchanged, and that goroutines playing one plan get the same report. They also cover that good plans are accepted, that bad ones (bad ramps and cutoffs among them) are refused with the right errors, that the same mail takes at most 12 times as long from 2000 addresses as from 20, and that a cutoff in every minute makes a plan with a long queue take at most 5 times as long.
+The proofs stop at the Stet library's report. Plain tests cover the Go package, including that each number crosses it unchanged, and that goroutines playing one plan get the same report. They also cover that good plans are accepted, that bad ones (bad ramps and cutoffs among them) are refused with the right errors, and that a caller gets the same reports with and without vendoring.
+
+Time and memory are only tested too:
+- The same mail takes at most 12 times as long from 2000 addresses as from 20.
+- A cutoff in every minute makes a plan with a long queue take at most 5 times as long, and so does stretching small campaigns over weeks or a year.
+- On Linux, dealing the same campaigns among up to 2000 addresses or providers takes at most 5 times the time and twice the memory. A process that plays a plan again and again ends up holding at most one and a half times the first play's peak.
 
 The rest of the report is compared, on random plans, with a slow model that follows each message by itself (tests/). Some of those plans last a few busy hours. Others last up to six weeks, with complaint delays, lifetimes and backoffs of days, and a warm-up limit for each day. Ramps and cutoffs are tried on the busy ones, and on plans of up to a week with a newsletter each day. They have a few hundred messages, three addresses and two providers at most. That comparison is the only check, beyond examples, of:
 - the order of an address's campaigns that tie
-- that each batch is given its own campaign's rates and cutoff
+- that each campaign's mail is marked as its own, and so has its own rates and cutoff
 - recording each message's delay, adding those up over the routes, and their mean
 - the order of the holdups, and that none is listed twice
 - when samples are taken, and their reputation, hourly limit, deferrals, counts and ages
