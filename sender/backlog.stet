@@ -93,7 +93,7 @@ pub fn Backlog.remove_first(edit self, messages: Count) {
 }
 
 // Call this for each minute in turn. Removes the messages whose cutoff it is, and returns how many.
-pub fn Backlog.cut_off(edit self, now: Minute) -> Size {
+pub inline fn Backlog.cut_off(edit self, now: Minute) -> Size {
   proved require now == @clock
 
   claim @clock == now + 1 and result == with_cutoff(old @items(), now)

@@ -202,7 +202,7 @@ pub fn Queue.expire(edit self, now: Minute, lifetime: Positive) {
 }
 
 // Call this for each minute in turn. It gives up on the messages whose cutoff has come.
-pub fn Queue.cut_off(edit self, now: Minute) {
+pub inline fn Queue.cut_off(edit self, now: Minute) {
   proved require now == @clock()
 
   // All the mail with this cutoff expires. The rest is just as it was, and in the same order.

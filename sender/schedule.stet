@@ -2,7 +2,6 @@
 
 part proofs/schedule
 
-import hint
 import ../units { Count, Minute, Positive }
 import ./queue { Batch, Queue, Tally, queued_before }
 
@@ -134,7 +133,7 @@ pub fn Schedule.new(mailings: [Mailing]) -> Schedule {
 }
 
 // Queues the mail that's due by the end of this minute.
-pub fn Schedule.release(edit self, now: Minute, edit queue: Queue) {
+pub inline fn Schedule.release(edit self, now: Minute, edit queue: Queue) {
   proved require now == @clock and queue.is_all_before(now + 1) and queue.clock() <= now
 
   // Each mailing queues just its share of the minute, in one batch, and they go in their order.
@@ -163,7 +162,7 @@ pub fn Schedule.release(edit self, now: Minute, edit queue: Queue) {
   claim queue.tally.bounced == old queue.tally.bounced
 
   // Most queues get nothing in most minutes, and most turns stay where they are. Skipping the
-  // calls then, and keeping the rare ones out of line, saves much of a run's time.
+  // calls then saves much of a run's time.
   if @resting.peek() is some(first) and first.minute <= now {
     wake(edit @running, edit @resting, now)
   }
@@ -193,7 +192,6 @@ fn wake(edit running: List<Turn>, edit resting: Heap<Turn>, now: Minute) {
       == turns_of(old running, at) + turns_of((old resting).items(), at)
   }
 
-  hint.no_inline()
   while resting.peek() is some(first) and first.minute <= now {
     decreases resting.size
 
@@ -261,7 +259,6 @@ fn set_aside(edit running: List<Turn>, edit resting: Heap<Turn>, now: Minute) {
       == turns_of(unfinished(old running), at) + turns_of((old resting).items(), at)
   }
 
-  hint.no_inline()
   for n, turn in running {
     invariant every at: Int {
       turns_of(resting.items(), at)
