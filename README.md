@@ -79,7 +79,7 @@ plan.Campaigns[1].Cutoff = &saleEnds
 hosts/go/plan.go and report.go describe every field. A bad plan gives an error that wraps `ErrInvalidPlan` and names the fault.
 
 ## Time and memory
-Time grows with the routes times the minutes, with the campaigns, and with the batches, of which a campaign has up to one a minute for each provider that it lists, however many messages it has. A campaign costs nothing at other addresses or providers, and a long gap between its batches costs no more than a short one.
+Time grows with the routes times the minutes, with the campaigns, and with the batches, of which a campaign has up to one a minute for each provider that it lists, however many messages it has. A campaign costs nothing at other addresses or providers, and next to nothing in the minutes between its batches.
 
 Memory grows with the routes, the campaigns and the providers that each lists, the samples, the ramps' steps and the batches that are waiting. One that's cut off keeps its memory until the mail ahead of it has gone. `Play` has no limit on memory, and can't be canceled.
 
