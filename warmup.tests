@@ -1,26 +1,24 @@
 import ./holdup { Holdup }
 import ./plan { Recipients }
 import ./provider { StartingScore }
-import ./report { Outcome }
 import ./samples { address_named, burst, plan_with, provider_named }
 import ./sender/delays { Delay }
 import ./sender/queue { Tally }
-import ./units { Kind }
-
-fn Report.of_kind(self, kind: Kind) -> Outcome { @outcomes[Int(kind)] }
+import ./tests/readings { delay_of, tally_of }
 
 test "a newsletter that uses up the hour leaves resets to expire, and receipts to wait" {
   var newsletter = burst(:newsletter, 0, 500)
   newsletter.quality.bounce_rate = 100_000
   report = play(plan_with([newsletter, burst(:password_reset, 10, 3), burst(:receipt, 10, 20)]))
 
-  expect report.of_kind(:password_reset).tally == Tally { expired: 3 }
-  expect report.of_kind(:receipt).tally == Tally { delivered: 20 }
-  expect report.of_kind(:newsletter).tally == Tally { queued: 320, delivered: 162, bounced: 18 }
+  expect tally_of(report.outcomes, :password_reset) == Tally { expired: 3 }
+  expect tally_of(report.outcomes, :receipt) == Tally { delivered: 20 }
+  expect tally_of(report.outcomes, :newsletter)
+    == Tally { queued: 320, delivered: 162, bounced: 18 }
 
   // The sender backs off for 5 minutes at a time from minute 2, so it finds the new hour at 62.
-  expect report.of_kind(:password_reset).delay is none
-  expect report.of_kind(:receipt).delay
+  expect delay_of(report.outcomes, :password_reset) is none
+  expect delay_of(report.outcomes, :receipt)
     == Delay { mean: 52.0, median: 52, p95: 52, p99: 52, longest: 52 }
 }
 
@@ -32,9 +30,9 @@ test "each provider and address has a route of its own" {
   plan.campaigns[1].recipients.push(Recipients { provider: "post", messages: 4 })
 
   report = play(plan)
-  expect report.of_kind(:receipt).tally == Tally { delivered: 7 }
+  expect tally_of(report.outcomes, :receipt) == Tally { delivered: 7 }
   expect report.routes.map(
-    route => "{route.provider} {route.address} {route.outcomes[1].tally.delivered}"
+    route => "{route.provider} {route.address} {tally_of(route.outcomes, :receipt).delivered}"
   ) == ["inbox mail 1", "inbox shop 2", "post mail 0", "post shop 4"]
 }
 
@@ -113,7 +111,7 @@ test "newsletters aren't blamed for a delay that urgent mail causes itself" {
   report = play(plan_with([burst(:receipt, 0, 150), burst(:newsletter, 0, 500)]))
 
   // The 50 receipts that were deferred go at half the pace, in minutes 62 and 63.
-  expect report.of_kind(:receipt).delay?.longest == 63
+  expect delay_of(report.outcomes, :receipt)?.longest == 63
   expect report.holdups == []
 }
 
@@ -122,8 +120,8 @@ test "newsletters that warm an address up can shorten urgent mail's delay" {
   plan.providers[0].warm_hourly_limit = 600
 
   report = play(plan)
-  expect report.of_kind(:receipt).tally == Tally { delivered: 200 }
-  expect report.without_newsletters[1].tally.queued > 0 and report.holdups == []
+  expect tally_of(report.outcomes, :receipt) == Tally { delivered: 200 }
+  expect tally_of(report.without_newsletters, :receipt).queued > 0 and report.holdups == []
 }
 
 test "complaints about one address can hold up another's mail, long after the newsletter" {

@@ -8,8 +8,9 @@ import ../sender/allowance { Reason }
 import ../sender/outbox { Address }
 import ../sender/pacer { Pacing }
 import ../sender/queue { Tally }
-import ../units { Count, Kind, minutes_per_day }
+import ../units { Count, minutes_per_day }
 import ../warmup { play }
+import ./readings { deferral_minutes, delay_of, deliveries, tally_of }
 
 fn provider_taking(name: Str, limit: Count) -> Provider {
   Provider { ..provider_named(name), cold_hourly_limit: limit, warm_hourly_limit: limit }
@@ -44,30 +45,11 @@ fn Route.moves(self) -> List<(Int, Int, Reason)> {
   @steps.map(step => (step.minute, step.allowance, step.reason))
 }
 
-fn Route.tally(self, kind: Kind) -> Tally { @outcomes[Int(kind)].tally }
-
-fn Route.longest_newsletter_wait(self) -> Int? { @outcomes[Int(Kind.newsletter)].delay?.longest }
-
-// Returns each minute in which a count rose, and by how much.
-pub fn rises(counts: [Int]) -> List<(Int, Int)> {
-  List
-    .filled_by(counts.size, now => (now, counts[now] - (counts.get(now - 1) else 0)))
-    .filter(((_, rise)) => rise > 0)
-}
-
-fn Route.deliveries(self, kind: Kind) -> List<(Int, Int)> {
-  rises(@timeline.map(sample => sample.queues[Int(kind)].tally.delivered))
-}
-
-fn Route.deferral_minutes(self) -> List<Int> {
-  rises(@timeline.map(sample => sample.deferrals)).flat_map(((now, n)) => List.filled(n, now))
-}
-
 test "the allowance grows after each day that reached it, up to the highest" {
   route = play(ramped_plan(6, daily([250, 250, 150, 250, 250]))).routes[0]
 
-  expect route.tally(:newsletter) == Tally { delivered: 1150 }
-  expect route.longest_newsletter_wait() == 120
+  expect tally_of(route.outcomes, :newsletter) == Tally { delivered: 1150 }
+  expect delay_of(route.outcomes, :newsletter)?.longest == 120
   expect route.moves() == [
     (0, 100, :start),
     (1440, 125, :growth),
@@ -82,22 +64,22 @@ test "the daily limit still applies, and the midnight that ends a plan isn't jud
   plan.addresses[0].daily_newsletters = [120]
 
   route = play(plan).routes[0]
-  expect route.deliveries(:receipt) == [(0, 500)]
-  expect route.deliveries(:newsletter) == [(0, 100), (60, 20)]
-  expect route.tally(:newsletter) == Tally { delivered: 120, expired: 30 }
+  expect deliveries(route, :receipt) == [(0, 500)]
+  expect deliveries(route, :newsletter) == [(0, 100), (60, 20)]
+  expect tally_of(route.outcomes, :newsletter) == Tally { delivered: 120, expired: 30 }
   expect route.moves() == [(0, 100, :start), (1440, 125, :growth)]
 
   plan.minutes = minutes_per_day
   shorter = play(plan).routes[0]
-  expect shorter.tally(:newsletter) == Tally { delivered: 120, queued: 30 }
+  expect tally_of(shorter.outcomes, :newsletter) == Tally { delivered: 120, queued: 30 }
   expect shorter.moves() == [(0, 100, :start)]
 }
 
 test "a deferral cuts the allowance, which rests before it grows" {
   route = play(ramped_plan(4, daily([200, 200, 200]), hourly_limit: 80)).routes[0]
 
-  expect route.tally(:newsletter) == Tally { delivered: 600 }
-  expect route.longest_newsletter_wait() == 180 and route.deferral_minutes() == [0]
+  expect tally_of(route.outcomes, :newsletter) == Tally { delivered: 600 }
+  expect delay_of(route.outcomes, :newsletter)?.longest == 180 and deferral_minutes(route) == [0]
   expect route.moves() == [(0, 100, :start), (0, 50, :deferral), (4320, 63, :growth)]
 }
 
@@ -105,14 +87,15 @@ test "deferred resets step the route back only if it has offered a newsletter in
   mail = [burst(:newsletter, 0, 10), burst(:password_reset, 5, 100), burst(:newsletter, 10, 10)]
 
   route = play(ramped_plan(1, mail, hourly_limit: 80)).routes[0]
-  expect route.deferral_minutes() == [5, 7, 11, 19] and route.tally(:password_reset).expired == 30
-  expect route.deliveries(:newsletter) == [(0, 10), (60, 10)]
+  expect deferral_minutes(route) == [5, 7, 11, 19]
+    and tally_of(route.outcomes, :password_reset).expired == 30
+  expect deliveries(route, :newsletter) == [(0, 10), (60, 10)]
   expect route.moves() == [(0, 100, :start), (5, 50, :deferral)]
 
   later = play(ramped_plan(1, mail[1..], hourly_limit: 80)).routes[0]
-  expect later.deferral_minutes() == [5, 7, 11, 19, 35]
-  expect later.tally(:password_reset).expired == 20
-  expect later.deliveries(:newsletter) == [(65, 10)]
+  expect deferral_minutes(later) == [5, 7, 11, 19, 35]
+  expect tally_of(later.outcomes, :password_reset).expired == 20
+  expect deliveries(later, :newsletter) == [(65, 10)]
   expect later.moves() == [(0, 100, :start), (35, 50, :deferral)]
 }
 
@@ -123,7 +106,7 @@ test "newsletters that bounce over the limit step the route back, and receipts d
   }
 
   route = play(plan).routes[0]
-  expect route.tally(:newsletter) == Tally { delivered: 389, bounced: 11 }
+  expect tally_of(route.outcomes, :newsletter) == Tally { delivered: 389, bounced: 11 }
   expect route.moves()
     == [(0, 100, :start), (1440, 125, :growth), (2880, 62, :bounces), (5760, 78, :growth)]
 }
@@ -139,9 +122,9 @@ test "each route has its own allowance, and an address without a ramp has none" 
   [mail_to_inbox, shop_to_inbox, mail_to_post, shop_to_post] = play(plan).routes else panic("four")
   expect mail_to_inbox.moves() == [(0, 100, :start), (1440, 125, :growth)]
   expect mail_to_post.moves() == [(0, 12, :start), (0, 10, :deferral)]
-  expect mail_to_post.deliveries(:newsletter) == [(0, 5), (60, 5), (120, 2)]
-  expect mail_to_post.deferral_minutes() == [0, 60]
-  expect shop_to_inbox.deliveries(:newsletter) == [(0, 300)]
+  expect deliveries(mail_to_post, :newsletter) == [(0, 5), (60, 5), (120, 2)]
+  expect deferral_minutes(mail_to_post) == [0, 60]
+  expect deliveries(shop_to_inbox, :newsletter) == [(0, 300)]
   expect shop_to_inbox.steps == [] and shop_to_post.steps == []
 }
 

@@ -5,12 +5,13 @@ import ../samples { address_named, burst, plan_with }
 import ../sender/queue { Tally }
 import ../units { Kind }
 import ../warmup { play }
+import ./readings { delay_of, tally_of }
 
 fn longest_wait_at_a_new_provider(receipts: [Campaign]) -> Int? {
   var plan = plan_with(receipts)
   (plan.addresses[0].pacing.starting_pace, plan.addresses[0].pacing.max_pace) = (1000, 1000)
   plan.providers[0].warm_hourly_limit = 1100
-  play(plan).outcomes[Int(Kind.receipt)].delay?.longest
+  delay_of(play(plan).outcomes, :receipt)?.longest
 }
 
 test "a limit is worked out once for each batch, so a large one waits where small ones don't" {
@@ -24,7 +25,8 @@ test "addresses don't take turns in a tie" {
   (plan.addresses[0].pacing.starting_pace, plan.addresses[0].pacing.max_pace) = (100, 100)
   plan.addresses.push(address_named("shop"))
 
-  expect play(plan).routes.map(route => route.outcomes[0].tally.delivered) == [100, 0]
+  expect play(plan).routes.map(route => tally_of(route.outcomes, :password_reset).delivered)
+    == [100, 0]
 }
 
 test "of two campaigns that tie, the one that started first goes first" {
@@ -34,5 +36,5 @@ test "of two campaigns that tie, the one that started first goes first" {
   (plan.minutes, plan.lifetimes[Int(Kind.newsletter)]) = (660, 1)
   (plan.providers[0].cold_hourly_limit, plan.providers[0].warm_hourly_limit) = (1, 1)
 
-  expect play(plan).outcomes[Int(Kind.newsletter)].tally == Tally { delivered: 11, expired: 6 }
+  expect tally_of(play(plan).outcomes, :newsletter) == Tally { delivered: 11, expired: 6 }
 }

@@ -2,13 +2,13 @@
 
 import ../plan { Campaign, Plan }
 import ../provider { ListQuality, Provider }
-import ../report { Report }
 import ../samples { burst, provider_named }
 import ../sender/outbox { Address }
 import ../sender/pacer { Pacing }
 import ../sender/queue { Tally }
 import ../units { Count, Fraction, Kind, Minute, minutes_per_day }
 import ../warmup { play }
+import ./readings { bounces, complaints, tally_of }
 
 // Lasts three hours, and its limits are too generous to hold any of these campaigns back.
 fn roomy_plan(campaigns: [Campaign]) -> Plan {
@@ -51,25 +51,6 @@ fn campaign(
   Campaign { ..burst(kind, start, messages), minutes, quality }
 }
 
-fn Report.tally(self, kind: Kind) -> Tally { @outcomes[Int(kind)].tally }
-
-// Returns the minute of the first sample that shows each bounce.
-fn Report.bounce_minutes(self, kind: Kind) -> List<Int> {
-  var minutes = List<Int>()
-  for sample in @routes[0].timeline {
-    minutes.grow_to(sample.queues[Int(kind)].tally.bounced, sample.minute)
-  }
-
-  minutes
-}
-
-// The same for each complaint.
-fn Report.complaint_minutes(self) -> List<Int> {
-  var minutes = List<Int>()
-  for sample in @routes[0].timeline { minutes.grow_to(sample.complaints, sample.minute) }
-  minutes
-}
-
 test "672 hourly campaigns have the same report as one campaign of all their mail" {
   hourly = List.filled_by(672, hour => {
     campaign(:newsletter, hour * 60, 300, minutes: 60, bounce_rate: 3000, complaint_rate: 3000)
@@ -80,7 +61,7 @@ test "672 hourly campaigns have the same report as one campaign of all their mai
   plan.sample_minutes = minutes_per_day
 
   report = play(plan)
-  expect report.tally(:newsletter) == Tally { delivered: 200_996, bounced: 604 }
+  expect tally_of(report.outcomes, :newsletter) == Tally { delivered: 200_996, bounced: 604 }
   last = report.routes[0].timeline[28]
   expect (last.complaints, last.reputation) == (602, 0.10198)
 
@@ -104,7 +85,7 @@ test "the thousandth delivery draws a complaint, though it's in a second campaig
     campaign(:newsletter, 60, 600, minutes: 60, complaint_rate: 1000),
   ]))
 
-  expect report.complaint_minutes() == [160]
+  expect complaints(report.routes[0]) == [(159, 1)]
   last = report.routes[0].timeline[179]
   expect (last.complaints, last.reputation) == (1, 0.0045)
 }
@@ -116,8 +97,8 @@ test "each message adds its own campaign's rate, and one with a rate of 0 doesn'
     campaign(:receipt, 2, 2, bounce_rate: 250_000),
   ]))
 
-  expect report.tally(:receipt) == Tally { delivered: 12, bounced: 1 }
-  expect report.bounce_minutes(:receipt) == [3]
+  expect tally_of(report.outcomes, :receipt) == Tally { delivered: 12, bounced: 1 }
+  expect bounces(report.routes[0], :receipt) == [(2, 1)]
 }
 
 test "a message that bounces adds nothing toward a complaint" {
@@ -125,9 +106,9 @@ test "a message that bounces adds nothing toward a complaint" {
     campaign(:newsletter, start, 1, bounce_rate: 500_000, complaint_rate: 500_000)
   })))
 
-  expect report.tally(:newsletter) == Tally { delivered: 2, bounced: 2 }
-  expect report.bounce_minutes(:newsletter) == [2, 4]
-  expect report.complaint_minutes() == [63]
+  expect tally_of(report.outcomes, :newsletter) == Tally { delivered: 2, bounced: 2 }
+  expect bounces(report.routes[0], :newsletter) == [(1, 1), (3, 1)]
+  expect complaints(report.routes[0]) == [(62, 1)]
 }
 
 test "the totals last across midnights, and mail that expires adds nothing" {
@@ -140,8 +121,8 @@ test "the totals last across midnights, and mail that expires adds nothing" {
   plan.addresses[0].daily_newsletters = [1]
 
   report = play(plan)
-  expect report.tally(:newsletter) == Tally { delivered: 2, bounced: 1, expired: 27 }
-  expect report.bounce_minutes(:newsletter) == [2 * minutes_per_day + 1]
+  expect tally_of(report.outcomes, :newsletter) == Tally { delivered: 2, bounced: 1, expired: 27 }
+  expect bounces(report.routes[0], :newsletter) == [(2 * minutes_per_day, 1)]
 }
 
 test "nothing carries between kinds, addresses or providers, or to the run without newsletters" {
