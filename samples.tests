@@ -1,4 +1,4 @@
-// A small plan that the tests start from.
+// The small, fixed plans that the tests start from, and their parts.
 
 import ./plan { Campaign, Plan, Recipients }
 import ./provider { ListQuality, Provider }
@@ -35,12 +35,12 @@ pub fn ramp_from(starting_allowance: Positive, starts: [(Str, Positive)] = []) -
   Ramp { starting_allowance, provider_starts, policy }
 }
 
-// Takes 100 messages an hour, whatever it thinks of the sender.
-pub fn provider_named(name: Str) -> Provider {
+// Its hourly limit is the same whatever it thinks of the sender.
+pub fn provider_named(name: Str, hourly_limit: Count = 100) -> Provider {
   Provider {
     name,
-    cold_hourly_limit: 100,
-    warm_hourly_limit: 100,
+    cold_hourly_limit: hourly_limit,
+    warm_hourly_limit: hourly_limit,
     full_trust: 1000,
     starting_scores: [],
     bounce_cost: 0,
@@ -72,6 +72,33 @@ pub fn plan_with(campaigns: [Campaign]) -> Plan {
     lifetimes: [15, 1000, 1000],
     addresses: [address_named("mail")],
     providers: [provider_named("inbox")],
+    campaigns,
+  }
+}
+
+// Is sampled in every minute, so that a test can tell when each thing happened. Its pace never
+// rises, and its backoffs double from 2 minutes to 30.
+pub fn traced_plan(
+  minutes: Positive,
+  campaigns: [Campaign],
+  pace: Positive = 100,
+  hourly_limit: Count = 100,
+  ramp: Ramp? = none,
+) -> Plan {
+  pacing = Pacing {
+    starting_pace: pace,
+    max_pace: pace,
+    pace_step: 0,
+    first_backoff: 2,
+    max_backoff: 30,
+  }
+
+  Plan {
+    minutes,
+    sample_minutes: 1,
+    lifetimes: [30, 1440, 1440],
+    addresses: [Address { name: "mail", pacing, daily_newsletters: [], ramp }],
+    providers: [Provider { ..provider_named("inbox", hourly_limit), complaint_delay: 60 }],
     campaigns,
   }
 }

@@ -3,12 +3,11 @@
 import ../holdup { Holdup }
 import ../plan { Campaign, Plan, Recipients }
 import ../provider { Provider }
-import ../samples { burst }
+import ../samples { burst, ramp_from, traced_plan }
 import ../sender/outbox { Address }
 import ../sender/queue { Tally }
-import ../units { Count, Kind, Minute, max_count }
+import ../units { Count, Kind, Minute, max_count, minutes_per_day }
 import ../warmup { play }
-import ./ramps { ramped_plan }
 import ./readings { complaints, delay_of, deliveries, expiries, tally_of }
 
 fn newsletters(start: Minute, messages: Count, cutoff: Minute? = none) -> Campaign {
@@ -17,18 +16,17 @@ fn newsletters(start: Minute, messages: Count, cutoff: Minute? = none) -> Campai
 
 // Lasts a day, and its ramp sends 100 newsletters an hour.
 fn steady_plan(campaigns: [Campaign]) -> Plan {
-  var plan = ramped_plan(1, campaigns)
-  edit ramp = plan.addresses[0].ramp else panic("it has a ramp")
+  var ramp = ramp_from(100)
   (ramp.policy.lowest, ramp.policy.highest) = (100, 100)
+
+  var plan = traced_plan(minutes_per_day, campaigns, pace: 1000, hourly_limit: 1000, ramp)
   plan.providers[0].complaint_delay = 360
   plan
 }
 
 // Lasts a day and has no ramp, and its provider takes 100 messages an hour.
 fn crowded_plan(campaigns: [Campaign]) -> Plan {
-  var plan = ramped_plan(1, campaigns, hourly_limit: 100)
-  plan.addresses[0].ramp = none
-  plan
+  traced_plan(minutes_per_day, campaigns, pace: 1000, hourly_limit: 100)
 }
 
 test "waiting mail expires at the start of the cutoff's minute, before any is offered" {
@@ -120,8 +118,9 @@ test "a cutoff doesn't end a backoff" {
 
 test "a cutoff doesn't end a paused hour, or restore the allowance or the pace" {
   mail = [newsletters(0, 200, cutoff: 10), newsletters(20, 60)]
+  plan = traced_plan(minutes_per_day, mail, pace: 1000, hourly_limit: 80, ramp: ramp_from(100))
 
-  route = play(ramped_plan(1, mail, hourly_limit: 80)).routes[0]
+  route = play(plan).routes[0]
   expect deliveries(route, :newsletter) == [(0, 80), (60, 50), (120, 10)]
   expect expiries(route, :newsletter) == [(10, 120)]
   expect route.steps.map(step => step.allowance) == [100, 50]

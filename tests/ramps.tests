@@ -1,39 +1,17 @@
 // Whole plans in which an address has a ramp.
 
 import ../plan { Campaign, Plan, Recipients }
-import ../provider { Provider }
 import ../report { Route }
-import ../samples { burst, provider_named, ramp_from }
+import ../samples { burst, provider_named, ramp_from, traced_plan }
 import ../sender/allowance { Reason }
 import ../sender/outbox { Address }
-import ../sender/pacer { Pacing }
 import ../sender/queue { Tally }
 import ../units { Count, minutes_per_day }
 import ../warmup { play }
 import ./readings { deferral_minutes, delay_of, deliveries, tally_of }
 
-fn provider_taking(name: Str, limit: Count) -> Provider {
-  Provider { ..provider_named(name), cold_hourly_limit: limit, warm_hourly_limit: limit }
-}
-
-// Its ramp starts at 100, and its pace is 1000.
-pub fn ramped_plan(days: Int, campaigns: [Campaign], hourly_limit: Count = 1000) -> Plan {
-  pacing = Pacing {
-    starting_pace: 1000,
-    max_pace: 1000,
-    pace_step: 0,
-    first_backoff: 2,
-    max_backoff: 30,
-  }
-
-  Plan {
-    minutes: days * minutes_per_day,
-    sample_minutes: 1,
-    lifetimes: [30, 1440, 1440],
-    addresses: [Address { name: "mail", pacing, daily_newsletters: [], ramp: ramp_from(100) }],
-    providers: [provider_taking("inbox", hourly_limit)],
-    campaigns,
-  }
+fn ramped_plan(days: Int, campaigns: [Campaign], hourly_limit: Count = 1000) -> Plan {
+  traced_plan(days * minutes_per_day, campaigns, pace: 1000, hourly_limit, ramp: ramp_from(100))
 }
 
 // Returns a newsletter campaign at the start of each day.
@@ -113,7 +91,7 @@ test "newsletters that bounce over the limit step the route back, and receipts d
 
 test "each route has its own allowance, and an address without a ramp has none" {
   var plan = ramped_plan(2, [burst(:newsletter, 0, 100), burst(:newsletter, 0, 300)])
-  plan.providers.push(provider_taking("post", 5))
+  plan.providers.push(provider_named("post", hourly_limit: 5))
   plan.addresses.push(Address { ..plan.addresses[0], name: "shop", ramp: none })
   plan.addresses[0].ramp = ramp_from(100, [("post", 12)])
   plan.campaigns[0].recipients.push(Recipients { provider: "post", messages: 12 })

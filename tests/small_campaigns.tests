@@ -2,9 +2,8 @@
 
 import ../plan { Campaign, Plan }
 import ../provider { ListQuality, Provider }
-import ../samples { burst, provider_named }
+import ../samples { burst, traced_plan }
 import ../sender/outbox { Address }
-import ../sender/pacer { Pacing }
 import ../sender/queue { Tally }
 import ../units { Count, Fraction, Kind, Minute, minutes_per_day }
 import ../warmup { play }
@@ -12,31 +11,17 @@ import ./readings { bounces, complaints, tally_of }
 
 // Lasts three hours, and its limits are too generous to hold any of these campaigns back.
 fn roomy_plan(campaigns: [Campaign]) -> Plan {
-  pacing = Pacing {
-    starting_pace: 20,
-    max_pace: 200,
-    pace_step: 2,
-    first_backoff: 2,
-    max_backoff: 30,
-  }
-
-  provider = Provider {
-    ..provider_named("inbox"),
+  var plan = traced_plan(180, campaigns, pace: 20)
+  (plan.addresses[0].pacing.max_pace, plan.addresses[0].pacing.pace_step) = (200, 2)
+  plan.providers[0] = Provider {
+    ..plan.providers[0],
     cold_hourly_limit: 2000,
     warm_hourly_limit: 12_000,
     full_trust: 200_000,
     complaint_cost: 300,
-    complaint_delay: 60,
   }
 
-  Plan {
-    minutes: 180,
-    sample_minutes: 1,
-    lifetimes: [30, 1440, 1440],
-    addresses: [Address { name: "mail", pacing, daily_newsletters: [] }],
-    providers: [provider],
-    campaigns,
-  }
+  plan
 }
 
 fn campaign(
