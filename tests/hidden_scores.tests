@@ -5,7 +5,7 @@ import ../provider { Provider, StartingScore }
 import ../report { Report }
 import ../units { Count, Positive, max_count, whole }
 import ../warmup { play }
-import ./plans { long_plan, ramped_plan, random_plan }
+import ./random_plans { random_long_plan, random_plan, random_ramped_plan }
 
 type Trust = stranger | partial(Count) | full
 
@@ -64,12 +64,12 @@ test "scores that move no limit change nothing that the sender does" (seed: Int,
 
 test "scores that move no limit change nothing over weeks" (seed: Int, opinion: Opinion) {
   set_time_limit(120s)
-  expect_no_effect(opinion, with_flat_limits(long_plan(seed)))
+  expect_no_effect(opinion, with_flat_limits(random_long_plan(seed)))
 }
 
 test "scores and complaints that move no limit change no ramp" (seed: Int, opinion: Opinion) {
   set_time_limit(120s)
-  var plan = with_flat_limits(ramped_plan(seed))
+  var plan = with_flat_limits(random_ramped_plan(seed))
   expect_no_effect(opinion, plan)
 
   expected = senders_side(plan)

@@ -1,11 +1,15 @@
 // A slow, plain version of the rules, which follows every message by itself and keeps no running
 // totals. It shares only types with the library.
 
+import ../holdup { Holdup }
 import ../plan { Plan }
 import ../provider { Provider }
+import ../report { Outcome, Report, Route }
 import ../sender/allowance { Reason, Step }
+import ../sender/delays { Delay }
 import ../sender/queue { Tally }
-import ../units { Kind }
+import ../timeline { QueueSample, Sample }
+import ../units { Kind, by_kind }
 
 pub type Fate = waiting | delivered | bounced | expired
 
@@ -249,13 +253,13 @@ fn Model.move(edit self, at: Int, minute: Int, day: Int, reason: Reason) {
   @moves.push(Move { address: at, day, step: Step { minute, allowance, reason } })
 }
 
-pub fn Model.steps(self, at: Int) -> List<Step> {
+fn Model.steps(self, at: Int) -> List<Step> {
   var steps = @moves.filter(move => move.address == at).map(move => move.step)
   steps.dedup_by(step => step.allowance)
   steps
 }
 
-pub fn Model.hourly_limit(self, score: Int) -> Int {
+fn Model.hourly_limit(self, score: Int) -> Int {
   (
     @provider.cold_hourly_limit * (@provider.full_trust - score)
       + @provider.warm_hourly_limit * score
@@ -334,7 +338,7 @@ pub fn Model.mail(self, address: Int, kind: Kind) -> List<Message> {
   @messages.filter(each => each.address == address and each.kind == kind)
 }
 
-pub fn tally_after(messages: [Message], now: Int) -> Tally {
+fn tally_after(messages: [Message], now: Int) -> Tally {
   gone = messages.filter(each => each.left_at <= now)
   Tally {
     queued: messages.count(each => each.is_waiting_after(now)),
@@ -342,4 +346,120 @@ pub fn tally_after(messages: [Message], now: Int) -> Tally {
     bounced: gone.count(each => each.fate is :bounced),
     expired: gone.count(each => each.fate is :expired),
   }
+}
+
+// Returns the report that the library should give for a good plan.
+pub fn modeled_report(plan: Plan) -> Report {
+  quiet_plan = Plan { ..plan, campaigns: plan.campaigns.filter(each => each.kind != :newsletter) }
+  var routes = List<Route>(), holdups = List<Holdup>()
+  var all_mail = List<Message>(), all_quiet_mail = List<Message>()
+
+  for provider in plan.providers {
+    model = Model.play(plan, provider)
+    quiet = Model.play(quiet_plan, provider)
+    all_mail.extend(model.messages)
+    all_quiet_mail.extend(quiet.messages)
+
+    for at, address in plan.addresses {
+      holdups.extend(Kind.all[..2].filter_map(kind => modeled_holdup(model, quiet, at, kind)))
+      routes.push(Route {
+        provider: provider.name,
+        address: address.name,
+        outcomes: modeled_outcomes(model.messages.filter(each => each.address == at), plan),
+        without_newsletters: modeled_outcomes(
+          quiet.messages.filter(each => each.address == at),
+          plan,
+        ),
+        timeline: modeled_timeline(model, at),
+        steps: model.steps(at),
+      })
+    }
+  }
+
+  Report {
+    outcomes: modeled_outcomes(all_mail, plan),
+    without_newsletters: modeled_outcomes(all_quiet_mail, plan),
+    holdups: holdups.sorted_by(holdup => holdup.first_minute),
+    routes,
+  }
+}
+
+fn modeled_outcomes(messages: [Message], plan: Plan) -> [Outcome; 3] {
+  by_kind(kind => {
+    mail = messages.filter(each => each.kind == kind)
+    delays = mail.filter(each => each.fate is :delivered).map(each => each.left_at - each.queued_at)
+    Outcome { tally: tally_after(mail, plan.minutes), delay: modeled_delay(delays.sorted()) }
+  })
+}
+
+fn modeled_delay(sorted: [Int]) -> Delay? {
+  longest = try sorted.last()
+  Delay {
+    mean: F64(sorted.sum()) / F64(sorted.size),
+    median: sorted[sorted.size.ceil_div(2) - 1],
+    p95: sorted[(sorted.size * 95).ceil_div(100) - 1],
+    p99: sorted[(sorted.size * 99).ceil_div(100) - 1],
+    longest,
+  }
+}
+
+// This asks of each message whether it would have gone, where the library compares two counts.
+fn modeled_holdup(model: Model, quiet: Model, at: Int, kind: Kind) -> Holdup? {
+  mail = model.mail(at, kind)
+  quiet_mail = quiet.mail(at, kind)
+  held_up = List.filled_by(model.plan.minutes, now => {
+    var count = 0
+    for n, message in mail {
+      if message.is_waiting_after(now) and not quiet_mail[n].is_waiting_after(now) { count += 1 }
+    }
+
+    count
+  })
+
+  Holdup {
+    provider: model.provider.name,
+    address: model.plan.addresses[at].name,
+    kind,
+    first_minute: try held_up.find_where(count => count > 0),
+    last_minute: try held_up.find_last_where(count => count > 0),
+    minutes: held_up.count(count => count > 0),
+    peak_messages: try held_up.max(),
+  }
+}
+
+fn modeled_timeline(model: Model, at: Int) -> List<Sample> {
+  mail = by_kind(kind => model.mail(at, kind))
+  var samples = List<Sample>(), from = 0
+  while from < model.plan.minutes {
+    to = min(from + model.plan.sample_minutes, model.plan.minutes)
+    state = model.history[to - 1][at]
+    samples.push(Sample {
+      minute: to,
+      reputation: F64(state.score) / F64(model.provider.full_trust),
+      hourly_limit: model.hourly_limit(state.score),
+      complaints: model.messages.count(each => {
+        each.address == at
+          and each.draws_complaint
+          and each.left_at + model.provider.complaint_delay < to
+      }),
+      pace: state.pace,
+      deferrals: state.deferrals,
+      queues: by_kind(kind => modeled_queue(mail[Int(kind)], from, to)),
+    })
+
+    from = to
+  }
+
+  samples
+}
+
+fn modeled_queue(messages: [Message], from: Int, to: Int) -> QueueSample {
+  var oldest_age = 0, peak_age = 0
+  for now in from..to {
+    oldest = messages.first_where(each => each.is_waiting_after(now))
+    oldest_age = if oldest is some(message) { now + 1 - message.queued_at } else { 0 }
+    peak_age = max(peak_age, oldest_age)
+  }
+
+  QueueSample { tally: tally_after(messages, to - 1), oldest_age, peak_age }
 }

@@ -1,12 +1,13 @@
 // Campaigns that are each too small for a whole bounce or complaint.
 
-import ../plan { Campaign, Plan }
+import ../plan { Campaign, Plan, Recipients }
 import ../provider { ListQuality, Provider }
 import ../samples { burst, traced_plan }
 import ../sender/outbox { Address }
 import ../sender/queue { Tally }
 import ../units { Count, Fraction, Kind, Minute, minutes_per_day }
 import ../warmup { play }
+import ./random_plans { random_plan }
 import ./readings { bounces, complaints, tally_of }
 
 // Lasts three hours, and its limits are too generous to hold any of these campaigns back.
@@ -121,4 +122,26 @@ test "nothing carries between kinds, addresses or providers, or to the run witho
   report = play(plan)
   expect report.outcomes.map(outcome => outcome.tally.delivered) == [1, 1, 3]
   expect report.without_newsletters.map(outcome => outcome.tally.delivered) == [1, 1, 0]
+}
+
+// Returns a campaign for each of this one's minutes, with the mail that it queues in that minute.
+fn cut_by_minute(campaign: Campaign) -> List<Campaign> {
+  List.filled_by(campaign.minutes, minute => Campaign {
+    ..campaign,
+    start: campaign.start + minute,
+    minutes: 1,
+    recipients: campaign.recipients.map(each => Recipients {
+      ..each,
+      messages: (each.messages * (minute + 1)).ceil_div(campaign.minutes)
+        - (each.messages * minute).ceil_div(campaign.minutes),
+    }),
+  })
+}
+
+test "the same mail in the same minutes has the same report, in smaller campaigns" (seed: Int) {
+  plan = random_plan(seed)
+
+  // A tie goes to the campaign that started first, so sorting keeps each queue in the same order.
+  pieces = plan.campaigns.sorted_by(campaign => campaign.start).flat_map(cut_by_minute)
+  expect play(Plan { ..plan, campaigns: pieces }) == play(plan)
 }
