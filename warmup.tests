@@ -1,10 +1,12 @@
 import ./holdup { Holdup }
-import ./plan { Recipients }
-import ./provider { StartingScore }
-import ./samples { address_named, burst, plan_with, provider_named }
+import ./plan { Campaign, Recipients }
+import ./provider { Provider, StartingScore }
+import ./samples { address_named, burst, plan_with, provider_named, traced_plan }
 import ./sender/delays { Delay }
+import ./sender/outbox { Address }
 import ./sender/queue { Tally }
-import ./tests/readings { delay_of, tally_of }
+import ./tests/readings { deferral_minutes, delay_of, tally_of }
+import ./units { Kind }
 
 test "a newsletter that uses up the hour leaves resets to expire, and receipts to wait" {
   var newsletter = burst(:newsletter, 0, 500)
@@ -50,6 +52,16 @@ test "the timeline has the queues' ages, with the peaks between samples" {
   expect timeline.map(sample => sample.queues[1].peak_age) == [40, 52, 0]
   expect timeline.map(sample => sample.queues[2].oldest_age) == [50, 100, 120]
   expect timeline[0].pace == 25 and timeline[0].deferrals == 10
+}
+
+test "a run of deferrals halves the pace once, and doubles the backoff up to the longest" {
+  var plan = traced_plan(120, [burst(:receipt, 0, 5)])
+  plan.providers[0].cold_hourly_limit = 0
+
+  route = play(plan).routes[0]
+  expect deferral_minutes(route) == [0, 2, 6, 14, 30, 60, 90]
+  expect tally_of(route.outcomes, :receipt) == Tally { queued: 5 }
+  expect route.timeline.last()?.pace == 50
 }
 
 test "reputation rises with deliveries, and falls when their complaints come in" {
@@ -105,6 +117,39 @@ test "holdups say when newsletters began to delay urgent mail, earliest first" {
 
   expect report.holdups == [receipts, resets]
   expect report.without_newsletters.map(outcome => outcome.tally.delivered) == [3, 20, 0]
+}
+
+fn to_post_and_inbox(kind: Kind, address: Str, start: Int, messages: Int) -> Campaign {
+  recipients = ["post", "inbox"].map(provider => Recipients { provider, messages })
+  Campaign { ..burst(kind, start, messages), address, recipients }
+}
+
+test "holdups that begin together are in the plan's order of providers and addresses, by kind" {
+  var plan = traced_plan(20, [
+    to_post_and_inbox(:newsletter, "shop", 0, 100),
+    to_post_and_inbox(:receipt, "mail", 10, 1),
+    to_post_and_inbox(:password_reset, "mail", 10, 1),
+    to_post_and_inbox(:receipt, "shop", 10, 1),
+    to_post_and_inbox(:password_reset, "shop", 10, 1),
+  ])
+
+  plan.providers.insert(0, Provider { ..plan.providers[0], name: "post" })
+  plan.addresses.insert(0, Address { ..plan.addresses[0], name: "shop" })
+
+  holdups = play(plan).holdups
+  expect holdups.all(
+    each => (each.first_minute, each.last_minute, each.peak_messages) == (10, 19, 1)
+  )
+  expect holdups.map(each => "{each.provider} {each.address} {each.kind.name}") == [
+    "post shop password_reset",
+    "post shop receipt",
+    "post mail password_reset",
+    "post mail receipt",
+    "inbox shop password_reset",
+    "inbox shop receipt",
+    "inbox mail password_reset",
+    "inbox mail receipt",
+  ]
 }
 
 test "newsletters aren't blamed for a delay that urgent mail causes itself" {

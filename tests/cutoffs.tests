@@ -138,6 +138,14 @@ test "mail that hasn't been queued by the cutoff expires then too, so that it's 
   expect tally_of(route.outcomes, :newsletter) == Tally { delivered: 100, expired: 140 }
 }
 
+test "a cutoff doesn't hurry its campaign" {
+  sale = Campaign { ..newsletters(0, 10, cutoff: 250), minutes: 1000 }
+
+  route = play(traced_plan(1000, [sale])).routes[0]
+  expect deliveries(route, :newsletter) == [(0, 1), (100, 1), (200, 1)]
+  expect expiries(route, :newsletter) == [(250, 7)]
+}
+
 test "a campaign is over at every provider, and mail without a cutoff stays" {
   var plan = steady_plan([
     newsletters(0, 150, cutoff: 30),

@@ -2,7 +2,7 @@
 
 import ../plan { Plan }
 import ../provider { Provider, StartingScore }
-import ../samples { address_named, burst, plan_with, provider_named }
+import ../samples { address_named, burst, plan_with, provider_named, traced_plan }
 import ../units { Count, Fraction, Positive, minutes_per_day }
 import ../warmup { play }
 
@@ -72,4 +72,23 @@ test "the fraction outlasts a score of 0, and full trust" {
   plan.campaigns = [burst(:receipt, 1500, 1), burst(:receipt, 1600, 20)]
   plan.campaigns[0].quality.bounce_rate = 1_000_000
   expect after_midnights(plan) == [[1.0, 0.9]]
+}
+
+test "a midnight's fade comes before that minute's complaints" {
+  var plan = traced_plan(1441, [burst(:receipt, 0, 10)])
+  plan.campaigns[0].quality.complaint_rate = 100_000
+  plan.providers[0] = Provider {
+    ..plan.providers[0],
+    starting_scores: [StartingScore { address: "mail", score: 500 }],
+    complaint_cost: 100,
+    complaint_delay: 1440,
+    daily_fade: 100_000,
+  }
+
+  after = play(plan).routes[0].timeline.last()
+  expect after?.complaints == 1 and after?.reputation == 0.359
+
+  plan.minutes = 1440
+  before = play(plan).routes[0].timeline.last()
+  expect before?.complaints == 0 and before?.reputation == 0.51
 }
