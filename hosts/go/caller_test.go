@@ -9,13 +9,6 @@ import (
 	"testing"
 )
 
-func must[T any](value T, err error) T {
-	if err != nil {
-		panic(err)
-	}
-	return value
-}
-
 // newCaller makes a module that's set up as README.md says, and returns its folder.
 func newCaller(t *testing.T, library string, files map[string]string) string {
 	folder := t.TempDir()

@@ -1,12 +1,9 @@
 package warmup
 
 import (
-	"errors"
 	"math"
 	"testing"
 )
-
-func minute(n int) *int { return &n }
 
 // It has 350 newsletters at minute 0, and a ramp that sends 100 an hour.
 func salePlan() Plan {
@@ -47,8 +44,6 @@ func TestInvalidCutoffsAreRefusedByCampaign(t *testing.T) {
 		plan := salePlan()
 		sale := &plan.Campaigns[0]
 		sale.Kind, sale.Start, sale.Cutoff = each.kind, each.start, minute(each.cutoff)
-		if _, err := Play(plan); !errors.Is(err, ErrInvalidPlan) || err.Error() != "invalid plan: campaign 'sale' "+each.want {
-			t.Errorf("got %v, want %s", err, each.want)
-		}
+		expectRefused(t, plan, "campaign 'sale' "+each.want)
 	}
 }

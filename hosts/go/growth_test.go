@@ -3,33 +3,11 @@
 package warmup
 
 import (
-	"fmt"
 	"math/rand"
 	"syscall"
 	"testing"
 	"time"
 )
-
-// busyPlan has a receipt and a newsletter from each address in each minute, and room for them all.
-func busyPlan(addresses, minutes int) Plan {
-	plan := Plan{
-		Minutes: minutes, SampleMinutes: Day, Lifetimes: [3]int{Hour, Hour, Hour},
-		Providers: []Provider{
-			{Name: "p", ColdHourlyLimit: 1000, WarmHourlyLimit: 10_000_000, FullTrust: 1000, ComplaintDelay: 1},
-		},
-	}
-	for n := range addresses {
-		name := fmt.Sprint("a", n)
-		pacing := Pacing{StartingPace: 2, MaxPace: 2, FirstBackoff: 1, MaxBackoff: 1}
-		plan.Addresses = append(plan.Addresses, Address{Name: name, Pacing: pacing})
-		for _, kind := range []Kind{Receipt, Newsletter} {
-			plan.Campaigns = append(plan.Campaigns, Campaign{
-				Kind: kind, Address: name, Minutes: minutes, Recipients: map[string]int{"p": minutes},
-			})
-		}
-	}
-	return plan
-}
 
 // timeUsed is the processor's time, so that other programs on the machine hardly change it.
 func timeUsed() time.Duration {

@@ -1,35 +1,9 @@
 package warmup
 
 import (
-	"errors"
 	"math"
 	"testing"
 )
-
-func newsletter(address string, start int, recipients map[string]int) Campaign {
-	return Campaign{Kind: Newsletter, Address: address, Start: start, Minutes: 1, Recipients: recipients}
-}
-
-// The first address has a ramp and the second has none. The second provider takes 5 an hour.
-func rampedPlan() Plan {
-	pacing := Pacing{StartingPace: 1000, MaxPace: 1000, FirstBackoff: 2, MaxBackoff: 30}
-	ramp := &Ramp{
-		StartingAllowance: 100, ProviderStarts: map[string]int{"post": 12}, Lowest: 10, Highest: 200,
-		Growth: 0.25, Cut: 0.5, BounceLimit: 0.05, RestDays: 1,
-	}
-	return Plan{
-		Minutes: 2 * Day, SampleMinutes: Hour, Lifetimes: [3]int{30, Day, Day},
-		Addresses: []Address{{Name: "mail", Pacing: pacing, Ramp: ramp}, {Name: "shop", Pacing: pacing}},
-		Providers: []Provider{
-			{Name: "inbox", ColdHourlyLimit: 1000, WarmHourlyLimit: 1000, FullTrust: 1000, ComplaintDelay: 1},
-			{Name: "post", ColdHourlyLimit: 5, WarmHourlyLimit: 5, FullTrust: 1000, ComplaintDelay: 1},
-		},
-		Campaigns: []Campaign{
-			newsletter("mail", 0, map[string]int{"inbox": 100, "post": 12}),
-			newsletter("shop", 0, map[string]int{"inbox": 300}),
-		},
-	}
-}
 
 func TestEachRouteHasItsOwnSteps(t *testing.T) {
 	var steps [][]Step
@@ -58,8 +32,6 @@ func TestInvalidRampsAreRefusedByAddress(t *testing.T) {
 	} {
 		plan := rampedPlan()
 		spoil(plan.Addresses[0].Ramp)
-		if _, err := Play(plan); !errors.Is(err, ErrInvalidPlan) || err.Error() != "invalid plan: address 'mail' "+want {
-			t.Errorf("got %v, want %s", err, want)
-		}
+		expectRefused(t, plan, "address 'mail' "+want)
 	}
 }

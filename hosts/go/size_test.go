@@ -1,59 +1,9 @@
 package warmup
 
 import (
-	"fmt"
 	"math"
 	"testing"
 )
-
-// largePlan has a campaign of each kind every hour, which goes to every provider.
-func largePlan(days, addresses, providers int) Plan {
-	plan := Plan{Minutes: days * Day, SampleMinutes: Hour, Lifetimes: [3]int{30, 2 * Day, 3 * Day}}
-	for n := range addresses {
-		pacing := Pacing{StartingPace: 10, MaxPace: 5000, PaceStep: 5, FirstBackoff: 1, MaxBackoff: 30}
-		plan.Addresses = append(plan.Addresses, Address{Name: fmt.Sprint("a", n), Pacing: pacing})
-	}
-	recipients := map[string]int{}
-	for n := range providers {
-		name := fmt.Sprint("p", n)
-		recipients[name] = 10_000
-		plan.Providers = append(plan.Providers, Provider{
-			Name: name, ColdHourlyLimit: 500, WarmHourlyLimit: 5000 * (n + 1), FullTrust: 1_000_000,
-			BounceCost: 5, ComplaintCost: 300, SharedComplaintCost: 20, ComplaintDelay: Day, DailyFade: 0.01,
-		})
-	}
-	for n := range days * 24 * 3 {
-		plan.Campaigns = append(plan.Campaigns, Campaign{
-			Kind: Kind(n % 3), Address: fmt.Sprint("a", n%addresses), Start: n / 3 * Hour, Minutes: Hour,
-			BounceRate: 0.01, ComplaintRate: 0.001, Recipients: recipients,
-		})
-	}
-	return plan
-}
-
-// roomyPlan has no mail yet. Its providers take 100,000 messages an hour, whatever they think of it.
-func roomyPlan(minutes, addresses, providers int) Plan {
-	plan := Plan{Minutes: minutes, SampleMinutes: Day, Lifetimes: [3]int{30, 2 * Day, 3 * Day}}
-	for n := range addresses {
-		pacing := Pacing{StartingPace: 100, MaxPace: 1000, PaceStep: 5, FirstBackoff: 1, MaxBackoff: 30}
-		plan.Addresses = append(plan.Addresses, Address{Name: fmt.Sprint("a", n), Pacing: pacing})
-	}
-	for n := range providers {
-		plan.Providers = append(plan.Providers, Provider{
-			Name: fmt.Sprint("p", n), ColdHourlyLimit: 100_000, WarmHourlyLimit: 100_000, FullTrust: 1000,
-			ComplaintDelay: Hour,
-		})
-	}
-	return plan
-}
-
-func toEachProvider(plan Plan, messages int) map[string]int {
-	recipients := map[string]int{}
-	for _, provider := range plan.Providers {
-		recipients[provider.Name] = messages
-	}
-	return recipients
-}
 
 func expectAllCounted(t *testing.T, report *Report, eachKind int) {
 	t.Helper()

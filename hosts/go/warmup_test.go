@@ -1,51 +1,10 @@
 package warmup
 
 import (
-	"errors"
 	"math"
-	"reflect"
 	"sync"
 	"testing"
 )
-
-// A newsletter uses up the first hour's 100 messages, just before some urgent mail is queued.
-func crowdedPlan() Plan {
-	burst := func(name string, kind Kind, start, messages int) Campaign {
-		recipients := map[string]int{"inbox": messages}
-		return Campaign{Name: name, Kind: kind, Address: "mail", Start: start, Minutes: 1, Recipients: recipients}
-	}
-	sale := burst("sale", Newsletter, 0, 500)
-	sale.BounceRate = 0.1
-
-	return Plan{
-		Minutes:       2 * Hour,
-		SampleMinutes: Hour,
-		Lifetimes:     [3]int{PasswordReset: 15, Receipt: Day, Newsletter: Day},
-		Addresses: []Address{
-			{Name: "mail", Pacing: Pacing{StartingPace: 50, MaxPace: 50, FirstBackoff: 5, MaxBackoff: 5}},
-		},
-		Providers: []Provider{
-			{Name: "inbox", ColdHourlyLimit: 100, WarmHourlyLimit: 100, FullTrust: 1000, ComplaintDelay: 30},
-		},
-		Campaigns: []Campaign{sale, burst("resets", PasswordReset, 10, 3), burst("orders", Receipt, 10, 20)},
-	}
-}
-
-func mustPlay(t *testing.T, plan Plan) *Report {
-	t.Helper()
-	report, err := Play(plan)
-	if err != nil {
-		t.Fatal(err)
-	}
-	return report
-}
-
-func expectEqual[T any](t *testing.T, got, want T) {
-	t.Helper()
-	if !reflect.DeepEqual(got, want) {
-		t.Errorf("got %+v, want %+v", got, want)
-	}
-}
 
 func TestEveryMessageIsCounted(t *testing.T) {
 	report := mustPlay(t, crowdedPlan())
@@ -141,9 +100,7 @@ func TestInvalidPlansAreRefusedByName(t *testing.T) {
 	} {
 		plan := crowdedPlan()
 		spoil(&plan)
-		if _, err := Play(plan); !errors.Is(err, ErrInvalidPlan) || err.Error() != "invalid plan: "+want {
-			t.Errorf("got %v, want %s", err, want)
-		}
+		expectRefused(t, plan, want)
 	}
 }
 
