@@ -2,27 +2,13 @@
 
 package warmup
 
+// How the time of a play changes with the shape of its plan.
+
 import (
 	"math/rand"
-	"syscall"
 	"testing"
 	"time"
 )
-
-// timeUsed is the processor's time, so that other programs on the machine hardly change it.
-func timeUsed() time.Duration {
-	var usage syscall.Rusage
-	if err := syscall.Getrusage(syscall.RUSAGE_SELF, &usage); err != nil {
-		panic(err)
-	}
-	return time.Duration(usage.Utime.Nano() + usage.Stime.Nano())
-}
-
-func timeToPlay(t *testing.T, plan Plan) time.Duration {
-	before := timeUsed()
-	mustPlay(t, plan)
-	return timeUsed() - before
-}
 
 // The two plans of each pair have the same mail, and the same routes times minutes. The one with
 // many addresses takes up to 4 times as long, since they outgrow the processor's cache. Work for
@@ -51,7 +37,8 @@ func TestManyAddressesCostLittleMoreForTheSameMail(t *testing.T) {
 		few, many := busyPlan(20, 100*Day/2), busyPlan(2000, Day/2)
 		change(&few)
 		change(&many)
-		fewTook, manyTook := timeToPlay(t, few), timeToPlay(t, many)
+		_, fewTook := timedPlay(few)
+		_, manyTook := timedPlay(many)
 		t.Logf("with %s, 20 addresses took %v, and 2000 took %v", traffic, fewTook, manyTook)
 		if manyTook > 12*fewTook {
 			t.Errorf("with %s, 2000 addresses took %d times as long as 20", traffic, manyTook/fewTook)
@@ -67,12 +54,12 @@ func TestCutoffsCostLittleInALongQueue(t *testing.T) {
 	for start := range plan.Minutes {
 		plan.Campaigns = append(plan.Campaigns, newsletter("a0", start, map[string]int{"p": 1}))
 	}
-	without := timeToPlay(t, plan)
+	_, without := timedPlay(plan)
 
 	for n := 2; n < len(plan.Campaigns); n++ {
 		plan.Campaigns[n].Cutoff = minute(plan.Campaigns[n].Start + 7*Day)
 	}
-	with := timeToPlay(t, plan)
+	_, with := timedPlay(plan)
 	t.Logf("the plan took %v without cutoffs, and %v with them", without, with)
 	if with > 5*without {
 		t.Errorf("cutoffs made it take %d times as long", with/without)
@@ -87,9 +74,9 @@ func TestLongCampaignsCostLittleMoreThanShortOnes(t *testing.T) {
 				Kind: Newsletter, Address: "a0", Minutes: minutes, Recipients: toEachProvider(plan, 100),
 			})
 		}
-		before := timeUsed()
-		expectEqual(t, mustPlay(t, plan).Outcomes[Newsletter].Tally, Tally{Delivered: 2_000_000})
-		return timeUsed() - before
+		report, took := timedPlay(plan)
+		expectEqual(t, report.Outcomes[Newsletter].Tally, Tally{Delivered: 2_000_000})
+		return took
 	}
 	short, long := timeIfTheyLast(100), timeIfTheyLast(365*Day)
 	t.Logf("short campaigns took %v, and long ones took %v", short, long)
@@ -120,8 +107,8 @@ func TestIdleMinutesCostACampaignNothing(t *testing.T) {
 			return plan
 		}
 		random := rand.New(rand.NewSource(2))
-		short := timeToPlay(t, planOf(func(messages int) int { return messages }))
-		long := timeToPlay(t, planOf(func(int) int { return Day + random.Intn(59*Day) }))
+		_, short := timedPlay(planOf(func(messages int) int { return messages }))
+		_, long := timedPlay(planOf(func(int) int { return Day + random.Intn(59*Day) }))
 		t.Logf("with up to %d messages, short campaigns took %v, and long ones took %v", most, short, long)
 		if long > 5*short {
 			t.Errorf("with up to %d messages, long campaigns took %d times as long", most, long/short)

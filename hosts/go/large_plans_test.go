@@ -1,5 +1,7 @@
 package warmup
 
+// Plans with a great deal of mail, or with the largest numbers, still count every message.
+
 import (
 	"math"
 	"testing"
