@@ -69,7 +69,7 @@ pub spec fn due_to(campaign: Campaign, recipients: [Recipients], provider: Str, 
 
 spec fn messages_in(recipients: [Recipients]) -> Int { recipients.sum(each => each.messages) }
 
-pub spec fn messages_to(recipients: [Recipients], provider: Str) -> Int {
+spec fn messages_to(recipients: [Recipients], provider: Str) -> Int {
   recipients.sum(each => if each.provider == provider { each.messages } else { 0 })
 }
 
@@ -95,6 +95,36 @@ pub spec fn is_countable(plan: Plan) -> Bool {
   plan.has_time_for_all()
     and have_one_address(plan.campaigns, plan.addresses)
     and every campaign in plan.campaigns { have_one_provider(campaign.recipients, plan.providers) }
+}
+
+// A lane has counted just what was due, and by the end of the plan that's all of its mail.
+pub proof fn all_is_counted(run: Run, plan: Plan, provider: Provider) {
+  require run.actual.has_played(plan, provider, plan.minutes)
+
+  claim if plan.has_time_for_all() { run.counts_all(plan, provider.name) }
+
+  if not plan.has_time_for_all() { return }
+
+  prove every at in 0..plan.addresses.size {
+    every kind: Kind {
+      planned_before(plan.campaigns, provider.name, plan.addresses[at].name, kind, plan.minutes)
+        == messages_on(plan.campaigns, provider.name, plan.addresses[at].name, kind)
+    }
+  } by {
+    all_falls_due(plan.campaigns, provider.name, plan.addresses[at].name, kind, plan.minutes)
+  }
+}
+
+proof fn all_falls_due(campaigns: [Campaign], provider: Str, address: Str, kind: Kind, end: Int) {
+  require every campaign in campaigns { campaign.start + campaign.minutes <= end }
+
+  claim planned_before(campaigns, provider, address, kind, end)
+    == messages_on(campaigns, provider, address, kind)
+
+  prove every campaign in campaigns {
+    due_to(campaign, campaign.recipients, provider, end)
+      == messages_to(campaign.recipients, provider)
+  }
 }
 
 // If each route's messages are counted, so are the whole plan's. The lemmas below lead up to this.

@@ -1,8 +1,8 @@
 // Sorts a plan's mail out by queue, once, so that no route has to read another's campaigns.
 
-import ./counting { due_to, messages_on, messages_to, planned_before }
+import ./counting { due_to, planned_before }
 import ./plan { Campaign, Plan, Recipients }
-import ./sender/schedule { Mailing, all_end_by, due_before, total_of }
+import ./sender/schedule { Mailing, due_before }
 import ./units { Kind }
 
 pub type Routing { pub readonly plan: read Plan, by_queue: Map<QueueName, List<Mailing>> }
@@ -21,11 +21,6 @@ pub fn Routing.new(plan: Plan) -> Routing {
 
   var by_queue = Map<QueueName, List<Mailing>>()
   for at in 0..plan.campaigns.size {
-    invariant every name: QueueName {
-      total_of(mailings_in(by_queue, name))
-        == messages_on(plan.campaigns[..at], name.provider, name.address, name.kind)
-    }
-
     invariant every name: QueueName, end: Int {
       due_before(mailings_in(by_queue, name), end)
         == planned_before(plan.campaigns[..at], name.provider, name.address, name.kind, end)
@@ -41,14 +36,11 @@ pub fn Routing.new(plan: Plan) -> Routing {
 fn add_campaign(edit by_queue: Map<QueueName, List<Mailing>>, plan: Plan, at: Size) {
   proved require at < plan.campaigns.size
   proved require every name: QueueName {
-    keep_to_plan(mailings_in(by_queue, name), plan, name.kind)
+    have_cutoffs_of(mailings_in(by_queue, name), plan.campaigns, name.kind)
   }
 
-  claim every name: QueueName { keep_to_plan(mailings_in(by_queue, name), plan, name.kind) }
   claim every name: QueueName {
-    total_of(mailings_in(by_queue, name))
-      == total_of(mailings_in(old by_queue, name))
-        + messages_on([plan.campaigns[at]], name.provider, name.address, name.kind)
+    have_cutoffs_of(mailings_in(by_queue, name), plan.campaigns, name.kind)
   }
 
   claim every name: QueueName, end: Int {
@@ -60,15 +52,8 @@ fn add_campaign(edit by_queue: Map<QueueName, List<Mailing>>, plan: Plan, at: Si
   campaign = plan.campaigns[at]
   Campaign { address, kind, start, minutes, cutoff, .. } = campaign
   for n, Recipients { provider, messages } in campaign.recipients {
-    invariant every name: QueueName { keep_to_plan(mailings_in(by_queue, name), plan, name.kind) }
     invariant every name: QueueName {
-      total_of(mailings_in(by_queue, name))
-        == total_of(mailings_in(old by_queue, name))
-          + if name.address == address and name.kind == kind {
-            messages_to(campaign.recipients[..n], name.provider)
-          } else {
-            0
-          }
+      have_cutoffs_of(mailings_in(by_queue, name), plan.campaigns, name.kind)
     }
 
     invariant every name: QueueName, end: Int {
@@ -100,17 +85,9 @@ pub spec fn are_planned(
   address: Str,
   kind: Kind,
 ) -> Bool {
-  total_of(mailings) == messages_on(plan.campaigns, provider, address, kind)
-    and keep_to_plan(mailings, plan, kind)
-    and every end: Int {
-      due_before(mailings, end) == planned_before(plan.campaigns, provider, address, kind, end)
-    }
-}
-
-// Each mailing has its campaign's cutoff, and ends in time if the campaigns do.
-spec fn keep_to_plan(mailings: [Mailing], plan: Plan, kind: Kind) -> Bool {
-  have_cutoffs_of(mailings, plan.campaigns, kind)
-    and if plan.has_time_for_all() { all_end_by(mailings, plan.minutes) }
+  have_cutoffs_of(mailings, plan.campaigns, kind) and every end: Int {
+    due_before(mailings, end) == planned_before(plan.campaigns, provider, address, kind, end)
+  }
 }
 
 // Each mailing is of a campaign of this kind, and has that campaign's cutoff.

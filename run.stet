@@ -1,7 +1,7 @@
 // Plays one provider's part of a plan, beside a control run that has no newsletters.
 
 import ./blame { Twins, blames_fairly, is_history_of }
-import ./counting { messages_on }
+import ./counting { all_is_counted, messages_on }
 import ./holdup { Holdup, Lookout }
 import ./link { Link }
 import ./plan { Plan }
@@ -72,7 +72,6 @@ pub fn Run.play(routing: Routing, quiet: Routing, provider: Provider) -> Run {
   for now in 0..plan.minutes {
     invariant actual.has_played(plan, provider, now)
     invariant control.has_played(quiet.plan, provider, now)
-    invariant now == 0 or actual.sender.is_counted_by(now)
 
     // The lookout has seen each minute so far.
     invariant lookout.has_seen(plan, provider, now)
@@ -89,7 +88,9 @@ pub fn Run.play(routing: Routing, quiet: Routing, provider: Provider) -> Run {
     extend_timelines(edit timelines, plan, now, actual, lookout.history)
   }
 
-  Run { actual, control, timelines, holdups: lookout.findings(), history: lookout.history }
+  run = Run { actual, control, timelines, holdups: lookout.findings(), history: lookout.history }
+  proof all_is_counted(run, plan, provider)
+  run
 }
 
 fn extend_timelines(

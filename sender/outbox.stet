@@ -10,7 +10,7 @@ import ./history {
 }
 import ./pacer { Pacer, Pacing }
 import ./queue { Batch, Queue, queued_before, queued_from }
-import ./schedule { Mailing, Schedule, all_end_by, due_before, is_from, total_of }
+import ./schedule { Mailing, Schedule, due_before, is_from }
 
 // An address that mail is sent from. It's paced separately for each provider.
 pub data Address {
@@ -52,11 +52,6 @@ pub spec fn Lane.clock(self) -> Int { @schedule.clock }
 
 pub spec fn Lane.mailings(self) -> [Mailing] { @schedule.mailings }
 
-// If its mailings are over by `end`, the queue has counted every one of their messages.
-pub spec fn Lane.is_counted_by(self, end: Int) -> Bool {
-  if all_end_by(@mailings(), end) { @queue.tally.total() == total_of(@mailings()) }
-}
-
 // Since it was `earlier`, it has lost just the mail whose cutoff has come or whose lifetime is
 // over. The rest has kept its order and its age, and any new mail is behind it.
 spec fn Lane.keeps_fresh_mail_of(self, earlier: Lane) -> Bool {
@@ -88,7 +83,7 @@ fn Lane.start_minute(edit self, now: Minute) {
       == old @queue.tally.expired + max(@past_lifetime() - old @queue.tally.gone(), 0)
   }
 
-  claim identical(@mailings(), old @mailings()) and @is_counted_by(now + 1)
+  claim identical(@mailings(), old @mailings())
   claim @queue.tally.bounced == old @queue.tally.bounced
   claim @queue.tally.delivered == old @queue.tally.delivered
 
@@ -104,7 +99,7 @@ fn Lane.settle(edit self, now: Minute, reply: Reply) {
   proved require now + 1 == @clock()
 
   claim @clock() == now + 1 and @lifetime == old @lifetime
-  claim identical(@mailings(), old @mailings()) and @queue.tally.total() == old @queue.tally.total()
+  claim identical(@mailings(), old @mailings())
   claim @queue.tally.delivered == old @queue.tally.delivered + reply.delivered
   claim @queue.tally.expired == old @queue.tally.expired
   claim are_left_after(@queue.waiting(), old @queue.waiting(), reply.taken())
@@ -217,10 +212,6 @@ pub spec fn Outbox.has_plan_of(self, other: Outbox) -> Bool {
     }
 }
 
-pub spec fn Outbox.is_counted_by(self, end: Int) -> Bool {
-  every at in 0..3 { @lanes[at].is_counted_by(end) }
-}
-
 pub spec fn Outbox.bounced(self, kind: Kind) -> Int { @lanes[Int(kind)].queue.tally.bounced }
 
 // Queues the mail that's due, and drops what has expired.
@@ -228,7 +219,7 @@ pub fn Outbox.start_minute(edit self, now: Minute) {
   proved require now == @clock
 
   claim identical(@pacer, old @pacer) and @heard == old @heard and @clock == now + 1
-  claim @has_plan_of(old self) and @is_counted_by(now + 1)
+  claim @has_plan_of(old self)
   claim every kind: Kind { @bounced(kind) == (old self).bounced(kind) }
   claim every at in 0..3 { @lanes[at].keeps_fresh_mail_of((old @lanes)[at]) }
 
@@ -304,7 +295,6 @@ pub fn Outbox.hear(edit self, kind: Kind, now: Minute, reply: Reply) {
   claim @heard == old @heard + [Heard { minute: now, kind, reply }] and @clock == old @clock
   claim @pacer.has_heeded(old @pacer, now, reply)
   claim @has_plan_of(old self)
-  claim if (old self).is_counted_by(now + 1) { @is_counted_by(now + 1) }
 
   // Only what the provider took leaves a queue, and that's from the front.
   claim are_left_after(@queue(kind).waiting(), (old self).queue(kind).waiting(), reply.taken())

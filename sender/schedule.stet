@@ -105,16 +105,8 @@ spec fn Mailing.due_in(self, minute: Minute) -> [Batch] {
   ]
 }
 
-pub spec fn total_of(mailings: [Mailing]) -> Int { mailings.sum(mailing => mailing.messages) }
-
-pub spec fn all_end_by(mailings: [Mailing], end: Int) -> Bool {
-  every mailing in mailings { mailing.start + mailing.minutes <= end }
-}
-
 pub fn Schedule.new(mailings: [Mailing]) -> Schedule {
   claim is_permutation(result.mailings, mailings)
-  claim total_of(result.mailings) == total_of(mailings)
-
   claim result.clock == 0
 
   sorted = mailings.sorted_by(mailing => mailing.start)
@@ -153,11 +145,10 @@ pub inline fn Schedule.release(edit self, now: Minute, edit queue: Queue) {
   claim queue.tally == Tally { ..old queue.tally, queued: queue.tally.queued }
   claim identical(queue.delays, old queue.delays)
 
-  // Each message moves from here to the queue, and all of them have when the last mailing ends.
+  // Each message moves from here to the queue.
   claim queue.tally.total() - old queue.tally.total()
     == due_before(@mailings, now + 1) - due_before(@mailings, now)
   claim queued_before(queue.arrivals, now + 1) == queue.tally.total()
-  claim if all_end_by(@mailings, now + 1) { due_before(@mailings, now + 1) == total_of(@mailings) }
   claim identical(@mailings, old @mailings)
   claim queue.tally.bounced == old queue.tally.bounced
 

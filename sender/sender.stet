@@ -80,10 +80,6 @@ pub spec fn Sender.has_plan_of(self, other: Sender) -> Bool {
     and every at in 0..@outboxes.size { @outboxes[at].has_plan_of(other.outboxes[at]) }
 }
 
-pub spec fn Sender.is_counted_by(self, end: Int) -> Bool {
-  every outbox in @outboxes { outbox.is_counted_by(end) }
-}
-
 // This many minutes have started.
 pub spec fn Sender.is_at(self, clock: Int) -> Bool {
   @minute == max(clock - 1, 0) and every outbox in @outboxes { outbox.clock == clock }
@@ -95,7 +91,7 @@ pub fn Sender.start_minute(edit self, now: Minute) {
   claim @is_at(now + 1)
   claim @is_paced_as(old self)
   claim every at in 0..@outboxes.size { @outboxes[at].heard == (old @outboxes)[at].heard }
-  claim @has_plan_of(old self) and @is_counted_by(now + 1)
+  claim @has_plan_of(old self)
   claim every at in 0..@outboxes.size {
     every kind: Kind {
       @outboxes[at].bounced(kind) == (old @outboxes)[at].bounced(kind)
@@ -152,7 +148,6 @@ pub fn Sender.hear(edit self, offer: Offer, now: Minute, reply: Reply) {
   claim @outboxes[offer.address].heard
     == (old @outboxes)[offer.address].heard + [Heard { minute: now, kind: offer.kind, reply }]
   claim @has_plan_of(old self)
-  claim if (old self).is_counted_by(now + 1) { @is_counted_by(now + 1) }
 
   // Each batch uses some of the minute up, so the minute ends.
   claim 0 <= @room(now) < (old self).room(now)
