@@ -8,7 +8,12 @@ import ./sender/outbox { Address, Lane, Outbox }
 import ./sender/sender { Sender }
 import ./units { Kind, Minute, by_kind }
 
-pub type Link { pub readonly sender: Sender, pub readonly receiver: Receiver }
+pub type Link {
+  // Each batch's rates are looked up here, so that the sender never holds them.
+  pub readonly plan: read Plan,
+  pub readonly sender: Sender,
+  pub readonly receiver: Receiver,
+}
   claim agree_on_bounces(@sender, @receiver)
   claim @sender.is_at(@receiver.clock)
   claim agree_on_replies(@sender, @receiver)
@@ -31,7 +36,8 @@ spec fn agree_on_bounces(sender: Sender, receiver: Receiver) -> Bool {
 
 // It has played this many minutes of this plan against this provider.
 pub spec fn Link.has_played(self, plan: Plan, provider: Provider, minutes: Int) -> Bool {
-  @carries(plan, provider.name)
+  identical(@plan, plan)
+    and @carries(plan, provider.name)
     and identical(@receiver.provider, provider)
     and @receiver.clock == minutes
 }
@@ -66,7 +72,7 @@ pub fn Link.new(routing: Routing, provider: Provider) -> Link {
     at => outbox_for(routing, plan.addresses[at], provider.name),
   )
 
-  Link { sender: Sender(outboxes), receiver: Receiver.new(provider, addresses) }
+  Link { plan, sender: Sender(outboxes), receiver: Receiver.new(provider, addresses) }
 }
 
 fn outbox_for(routing: Routing, address: Address, provider: Str) -> Outbox {
@@ -81,10 +87,11 @@ fn outbox_for(routing: Routing, address: Address, provider: Str) -> Outbox {
 }
 
 // Call this for each minute in turn, from 0.
-pub fn Link.play_minute(edit self, plan: Plan, now: Minute) {
-  proved require now == @receiver.clock and @carries(plan, @receiver.provider.name)
+pub fn Link.play_minute(edit self, now: Minute) {
+  proved require now == @receiver.clock and @carries(@plan, @receiver.provider.name)
 
   claim @receiver.clock == now + 1 and identical(@receiver.provider, old @receiver.provider)
+  claim identical(@plan, old @plan)
 
   // The provider gets only what the sender has just chosen, so it gets urgent mail first.
   claim before Receiver.receive(_, _, address, kind, _, messages) {
@@ -103,7 +110,7 @@ pub fn Link.play_minute(edit self, plan: Plan, now: Minute) {
   // A batch has the rates that the plan gives its campaign, and is only offered before its cutoff.
   claim before Receiver.receive(_, minute, _, _, quality, _) {
     last Sender.next_offer returned some(offer)
-      and plan.campaigns.get(offer.batch.campaign) is some(campaign)
+      and (old @plan).campaigns.get(offer.batch.campaign) is some(campaign)
       and quality == campaign.quality
       and if campaign.cutoff is some(cutoff) { minute < cutoff }
   }
@@ -134,7 +141,7 @@ pub fn Link.play_minute(edit self, plan: Plan, now: Minute) {
     invariant agree_on_replies(@sender, @receiver)
     decreases @sender.room(now)
 
-    quality = plan.campaigns[offer.batch.campaign].quality
+    quality = @plan.campaigns[offer.batch.campaign].quality
     reply = @receiver.receive(now, offer.address, offer.kind, quality, offer.batch.messages)
     @sender.hear(offer, now, reply)
   }

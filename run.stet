@@ -59,11 +59,6 @@ pub fn Run.play(routing: Routing, quiet: Routing, provider: Provider) -> Run {
   claim result.follows(routing.plan, provider)
   claim result.is_truly_observed(routing.plan, provider)
 
-  // A link takes each batch's rates from the plan that it's handed.
-  claim before Link.play_minute(_, played, _) {
-    identical(played, routing.plan) or identical(played, quiet.plan)
-  }
-
   plan = routing.plan
   var actual = Link.new(routing, provider), control = Link.new(quiet, provider)
   var timelines = List.filled_by(plan.addresses.size, at => Timeline.new(at))
@@ -79,8 +74,8 @@ pub fn Run.play(routing: Routing, quiet: Routing, provider: Provider) -> Run {
     // Each sample so far shows the minute that it was taken in.
     invariant timelines.size == plan.addresses.size and all_show(timelines, lookout.history)
 
-    actual.play_minute(plan, now)
-    control.play_minute(quiet.plan, now)
+    actual.play_minute(now)
+    control.play_minute(now)
     prove actual.has_played(plan, provider, now + 1)
     prove control.has_played(quiet.plan, provider, now + 1)
 

@@ -8,6 +8,10 @@ import ./delays { Delays }
 type SmallCount = u32 where it <= max_count
 
 // Messages of one campaign that were queued in the same minute.
+//
+// It carries its campaign's cutoff, which the queue has to act on. It doesn't carry the campaign's
+// rates, since they decide the provider's replies, and the sender mustn't know those in advance.
+// Link looks them up by `campaign` as it hands the batch over.
 pub data Batch {
   // The campaign's position in the plan.
   campaign: Size,
