@@ -5,7 +5,7 @@ import ./provider { Provider }
 import ./run { Run }
 import ./sender/outbox { Address, Outbox }
 import ./sender/schedule { left_of_spread }
-import ./units { Kind }
+import ./units { Kind, is_cut_off_before }
 
 // The messages of one kind in the whole plan.
 pub spec fn messages_of(campaigns: [Campaign], kind: Kind) -> Int {
@@ -57,7 +57,7 @@ pub spec fn planned_before(
 pub spec fn due_to(campaign: Campaign, recipients: [Recipients], provider: Str, end: Int) -> Int {
   recipients.sum(each => if each.provider == provider {
     each.messages
-      - if campaign.is_cut_off_before(end) {
+      - if is_cut_off_before(campaign.cutoff, end) {
         0
       } else {
         left_of_spread(each.messages, campaign.minutes, end - campaign.start)

@@ -33,10 +33,6 @@ pub data Campaign {
   cutoff: Minute? = none,
 }
 
-pub spec fn Campaign.is_cut_off_before(self, minute: Int) -> Bool {
-  @cutoff is some(cutoff) and cutoff < minute
-}
-
 // How many of a campaign's messages go to one provider.
 pub data Recipients { provider: Text, messages: Count }
 

@@ -17,6 +17,11 @@ pub type Minute = Count
 pub const minutes_per_hour = 60
 pub const minutes_per_day = 1440
 
+// Mail with this cutoff has expired before this minute begins. Mail with none is never cut off.
+pub spec fn is_cut_off_before(cutoff: Int?, minute: Int) -> Bool {
+  cutoff is some(at) and at < minute
+}
+
 // The kinds of mail, most urgent first.
 pub type Kind = password_reset | receipt | newsletter
 

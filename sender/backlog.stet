@@ -4,7 +4,7 @@
 // the queue at each cutoff, so they're only counted out then, and dropped when they reach the
 // front.
 
-import ../units { Count, Minute }
+import ../units { Count, Minute, is_cut_off_before }
 import ./queue { Batch }
 
 pub type Backlog {
@@ -15,7 +15,7 @@ pub type Backlog {
   // The cutoffs before this minute have passed.
   pub readonly clock: Size = 0,
 }
-  claim if @batches.first() is some(batch) { not batch.is_cut_off_before(@clock) }
+  claim if @batches.first() is some(batch) { not is_cut_off_before(batch.cutoff, @clock) }
   claim every cutoff: Int {
     if cutoff >= @clock {
       (@by_cutoff.get(cutoff) else 0) == with_cutoff(@batches.items(), cutoff)
@@ -31,14 +31,14 @@ pub spec fn with_cutoff(batches: [Batch], minute: Int) -> Int {
 }
 
 pub spec fn uncut(batches: [Batch], clock: Int) -> [Batch] {
-  batches.filter(batch => not batch.is_cut_off_before(clock))
+  batches.filter(batch => not is_cut_off_before(batch.cutoff, clock))
 }
 
 // The batches that are still waiting.
 pub spec fn Backlog.items(self) -> [Batch] {
   opaque
 
-  claim every batch in result { not batch.is_cut_off_before(@clock) }
+  claim every batch in result { not is_cut_off_before(batch.cutoff, @clock) }
 
   uncut(@batches.items(), @clock)
 }
@@ -56,7 +56,7 @@ pub fn Backlog.first(self) -> Batch? {
 }
 
 pub fn Backlog.push(edit self, batch: Batch) {
-  proved require not batch.is_cut_off_before(@clock)
+  proved require not is_cut_off_before(batch.cutoff, @clock)
 
   claim @items() == old @items() + [batch] and @clock == old @clock
 
@@ -111,7 +111,7 @@ pub inline fn Backlog.cut_off(edit self, now: Minute) -> Size {
 }
 
 fn drop_cut_off(edit batches: Deque<Batch>, clock: Size) {
-  claim if batches.first() is some(batch) { not batch.is_cut_off_before(clock) }
+  claim if batches.first() is some(batch) { not is_cut_off_before(batch.cutoff, clock) }
   claim uncut(batches.items(), clock) == uncut(old batches.items(), clock)
   claim every cutoff: Int {
     if cutoff >= clock {
@@ -131,7 +131,7 @@ proof fn one_more_cutoff(batches: [Batch], now: Int) {
   claim with_cutoff(uncut(batches, now), now) == with_cutoff(batches, now)
   claim if with_cutoff(batches, now) == 0 {
     every batch in batches {
-      batch.is_cut_off_before(now + 1) == batch.is_cut_off_before(now)
+      is_cut_off_before(batch.cutoff, now + 1) == is_cut_off_before(batch.cutoff, now)
     }
   }
 }

@@ -1,6 +1,6 @@
 // All the mail from one address to one provider, and the limits on sending it.
 
-import ../units { Count, Kind, Minute, Positive, Reply, minutes_per_day }
+import ../units { Count, Kind, Minute, Positive, Reply, is_cut_off_before, minutes_per_day }
 import ./allowance { Allowance, Ramp, Step }
 import ./backlog { are_left_after, uncut }
 import ./course { course_at, moves_of }
@@ -38,11 +38,12 @@ pub type Lane { schedule: Schedule, pub readonly queue: Queue, pub readonly life
   claim @queue.has_none_before(@clock() - @lifetime) and @queue.delays.are_under(@lifetime)
   claim @past_lifetime() <= @queue.tally.gone()
   claim if @queue.is_uncut { @queue.tally.expired <= @past_lifetime() }
-  claim @queue.is_uncut or any mailing in @mailings() { mailing.is_cut_off_before(@clock()) }
+  claim @queue.is_uncut
+    or any mailing in @mailings() { is_cut_off_before(mailing.cutoff, @clock()) }
   // Each batch has its own campaign's cutoff, and none waits once that has come.
   claim @queue.clock() == @clock()
   claim every batch in @queue.waiting() {
-    is_from(batch, @mailings()) and not batch.is_cut_off_before(@clock())
+    is_from(batch, @mailings()) and not is_cut_off_before(batch.cutoff, @clock())
   }
 
 // How many of its messages were due so long ago that their lifetime is over.
@@ -240,7 +241,7 @@ pub fn Outbox.ready(self, kind: Kind, now: Minute) -> Batch? {
   }
 
   claim if result is some(batch) {
-    is_from(batch, @lanes[Int(kind)].mailings()) and not batch.is_cut_off_before(@clock)
+    is_from(batch, @lanes[Int(kind)].mailings()) and not is_cut_off_before(batch.cutoff, @clock)
   }
 
   claim if result is some(batch) { batch.messages <= @pacer.room(now) }

@@ -1,6 +1,6 @@
 // The mail of one kind that waits to go from one address to one provider, oldest first.
 
-import ../units { Count, Minute, Positive, max_count }
+import ../units { Count, Minute, Positive, is_cut_off_before, max_count }
 import ./backlog { Backlog, are_left_after, uncut, with_cutoff }
 import ./delays { Delays }
 
@@ -20,10 +20,6 @@ pub data Batch {
   // The campaign's cutoff, if it has one.
   cutoff: SmallCount? = none,
 } where messages > 0
-
-pub spec fn Batch.is_cut_off_before(self, minute: Int) -> Bool {
-  @cutoff is some(cutoff) and cutoff < minute
-}
 
 // How many messages are in each state.
 pub data Tally { queued: Size = 0, delivered: Size = 0, bounced: Size = 0, expired: Size = 0 }
@@ -139,7 +135,7 @@ pub fn Queue.age_after(self, now: Minute) -> Size {
 
 pub fn Queue.add(edit self, batch: Batch) {
   proved require @is_all_before(batch.queued_at + 1)
-  proved require not batch.is_cut_off_before(@clock())
+  proved require not is_cut_off_before(batch.cutoff, @clock())
 
   claim @waiting() == old @waiting() + [batch]
   claim @clock() == old @clock() and @is_uncut == old @is_uncut

@@ -2,7 +2,7 @@
 
 part proofs/schedule
 
-import ../units { Count, Minute, Positive }
+import ../units { Count, Minute, Positive, is_cut_off_before }
 import ./queue { Batch, Queue, Tally, queued_before }
 
 // A campaign's messages to one provider, which are spread evenly over its minutes.
@@ -60,23 +60,16 @@ pub spec fn left_of_spread(messages: Count, minutes: Positive, elapsed: Int) -> 
   messages * min(max(minutes - elapsed, 0), minutes) / minutes
 }
 
-pub spec fn Mailing.is_cut_off_before(self, minute: Int) -> Bool {
-  @cutoff is some(cutoff) and cutoff < minute
-}
-
 // The batch has the campaign and the cutoff of one of these mailings.
 pub spec fn is_from(batch: Batch, mailings: [Mailing]) -> Bool {
-  any mailing in mailings { mailing.has_made(batch) }
-}
-
-spec fn Mailing.has_made(self, batch: Batch) -> Bool {
-  @campaign == batch.campaign
-    and (@cutoff else -1) == (batch.cutoff.map(minute => Int(minute)) else -1)
+  any mailing in mailings {
+    mailing.campaign == batch.campaign and mailing.cutoff == batch.cutoff
+  }
 }
 
 // How many of its messages are still to come when this minute begins.
 spec fn Mailing.left_at(self, minute: Int) -> Int {
-  if @is_cut_off_before(minute) { return 0 }
+  if is_cut_off_before(@cutoff, minute) { return 0 }
   left_of_spread(@messages, @minutes, minute - @start)
 }
 
