@@ -9,10 +9,10 @@ import ./sender/outbox { Lane }
 import ./sender/schedule { due_before }
 import ./units { Kind }
 
-// A run and its control without newsletters, at the end of a minute.
-pub data Twins { actual: Link, control: Link }
+// The links of the actual run and of the control run, at the end of a minute.
+pub data LinkPair { actual: Link, control: Link }
 
-pub spec fn Twins.have_played(self, plan: Plan, provider: Provider, minutes: Int) -> Bool {
+pub spec fn LinkPair.has_played(self, plan: Plan, provider: Provider, minutes: Int) -> Bool {
   @actual.has_played(plan, provider, minutes)
     and @control.has_played(plan.without_newsletters(), provider, minutes)
 }
@@ -49,7 +49,7 @@ pub spec fn held_up(actual: Lane, control: Lane) -> Int {
     .count(message => is_waiting(actual, message) and was_taken(control, message))
 }
 
-pub spec fn Twins.held_up(self, at: Int, kind: Kind) -> Int {
+pub spec fn LinkPair.held_up(self, at: Int, kind: Kind) -> Int {
   if 0 <= at < min(@actual.sender.outboxes.size, @control.sender.outboxes.size) {
     held_up(lane_in(@actual, at, kind), lane_in(@control, at, kind))
   } else {
@@ -77,19 +77,19 @@ pub spec fn sums_up(holdup: Holdup, counts: [Int]) -> Bool {
 }
 
 // `history` has the two runs of this plan at the end of each minute.
-pub spec fn is_history_of(history: [Twins], plan: Plan, provider: Provider) -> Bool {
+pub spec fn is_history_of(history: [LinkPair], plan: Plan, provider: Provider) -> Bool {
   opaque
-  every minute, twins in history { twins.have_played(plan, provider, minute + 1) }
+  every minute, pair in history { pair.has_played(plan, provider, minute + 1) }
 }
 
-pub spec fn held_up_in(history: [Twins], at: Int, kind: Kind) -> [Int] {
-  history.map(twins => twins.held_up(at, kind))
+pub spec fn held_up_in(history: [LinkPair], at: Int, kind: Kind) -> [Int] {
+  history.map(pair => pair.held_up(at, kind))
 }
 
 // Newsletters are blamed only for urgent mail that would have gone without them, and for all of it.
 pub spec fn blames_fairly(
   holdups: [Holdup],
-  history: [Twins],
+  history: [LinkPair],
   plan: Plan,
   provider: Provider,
 ) -> Bool {
@@ -140,7 +140,7 @@ proof fn count_between(actual: Lane, control: Lane, end: Int) {
   if end > 0 { count_between(actual, control, end - 1) }
 }
 
-pub spec fn Twins.are_alike(self, at: Int, kind: Kind) -> Bool {
+pub spec fn LinkPair.is_alike_in(self, at: Int, kind: Kind) -> Bool {
   0 <= at < @actual.sender.outboxes.size
     and @actual.sender.outboxes.size == @control.sender.outboxes.size
     and are_alike(lane_in(@actual, at, kind), lane_in(@control, at, kind))
@@ -148,20 +148,20 @@ pub spec fn Twins.are_alike(self, at: Int, kind: Kind) -> Bool {
 
 // Leaving out the newsletters leaves all the urgent mail as it was.
 pub proof fn urgent_lanes_are_alike(
-  twins: Twins,
+  pair: LinkPair,
   plan: Plan,
   provider: Provider,
   minutes: Int,
   at: Int,
   kind: Kind,
 ) {
-  require twins.have_played(plan, provider, minutes) and plan.has_no_urgent_cutoffs()
+  require pair.has_played(plan, provider, minutes) and plan.has_no_urgent_cutoffs()
   require 0 <= at < plan.addresses.size and kind is not :newsletter
 
-  claim twins.are_alike(at, kind)
+  claim pair.is_alike_in(at, kind)
 
-  urgent_lane_is_uncut(twins.actual, plan, provider, minutes, at, kind)
-  urgent_lane_is_uncut(twins.control, plan.without_newsletters(), provider, minutes, at, kind)
+  urgent_lane_is_uncut(pair.actual, plan, provider, minutes, at, kind)
+  urgent_lane_is_uncut(pair.control, plan.without_newsletters(), provider, minutes, at, kind)
 
   prove every end: Int {
     planned_before(

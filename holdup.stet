@@ -1,7 +1,7 @@
-// Finds the delays that are the newsletters' doing, by comparing a run with one that has none.
+// Finds the delays that are the newsletters' doing, by comparing a run with its control run.
 
 import ./blame {
-  Twins, blames_fairly, difference_is_held_up, held_up_in, is_history_of, lane_in, sums_up,
+  LinkPair, blames_fairly, difference_is_held_up, held_up_in, is_history_of, lane_in, sums_up,
   urgent_lanes_are_alike,
 }
 import ./link { Link }
@@ -29,7 +29,7 @@ pub type Lookout {
   watches: List<Watch>,
   plan: ProofOnly<Plan>,
   provider: ProofOnly<Provider>,
-  pub readonly history: ProofOnly<List<Twins>> = proof_only([]),
+  pub readonly history: ProofOnly<List<LinkPair>> = proof_only([]),
 }
   claim is_history_of(@history, @plan, @provider)
   claim watch_all(@watches, @plan, @provider)
@@ -68,18 +68,18 @@ pub fn Lookout.new(plan: Plan, provider: Provider) -> Lookout {
 // Call this at the end of every minute. `control` is the run without newsletters.
 pub fn Lookout.compare(edit self, now: Minute, actual: Link, control: Link) {
   proved require now == @history.size and @plan.has_no_urgent_cutoffs()
-  proved require Twins { actual, control }.have_played(@plan, @provider, now + 1)
+  proved require LinkPair { actual, control }.has_played(@plan, @provider, now + 1)
 
   claim @has_seen(old @plan, old @provider, now + 1)
-  claim identical(@history, old @history + [Twins { actual, control }])
+  claim identical(@history, old @history + [LinkPair { actual, control }])
 
-  spec twins = Twins { actual, control }
-  prove every watch in @watches { twins.are_alike(watch.at, watch.holdup.kind) } by {
-    urgent_lanes_are_alike(twins, @plan, @provider, now + 1, watch.at, watch.holdup.kind)
+  spec pair = LinkPair { actual, control }
+  prove every watch in @watches { pair.is_alike_in(watch.at, watch.holdup.kind) } by {
+    urgent_lanes_are_alike(pair, @plan, @provider, now + 1, watch.at, watch.holdup.kind)
   }
 
   for edit watch in @watches { watch.compare(now, actual, control) }
-  @history = proof_only(@history + [twins])
+  @history = proof_only(@history + [pair])
 }
 
 pub fn Lookout.findings(self) -> List<Holdup> {
@@ -123,11 +123,11 @@ fn Watch.new(provider: Str, address: Str, at: Size, kind: Kind) -> Watch {
 }
 
 fn Watch.compare(edit self, now: Minute, actual: Link, control: Link) {
-  proved require now == @counts.size and Twins { actual, control }.are_alike(@at, @holdup.kind)
+  proved require now == @counts.size and LinkPair { actual, control }.is_alike_in(@at, @holdup.kind)
 
   claim @is_on((old @holdup).provider, (old @holdup).address, old @at, (old @holdup).kind)
   claim @counts.size == now + 1 and @counts[..now] == old @counts
-  claim @counts[now] == Twins { actual, control }.held_up(@at, @holdup.kind)
+  claim @counts[now] == LinkPair { actual, control }.held_up(@at, @holdup.kind)
 
   // Both queues get the same messages, let them go in the same order and expire them at the same
   // age. So the longer one holds all that the shorter one does, and the difference is held up.

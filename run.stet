@@ -1,6 +1,6 @@
 // Plays one provider's part of a plan, beside a control run that has no newsletters.
 
-import ./blame { Twins, blames_fairly, is_history_of }
+import ./blame { LinkPair, blames_fairly, is_history_of }
 import ./counting { all_is_counted, messages_on }
 import ./holdup { Holdup, Lookout }
 import ./link { Link }
@@ -17,7 +17,7 @@ pub data Run {
   timelines: List<Timeline>,
   holdups: List<Holdup>,
   // Both links at the end of each minute.
-  history: ProofOnly<List<Twins>>,
+  history: ProofOnly<List<LinkPair>>,
 }
 
 // Each queue's four counts add up to the messages that the plan gave it.
@@ -46,13 +46,14 @@ pub spec fn Run.is_truly_observed(self, plan: Plan, provider: Provider) -> Bool 
     and all_show(@timelines, @history)
 }
 
-spec fn all_show(timelines: [Timeline], history: [Twins]) -> Bool {
+spec fn all_show(timelines: [Timeline], history: [LinkPair]) -> Bool {
   every at, timeline in timelines { timeline.shows(history, at) }
 }
 
-// The plan has to have passed its check. `quiet` has the same plan without its newsletters.
-pub fn Run.play(routing: Routing, quiet: Routing, provider: Provider) -> Run {
-  proved require identical(quiet.plan, routing.plan.without_newsletters())
+// The plan has to have passed its check. `control_routing` has the same plan without its
+// newsletters.
+pub fn Run.play(routing: Routing, control_routing: Routing, provider: Provider) -> Run {
+  proved require identical(control_routing.plan, routing.plan.without_newsletters())
   proved require provider.is_valid() and routing.plan.has_no_urgent_cutoffs()
 
   claim if routing.plan.has_time_for_all() { result.counts_all(routing.plan, provider.name) }
@@ -60,13 +61,13 @@ pub fn Run.play(routing: Routing, quiet: Routing, provider: Provider) -> Run {
   claim result.is_truly_observed(routing.plan, provider)
 
   plan = routing.plan
-  var actual = Link.new(routing, provider), control = Link.new(quiet, provider)
+  var actual = Link.new(routing, provider), control = Link.new(control_routing, provider)
   var timelines = List.filled_by(plan.addresses.size, at => Timeline.new(at))
   var lookout = Lookout.new(plan, provider)
 
   for now in 0..plan.minutes {
     invariant actual.has_played(plan, provider, now)
-    invariant control.has_played(quiet.plan, provider, now)
+    invariant control.has_played(control_routing.plan, provider, now)
 
     // The lookout has seen each minute so far.
     invariant lookout.has_seen(plan, provider, now)
@@ -77,7 +78,7 @@ pub fn Run.play(routing: Routing, quiet: Routing, provider: Provider) -> Run {
     actual.play_minute(now)
     control.play_minute(now)
     prove actual.has_played(plan, provider, now + 1)
-    prove control.has_played(quiet.plan, provider, now + 1)
+    prove control.has_played(control_routing.plan, provider, now + 1)
 
     lookout.compare(now, actual, control)
     extend_timelines(edit timelines, plan, now, actual, lookout.history)
@@ -93,7 +94,7 @@ fn extend_timelines(
   plan: Plan,
   now: Minute,
   actual: Link,
-  history: ProofOnly<List<Twins>>,
+  history: ProofOnly<List<LinkPair>>,
 ) {
   proved require history.size == now + 1 and identical(history[now].actual, actual)
   proved require actual.receiver.clock == now + 1 and all_show(timelines, history)

@@ -1,6 +1,6 @@
 // Samples one route as it's played. It sees the provider's hidden score, but only for the report.
 
-import ./blame { Twins }
+import ./blame { LinkPair }
 import ./link { Link }
 import ./rates { complaints_due, given_before, replies_to }
 import ./sender/history { stance_after }
@@ -51,7 +51,7 @@ pub type Timeline {
 }
 
 // Each sample shows this address in the run with newsletters, at the sample's own minute.
-pub spec fn Timeline.shows(self, history: [Twins], address: Int) -> Bool {
+pub spec fn Timeline.shows(self, history: [LinkPair], address: Int) -> Bool {
   @address == address and every sample in @samples {
     1 <= sample.minute <= history.size and sample.shows(history[sample.minute - 1].actual, address)
   }

@@ -36,9 +36,9 @@ export fn play(plan: Plan) -> Report fails PlanError uses nothing {
 
   plan.check()
 
-  quiet_plan = plan.without_newsletters()
-  (routing, quiet) = (Routing.new(plan), Routing.new(quiet_plan))
+  control_plan = plan.without_newsletters()
+  (routing, control_routing) = (Routing.new(plan), Routing.new(control_plan))
 
   // Providers don't affect each other, so each is played to the end in turn.
-  Report.of(plan, plan.providers.map(provider => Run.play(routing, quiet, provider)))
+  Report.of(plan, plan.providers.map(provider => Run.play(routing, control_routing, provider)))
 }

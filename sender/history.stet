@@ -62,7 +62,7 @@ pub spec fn offered_in(heard: [Heard], minute: Int) -> Int {
 }
 
 // Nothing was offered within this many minutes of a deferral.
-pub spec fn kept_quiet(heard: [Heard], minutes: Int) -> Bool {
+pub spec fn kept_backoff(heard: [Heard], minutes: Int) -> Bool {
   every later in 0..heard.size {
     every earlier in 0..later {
       heard[earlier].reply.deferred == 0 or heard[later].minute >= heard[earlier].minute + minutes

@@ -5,7 +5,7 @@ import ./allowance { Allowance, Ramp, Step }
 import ./backlog { are_left_after, uncut }
 import ./course { course_at, moves_of }
 import ./history {
-  Heard, delivered_of, kept_pace, kept_quiet, newsletters_on, offered, offered_in, stance_after,
+  Heard, delivered_of, kept_backoff, kept_pace, newsletters_on, offered, offered_in, stance_after,
   warm_up_limit,
 }
 import ./pacer { Pacer, Pacing }
@@ -133,7 +133,7 @@ pub type Outbox {
   claim kept_pace(@pacer.pacing, @heard)
   // Whatever the replies, the provider is never flooded, or pestered after a deferral.
   claim every minute: Int { offered_in(@heard, minute) <= @pacer.pacing.max_pace }
-  claim kept_quiet(@heard, @pacer.pacing.first_backoff)
+  claim kept_backoff(@heard, @pacer.pacing.first_backoff)
   // The next batch won't break those either.
   claim @pacer.stance().minute == 0 or @pacer.stance().minute < @clock
   claim offered_in(@heard, @clock - 1) + @pacer.stance().room(@clock - 1) <= @pacer.pacing.max_pace

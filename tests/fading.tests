@@ -7,7 +7,7 @@ import ../units { Count, Fraction, Positive, minutes_per_day }
 import ../warmup { play }
 
 // It has no mail and an address for each score, and ends with its last midnight's minute.
-fn quiet_plan(days: Int, scores: [Count], full_trust: Positive, daily_fade: Fraction) -> Plan {
+fn idle_plan(days: Int, scores: [Count], full_trust: Positive, daily_fade: Fraction) -> Plan {
   names = ["mail", "shop"][..scores.size]
   provider = Provider {
     ..provider_named("inbox"),
@@ -37,7 +37,7 @@ fn after_midnights(plan: Plan) -> List<List<F64>> {
 }
 
 test "a small score loses a point only when its fade adds up to one" {
-  timeline = play(quiet_plan(28, [100], full_trust: 100, daily_fade: 1000)).routes[0].timeline
+  timeline = play(idle_plan(28, [100], full_trust: 100, daily_fade: 1000)).routes[0].timeline
 
   expect timeline.find_where(sample => sample.reputation < 1.0) == 10 * minutes_per_day
   expect timeline.find_where(sample => sample.reputation < 0.99) == 21 * minutes_per_day
@@ -45,7 +45,7 @@ test "a small score loses a point only when its fade adds up to one" {
 }
 
 test "a large score carries its fraction too" {
-  plan = quiet_plan(28, [100_000], full_trust: 100_000, daily_fade: 1000)
+  plan = idle_plan(28, [100_000], full_trust: 100_000, daily_fade: 1000)
   expect after_midnights(plan)[0][..3] == [0.999, 0.99801, 0.99701]
 
   timeline = play(plan).routes[0].timeline
@@ -53,21 +53,21 @@ test "a large score carries its fraction too" {
 }
 
 test "each address has a total of its own with each provider" {
-  var plan = quiet_plan(3, [3, 1], full_trust: 10, daily_fade: 500_000)
+  var plan = idle_plan(3, [3, 1], full_trust: 10, daily_fade: 500_000)
   plan.providers.push(Provider { ..plan.providers[0], name: "post" })
   expect after_midnights(plan)
     == [[0.2, 0.1, 0.0], [0.1, 0.0, 0.0], [0.2, 0.1, 0.0], [0.1, 0.0, 0.0]]
 }
 
 test "a fade of 1 takes the whole score" {
-  plan = quiet_plan(3, [3, 1], full_trust: 10, daily_fade: 1_000_000)
+  plan = idle_plan(3, [3, 1], full_trust: 10, daily_fade: 1_000_000)
   expect after_midnights(plan) == [[0.0, 0.0, 0.0], [0.0, 0.0, 0.0]]
 }
 
 test "the fraction outlasts a score of 0, and full trust" {
   // The first midnight leaves 0.6 of a point over. Then a bounce takes the whole score, and
   // deliveries bring it back to full trust, so the second midnight's 0.6 makes a point.
-  var plan = quiet_plan(2, [10], full_trust: 10, daily_fade: 60_000)
+  var plan = idle_plan(2, [10], full_trust: 10, daily_fade: 60_000)
   plan.providers[0].bounce_cost = 10
   plan.campaigns = [burst(:receipt, 1500, 1), burst(:receipt, 1600, 20)]
   plan.campaigns[0].quality.bounce_rate = 1_000_000

@@ -350,24 +350,24 @@ fn tally_after(messages: [Message], now: Int) -> Tally {
 
 // Returns the report that the library should give for a good plan.
 pub fn modeled_report(plan: Plan) -> Report {
-  quiet_plan = Plan { ..plan, campaigns: plan.campaigns.filter(each => each.kind != :newsletter) }
+  control_plan = Plan { ..plan, campaigns: plan.campaigns.filter(each => each.kind != :newsletter) }
   var routes = List<Route>(), holdups = List<Holdup>()
-  var all_mail = List<Message>(), all_quiet_mail = List<Message>()
+  var all_mail = List<Message>(), all_control_mail = List<Message>()
 
   for provider in plan.providers {
     model = Model.play(plan, provider)
-    quiet = Model.play(quiet_plan, provider)
+    control = Model.play(control_plan, provider)
     all_mail.extend(model.messages)
-    all_quiet_mail.extend(quiet.messages)
+    all_control_mail.extend(control.messages)
 
     for at, address in plan.addresses {
-      holdups.extend(Kind.all[..2].filter_map(kind => modeled_holdup(model, quiet, at, kind)))
+      holdups.extend(Kind.all[..2].filter_map(kind => modeled_holdup(model, control, at, kind)))
       routes.push(Route {
         provider: provider.name,
         address: address.name,
         outcomes: modeled_outcomes(model.messages.filter(each => each.address == at), plan),
         without_newsletters: modeled_outcomes(
-          quiet.messages.filter(each => each.address == at),
+          control.messages.filter(each => each.address == at),
           plan,
         ),
         timeline: modeled_timeline(model, at),
@@ -378,7 +378,7 @@ pub fn modeled_report(plan: Plan) -> Report {
 
   Report {
     outcomes: modeled_outcomes(all_mail, plan),
-    without_newsletters: modeled_outcomes(all_quiet_mail, plan),
+    without_newsletters: modeled_outcomes(all_control_mail, plan),
     holdups: holdups.sorted_by(holdup => holdup.first_minute),
     routes,
   }
@@ -404,13 +404,13 @@ fn modeled_delay(sorted: [Int]) -> Delay? {
 }
 
 // This asks of each message whether it would have gone, where the library compares two counts.
-fn modeled_holdup(model: Model, quiet: Model, at: Int, kind: Kind) -> Holdup? {
+fn modeled_holdup(model: Model, control: Model, at: Int, kind: Kind) -> Holdup? {
   mail = model.mail(at, kind)
-  quiet_mail = quiet.mail(at, kind)
+  control_mail = control.mail(at, kind)
   held_up = List.filled_by(model.plan.minutes, now => {
     var count = 0
     for n, message in mail {
-      if message.is_waiting_after(now) and not quiet_mail[n].is_waiting_after(now) { count += 1 }
+      if message.is_waiting_after(now) and not control_mail[n].is_waiting_after(now) { count += 1 }
     }
 
     count
