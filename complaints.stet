@@ -4,17 +4,17 @@ part of provider
 
 type Complaints { due_at: Size, address: Size, count: Count }
 
-spec fn are_in_order(pending: [Complaints]) -> Bool {
+spec fn are_soonest_first(pending: [Complaints]) -> Bool {
   every later in 0..pending.size {
     every earlier in 0..later { pending[earlier].due_at <= pending[later].due_at }
   }
 }
 
-spec fn due_before(pending: [Complaints], address: Int, end: Int) -> Int {
+spec fn arriving_before(pending: [Complaints], address: Int, end: Int) -> Int {
   pending.sum(each => if each.address == address and each.due_at < end { each.count } else { 0 })
 }
 
-spec fn due_in_all(pending: [Complaints], address: Int) -> Int {
+spec fn arriving_in_all(pending: [Complaints], address: Int) -> Int {
   pending.sum(each => if each.address == address { each.count } else { 0 })
 }
 
@@ -39,27 +39,27 @@ fn count_complaints(
   edit pending: Deque<Complaints>,
   edit standings: List<Standing>,
 ) {
-  proved require are_in_order(pending.items())
+  proved require are_soonest_first(pending.items())
   proved require every standing in standings { standing.score <= provider.full_trust }
 
   claim standings.size == old standings.size
   claim every standing in standings { standing.score <= provider.full_trust }
-  claim are_in_order(pending.items())
+  claim are_soonest_first(pending.items())
   claim every each in pending.items() { each.due_at > now and (old pending).items().has(each) }
 
   // No complaint is lost or counted twice.
   claim every at in 0..standings.size {
     every end: Size {
       if end > now {
-        standings[at].complaints + due_before(pending.items(), at, end)
-          == (old standings)[at].complaints + due_before((old pending).items(), at, end)
+        standings[at].complaints + arriving_before(pending.items(), at, end)
+          == (old standings)[at].complaints + arriving_before((old pending).items(), at, end)
       }
     }
   }
 
   claim every at in 0..standings.size {
-    standings[at].complaints + due_in_all(pending.items(), at)
-      == (old standings)[at].complaints + due_in_all((old pending).items(), at)
+    standings[at].complaints + arriving_in_all(pending.items(), at)
+      == (old standings)[at].complaints + arriving_in_all((old pending).items(), at)
   }
 
   claim every at in 0..standings.size { standings[at].is_otherwise((old standings)[at]) }
@@ -75,14 +75,15 @@ fn count_complaints(
   var counts = List<Size>.filled(standings.size, 0)
   while pending.first() is some(complaints) and complaints.due_at <= now {
     invariant every at in 0..standings.size {
-      counts[at] + due_in_all(pending.items(), at) == due_in_all((old pending).items(), at)
+      counts[at] + arriving_in_all(pending.items(), at)
+        == arriving_in_all((old pending).items(), at)
     }
 
     invariant every at in 0..standings.size {
       every end: Size {
         if end > now {
-          counts[at] + due_before(pending.items(), at, end)
-            == due_before((old pending).items(), at, end)
+          counts[at] + arriving_before(pending.items(), at, end)
+            == arriving_before((old pending).items(), at, end)
         }
       }
     }

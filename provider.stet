@@ -118,14 +118,14 @@ pub type Receiver {
       == complaints_due(given_before(@answers, @clock - @provider.complaint_delay), address)
   }
   // The rest are on their way, and each will come in on time.
-  claim are_in_order(@pending.items())
+  claim are_soonest_first(@pending.items())
   claim every each in @pending.items() {
     @clock <= each.due_at < @clock + @provider.complaint_delay
   }
   claim every address in 0..@standings.size {
     every end: Size {
       if end >= @clock {
-        @standings[address].complaints + due_before(@pending.items(), address, end)
+        @standings[address].complaints + arriving_before(@pending.items(), address, end)
           == complaints_due(given_before(@answers, end - @provider.complaint_delay), address)
       }
     }
@@ -161,7 +161,7 @@ spec fn Receiver.lost_to_fading(self, address: Int) -> Int {
 
 // The complaints about an address that have come in, and those that are on their way.
 spec fn Receiver.complaints_drawn(self, address: Int) -> Int {
-  @standings[address].complaints + due_in_all(@pending.items(), address)
+  @standings[address].complaints + arriving_in_all(@pending.items(), address)
 }
 
 pub fn Receiver.new(provider: Provider, addresses: [Text]) -> Receiver {
@@ -324,13 +324,14 @@ pub fn Receiver.receive(
   }
 
   prove every at in 0..@standings.size {
-    @standings[at].complaints + due_in_all(@pending.items(), at) == complaints_due(@answers, at)
+    @standings[at].complaints + arriving_in_all(@pending.items(), at)
+      == complaints_due(@answers, at)
   }
 
   prove every at in 0..@standings.size {
     every end: Size {
       if end > now + @provider.complaint_delay {
-        due_before(@pending.items(), at, end) == due_in_all(@pending.items(), at)
+        arriving_before(@pending.items(), at, end) == arriving_in_all(@pending.items(), at)
       }
     }
   }
@@ -338,7 +339,8 @@ pub fn Receiver.receive(
   prove every at in 0..@standings.size {
     every end: Size {
       if end <= now + @provider.complaint_delay {
-        due_before(@pending.items(), at, end) == due_before(before.pending.items(), at, end)
+        arriving_before(@pending.items(), at, end)
+          == arriving_before(before.pending.items(), at, end)
       }
     }
   }

@@ -88,9 +88,11 @@ fn Lane.start_minute(edit self, now: Minute) {
   claim @queue.tally.bounced == old @queue.tally.bounced
   claim @queue.tally.delivered == old @queue.tally.delivered
 
-  // These are inline, since every lane calls them in every minute, mostly for nothing.
+  // `release` and `cut_off` are inline, since every lane calls them in every minute, mostly for
+  // nothing.
   @schedule.release(now, edit @queue)
   @queue.cut_off(now)
+
   prove queued_before(@queue.arrivals, now + 1 - @lifetime) == @past_lifetime()
   prove (old self).past_lifetime() <= @past_lifetime()
   @queue.expire(now, @lifetime)

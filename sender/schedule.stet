@@ -14,40 +14,44 @@ pub data Mailing {
   cutoff: Minute? = none,
 } where if cutoff is some(minute) { minute > start }
 
-// A mailing's next turn to queue some mail.
-type Turn {
+// How far a mailing has got, and when its next batch is due.
+type Cursor {
   // The mailing's position in the schedule.
   at: Size,
+  // The minute of its next batch.
   minute: Size,
   // How much of the mailing hasn't been queued yet.
   left: Count,
 }
 
-// A mailing rests if its next turn is further off than this. Passing over it for this many minutes
+// A mailing rests if its next batch is further off than this. Passing over it for this many minutes
 // costs less than a trip through the heap.
 const short_gap = 16
 
 pub type Schedule {
   // In order of their starts, which is also the order in which they queue a minute's mail.
   pub readonly mailings: List<Mailing>,
-  // These turns are looked at in each minute, and are in the order of their mailings.
-  running: List<Turn> = [],
+  // These cursors are looked at in each minute, and are in the order of their mailings.
+  running: List<Cursor> = [],
   // These cost nothing until their minute comes.
-  resting: Heap<Turn>,
+  resting: Heap<Cursor>,
   // How many minutes have been released.
   pub readonly clock: ProofOnly<Size> = proof_only(0),
 }
-  claim are_in_order(@mailings) and are_in_place(@running) and is_heap(@resting.items(), is_sooner)
-  // Each mailing that has mail left has one turn, which is the next minute that it has any due.
-  claim are_right(@running, @mailings, @clock) and are_right(@resting.items(), @mailings, @clock)
-  claim (every turn in @running { turn.left > 0 })
-    and every turn in @resting.items() { turn.left > 0 }
+  claim are_in_start_order(@mailings)
+    and are_in_mailing_order(@running)
+    and is_heap(@resting.items(), is_sooner)
+  // Each mailing that has mail left has one cursor, at the next minute that it has any due.
+  claim mark_next_batches(@running, @mailings, @clock)
+    and mark_next_batches(@resting.items(), @mailings, @clock)
+  claim (every cursor in @running { cursor.left > 0 })
+    and every cursor in @resting.items() { cursor.left > 0 }
   claim every at in 0..@mailings.size {
-    turns_of(@running, at) + turns_of(@resting.items(), at)
+    cursors_of(@running, at) + cursors_of(@resting.items(), at)
       == if @mailings[at].left_at(@clock) > 0 { 1 } else { 0 }
   }
 
-fn is_sooner(one: Turn, other: Turn) -> Bool { one.minute < other.minute }
+fn is_sooner(one: Cursor, other: Cursor) -> Bool { one.minute < other.minute }
 
 // How many messages are still to come, of some that are spread evenly over these minutes.
 pub spec fn left_of_spread(messages: Count, minutes: Positive, elapsed: Int) -> Int {
@@ -103,15 +107,15 @@ pub fn Schedule.new(mailings: [Mailing]) -> Schedule {
   claim result.clock == 0
 
   sorted = mailings.sorted_by(mailing => mailing.start)
-  var resting = Heap<Turn>()
+  var resting = Heap<Cursor>()
   for at, mailing in sorted {
-    invariant is_heap(resting.items(), is_sooner) and are_right(resting.items(), sorted, 0)
+    invariant is_heap(resting.items(), is_sooner) and mark_next_batches(resting.items(), sorted, 0)
     invariant every n in 0..sorted.size {
-      turns_of(resting.items(), n) == if n < at and sorted[n].messages > 0 { 1 } else { 0 }
+      cursors_of(resting.items(), n) == if n < at and sorted[n].messages > 0 { 1 } else { 0 }
     }
 
     if mailing.messages == 0 { continue }
-    resting.push(Turn { at, minute: mailing.start, left: mailing.messages }, is_sooner)
+    resting.push(Cursor { at, minute: mailing.start, left: mailing.messages }, is_sooner)
   }
 
   Schedule { mailings: sorted, resting }
@@ -145,35 +149,43 @@ pub inline fn Schedule.release(edit self, now: Minute, edit queue: Queue) {
   claim identical(@mailings, old @mailings)
   claim queue.tally.bounced == old queue.tally.bounced
 
-  // Most queues get nothing in most minutes, and most turns stay where they are. Skipping the
+  // Most queues get nothing in most minutes, and most cursors stay where they are. Skipping the
   // calls then saves much of a run's time.
   if @resting.peek() is some(first) and first.minute <= now {
     wake(edit @running, edit @resting, now)
   }
 
   proof resting_have_nothing_due(@running, @resting.items(), @mailings, now)
-  proof turns_queue_all(@running, @mailings, @mailings.size, now)
+  proof cursors_queue_all(@running, @mailings, @mailings.size, now)
   proof due_in_adds_up(@mailings, now)
 
   if not @running.is_empty() {
     queue_due(@mailings, edit @running, now, edit queue)
-    proof finished_have_no_turn(@running, @mailings, now + 1)
-    if not @running.all(turn => turn.is_soon(now)) { set_aside(edit @running, edit @resting, now) }
+    proof finished_have_no_cursor(@running, @mailings, now + 1)
+    if not @running.all(cursor => cursor.is_soon(now)) {
+      set_aside(edit @running, edit @resting, now)
+    }
   }
 
   @clock = proof_only(now + 1)
 }
 
-// Puts the resting turns whose minute has come in their places among the running ones.
-fn wake(edit running: List<Turn>, edit resting: Heap<Turn>, now: Minute) {
+// Puts the resting cursors whose minute has come in their places among the running ones.
+fn wake(edit running: List<Cursor>, edit resting: Heap<Cursor>, now: Minute) {
   proved require is_heap(resting.items(), is_sooner)
 
-  claim are_in_place(running) and is_heap(resting.items(), is_sooner)
-  claim every turn in resting.items() { turn.minute > now and (old resting).items().has(turn) }
-  claim every turn in running { (old running).has(turn) or (old resting).items().has(turn) }
+  claim are_in_mailing_order(running) and is_heap(resting.items(), is_sooner)
+  claim every cursor in resting.items() {
+    cursor.minute > now and (old resting).items().has(cursor)
+  }
+
+  claim every cursor in running {
+    (old running).has(cursor) or (old resting).items().has(cursor)
+  }
+
   claim every at: Int {
-    turns_of(running, at) + turns_of(resting.items(), at)
-      == turns_of(old running, at) + turns_of((old resting).items(), at)
+    cursors_of(running, at) + cursors_of(resting.items(), at)
+      == cursors_of(old running, at) + cursors_of((old resting).items(), at)
   }
 
   while resting.peek() is some(first) and first.minute <= now {
@@ -183,30 +195,32 @@ fn wake(edit running: List<Turn>, edit resting: Heap<Turn>, now: Minute) {
     resting.pop(is_sooner)
   }
 
-  running.sort_by_int(turn => turn.at)
+  running.sort_by_int(cursor => cursor.at)
 }
 
-// Queues the mail of each turn whose minute has come, and moves that turn on.
-fn queue_due(mailings: [Mailing], edit turns: List<Turn>, now: Minute, edit queue: Queue) {
+// Queues the mail of each cursor whose minute has come, and moves that cursor on.
+fn queue_due(mailings: [Mailing], edit cursors: List<Cursor>, now: Minute, edit queue: Queue) {
   proved require queue.is_all_before(now + 1) and queue.clock() <= now
-  proved require are_right(turns, mailings, now) and every turn in turns { turn.left > 0 }
+  proved require mark_next_batches(cursors, mailings, now)
+    and every cursor in cursors { cursor.left > 0 }
 
-  claim are_right(turns, mailings, now + 1)
-  claim turns.size == old turns.size and every n, turn in turns { turn.at == (old turns)[n].at }
-  claim every at: Int { turns_of(turns, at) == turns_of(old turns, at) }
-  claim queue.arrivals == old queue.arrivals + queued_by(old turns, mailings, now)
+  claim mark_next_batches(cursors, mailings, now + 1)
+  claim cursors.size == old cursors.size
+    and every n, cursor in cursors { cursor.at == (old cursors)[n].at }
+  claim every at: Int { cursors_of(cursors, at) == cursors_of(old cursors, at) }
+  claim queue.arrivals == old queue.arrivals + queued_by(old cursors, mailings, now)
   claim queue.has_grown_from(old queue)
   claim queue.tally == Tally { ..old queue.tally, queued: queue.tally.queued }
   claim queue.is_all_before(now + 1) and identical(queue.delays, old queue.delays)
 
-  for edit turn in turns { turn.queue_due(mailings[turn.at], now, edit queue) }
+  for edit cursor in cursors { cursor.queue_due(mailings[cursor.at], now, edit queue) }
 }
 
-fn Turn.queue_due(edit self, mailing: Mailing, now: Minute, edit queue: Queue) {
+fn Cursor.queue_due(edit self, mailing: Mailing, now: Minute, edit queue: Queue) {
   proved require queue.is_all_before(now + 1) and queue.clock() <= now
-  proved require @is_right(mailing, now) and @left > 0
+  proved require @marks_next_batch(mailing, now) and @left > 0
 
-  claim @is_right(mailing, now + 1) and @at == old @at
+  claim @marks_next_batch(mailing, now + 1) and @at == old @at
   claim queue.arrivals == old queue.arrivals + mailing.due_in(now)
   claim queue.has_grown_from(old queue)
   claim queue.tally == Tally { ..old queue.tally, queued: queue.tally.queued }
@@ -226,35 +240,35 @@ fn Turn.queue_due(edit self, mailing: Mailing, now: Minute, edit queue: Queue) {
   if left > 0 { @minute = mailing.next_minute(now, left) }
 }
 
-fn Turn.is_soon(self, now: Minute) -> Bool { @left > 0 and @minute <= now + short_gap }
+fn Cursor.is_soon(self, now: Minute) -> Bool { @left > 0 and @minute <= now + short_gap }
 
-// Drops the turns that have nothing left, and rests those that are a long way off.
-fn set_aside(edit running: List<Turn>, edit resting: Heap<Turn>, now: Minute) {
-  proved require are_in_place(running) and is_heap(resting.items(), is_sooner)
+// Drops the cursors that have nothing left, and rests those that are a long way off.
+fn set_aside(edit running: List<Cursor>, edit resting: Heap<Cursor>, now: Minute) {
+  proved require are_in_mailing_order(running) and is_heap(resting.items(), is_sooner)
 
-  claim are_in_place(running) and is_heap(resting.items(), is_sooner)
-  claim every turn in running { turn.left > 0 and (old running).has(turn) }
-  claim every turn in resting.items() {
-    (old resting).items().has(turn) or turn.left > 0 and (old running).has(turn)
+  claim are_in_mailing_order(running) and is_heap(resting.items(), is_sooner)
+  claim every cursor in running { cursor.left > 0 and (old running).has(cursor) }
+  claim every cursor in resting.items() {
+    (old resting).items().has(cursor) or cursor.left > 0 and (old running).has(cursor)
   }
 
   claim every at: Int {
-    turns_of(running, at) + turns_of(resting.items(), at)
-      == turns_of(unfinished(old running), at) + turns_of((old resting).items(), at)
+    cursors_of(running, at) + cursors_of(resting.items(), at)
+      == cursors_of(unfinished(old running), at) + cursors_of((old resting).items(), at)
   }
 
-  for n, turn in running {
+  for n, cursor in running {
     invariant every at: Int {
-      turns_of(resting.items(), at)
-        == turns_of((old resting).items(), at) + running[..n].count(
+      cursors_of(resting.items(), at)
+        == cursors_of((old resting).items(), at) + running[..n].count(
           each => each.at == at and each.left > 0 and each.minute > now + short_gap
         )
     }
 
-    if turn.left > 0 and not turn.is_soon(now) { resting.push(turn, is_sooner) }
+    if cursor.left > 0 and not cursor.is_soon(now) { resting.push(cursor, is_sooner) }
   }
 
-  running.retain(turn => turn.is_soon(now))
+  running.retain(cursor => cursor.is_soon(now))
 }
 
 // Returns the next minute in which it queues any of the messages that it has left after this one.

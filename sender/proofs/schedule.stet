@@ -2,7 +2,7 @@
 
 part of schedule
 
-spec fn are_in_order(mailings: [Mailing]) -> Bool {
+spec fn are_in_start_order(mailings: [Mailing]) -> Bool {
   every later in 0..mailings.size {
     every earlier in 0..later { mailings[earlier].start <= mailings[later].start }
   }
@@ -15,18 +15,18 @@ proof fn left_only_falls(messages: Count, minutes: Positive, earlier: Int, later
   }
 }
 
-spec fn are_in_place(turns: [Turn]) -> Bool {
-  every later in 0..turns.size {
-    every earlier in 0..later { turns[earlier].at <= turns[later].at }
+spec fn are_in_mailing_order(cursors: [Cursor]) -> Bool {
+  every later in 0..cursors.size {
+    every earlier in 0..later { cursors[earlier].at <= cursors[later].at }
   }
 }
 
-spec fn turns_of(turns: [Turn], at: Int) -> Int { turns.count(turn => turn.at == at) }
+spec fn cursors_of(cursors: [Cursor], at: Int) -> Int { cursors.count(cursor => cursor.at == at) }
 
-spec fn unfinished(turns: [Turn]) -> [Turn] { turns.filter(turn => turn.left > 0) }
+spec fn unfinished(cursors: [Cursor]) -> [Cursor] { cursors.filter(cursor => cursor.left > 0) }
 
-// Unless the mailing is finished, it has nothing due before the turn's minute, and some in it.
-spec fn Turn.is_right(self, mailing: Mailing, clock: Int) -> Bool {
+// Unless the mailing is finished, it has nothing due before the cursor's minute, and some in it.
+spec fn Cursor.marks_next_batch(self, mailing: Mailing, clock: Int) -> Bool {
   @left == mailing.left_at(clock)
     and if @left > 0 {
       @minute >= clock
@@ -36,14 +36,14 @@ spec fn Turn.is_right(self, mailing: Mailing, clock: Int) -> Bool {
     }
 }
 
-spec fn are_right(turns: [Turn], mailings: [Mailing], clock: Int) -> Bool {
-  every turn in turns {
-    turn.at < mailings.size and turn.is_right(mailings[turn.at], clock)
+spec fn mark_next_batches(cursors: [Cursor], mailings: [Mailing], clock: Int) -> Bool {
+  every cursor in cursors {
+    cursor.at < mailings.size and cursor.marks_next_batch(mailings[cursor.at], clock)
   }
 }
 
-spec fn queued_by(turns: [Turn], mailings: [Mailing], now: Minute) -> [Batch] {
-  turns.flat_map(turn => if mailings.get(turn.at) is some(mailing) {
+spec fn queued_by(cursors: [Cursor], mailings: [Mailing], now: Minute) -> [Batch] {
+  cursors.flat_map(cursor => if mailings.get(cursor.at) is some(mailing) {
     mailing.due_in(now)
   } else {
     []
@@ -51,43 +51,44 @@ spec fn queued_by(turns: [Turn], mailings: [Mailing], now: Minute) -> [Batch] {
 }
 
 proof fn resting_have_nothing_due(
-  running: [Turn],
-  resting: [Turn],
+  running: [Cursor],
+  resting: [Cursor],
   mailings: [Mailing],
   now: Minute,
 ) {
-  require are_right(resting, mailings, now) and every turn in resting { turn.minute > now }
+  require mark_next_batches(resting, mailings, now)
+    and every cursor in resting { cursor.minute > now }
   require every at in 0..mailings.size {
-    turns_of(running, at) + turns_of(resting, at)
+    cursors_of(running, at) + cursors_of(resting, at)
       == if mailings[at].left_at(now) > 0 { 1 } else { 0 }
   }
 
-  claim are_right(resting, mailings, now + 1)
+  claim mark_next_batches(resting, mailings, now + 1)
   claim every at in 0..mailings.size {
-    turns_of(running, at) == 1
-      or turns_of(running, at) == 0 and mailings[at].left_at(now + 1) == mailings[at].left_at(now)
+    cursors_of(running, at) == 1
+      or cursors_of(running, at) == 0 and mailings[at].left_at(now + 1) == mailings[at].left_at(now)
   }
 }
 
-// Turns that are in order, and leave out no mailing with mail due, queue just what's due.
-proof fn turns_queue_all(turns: [Turn], mailings: [Mailing], end: Int, now: Minute) {
+// Cursors that are in order, and leave out no mailing with mail due, queue just what's due.
+proof fn cursors_queue_all(cursors: [Cursor], mailings: [Mailing], end: Int, now: Minute) {
   require 0 <= end <= mailings.size
-    and are_in_place(turns)
-    and every turn in turns { turn.at < end }
+    and are_in_mailing_order(cursors)
+    and every cursor in cursors { cursor.at < end }
   require every at in 0..end {
-    turns_of(turns, at) == 1
-      or turns_of(turns, at) == 0 and mailings[at].left_at(now + 1) == mailings[at].left_at(now)
+    cursors_of(cursors, at) == 1
+      or cursors_of(cursors, at) == 0 and mailings[at].left_at(now + 1) == mailings[at].left_at(now)
   }
 
-  claim queued_by(turns, mailings, now) == due_in(mailings[..end], now)
+  claim queued_by(cursors, mailings, now) == due_in(mailings[..end], now)
 
   decreases end
 
   if end == 0 { return }
-  if turns.last() is some(last) and last.at == end - 1 {
-    turns_queue_all(turns[..turns.size - 1], mailings, end - 1, now)
+  if cursors.last() is some(last) and last.at == end - 1 {
+    cursors_queue_all(cursors[..cursors.size - 1], mailings, end - 1, now)
   } else {
-    turns_queue_all(turns, mailings, end - 1, now)
+    cursors_queue_all(cursors, mailings, end - 1, now)
   }
 }
 
@@ -99,11 +100,11 @@ proof fn due_in_adds_up(mailings: [Mailing], now: Minute) {
   if mailings.size > 0 { due_in_adds_up(mailings[..mailings.size - 1], now) }
 }
 
-proof fn finished_have_no_turn(turns: [Turn], mailings: [Mailing], clock: Int) {
-  require are_right(turns, mailings, clock)
+proof fn finished_have_no_cursor(cursors: [Cursor], mailings: [Mailing], clock: Int) {
+  require mark_next_batches(cursors, mailings, clock)
 
   claim every at in 0..mailings.size {
-    turns_of(unfinished(turns), at)
-      == if mailings[at].left_at(clock) > 0 { turns_of(turns, at) } else { 0 }
+    cursors_of(unfinished(cursors), at)
+      == if mailings[at].left_at(clock) > 0 { cursors_of(cursors, at) } else { 0 }
   }
 }
