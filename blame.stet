@@ -5,7 +5,7 @@ import ./holdup { Holdup }
 import ./link { Link }
 import ./plan { Campaign, Plan }
 import ./provider { Provider }
-import ./sender/outbox { Lane }
+import ./sender/lane { Lane }
 import ./sender/schedule { due_before }
 import ./units { Kind }
 

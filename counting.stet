@@ -3,7 +3,8 @@
 import ./plan { Campaign, Plan, Recipients }
 import ./provider { Provider }
 import ./run { Run }
-import ./sender/outbox { Address, Outbox }
+import ./sender/address { Address }
+import ./sender/outbox { Outbox }
 import ./sender/schedule { left_of_spread }
 import ./units { Kind, is_cut_off_before }
 

@@ -4,7 +4,9 @@ import ./plan { Plan }
 import ./provider { Provider, Receiver }
 import ./rates { bounces_in, replies_to }
 import ./routing { Routing, are_planned }
-import ./sender/outbox { Address, Lane, Outbox }
+import ./sender/address { Address }
+import ./sender/lane { Lane }
+import ./sender/outbox { Outbox }
 import ./sender/sender { Sender }
 import ./units { Kind, Minute, by_kind }
 

@@ -2,8 +2,8 @@
 
 import ./counting { is_countable }
 import ./provider { ListQuality, Provider }
+import ./sender/address { Address }
 import ./sender/allowance { ProviderStart, Ramp }
-import ./sender/outbox { Address }
 import ./units { Count, Kind, Minute, Positive }
 
 pub data Plan {

@@ -2,8 +2,8 @@
 
 import ./plan { Campaign, Plan, Recipients }
 import ./provider { ListQuality, Provider }
+import ./sender/address { Address }
 import ./sender/allowance { Policy, ProviderStart, Ramp }
-import ./sender/outbox { Address }
 import ./sender/pacer { Pacing }
 import ./units { Count, Kind, Minute, Positive }
 

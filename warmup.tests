@@ -2,8 +2,8 @@ import ./holdup { Holdup }
 import ./plan { Campaign, Recipients }
 import ./provider { Provider, StartingScore }
 import ./samples { address_named, burst, plan_with, provider_named, traced_plan }
+import ./sender/address { Address }
 import ./sender/delays { Delay }
-import ./sender/outbox { Address }
 import ./sender/queue { Tally }
 import ./tests/readings { deferral_minutes, delay_of, tally_of }
 import ./units { Kind }

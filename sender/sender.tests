@@ -1,5 +1,6 @@
 import ../units { Count, by_kind }
-import ./outbox { Address, Lane }
+import ./address { Address }
+import ./lane { Lane }
 import ./pacer { Pacing }
 import ./schedule { Mailing }
 

@@ -4,7 +4,7 @@ import ../holdup { Holdup }
 import ../plan { Campaign, Plan, Recipients }
 import ../provider { Provider }
 import ../samples { burst, ramp_from, traced_plan }
-import ../sender/outbox { Address }
+import ../sender/address { Address }
 import ../sender/queue { Tally }
 import ../units { Count, Kind, Minute, max_count, minutes_per_day }
 import ../warmup { play }

@@ -3,8 +3,8 @@
 import ../plan { Campaign, Plan, Recipients }
 import ../report { Route }
 import ../samples { burst, provider_named, ramp_from, traced_plan }
+import ../sender/address { Address }
 import ../sender/allowance { Reason }
-import ../sender/outbox { Address }
 import ../sender/queue { Tally }
 import ../units { Count, minutes_per_day }
 import ../warmup { play }

@@ -3,8 +3,8 @@
 import random { Rng }
 import ../plan { Campaign, Plan, Recipients }
 import ../provider { ListQuality, Provider, StartingScore }
+import ../sender/address { Address }
 import ../sender/allowance { Policy, ProviderStart, Ramp, Reason, Step }
-import ../sender/outbox { Address }
 import ../sender/pacer { Pacing }
 import ../units { Kind, by_kind, minutes_per_day }
 import ../warmup { play }

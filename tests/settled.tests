@@ -3,7 +3,7 @@
 import ../plan { Campaign, Recipients }
 import ../provider { Provider, StartingScore }
 import ../samples { address_named, burst, plan_with, traced_plan }
-import ../sender/outbox { Address }
+import ../sender/address { Address }
 import ../sender/queue { Tally }
 import ../units { Kind }
 import ../warmup { play }

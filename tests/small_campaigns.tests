@@ -3,7 +3,7 @@
 import ../plan { Campaign, Plan, Recipients }
 import ../provider { ListQuality, Provider }
 import ../samples { burst, traced_plan }
-import ../sender/outbox { Address }
+import ../sender/address { Address }
 import ../sender/queue { Tally }
 import ../units { Count, Fraction, Kind, Minute, minutes_per_day }
 import ../warmup { play }
