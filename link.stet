@@ -1,8 +1,10 @@
 // The sender and one provider, minute by minute. This is the only place where the two meet.
 
 import ./plan { Plan }
-import ./provider { Provider, Receiver }
-import ./rates { bounces_in, replies_to }
+import ./provider { Provider }
+import ./receiver/answers { replies_to }
+import ./receiver/rates { bounces_in }
+import ./receiver/receiver { Receiver }
 import ./routing { Routing, are_planned }
 import ./sender/address { Address }
 import ./sender/lane { Lane }

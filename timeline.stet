@@ -2,7 +2,8 @@
 
 import ./blame { LinkPair }
 import ./link { Link }
-import ./rates { complaints_due, given_before, replies_to }
+import ./receiver/answers { given_before, replies_to }
+import ./receiver/rates { complaints_due }
 import ./sender/history { stance_after }
 import ./sender/queue { Tally }
 import ./units { Kind, Minute, by_kind }

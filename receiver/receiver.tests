@@ -1,3 +1,5 @@
+import ../provider { StartingScore }
+
 const wary = Provider {
   name: "wary",
   cold_hourly_limit: 100,

@@ -1,6 +1,6 @@
 // The complaints that are on their way to a provider, and what they cost when they come in.
 
-part of provider
+part of receiver
 
 type Complaints { due_at: Size, address: Size, count: Count }
 
