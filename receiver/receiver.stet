@@ -1,6 +1,6 @@
 // A provider during a run, with its hidden opinion of each sending address.
 
-part complaints
+part complaints, fading
 
 import ../provider { ListQuality, Provider }
 import ../units {
@@ -66,10 +66,6 @@ pub type Receiver {
         == complaint_total(@answers, address, kind) % whole
     }
   }
-  claim every address in 0..@standings.size {
-    @standings[address].fade_total.remainder
-      == fade_total(@midnights, address, @provider.daily_fade) % whole
-  }
   // The complaints that have come in are those about mail that's at least the delay old.
   claim every address in 0..@standings.size {
     @standings[address].complaints
@@ -88,7 +84,9 @@ pub type Receiver {
       }
     }
   }
+  // Each midnight so far has faded the scores.
   claim @midnights.size == max(@clock - 1, 0) / 1440
+  claim carry_fractions(@standings, @midnights, @provider.daily_fade)
   // A score moves only when a minute starts or a batch is answered.
   claim every method {
     @clock > old @clock or @answers.size > old @answers.size or @standings == old @standings
@@ -105,16 +103,6 @@ pub spec fn Receiver.has_starting_score(self, at: Int, name: Str) -> Bool {
     } else {
       @standings[at].score == 0
     }
-}
-
-// The sum of each midnight's score times the daily fade, in millionths.
-spec fn fade_total(midnights: [List<Standing>], address: Int, daily_fade: Int) -> Int {
-  midnights.sum(standings => (standings.get(address)?.score else 0) * daily_fade)
-}
-
-// What fading is to have cost an address, over the whole run so far.
-spec fn Receiver.lost_to_fading(self, address: Int) -> Int {
-  fade_total(@midnights, address, @provider.daily_fade) / whole
 }
 
 // The complaints about an address that have come in, and those that are on their way.
@@ -179,11 +167,10 @@ pub fn Receiver.start_minute(edit self, now: Minute) {
     )
   }
 
-  // Fading never adds to a score, overdraws it, or takes a whole point more than that day's share.
-  claim every at in 0..@standings.size {
-    spec score = (old @standings)[at].score
-    spec lost = @lost_to_fading(at) - (old self).lost_to_fading(at)
-    0 <= lost <= score and lost * whole < score * @provider.daily_fade + whole
+  claim @has_faded_fairly_since(old self)
+
+  if now > 0 and now % minutes_per_day == 0 {
+    fade_scores(@provider.daily_fade, edit @midnights, edit @standings)
   }
 
   if now % minutes_per_hour == 0 {
@@ -191,18 +178,9 @@ pub fn Receiver.start_minute(edit self, now: Minute) {
     for edit standing in @standings { standing.taken_this_hour = 0 }
   }
 
-  if now > 0 and now % minutes_per_day == 0 {
-    @midnights = proof_only(@midnights + [old @standings])
-    for edit standing in @standings { standing.fade(@provider.daily_fade) }
-  }
-
   prove complaints_in(@standings) == complaints_in(old @standings)
   prove every at in 0..@standings.size {
-    spec total = fade_total(@midnights, at, @provider.daily_fade)
-    @standings[at].score
-        == (old @standings)[at].score - (total / whole - (old self).lost_to_fading(at))
-      and @standings[at].fade_total.remainder == total % whole
-      and @standings[at].complaints == (old @standings)[at].complaints
+    @standings[at].complaints == (old @standings)[at].complaints
   }
 
   count_complaints(@provider, now, edit @pending, edit @standings)
@@ -311,15 +289,6 @@ fn Receiver.room(self, address: Size) -> Size {
   for_address = @hourly_limit(address) - @standings[address].taken_this_hour
   for_sender = @provider.warm_hourly_limit - @taken_this_hour
   max(min(for_address, for_sender), 0)
-}
-
-fn Standing.fade(edit self, share: Fraction) {
-  claim @score <= old @score
-  claim self == Standing { ..old self, score: @score, fade_total: @fade_total }
-  claim (old @score - @score) * whole + @fade_total.remainder
-    == old @fade_total.remainder + old @score * share
-
-  @score -= @fade_total.add(@score, share)
 }
 
 fn Standing.adjust_score(edit self, points: Int, full_trust: Positive) {
