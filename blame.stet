@@ -6,7 +6,7 @@ import ./link { Link }
 import ./plan { Campaign, Plan }
 import ./provider { Provider }
 import ./sender/lane { Lane }
-import ./sender/schedule { due_before }
+import ./sender/mailing { due_before }
 import ./units { Kind }
 
 // The links of the actual run and of the control run, at the end of a minute.

@@ -4,8 +4,8 @@ import ./plan { Campaign, Plan, Recipients }
 import ./provider { Provider }
 import ./run { Run }
 import ./sender/address { Address }
+import ./sender/mailing { left_of_spread }
 import ./sender/outbox { Outbox }
-import ./sender/schedule { left_of_spread }
 import ./units { Kind, is_cut_off_before }
 
 // The messages of one kind in the whole plan.

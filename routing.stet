@@ -2,7 +2,7 @@
 
 import ./counting { due_to, planned_before }
 import ./plan { Campaign, Plan, Recipients }
-import ./sender/schedule { Mailing, due_before }
+import ./sender/mailing { Mailing, due_before }
 import ./units { Kind }
 
 pub type Routing { pub readonly plan: read Plan, by_queue: Map<QueueName, List<Mailing>> }

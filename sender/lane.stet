@@ -2,8 +2,9 @@
 
 import ../units { Minute, Positive, Reply, is_cut_off_before }
 import ./backlog { are_left_after, uncut }
+import ./mailing { Mailing, due_before, is_from }
 import ./queue { Queue, queued_before, queued_from }
-import ./schedule { Mailing, Schedule, due_before, is_from }
+import ./schedule { Schedule }
 
 pub type Lane { schedule: Schedule, pub readonly queue: Queue, pub readonly lifetime: Positive }
   // Its mail has joined the queue in the minutes that its mailings say, and each message that has

@@ -10,9 +10,9 @@ import ./history {
   warm_up_limit,
 }
 import ./lane { Lane }
+import ./mailing { is_from }
 import ./pacer { Pacer }
 import ./queue { Batch, Queue }
-import ./schedule { is_from }
 
 pub type Outbox {
   // One for each kind, in Kind's order.

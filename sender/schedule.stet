@@ -1,18 +1,13 @@
 // The mail that's still to come for one queue.
+//
+// This file has the code that runs. The terms and lemmas about a mailing are in mailing.stet, and
+// those about a schedule's own fields are in proofs/schedule.stet.
 
 part proofs/schedule
 
-import ../units { Count, Minute, Positive, is_cut_off_before }
+import ../units { Count, Minute }
+import ./mailing { Mailing, due_before, due_in, due_in_adds_up, is_from }
 import ./queue { Batch, Queue, Tally, queued_before }
-
-// A campaign's messages to one provider, which are spread evenly over its minutes.
-pub data Mailing {
-  campaign: Size,
-  start: Minute,
-  minutes: Positive,
-  messages: Count,
-  cutoff: Minute? = none,
-} where if cutoff is some(minute) { minute > start }
 
 // How far a mailing has got, and when its next batch is due.
 type Cursor {
@@ -52,55 +47,6 @@ pub type Schedule {
   }
 
 fn is_sooner(one: Cursor, other: Cursor) -> Bool { one.minute < other.minute }
-
-// How many messages are still to come, of some that are spread evenly over these minutes.
-pub spec fn left_of_spread(messages: Count, minutes: Positive, elapsed: Int) -> Int {
-  opaque
-
-  claim 0 <= result <= messages
-  claim if elapsed <= 0 { result == messages }
-  claim if elapsed >= minutes { result == 0 }
-
-  messages * min(max(minutes - elapsed, 0), minutes) / minutes
-}
-
-// The batch has the campaign and the cutoff of one of these mailings.
-pub spec fn is_from(batch: Batch, mailings: [Mailing]) -> Bool {
-  any mailing in mailings {
-    mailing.campaign == batch.campaign and mailing.cutoff == batch.cutoff
-  }
-}
-
-// How many of its messages are still to come when this minute begins.
-spec fn Mailing.left_at(self, minute: Int) -> Int {
-  if is_cut_off_before(@cutoff, minute) { return 0 }
-  left_of_spread(@messages, @minutes, minute - @start)
-}
-
-// How many messages these mailings queue before this minute.
-pub spec fn due_before(mailings: [Mailing], end: Int) -> Int {
-  mailings.sum(mailing => mailing.messages - mailing.left_at(end))
-}
-
-// The batches that these mailings queue in this minute, in their order.
-pub spec fn due_in(mailings: [Mailing], minute: Minute) -> [Batch] {
-  opaque
-  mailings.flat_map(mailing => mailing.due_in(minute))
-}
-
-spec fn Mailing.due_in(self, minute: Minute) -> [Batch] {
-  messages = @left_at(minute) - @left_at(minute + 1)
-  if messages <= 0 { return [] }
-
-  [
-    Batch {
-      campaign: @campaign,
-      queued_at: u32(minute),
-      messages: u32(messages),
-      cutoff: @cutoff.map(cutoff => u32(cutoff)),
-    },
-  ]
-}
 
 pub fn Schedule.new(mailings: [Mailing]) -> Schedule {
   claim is_permutation(result.mailings, mailings)
@@ -221,7 +167,7 @@ fn Cursor.queue_due(edit self, mailing: Mailing, now: Minute, edit queue: Queue)
   proved require @marks_next_batch(mailing, now) and @left > 0
 
   claim @marks_next_batch(mailing, now + 1) and @at == old @at
-  claim queue.arrivals == old queue.arrivals + mailing.due_in(now)
+  claim queue.arrivals == old queue.arrivals + mailing.batch_in(now)
   claim queue.has_grown_from(old queue)
   claim queue.tally == Tally { ..old queue.tally, queued: queue.tally.queued }
   claim queue.is_all_before(now + 1) and identical(queue.delays, old queue.delays)
@@ -269,29 +215,4 @@ fn set_aside(edit running: List<Cursor>, edit resting: Heap<Cursor>, now: Minute
   }
 
   running.retain(cursor => cursor.is_soon(now))
-}
-
-// Returns the next minute in which it queues any of the messages that it has left after this one.
-fn Mailing.next_minute(self, now: Minute, left: Count) -> Size {
-  proved require now >= @start and left == @left_at(now + 1) and left > 0
-
-  claim result > now and @left_at(result) == left and @left_at(result + 1) < left
-
-  // Most mailings have mail in every minute, and this saves them a division.
-  if @messages >= @minutes { return now + 1 }
-
-  minute = @start + (@messages - left) * @minutes / @messages
-  min(minute, @cutoff else minute)
-}
-
-// This rounds down, so a mailing's first message is always queued in its first minute.
-fn Mailing.left_after(self, now: Minute) -> Count {
-  claim if @start + @minutes <= now + 1 { result == 0 }
-  claim result == @left_at(now + 1)
-
-  // All that's left falls due at the cutoff, only to expire at once. So it's still counted.
-  if @cutoff is some(cutoff) and cutoff <= now { return 0 }
-
-  minutes_left = (@start + @minutes - (now + 1)).clamp(0, @minutes)
-  @messages * minutes_left / @minutes
 }

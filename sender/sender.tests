@@ -1,8 +1,8 @@
 import ../units { Count, by_kind }
 import ./address { Address }
 import ./lane { Lane }
+import ./mailing { Mailing }
 import ./pacer { Pacing }
-import ./schedule { Mailing }
 
 // Makes an outbox that sends 10 messages a minute. Each piece of mail is a kind, a minute and a
 // count.

@@ -1,17 +1,10 @@
-// Terms and lemmas for the proofs about a schedule. None of this runs.
+// Terms and lemmas about a schedule's own fields, which no other module sees. None of this runs.
 
 part of schedule
 
 spec fn are_in_start_order(mailings: [Mailing]) -> Bool {
   every later in 0..mailings.size {
     every earlier in 0..later { mailings[earlier].start <= mailings[later].start }
-  }
-}
-
-proof fn left_only_falls(messages: Count, minutes: Positive, earlier: Int, later: Int) {
-  about left_of_spread(messages, minutes, earlier), left_of_spread(messages, minutes, later)
-  claim if earlier <= later {
-    left_of_spread(messages, minutes, later) <= left_of_spread(messages, minutes, earlier)
   }
 }
 
@@ -44,7 +37,7 @@ spec fn mark_next_batches(cursors: [Cursor], mailings: [Mailing], clock: Int) ->
 
 spec fn queued_by(cursors: [Cursor], mailings: [Mailing], now: Minute) -> [Batch] {
   cursors.flat_map(cursor => if mailings.get(cursor.at) is some(mailing) {
-    mailing.due_in(now)
+    mailing.batch_in(now)
   } else {
     []
   })
@@ -90,14 +83,6 @@ proof fn cursors_queue_all(cursors: [Cursor], mailings: [Mailing], end: Int, now
   } else {
     cursors_queue_all(cursors, mailings, end - 1, now)
   }
-}
-
-proof fn due_in_adds_up(mailings: [Mailing], now: Minute) {
-  claim due_in(mailings, now).sum(batch => batch.messages)
-    == due_before(mailings, now + 1) - due_before(mailings, now)
-  claim every batch in due_in(mailings, now) { batch.queued_at == now and is_from(batch, mailings) }
-
-  if mailings.size > 0 { due_in_adds_up(mailings[..mailings.size - 1], now) }
 }
 
 proof fn finished_have_no_cursor(cursors: [Cursor], mailings: [Mailing], clock: Int) {
