@@ -121,11 +121,6 @@ proof fn all_falls_due(campaigns: [Campaign], provider: Str, address: Str, kind:
 
   claim planned_before(campaigns, provider, address, kind, end)
     == messages_on(campaigns, provider, address, kind)
-
-  prove every campaign in campaigns {
-    due_to(campaign, campaign.recipients, provider, end)
-      == messages_to(campaign.recipients, provider)
-  }
 }
 
 // If each route's messages are counted, so are the whole plan's. The lemmas below lead up to this.

@@ -184,6 +184,14 @@ pub fn Receiver.start_minute(edit self, now: Minute) {
   }
 
   count_complaints(@provider, now, edit @pending, edit @standings)
+
+  // None of the complaints that are left is due yet.
+  prove every at in 0..@standings.size {
+    arriving_before(@pending.items(), at, now + 1) == 0
+      and @standings[at].complaints
+        == complaints_due(given_before(@answers, now + 1 - @provider.complaint_delay), at)
+  }
+
   @clock = proof_only(now + 1)
 }
 
