@@ -38,9 +38,7 @@ func TestTheReadmeExampleRunsWithAndWithoutVendoring(t *testing.T) {
 	_, section, _ := strings.Cut(string(must(os.ReadFile("../../README.md"))), "## Call it")
 	blocks := strings.Split(section, "```")
 	example, output := strings.TrimPrefix(blocks[1], "go\n"), strings.TrimPrefix(blocks[3], "text\n")
-	caller := newCaller(t, must(os.Getwd()), map[string]string{
-		"main.go": `package main; import ("fmt"; "log"; "warmup"); func main() {` + example + "}",
-	})
+	caller := newCaller(t, must(os.Getwd()), map[string]string{"main.go": example})
 
 	expectEqual(t, runGo(t, caller, "run", "."), output)
 	runGo(t, caller, "mod", "vendor")
